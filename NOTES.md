@@ -1,0 +1,15 @@
+# Notes
+
+## Open questions
+- **Can a promotion span several change sets?** SPEC.md doesn't say, so it can. A set is never divided, and one that's marked `LINKED` is held back until an unmarked set follows. Sets apply in order, so an unrelated change can't overtake a promotion that's still open.
+- **Who may call?** SPEC.md names no sign-in, but a stranger mustn't set prices. Head office has a token, and so does each store, whose registers share it.
+- **How much does an acknowledgement keep?** It keeps the cheapest route from that position, and not everything since. So a register that's in storage for months doesn't stop cleanup.
+
+## Rules that must always hold
+1. Whichever route my register takes, it ends with exactly the prices that all the changes, applied in order, would give.
+2. My register never has just a part of a promotion.
+3. My register can always reach the present, whatever has been cleaned up, and even if it's blank.
+4. No other chain of the retained pieces would have taken fewer bytes.
+5. Cleanup never makes the route from my acknowledged position cost more.
+6. A change set that was confirmed is never lost, and none is applied twice, in part or out of order.
+7. Only head office changes prices, and a store speaks only for its own registers.
