@@ -1,0 +1,31 @@
+fn priced(item: Item, cents: Cents) -> Change { Change { item, price: cents } }
+
+fn removed(item: Item) -> Change { Change { item, price: none } }
+
+fn Feed.add(edit self, changes: List<Change>) {
+  @append(ChangeSet { number: @latest + 1, changes })
+}
+
+test "changes apply in order, even within a set" {
+  var feed = Feed()
+  feed.add([priced("milk", 1), priced("eggs", 2), priced("milk", 3)])
+  feed.add([removed("eggs"), removed("never-sold")])
+  expect feed.prices.all().to_list() == [("milk", 3)]
+}
+
+test "only the next number is accepted" {
+  var feed = Feed()
+  feed.add([priced("milk", 1)])
+  expect feed.append(ChangeSet { number: each(0, 1), changes: [] }) fails :conflict
+  expect feed.append(ChangeSet { number: each(3, Int.max_value()), changes: [] }) fails :gap
+}
+
+test "the quota counts the items that are left at the end of a set" {
+  var feed = Feed()
+  feed.add([priced("milk", 1)])
+  feed.append(ChangeSet { number: 2, changes: [priced("eggs", 2), removed("milk")] }, item_quota: 1)
+  expect feed.append(
+    ChangeSet { number: 3, changes: [priced("tea", 3)] },
+    item_quota: 1,
+  ) fails :full
+}

@@ -1,0 +1,28 @@
+// Parses the lines that clients send. README.md describes them.
+import ./prices { Change, Item, Version }
+
+pub const max_line_size = 512
+
+pub type Request =
+  | append(number: Version, count: Size)  // `count` changes follow, each on a line.
+
+pub fn parse_request(line: [u8]) -> Request? {
+  match (try line.utf8()).words().list() {
+    ["APPEND", number, count] => :append(try parse_version(number), try parse_count(count))
+    else => none
+  }
+}
+
+pub fn parse_change(line: [u8]) -> Change? {
+  [code, price] = (try line.utf8()).words().list() else return none
+  item = try Item.of(code)
+  if price == "-" { return Change { item, price: none } }
+  Change { item, price: try price.parse_digits(10) }
+}
+
+fn parse_version(word: Str) -> Version? { word.parse_digits(10) }
+
+fn parse_count(word: Str) -> Size? {
+  count = try word.parse_digits(10)
+  if count <= prices.max_set_size { count } else { none }
+}

@@ -1,0 +1,5 @@
+// Why a well-formed request was refused. The client is sent the case's name, and nothing is saved.
+pub type Refusal =
+  | conflict  // Another change set has that number.
+  | gap       // An earlier change set hasn't arrived.
+  | full      // It would go over a quota.

@@ -1,0 +1,16 @@
+// All that the server saves, and the rules that are checked before each save.
+import server/saved_state
+import server/store
+import ./feed { Feed }
+
+pub data State { feed: Feed = Feed() }
+
+pub State is store.Tables
+
+pub const database = saved_state.Database<State>.new()
+
+pub State is saved_state.Stored {
+  fn rules(before: State, after: State, edit tx: saved_state.Tx) {
+    tx.guard_rule("a set's number is never used again", after.feed.latest >= before.feed.latest)
+  }
+}
