@@ -7,6 +7,7 @@ import system
 import tasks
 import server/listener
 import server/saved_state
+import ./access
 import ./state { database }
 import ./talk
 
@@ -14,13 +15,13 @@ data Options is cli.Cli {
   listen: net.Address,  // where head office and the registers connect
 }
 
-fn serve(address: net.Address) {
+fn serve(address: net.Address, tokens: access.Tokens) {
   has_listened = listener.serve(
     address.host,
     address.port,
     talk.options,
     port => Console.line("listening on {address.line_with_port(port)}"),
-    connection => talk.handle_connection(edit connection),
+    connection => talk.handle_connection(edit connection, tokens),
     talk.send_goodbye,
   )
   if not has_listened { tasks.quit(1) }
@@ -29,5 +30,8 @@ fn serve(address: net.Address) {
 fn main() {
   system.private_file_modes()
   options = cli.read<Options>("price-feed")
-  with saved_state.Store = database.open() { database.upkeep().run(() => serve(options.listen)) }
+  tokens = access.tokens_from_env()
+  with saved_state.Store = database.open() {
+    database.upkeep().run(() => serve(options.listen, tokens))
+  }
 }

@@ -4,41 +4,88 @@ import server/scenarios { close, power_loss, start, write_bytes }
 
 with scenarios
 
+const office_token = "office-token-0123456789"
+const leeds_token = "leeds-token-0123456789"
+const york_token = "york-token-0123456789"
+
 fn with_server(scene: fn()) {
-  scenarios.run(main, settings: ["--listen", "127.0.0.1:8090"], scene)
+  scenarios.run(
+    main,
+    settings: [
+      "--listen",
+      "127.0.0.1:8090",
+      "OFFICE_TOKENS=pricing:{office_token}",
+      "STORE_TOKENS=leeds:{leeds_token},york:{york_token}",
+    ],
+    scene,
+  )
 }
 
-// Sends text on the named connection, which stays open, and returns what arrives within a second.
+// Sends text on the named connection, which stays open, and returns the reply.
 fn send(connection: Str, text: Str) -> Text {
-  write_bytes(connection, text, 1s).bytes().utf8_lossy()
+  write_bytes(connection, text, 10s).bytes().utf8_lossy()
+}
+
+// Signs in on a new connection, sends text, and hangs up. Returns the reply to that text.
+fn call(token: Str, text: Str, connection: Str = "caller") -> Text {
+  reply = send(connection, "HELLO {token}\n")
+  answer = if reply == "OK\n" { send(connection, text) } else { reply }
+  close(connection)
+  answer
+}
+
+fn office(text: Str) -> Text { call(office_token, text) }
+
+// Sends text on a new connection, which the server has to close. Returns all that it said.
+fn last_words(text: Str) -> Text {
+  reply = write_bytes("dismissed", text, 1s)
+  expect reply.is_closed()
+  close("dismissed")
+  reply.bytes().utf8_lossy()
+}
+
+// ## Signing in
+
+test "only head office can append" {
+  with_server(() => {
+    expect last_words("APPEND 1 0\n") == "ERR bad\n"
+    expect last_words("HELLO guess\nAPPEND 1 0\n") == "ERR token\n"
+    expect last_words("HELLO \nAPPEND 1 0\n") == "ERR token\n"
+    expect last_words("HELLO {leeds_token}\nAPPEND 1 0\n") == "OK\nERR forbidden\n"
+    expect office("APPEND 2 0\nAPPEND 1 0\n") == "ERR gap\nOK\n"
+  })
+}
+
+test "a line that's too long ends the connection" {
+  with_server(() => {
+    expect last_words("HELLO {"x".repeat(600)}\n") == "ERR bad\n"
+  })
 }
 
 // ## Appending
 
 test "a confirmed change set survives a power failure" {
   with_server(() => {
-    expect send("office", "APPEND 1 1\nmilk 199\n") == "OK\n"
+    expect office("APPEND 1 1\nmilk 199\n") == "OK\n"
     power_loss()
     start([])
-    expect send("again", "APPEND 1 0\nAPPEND 3 0\nAPPEND 2 0\n") == "ERR conflict\nERR gap\nOK\n"
+    expect office("APPEND 1 0\nAPPEND 3 0\nAPPEND 2 0\n") == "ERR conflict\nERR gap\nOK\n"
   })
 }
 
 test "a set that's malformed or cut off isn't saved" {
   with_server(() => {
-    reply = write_bytes("malformed", "APPEND 1 2\nmilk 199\neggs free\nAPPEND 1 0\n", 1s)
-    expect reply.bytes() == "ERR bad\n" and reply.is_closed()
-
-    expect send("cut", "APPEND 1 2\nmilk 199\neggs 3") == ""
-    close("cut")
-    expect send("office", "APPEND 2 0\n") == "ERR gap\n"
+    expect last_words("HELLO {office_token}\nAPPEND 1 2\nmilk 199\neggs free\nAPPEND 1 0\n")
+      == "OK\nERR bad\n"
+    expect office("APPEND 1 2\nmilk 199\neggs 3") == ""
+    expect office("APPEND 2 0\n") == "ERR gap\n"
   })
 }
 
 test "when different sets with one number arrive at once, only one is accepted" {
   with_server(() => {
     replies = simulate(only: [], () => {
-      tasks.map_index(3, i => send("office-{i}", "APPEND 1 1\nmilk {i}\n"))
+      tasks.map_index(3, i => call(office_token, "APPEND 1 1\nmilk {i}\n", "office-{i}"))
     })
 
     expect replies.sorted() == ["ERR conflict\n", "ERR conflict\n", "OK\n"]

@@ -3,12 +3,17 @@ import ./prices { Change, Item, Version }
 
 pub const max_line_size = 512
 
-pub type Request =
+pub type Request = | office(OfficeRequest)
+
+pub type OfficeRequest =
   | append(number: Version, count: Size)  // `count` changes follow, each on a line.
+
+// Returns the token in a connection's first line.
+pub fn parse_hello(line: [u8]) -> Str? { (try line.utf8()).strip_prefix("HELLO ") }
 
 pub fn parse_request(line: [u8]) -> Request? {
   match (try line.utf8()).words().list() {
-    ["APPEND", number, count] => :append(try parse_version(number), try parse_count(count))
+    ["APPEND", number, count] => :office(:append(try parse_version(number), try parse_count(count)))
     else => none
   }
 }

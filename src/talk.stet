@@ -4,6 +4,7 @@ import error
 import net
 import server/listener { Connection }
 import server/rules
+import ./access
 import ./prices { Change, ChangeSet }
 import ./protocol { max_line_size }
 import ./refusal { Refusal }
@@ -16,27 +17,56 @@ pub const options: listener.Options = listener.Options {
 }
 
 // These end the connection, since the lines that follow might not be requests.
-type Violation = | bad
+type Dismissal =
+  | bad        // A line is malformed.
+  | token      // The token is wrong.
+  | busy       // This address has made too many wrong guesses.
+  | forbidden  // The request is for the other kind of caller.
 
-pub fn handle_connection(edit connection: Connection) {
-  loop {
-    connection.mark_idle()
-    answer_request(edit connection) catch e {
-      match e {
-        Refusal(reason) => connection.send("ERR {reason.name}\n")
-        Violation(reason) => return connection.send("ERR {reason.name}\n")
-        error.Error(failure) => {
-          Log.line("can't save a change: {failure}")
-          return connection.send("ERR down\n")
-        }
-        listener.EndReason(reason) => fail reason
+pub fn handle_connection(edit connection: Connection, tokens: access.Tokens) {
+  converse(edit connection, tokens) catch e {
+    match e {
+      Dismissal(reason) => connection.send("ERR {reason.name}\n")
+      error.Error(failure) => {
+        Log.line("can't save a change: {failure}")
+        connection.send("ERR down\n")
       }
+      listener.EndReason(reason) => fail reason
     }
   }
 }
 
-fn answer_request(edit connection: Connection) {
-  request = protocol.parse_request(connection.read_line(max_line_size)) else fail Violation.bad
+fn converse(edit connection: Connection, tokens: access.Tokens) {
+  caller = sign_in(edit connection, tokens)
+  connection.send("OK\n")
+  loop {
+    connection.mark_idle()
+    request = protocol.parse_request(connection.read_line(max_line_size)) else fail Dismissal.bad
+    answer(edit connection, caller, request) catch Refusal(reason) {
+      connection.send("ERR {reason.name}\n")
+    }
+  }
+}
+
+fn sign_in(edit connection: Connection, tokens: access.Tokens) -> access.Caller {
+  connection.mark_idle()
+  line = connection.read_line(max_line_size)
+  token = protocol.parse_hello(line) else fail Dismissal.bad
+  match tokens.identify(connection.socket, token) {
+    :valid(caller) => caller
+    :invalid => fail Dismissal.token
+    :try_later => fail Dismissal.busy
+  }
+}
+
+fn answer(edit connection: Connection, caller: access.Caller, request: protocol.Request) {
+  match (caller, request) {
+    (:office, :office(asked)) => answer_office(edit connection, asked)
+    (:store(_), :office(_)) => fail Dismissal.forbidden
+  }
+}
+
+fn answer_office(edit connection: Connection, request: protocol.OfficeRequest) {
   match request {
     :append(number, count) => {
       set = ChangeSet { number, changes: read_changes(edit connection, count) }
@@ -49,7 +79,7 @@ fn answer_request(edit connection: Connection) {
 fn read_changes(edit connection: Connection, count: Size) -> List<Change> {
   var changes = List<Change>()
   for _ in 0..count {
-    changes.push(protocol.parse_change(connection.read_line(max_line_size)) else fail Violation.bad)
+    changes.push(protocol.parse_change(connection.read_line(max_line_size)) else fail Dismissal.bad)
   }
 
   changes

@@ -1,0 +1,31 @@
+// Who is calling. Head office has tokens of its own, and each store has one for all its registers.
+import net
+import server/auth_throttle
+import server/config
+
+pub type Caller = office | store(name: Text)
+
+pub type Tokens { office: config.Tokens, stores: config.Tokens }
+
+pub fn tokens_from_env() -> Tokens {
+  office = config.tokens_from_env("OFFICE_TOKENS")
+  stores = config.tokens_from_env("STORE_TOKENS")
+  if office.overlaps(stores) {
+    fail config.exit_error(2, "a token is in both OFFICE_TOKENS and STORE_TOKENS")
+  }
+
+  Tokens { office, stores }
+}
+
+pub fn Tokens.identify(self, socket: net.Conn, token: Str) -> auth_throttle.Outcome<Caller> {
+  // Stores come first, so that a store's many sign-ins don't count as wrong guesses by its address.
+  if auth_throttle.verify_token_text(socket, token, @stores) is :valid(name) {
+    return :valid(:store(name))
+  }
+
+  match auth_throttle.verify_token_text(socket, token, @office) {
+    :valid(_) => :valid(:office)
+    :invalid => :invalid
+    :try_later => :try_later
+  }
+}
