@@ -1,19 +1,31 @@
 // The price feed's stored data, and every way in which it changes. A method that fails may have
 // made some of its edits, so each runs on a draft that the store then discards.
 import server/store
+import ./pieces { Move, Piece }
 import ./prices { Cents, Change, ChangeSet, Item, Version }
 import ./refusal { Refusal }
+import ./routes { Leg, Planner }
 
 pub const max_items = 250_000
 
+// A piece's `to`, and then its `from`.
+type PieceKey = (Version, Version)
+
+fn key_of(leg: Leg) -> PieceKey { (leg.to, leg.from) }
+
 pub type Feed {
-  pub readonly latest: Version = 0,                  // The number of the last change set.
+  pub readonly latest: Version = 0,  // The number of the last change set.
+  pub readonly present: Version = 0,  // The newest version that registers can reach.
   prices: store.Table<Item, Cents> = store.Table(),  // The price list at `latest`.
+  unpublished: store.Table<Item, Move> = store.Table(),  // From `present` to `latest`.
+  pieces: store.Table<PieceKey, Piece> = store.Table(),
 }
 
 pub Feed is store.Tables
 
 pub fn Feed.new() -> Feed { Feed {} }
+
+// ## Appending
 
 pub fn Feed.append(edit self, set: ChangeSet, item_quota: Int = max_items) {
   if set.number <= @latest { fail Refusal.conflict }
@@ -23,11 +35,49 @@ pub fn Feed.append(edit self, set: ChangeSet, item_quota: Int = max_items) {
 
   if @prices.size() > item_quota { fail Refusal.full }
   @latest = set.number
+  @publish()
 }
 
 fn Feed.apply(edit self, change: Change) {
+  before = match @unpublished.get(change.item) {
+    some(earlier) => earlier.before
+    none => @prices.get(change.item)
+  }
+
+  if before == change.price {
+    @unpublished.remove(change.item)
+  } else {
+    @unpublished.put(change.item, Move { before, after: change.price })
+  }
+
   match change.price {
     some(cents) => @prices.put(change.item, cents)
     none => @prices.remove(change.item)
   }
+}
+
+fn Feed.publish(edit self) {
+  @retain(Piece(@present, @latest, @unpublished.all().to_map()))
+  @unpublished.clear()
+  @present = @latest
+}
+
+fn Feed.retain(edit self, take piece: Piece) { @pieces.put(key_of(piece.leg), piece) }
+
+// ## Routing
+
+pub fn Feed.legs(self) -> List<Leg> { @pieces.all().values().map(piece => piece.leg) }
+
+fn Feed.piece(self, leg: Leg) -> Piece {
+  @pieces.get(key_of(leg)) else panic("a leg comes from a retained piece")
+}
+
+// Returns the steps that bring a register at `start` to the present in the fewest bytes.
+pub fn Feed.route_from(self, start: Version) -> List<Piece> {
+  if start > @present { fail Refusal.ahead }
+  if start == @present { return [] }  // Most calls end here, without the cost of a plan.
+
+  route = Planner(@legs(), @present).route_from(start)
+    else panic("a snapshot always leads to the present")
+  route.map(leg => @piece(leg))
 }

@@ -6,6 +6,15 @@ fn Feed.add(edit self, changes: List<Change>) {
   @append(ChangeSet { number: @latest + 1, changes })
 }
 
+// Returns all that a register at this version would be sent.
+fn Feed.text_from(self, start: Version) -> Text {
+  var text = ""
+  for piece in @route_from(start) { piece.write(chunk => text.add(chunk)) }
+  text
+}
+
+// ## Appending
+
 test "changes apply in order, even within a set" {
   var feed = Feed()
   feed.add([priced("milk", 1), priced("eggs", 2), priced("milk", 3)])
@@ -28,4 +37,18 @@ test "the quota counts the items that are left at the end of a set" {
     ChangeSet { number: 3, changes: [priced("tea", 3)] },
     item_quota: 1,
   ) fails :full
+}
+
+// ## Routing
+
+test "each set is a step, which leaves out what it didn't really change" {
+  var feed = Feed()
+  expect feed.text_from(0) == ""
+
+  feed.add([priced("eggs", 2), priced("milk", 1)])
+  feed.add([priced("eggs", 2), removed("milk"), priced("tea", 3), removed("tea")])
+  expect feed.text_from(0) == "SNAPSHOT 1 2\neggs 2\nmilk 1\nCHANGES 1 2 1\nmilk -\n"
+  expect feed.text_from(1) == "CHANGES 1 2 1\nmilk -\n"
+  expect feed.text_from(2) == ""
+  expect feed.text_from(3) fails :ahead
 }

@@ -36,6 +36,8 @@ fn call(token: Str, text: Str, connection: Str = "caller") -> Text {
 
 fn office(text: Str) -> Text { call(office_token, text) }
 
+fn leeds(text: Str) -> Text { call(leeds_token, text) }
+
 // Sends text on a new connection, which the server has to close. Returns all that it said.
 fn last_words(text: Str) -> Text {
   reply = write_bytes("dismissed", text, 1s)
@@ -69,6 +71,7 @@ test "a confirmed change set survives a power failure" {
     expect office("APPEND 1 1\nmilk 199\n") == "OK\n"
     power_loss()
     start([])
+    expect leeds("SYNC 0\n") == "ROUTE 1 22\nSNAPSHOT 1 1\nmilk 199\n"
     expect office("APPEND 1 0\nAPPEND 3 0\nAPPEND 2 0\n") == "ERR conflict\nERR gap\nOK\n"
   })
 }
@@ -89,5 +92,17 @@ test "when different sets with one number arrive at once, only one is accepted" 
     })
 
     expect replies.sorted() == ["ERR conflict\n", "ERR conflict\n", "OK\n"]
+  })
+}
+
+// ## Catching up
+
+test "a register is sent the steps from its version to the present" {
+  with_server(() => {
+    expect leeds("SYNC 0\n") == "ROUTE 0 0\n"
+    expect office("APPEND 1 1\nmilk 199\nAPPEND 2 1\nmilk -\n") == "OK\nOK\n"
+    expect leeds("SYNC 0\n") == "ROUTE 2 43\nSNAPSHOT 1 1\nmilk 199\nCHANGES 1 2 1\nmilk -\n"
+    expect leeds("SYNC 1\n") == "ROUTE 2 21\nCHANGES 1 2 1\nmilk -\n"
+    expect leeds("SYNC 3\nSYNC 2\n") == "ERR ahead\nROUTE 2 0\n"
   })
 }

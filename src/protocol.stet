@@ -3,7 +3,9 @@ import ./prices { Change, Item, Version }
 
 pub const max_line_size = 512
 
-pub type Request = | office(OfficeRequest)
+pub type Request = office(OfficeRequest) | store(StoreRequest)
+
+pub type StoreRequest = | sync(Version)
 
 pub type OfficeRequest =
   | append(number: Version, count: Size)  // `count` changes follow, each on a line.
@@ -14,6 +16,7 @@ pub fn parse_hello(line: [u8]) -> Str? { (try line.utf8()).strip_prefix("HELLO "
 pub fn parse_request(line: [u8]) -> Request? {
   match (try line.utf8()).words().list() {
     ["APPEND", number, count] => :office(:append(try parse_version(number), try parse_count(count)))
+    ["SYNC", version] => :store(:sync(try parse_version(version)))
     else => none
   }
 }

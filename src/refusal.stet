@@ -2,4 +2,5 @@
 pub type Refusal =
   | conflict  // Another change set has that number.
   | gap       // An earlier change set hasn't arrived.
+  | ahead     // The register has a version that this server hasn't published.
   | full      // It would go over a quota.

@@ -75,6 +75,7 @@ pub fn Planner.new(take legs: List<Leg>, present: Version) -> Planner {
   Planner { legs, present, choices }
 }
 
+// Returns none if no chain of legs reaches the present.
 pub fn Planner.route_from(self, start: Version) -> List<Leg>? {
   claim if result is some(route) { is_route(route, @legs, start, @present) }
 

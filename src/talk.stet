@@ -5,13 +5,14 @@ import net
 import server/listener { Connection }
 import server/rules
 import ./access
-import ./prices { Change, ChangeSet }
+import ./prices { Change, ChangeSet, Version }
 import ./protocol { max_line_size }
 import ./refusal { Refusal }
 import ./state { database }
 
 pub const options: listener.Options = listener.Options {
   files_per_connection: 0,
+  memory_per_connection: 128 << 10,
   request_read_timeout: 1m,
   shutdown_timeout: 4s,
 }
@@ -62,8 +63,23 @@ fn sign_in(edit connection: Connection, tokens: access.Tokens) -> access.Caller 
 fn answer(edit connection: Connection, caller: access.Caller, request: protocol.Request) {
   match (caller, request) {
     (:office, :office(asked)) => answer_office(edit connection, asked)
-    (:store(_), :office(_)) => fail Dismissal.forbidden
+    (:store(_), :store(asked)) => answer_store(edit connection, asked)
+    (:office, :store(_)) | (:store(_), :office(_)) => fail Dismissal.forbidden
   }
+}
+
+fn answer_store(edit connection: Connection, request: protocol.StoreRequest) {
+  match request {
+    :sync(version) => send_route(edit connection, version)
+  }
+}
+
+// The route holds its pieces, so it stays whole whatever happens to the feed while it's being sent.
+fn send_route(edit connection: Connection, start: Version) {
+  route = database.state().feed.route_from(start)
+  end = route.last()?.leg.to else start
+  connection.send("ROUTE {end} {route.sum(piece => piece.leg.bytes)}\n")
+  for piece in route { piece.write(chunk => connection.send(chunk)) }
 }
 
 fn answer_office(edit connection: Connection, request: protocol.OfficeRequest) {
