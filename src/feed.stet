@@ -35,7 +35,7 @@ pub fn Feed.append(edit self, set: ChangeSet, item_quota: Int = max_items) {
 
   if @prices.size() > item_quota { fail Refusal.full }
   @latest = set.number
-  @publish()
+  if not set.is_linked { @publish() }
 }
 
 fn Feed.apply(edit self, change: Change) {
@@ -56,6 +56,7 @@ fn Feed.apply(edit self, change: Change) {
   }
 }
 
+// Linked sets become one piece, so there's no version inside a promotion for a step to stop at.
 fn Feed.publish(edit self) {
   @retain(Piece(@present, @latest, @unpublished.all().to_map()))
   @unpublished.clear()

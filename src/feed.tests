@@ -2,8 +2,8 @@ fn priced(item: Item, cents: Cents) -> Change { Change { item, price: cents } }
 
 fn removed(item: Item) -> Change { Change { item, price: none } }
 
-fn Feed.add(edit self, changes: List<Change>) {
-  @append(ChangeSet { number: @latest + 1, changes })
+fn Feed.add(edit self, changes: List<Change>, is_linked: Bool = false) {
+  @append(ChangeSet { number: @latest + 1, changes, is_linked })
 }
 
 // Returns all that a register at this version would be sent.
@@ -51,4 +51,21 @@ test "each set is a step, which leaves out what it didn't really change" {
   expect feed.text_from(1) == "CHANGES 1 2 1\nmilk -\n"
   expect feed.text_from(2) == ""
   expect feed.text_from(3) fails :ahead
+}
+
+// ## Promotions
+
+test "linked sets are held back, and then published as one step" {
+  var feed = Feed()
+  feed.add([priced("chips", 200), priced("dip", 150), priced("tea", 90)])
+  feed.add([priced("chips", 250), priced("tea", 1)], is_linked: true)
+  feed.add([priced("tea", 90)], is_linked: true)
+  expect feed.text_from(1) == ""
+  expect feed.text_from(2) fails :ahead
+
+  feed.add([priced("dip", 0)])
+  expect feed.text_from(1) == "CHANGES 1 4 2\nchips 250\ndip 0\n"
+
+  // No register was ever given this version, so one that claims it starts over.
+  expect feed.text_from(2) == feed.text_from(0)
 }

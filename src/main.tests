@@ -106,3 +106,14 @@ test "a register is sent the steps from its version to the present" {
     expect leeds("SYNC 3\nSYNC 2\n") == "ERR ahead\nROUTE 2 0\n"
   })
 }
+
+test "a promotion that's half sent stays hidden through a power failure" {
+  with_server(() => {
+    expect office("APPEND 1 1 LINKED\nchips 250\n") == "OK\n"
+    power_loss()
+    start([])
+    expect leeds("SYNC 0\n") == "ROUTE 0 0\n"
+    expect office("STATUS\nAPPEND 2 1\ndip 0\nSTATUS\n") == "OK 1 0\nOK\nOK 2 2\n"
+    expect leeds("SYNC 0\n") == "ROUTE 2 29\nSNAPSHOT 2 2\nchips 250\ndip 0\n"
+  })
+}

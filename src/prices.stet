@@ -15,4 +15,8 @@ pub type Cents = Int where it >= 0
 // Sets an item's price, or with none takes it off the list.
 pub data Change { item: Item, price: Cents? }
 
-pub data ChangeSet { number: Version, changes: List<Change> }
+pub data ChangeSet {
+  number: Version,
+  changes: List<Change>,
+  is_linked: Bool = false,  // It holds part of a promotion that the next set continues.
+}

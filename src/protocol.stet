@@ -8,17 +8,25 @@ pub type Request = office(OfficeRequest) | store(StoreRequest)
 pub type StoreRequest = | sync(Version)
 
 pub type OfficeRequest =
-  | append(number: Version, count: Size)  // `count` changes follow, each on a line.
+  // `count` changes follow, each on a line.
+  | append(number: Version, count: Size, is_linked: Bool)
+  | status
 
 // Returns the token in a connection's first line.
 pub fn parse_hello(line: [u8]) -> Str? { (try line.utf8()).strip_prefix("HELLO ") }
 
 pub fn parse_request(line: [u8]) -> Request? {
   match (try line.utf8()).words().list() {
-    ["APPEND", number, count] => :office(:append(try parse_version(number), try parse_count(count)))
+    ["APPEND", number, count] => parse_append(number, count, is_linked: false)
+    ["APPEND", number, count, "LINKED"] => parse_append(number, count, is_linked: true)
+    ["STATUS"] => :office(:status)
     ["SYNC", version] => :store(:sync(try parse_version(version)))
     else => none
   }
+}
+
+fn parse_append(number: Str, count: Str, is_linked: Bool) -> Request? {
+  :office(:append(try parse_version(number), try parse_count(count), is_linked))
 }
 
 pub fn parse_change(line: [u8]) -> Change? {

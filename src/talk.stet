@@ -84,10 +84,14 @@ fn send_route(edit connection: Connection, start: Version) {
 
 fn answer_office(edit connection: Connection, request: protocol.OfficeRequest) {
   match request {
-    :append(number, count) => {
-      set = ChangeSet { number, changes: read_changes(edit connection, count) }
+    :append(number, count, is_linked) => {
+      set = ChangeSet { number, changes: read_changes(edit connection, count), is_linked }
       database.change(rules.no_caller(), (state, _) => state.feed.append(set))
       connection.send("OK\n")
+    }
+    :status => {
+      state = database.state()
+      connection.send("OK {state.feed.latest} {state.feed.present}\n")
     }
   }
 }
