@@ -2,7 +2,7 @@
 // made some of its edits, so each runs on a draft that the store then discards.
 import server/store
 import ./pieces { Move, Piece }
-import ./prices { Cents, Change, ChangeSet, Item, Version }
+import ./prices { Cents, Change, ChangeSet, Digest, Item, Version }
 import ./refusal { Refusal }
 import ./routes { Leg, Planner }
 
@@ -14,9 +14,10 @@ type PieceKey = (Version, Version)
 fn key_of(leg: Leg) -> PieceKey { (leg.to, leg.from) }
 
 pub type Feed {
-  pub readonly latest: Version = 0,  // The number of the last change set.
+  pub readonly latest: Version = 0,   // The number of the last change set.
   pub readonly present: Version = 0,  // The newest version that registers can reach.
-  prices: store.Table<Item, Cents> = store.Table(),  // The price list at `latest`.
+  latest_digest: Digest? = none,
+  prices: store.Table<Item, Cents> = store.Table(),      // The price list at `latest`.
   unpublished: store.Table<Item, Move> = store.Table(),  // From `present` to `latest`.
   pieces: store.Table<PieceKey, Piece> = store.Table(),
 }
@@ -27,7 +28,10 @@ pub fn Feed.new() -> Feed { Feed {} }
 
 // ## Appending
 
+// An exact repeat of the last set does nothing, so head office can safely retry after a lost reply.
 pub fn Feed.append(edit self, set: ChangeSet, item_quota: Int = max_items) {
+  digest = set.digest()
+  if set.number == @latest and @latest_digest == digest { return }
   if set.number <= @latest { fail Refusal.conflict }
   if set.number - 1 > @latest { fail Refusal.gap }
 
@@ -35,6 +39,7 @@ pub fn Feed.append(edit self, set: ChangeSet, item_quota: Int = max_items) {
 
   if @prices.size() > item_quota { fail Refusal.full }
   @latest = set.number
+  @latest_digest = digest
   if not set.is_linked { @publish() }
 }
 

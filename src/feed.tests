@@ -29,6 +29,18 @@ test "only the next number is accepted" {
   expect feed.append(ChangeSet { number: each(3, Int.max_value()), changes: [] }) fails :gap
 }
 
+test "the last set can be repeated, but only exactly" {
+  var feed = Feed()
+  set = ChangeSet { number: 1, changes: [priced("milk", 0)] }
+  feed.append(set)
+  feed.append(set)
+  expect feed.latest == 1 and feed.text_from(0) == "SNAPSHOT 1 1\nmilk 0\n"
+
+  expect feed.append(ChangeSet { ..set, is_linked: true }) fails :conflict
+  other = each(priced("milk", 1), priced("eggs", 0), removed("milk"))
+  expect feed.append(ChangeSet { ..set, changes: [other] }) fails :conflict
+}
+
 test "the quota counts the items that are left at the end of a set" {
   var feed = Feed()
   feed.add([priced("milk", 1)])

@@ -95,6 +95,19 @@ test "when different sets with one number arrive at once, only one is accepted" 
   })
 }
 
+test "whatever fails, a set is saved whole or not at all, and it's safe to send again" {
+  with_server(() => {
+    request = "APPEND 1 2\nchips 250\ndip 0\n"
+    whole = "ROUTE 1 29\nSNAPSHOT 1 2\nchips 250\ndip 0\n"
+    reply = simulate(() => office(request))
+
+    route = leeds("SYNC 0\n")
+    expect route == whole or (route == "ROUTE 0 0\n" and reply != "OK\n")
+    expect office(request) == "OK\n"
+    expect leeds("SYNC 0\n") == whole
+  })
+}
+
 // ## Catching up
 
 test "a register is sent the steps from its version to the present" {
