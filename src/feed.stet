@@ -70,9 +70,16 @@ fn Feed.publish(edit self) {
 
 fn Feed.retain(edit self, take piece: Piece) { @pieces.put(key_of(piece.leg), piece) }
 
+// ## Building pieces
+
+// The legs have to be those of adjacent retained pieces.
+pub fn Feed.merge(edit self, run: [Leg]) { @retain(pieces.merge(run.map(leg => @piece(leg)))) }
+
 // ## Routing
 
-pub fn Feed.legs(self) -> List<Leg> { @pieces.all().values().map(piece => piece.leg) }
+pub fn Feed.retained(self) -> List<Piece> { @pieces.all().values() }
+
+pub fn Feed.legs(self) -> List<Leg> { @retained().map(piece => piece.leg) }
 
 fn Feed.piece(self, leg: Leg) -> Piece {
   @pieces.get(key_of(leg)) else panic("a leg comes from a retained piece")

@@ -81,3 +81,16 @@ test "linked sets are held back, and then published as one step" {
   // No register was ever given this version, so one that claims it starts over.
   expect feed.text_from(2) == feed.text_from(0)
 }
+
+// ## Building pieces
+
+test "a merged set has each item's last price, and nothing that cancels out" {
+  var feed = Feed()
+  feed.add([priced("chips", 200), priced("milk", 1), priced("tea", 5)])
+  feed.add([priced("chips", 150), priced("holly", 7), priced("milk", 2)])
+  feed.add([priced("chips", 200), removed("holly"), removed("milk"), removed("tea")])
+  feed.add([priced("milk", 3)])
+  feed.merge(feed.legs()[1..])
+  expect feed.text_from(1) == "CHANGES 1 4 2\nmilk 3\ntea -\n"
+  expect feed.text_from(3) == "CHANGES 3 4 1\nmilk 3\n"
+}

@@ -8,6 +8,7 @@ import tasks
 import server/listener
 import server/saved_state
 import ./access
+import ./chores
 import ./state { database }
 import ./talk
 
@@ -23,6 +24,7 @@ fn serve(address: net.Address, tokens: access.Tokens) {
     port => Console.line("listening on {address.line_with_port(port)}"),
     connection => talk.handle_connection(edit connection, tokens),
     talk.send_goodbye,
+    background: chores.run_forever,
   )
   if not has_listened { tasks.quit(1) }
 }

@@ -1,6 +1,6 @@
 // These tests run the real main on a simulated network, disk and clock.
 import tasks
-import server/scenarios { close, power_loss, start, write_bytes }
+import server/scenarios { close, power_loss, start, wait, write_bytes }
 
 with scenarios
 
@@ -128,5 +128,30 @@ test "a promotion that's half sent stays hidden through a power failure" {
     expect leeds("SYNC 0\n") == "ROUTE 0 0\n"
     expect office("STATUS\nAPPEND 2 1\ndip 0\nSTATUS\n") == "OK 1 0\nOK\nOK 2 2\n"
     expect leeds("SYNC 0\n") == "ROUTE 2 29\nSNAPSHOT 2 2\nchips 250\ndip 0\n"
+  })
+}
+
+// ## Background work
+
+// Appends set 1, which is so large that changes are cheaper than a snapshot for a long while.
+fn stock_shelves() {
+  lines = List.filled_by(100, i => "item-{i} 100\n").join("")
+  expect office("APPEND 1 100\n{lines}") == "OK\n"
+}
+
+// Appends these sets, each of which prices milk at its own number, and waits for the chores.
+fn reprice_milk(first: Int, last: Int) {
+  count = last - first + 1
+  sets = List.filled_by(count, i => "APPEND {first + i} 1\nmilk {first + i}\n")
+  expect office(sets.join("")) == "OK\n".repeat(count)
+  wait(3s)
+}
+
+test "sets are merged in the background" {
+  with_server(() => {
+    stock_shelves()
+    reprice_milk(2, 10)
+    expect leeds("SYNC 1\n") == "ROUTE 10 44\nCHANGES 1 9 1\nmilk 9\nCHANGES 9 10 1\nmilk 10\n"
+    expect office("PIECES\n").starts_with("OK 11\n0 1 1205\n1 2 21\n")
   })
 }

@@ -10,14 +10,40 @@ pub type Diff = Map<Item, Move>
 
 pub data Piece {
   leg: Leg,
+  level: Size,         // 0 unless it was merged, and then one more than its parts' level.
   diff: Frozen<Diff>,  // Shared with every connection that's sending it.
 }
 
-pub fn Piece.new(from: Version, to: Version, take diff: Diff) -> Piece {
+pub fn Piece.new(from: Version, to: Version, take diff: Diff, level: Size = 0) -> Piece {
   var bytes = heading(from, to, diff.size).size
   for item, move in diff { bytes += price_line(item, move.after).size }
 
-  Piece { leg: Leg { from, to, bytes }, diff: Frozen.of(diff) }
+  Piece { leg: Leg { from, to, bytes }, level, diff: Frozen.of(diff) }
+}
+
+// ## Merging
+
+// Makes one piece that has the effect of several adjacent ones.
+pub fn merge(parts: [Piece]) -> Piece {
+  require parts.size > 0
+  require every i in 1..parts.size { parts[i - 1].leg.to == parts[i].leg.from }
+
+  var diff = Diff()
+  for part in parts { follow_with(edit diff, part.diff.value) }
+
+  Piece(parts[0].leg.from, parts[parts.size - 1].leg.to, diff, level: parts[0].level + 1)
+}
+
+// A price that ends where it began drops out, so a promotion that has come and gone costs nothing.
+fn follow_with(edit diff: Diff, later: Diff) {
+  for item, move in later {
+    before = if diff.get(item) is some(earlier) { earlier.before } else { move.before }
+    if before == move.after {
+      _ = diff.swap_remove(item)
+    } else {
+      diff[item] = Move { before, after: move.after }
+    }
+  }
 }
 
 // ## On the wire

@@ -11,6 +11,7 @@ pub type OfficeRequest =
   // `count` changes follow, each on a line.
   | append(number: Version, count: Size, is_linked: Bool)
   | status
+  | pieces
 
 // Returns the token in a connection's first line.
 pub fn parse_hello(line: [u8]) -> Str? { (try line.utf8()).strip_prefix("HELLO ") }
@@ -20,6 +21,7 @@ pub fn parse_request(line: [u8]) -> Request? {
     ["APPEND", number, count] => parse_append(number, count, is_linked: false)
     ["APPEND", number, count, "LINKED"] => parse_append(number, count, is_linked: true)
     ["STATUS"] => :office(:status)
+    ["PIECES"] => :office(:pieces)
     ["SYNC", version] => :store(:sync(try parse_version(version)))
     else => none
   }

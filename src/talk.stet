@@ -93,7 +93,15 @@ fn answer_office(edit connection: Connection, request: protocol.OfficeRequest) {
       state = database.state()
       connection.send("OK {state.feed.latest} {state.feed.present}\n")
     }
+    :pieces => {
+      legs = database.state().feed.legs()
+      send_listing(edit connection, legs.map(leg => "{leg.from} {leg.to} {leg.bytes}\n"))
+    }
   }
+}
+
+fn send_listing(edit connection: Connection, lines: [Text]) {
+  connection.send("OK {lines.size}\n{lines.join("")}")
 }
 
 fn read_changes(edit connection: Connection, count: Size) -> List<Change> {

@@ -1,0 +1,38 @@
+// Decides which pieces are worth building. That affects what routes cost, but never their prices.
+import ./pieces { Piece }
+import ./prices { Version }
+import ./routes { Leg }
+
+// Merged sets span 8 published sets, then 64, then 512, and so on.
+const merge_width = 8
+
+// Returns the runs of adjacent pieces that are ready to be merged. No two runs overlap.
+pub fn due_merges(retained: [Piece], present: Version) -> List<List<Leg>> {
+  var runs = List<List<Leg>>()
+  chain = unmerged_chain(retained, present)
+  for peers in chain.chunks_by(piece => piece.level) {
+    for run in peers.chunks(merge_width) {
+      if run.size == merge_width { runs.push(run.map(piece => piece.leg)) }
+    }
+  }
+
+  runs
+}
+
+// Returns the pieces leading up to the present that no merged set covers yet, oldest first.
+fn unmerged_chain(retained: [Piece], present: Version) -> List<Piece> {
+  var longest_to = Map<Version, Piece>()
+  for piece in retained {
+    if piece.leg.is_snapshot() { continue }
+    if longest_to.get(piece.leg.to) is some(other) and other.leg.from < piece.leg.from { continue }
+    longest_to[piece.leg.to] = piece
+  }
+
+  var chain = List<Piece>(), at = present
+  while longest_to.get(at) is some(piece) {
+    chain.push(piece)
+    at = piece.leg.from
+  }
+
+  chain.reversed()
+}
