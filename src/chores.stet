@@ -1,5 +1,6 @@
 // The server's background work. What's due is worked out from the saved state, and each chore is
 // one change, so a chore that's lost to a crash or a full disk is just done in a later round.
+import error
 import tasks
 import server/rules
 import ./schedule
@@ -9,7 +10,14 @@ const round_interval = 1s
 
 pub fn run_forever() {
   while tasks.sleep(round_interval) is :woke {
-    tasks.isolated(() => build_merges()) catch e { Log.line("can't merge change sets: {e}") }
+    attempt("merge change sets", build_merges)
+    attempt("take a snapshot", build_snapshot)
+  }
+}
+
+fn attempt(name: Literal, chore: concurrent fn() fails error.Error) {
+  tasks.isolated(() => chore()) catch e {
+    if not tasks.is_canceled() { Log.line("can't {name}: {e}") }
   }
 }
 
@@ -17,5 +25,12 @@ fn build_merges() {
   seen = database.state()
   for run in schedule.due_merges(seen.feed.retained(), seen.feed.present) {
     database.change(rules.no_caller(), (state, _) => state.feed.merge(run))
+  }
+}
+
+fn build_snapshot() {
+  seen = database.state()
+  if schedule.is_snapshot_due(seen.feed.retained(), seen.feed.last_snapshot, seen.feed.present) {
+    database.change(rules.no_caller(), (state, _) => state.feed.take_snapshot())
   }
 }

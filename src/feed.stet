@@ -1,7 +1,7 @@
 // The price feed's stored data, and every way in which it changes. A method that fails may have
 // made some of its edits, so each runs on a draft that the store then discards.
 import server/store
-import ./pieces { Move, Piece }
+import ./pieces { Diff, Move, Piece }
 import ./prices { Cents, Change, ChangeSet, Digest, Item, Version }
 import ./refusal { Refusal }
 import ./routes { Leg, Planner }
@@ -20,6 +20,7 @@ pub type Feed {
   prices: store.Table<Item, Cents> = store.Table(),      // The price list at `latest`.
   unpublished: store.Table<Item, Move> = store.Table(),  // From `present` to `latest`.
   pieces: store.Table<PieceKey, Piece> = store.Table(),
+  pub readonly last_snapshot: Version = 0,
 }
 
 pub Feed is store.Tables
@@ -74,6 +75,28 @@ fn Feed.retain(edit self, take piece: Piece) { @pieces.put(key_of(piece.leg), pi
 
 // The legs have to be those of adjacent retained pieces.
 pub fn Feed.merge(edit self, run: [Leg]) { @retain(pieces.merge(run.map(leg => @piece(leg)))) }
+
+pub fn Feed.take_snapshot(edit self) {
+  if @present == @last_snapshot { return }
+  @retain(Piece(0, @present, @published_prices()))
+  @last_snapshot = @present
+}
+
+// Returns the price list at `present`, which has no part of a promotion that's still open.
+fn Feed.published_prices(self) -> Diff {
+  var diff = Diff()
+  for (item, cents) in @prices.all().to_list() { diff[item] = Move { before: none, after: cents } }
+
+  for (item, move) in @unpublished.all().to_list() {
+    if move.before is none {
+      _ = diff.swap_remove(item)
+    } else {
+      diff[item] = Move { before: none, after: move.before }
+    }
+  }
+
+  diff
+}
 
 // ## Routing
 

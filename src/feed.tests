@@ -94,3 +94,12 @@ test "a merged set has each item's last price, and nothing that cancels out" {
   expect feed.text_from(1) == "CHANGES 1 4 2\nmilk 3\ntea -\n"
   expect feed.text_from(3) == "CHANGES 3 4 1\nmilk 3\n"
 }
+
+test "a snapshot has no part of a promotion that's still open" {
+  var feed = Feed()
+  feed.add([priced("chips", 200), priced("tea", 5)])
+  feed.add([priced("tea", 6)])
+  feed.add([priced("chips", 250), priced("dip", 0), removed("tea")], is_linked: true)
+  feed.take_snapshot()
+  expect feed.text_from(0) == "SNAPSHOT 2 2\nchips 200\ntea 6\n"
+}

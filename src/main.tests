@@ -137,6 +137,7 @@ test "a promotion that's half sent stays hidden through a power failure" {
 fn stock_shelves() {
   lines = List.filled_by(100, i => "item-{i} 100\n").join("")
   expect office("APPEND 1 100\n{lines}") == "OK\n"
+  wait(2s)
 }
 
 // Appends these sets, each of which prices milk at its own number, and waits for the chores.
@@ -153,5 +154,12 @@ test "sets are merged in the background" {
     reprice_milk(2, 10)
     expect leeds("SYNC 1\n") == "ROUTE 10 44\nCHANGES 1 9 1\nmilk 9\nCHANGES 9 10 1\nmilk 10\n"
     expect office("PIECES\n").starts_with("OK 11\n0 1 1205\n1 2 21\n")
+  })
+}
+
+test "a snapshot is taken in the background, and sent when it's cheaper" {
+  with_server(() => {
+    reprice_milk(1, 5)
+    expect leeds("SYNC {each(0, 1, 3)}\n") == "ROUTE 5 20\nSNAPSHOT 5 1\nmilk 5\n"
   })
 }

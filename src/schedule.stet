@@ -6,6 +6,9 @@ import ./routes { Leg }
 // Merged sets span 8 published sets, then 64, then 512, and so on.
 const merge_width = 8
 
+// This bounds the number of recent pieces, and so the time that it takes to plan a route.
+const max_sets_between_snapshots = 1_000
+
 // Returns the runs of adjacent pieces that are ready to be merged. No two runs overlap.
 pub fn due_merges(retained: [Piece], present: Version) -> List<List<Leg>> {
   var runs = List<List<Leg>>()
@@ -35,4 +38,16 @@ fn unmerged_chain(retained: [Piece], present: Version) -> List<Piece> {
   }
 
   chain.reversed()
+}
+
+// A snapshot is due once the sets since the last one take as many bytes as it does. So snapshots
+// cost about as much to build and store as the sets themselves, whatever the price list's size.
+pub fn is_snapshot_due(retained: [Piece], last: Version, present: Version) -> Bool {
+  if present == last { return false }
+  if present - last >= max_sets_between_snapshots { return true }
+
+  snapshot =
+    retained.first_where(piece => piece.leg.is_snapshot() and piece.leg.to == last) else return true
+  sets = retained.filter(piece => piece.level == 0 and piece.leg.from >= last)
+  sets.sum(piece => piece.leg.bytes) >= snapshot.leg.bytes
 }

@@ -21,3 +21,19 @@ test "what's merged isn't merged again, until it has seven peers" {
   expect due_spans(published(0, 66) + merged[..7], 66) == [(57, 65)]
   expect due_spans(published(0, 66) + merged, 66) == [(1, 65)]
 }
+
+fn snapshot_of(to: Version, bytes: Size) -> Piece {
+  Piece { ..empty_piece(0, to), leg: Leg { from: 0, to, bytes } }
+}
+
+test "a snapshot is due when the sets since the last one outweigh it" {
+  since = published(1, 5) + [empty_piece(3, 5, level: 1)]  // Two sets of 14 bytes count.
+  expect is_snapshot_due(since + [snapshot_of(3, 28)], 3, 5)
+  expect not is_snapshot_due(since + [snapshot_of(3, 29)], 3, 5)
+  expect not is_snapshot_due([], 0, 0)
+}
+
+test "a snapshot is due after 1,000 sets, however small" {
+  expect not is_snapshot_due(published(1, 1_000) + [snapshot_of(1, 1 << 20)], 1, 1_000)
+  expect is_snapshot_due(published(1, 1_001) + [snapshot_of(1, 1 << 20)], 1, 1_001)
+}
