@@ -131,6 +131,32 @@ test "a promotion that's half sent stays hidden through a power failure" {
   })
 }
 
+// ## Acknowledging
+
+test "each store's acknowledgements are its own, and are saved" {
+  with_server(() => {
+    expect office("APPEND 1 0\nAPPEND 2 0\n") == "OK\nOK\n"
+    expect leeds("ACK lane-1 2\nACK lane-2 2\nACK lane-2 0\n") == "OK\nOK\nOK\n"
+    expect call(york_token, "ACK lane-1 1\nACK lane-1 3\n") == "OK\nERR ahead\n"
+    power_loss()
+    start([])
+    expect office("REGISTERS leeds\n") == "OK 2\nlane-1 2\nlane-2 0\n"
+    expect office("REGISTERS york\n") == "OK 1\nlane-1 1\n"
+  })
+}
+
+test "only head office can list or forget registers, and it can't speak for one" {
+  with_server(() => {
+    expect leeds("ACK lane-1 0\n") == "OK\n"
+    for request in ["FORGET leeds lane-1", "REGISTERS leeds", "PIECES", "STATUS"] {
+      expect last_words("HELLO {york_token}\n{request}\n") == "OK\nERR forbidden\n"
+    }
+
+    expect office("ACK lane-1 0\n") == "ERR forbidden\n"
+    expect office("FORGET leeds lane-1\nFORGET leeds lane-1\n") == "OK\nERR missing\n"
+  })
+}
+
 // ## Background work
 
 // Appends set 1, which is so large that changes are cheaper than a snapshot for a long while.

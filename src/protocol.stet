@@ -1,17 +1,20 @@
 // Parses the lines that clients send. README.md describes them.
 import ./prices { Change, Item, Version }
+import ./registers
 
 pub const max_line_size = 512
 
 pub type Request = office(OfficeRequest) | store(StoreRequest)
 
-pub type StoreRequest = | sync(Version)
+pub type StoreRequest = sync(Version) | acknowledge(register: registers.Name, version: Version)
 
 pub type OfficeRequest =
   // `count` changes follow, each on a line.
   | append(number: Version, count: Size, is_linked: Bool)
   | status
   | pieces
+  | registers(store: Text)
+  | forget(registers.RegisterId)
 
 // Returns the token in a connection's first line.
 pub fn parse_hello(line: [u8]) -> Str? { (try line.utf8()).strip_prefix("HELLO ") }
@@ -22,7 +25,11 @@ pub fn parse_request(line: [u8]) -> Request? {
     ["APPEND", number, count, "LINKED"] => parse_append(number, count, is_linked: true)
     ["STATUS"] => :office(:status)
     ["PIECES"] => :office(:pieces)
+    ["REGISTERS", store] => :office(:registers(store))
+    ["FORGET", store, name] => :office(:forget((store, try registers.Name.of(name))))
     ["SYNC", version] => :store(:sync(try parse_version(version)))
+    ["ACK", name, version] =>
+      :store(:acknowledge(try registers.Name.of(name), try parse_version(version)))
     else => none
   }
 }

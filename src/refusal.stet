@@ -3,4 +3,5 @@ pub type Refusal =
   | conflict  // Another change set has that number.
   | gap       // An earlier change set hasn't arrived.
   | ahead     // The register has a version that this server hasn't published.
+  | missing   // There's no such register.
   | full      // It would go over a quota.

@@ -2,8 +2,9 @@
 import server/saved_state
 import server/store
 import ./feed { Feed }
+import ./registers { Registers }
 
-pub data State { feed: Feed = Feed() }
+pub data State { feed: Feed = Feed(), registers: Registers = Registers() }
 
 pub State is store.Tables
 

@@ -63,14 +63,21 @@ fn sign_in(edit connection: Connection, tokens: access.Tokens) -> access.Caller 
 fn answer(edit connection: Connection, caller: access.Caller, request: protocol.Request) {
   match (caller, request) {
     (:office, :office(asked)) => answer_office(edit connection, asked)
-    (:store(_), :store(asked)) => answer_store(edit connection, asked)
+    (:store(name), :store(asked)) => answer_store(edit connection, name, asked)
     (:office, :store(_)) | (:store(_), :office(_)) => fail Dismissal.forbidden
   }
 }
 
-fn answer_store(edit connection: Connection, request: protocol.StoreRequest) {
+fn answer_store(edit connection: Connection, store: Str, request: protocol.StoreRequest) {
   match request {
     :sync(version) => send_route(edit connection, version)
+    :acknowledge(register, version) => {
+      database.change(rules.no_caller(), (state, _) => {
+        state.registers.acknowledge((store, register), version, state.feed.present)
+      })
+
+      connection.send("OK\n")
+    }
   }
 }
 
@@ -96,6 +103,14 @@ fn answer_office(edit connection: Connection, request: protocol.OfficeRequest) {
     :pieces => {
       legs = database.state().feed.legs()
       send_listing(edit connection, legs.map(leg => "{leg.from} {leg.to} {leg.bytes}\n"))
+    }
+    :registers(store) => {
+      rows = database.state().registers.acknowledged.all().under(store).to_list()
+      send_listing(edit connection, rows.map(((id, version)) => "{id.1} {version}\n"))
+    }
+    :forget(id) => {
+      database.change(rules.no_caller(), (state, _) => state.registers.forget(id))
+      connection.send("OK\n")
     }
   }
 }

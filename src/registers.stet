@@ -1,0 +1,32 @@
+// The version that each register last acknowledged.
+import server/store
+import ./prices { Version }
+import ./refusal { Refusal }
+
+const max_registers_per_store = 1_000
+
+pub type Name = Text where 1 <= it.size <= 64 and it.bytes.all(c => c is '!'..='~')
+
+// A store's name, and then that of one of its registers.
+pub type RegisterId = (Text, Name)
+
+pub type Registers { pub readonly acknowledged: store.Table<RegisterId, Version> = store.Table() }
+
+pub Registers is store.Tables
+
+pub fn Registers.new() -> Registers { Registers {} }
+
+// A position may move backward, since a register can be wiped or restored.
+pub fn Registers.acknowledge(edit self, id: RegisterId, version: Version, present: Version) {
+  if version > present { fail Refusal.ahead }
+  if not @acknowledged.has(id) and @acknowledged.count_under(id.0) >= max_registers_per_store {
+    fail Refusal.full
+  }
+
+  if @acknowledged.get(id) != version { @acknowledged.put(id, version) }
+}
+
+pub fn Registers.forget(edit self, id: RegisterId) {
+  if not @acknowledged.has(id) { fail Refusal.missing }
+  @acknowledged.remove(id)
+}
