@@ -12,6 +12,7 @@ pub fn run_forever() {
   while tasks.sleep(round_interval) is :woke {
     attempt("merge change sets", build_merges)
     attempt("take a snapshot", build_snapshot)
+    attempt("clean up", clean_up)
   }
 }
 
@@ -33,4 +34,15 @@ fn build_snapshot() {
   if schedule.is_snapshot_due(seen.feed.retained(), seen.feed.last_snapshot, seen.feed.present) {
     database.change(rules.no_caller(), (state, _) => state.feed.take_snapshot())
   }
+}
+
+fn clean_up() {
+  seen = database.state()
+  if seen.feed.unneeded(seen.registers.positions()).is_empty() { return }
+
+  // The change decides afresh, since a register may have acknowledged an old version meanwhile.
+  database.change(rules.no_caller(), (state, tx) => {
+    tx.allow_when_full()
+    state.feed.clean_up(state.registers.positions())
+  })
 }

@@ -1,6 +1,7 @@
 // The price feed's stored data, and every way in which it changes. A method that fails may have
 // made some of its edits, so each runs on a draft that the store then discards.
 import server/store
+import ./cleanup
 import ./pieces { Diff, Move, Piece }
 import ./prices { Cents, Change, ChangeSet, Digest, Item, Version }
 import ./refusal { Refusal }
@@ -21,6 +22,7 @@ pub type Feed {
   unpublished: store.Table<Item, Move> = store.Table(),  // From `present` to `latest`.
   pieces: store.Table<PieceKey, Piece> = store.Table(),
   pub readonly last_snapshot: Version = 0,
+  previous_snapshot: Version = 0,
 }
 
 pub Feed is store.Tables
@@ -79,6 +81,7 @@ pub fn Feed.merge(edit self, run: [Leg]) { @retain(pieces.merge(run.map(leg => @
 pub fn Feed.take_snapshot(edit self) {
   if @present == @last_snapshot { return }
   @retain(Piece(0, @present, @published_prices()))
+  @previous_snapshot = @last_snapshot
   @last_snapshot = @present
 }
 
@@ -116,4 +119,17 @@ pub fn Feed.route_from(self, start: Version) -> List<Piece> {
   route = Planner(@legs(), @present).route_from(start)
     else panic("a snapshot always leads to the present")
   route.map(leg => @piece(leg))
+}
+
+// ## Cleaning up
+
+// Returns the pieces that can be deleted, given the versions that registers have acknowledged.
+pub fn Feed.unneeded(self, positions: [Version]) -> List<Leg> {
+  planner = Planner(@legs(), @present)
+  needed = cleanup.needed(planner, positions, recent: @previous_snapshot)
+  planner.legs.filter(leg => not needed.has(leg))
+}
+
+pub fn Feed.clean_up(edit self, positions: [Version]) {
+  for leg in @unneeded(positions) { @pieces.remove(key_of(leg)) }
 }

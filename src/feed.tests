@@ -103,3 +103,46 @@ test "a snapshot has no part of a promotion that's still open" {
   feed.take_snapshot()
   expect feed.text_from(0) == "SNAPSHOT 2 2\nchips 200\ntea 6\n"
 }
+
+// ## Cleaning up
+
+// Has 20 items, and then a price of milk in each of sets 2 to 7, with snapshots at 5 and 7.
+fn feed_with_history() -> Feed {
+  var feed = Feed()
+  feed.add(List.filled_by(20, i => priced("item-{i}", 100)))
+  for number in 2..=7 {
+    feed.add([priced("milk", number)])
+    if number is 5 | 7 { feed.take_snapshot() }
+  }
+
+  feed
+}
+
+fn Feed.spans(self) -> Text { @legs().map(leg => "{leg.from}-{leg.to}").join(" ") }
+
+test "with no registers, only the pieces since the previous snapshot are kept" {
+  var feed = feed_with_history()
+  feed.clean_up([])
+  expect feed.spans() == "5-6 0-7 6-7"
+  expect feed.text_from(each(0..5)).starts_with("SNAPSHOT 7 21\n")
+}
+
+test "an old position keeps its cheapest route, until the register moves on" {
+  var feed = feed_with_history()
+  feed.merge(feed.legs()[2..4])
+  feed.clean_up([7, 2])
+  expect feed.spans() == "2-4 4-5 5-6 0-7 6-7"
+  feed.clean_up([7, 4])
+  expect feed.spans() == "4-5 5-6 0-7 6-7"
+}
+
+test "a position keeps nothing once a snapshot is cheaper" {
+  var feed = Feed()
+  for number in 1..=5 {
+    feed.add([priced("milk", number)])
+    feed.take_snapshot()
+  }
+
+  feed.clean_up([1])
+  expect feed.spans() == "0-5 4-5"
+}

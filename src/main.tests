@@ -189,3 +189,25 @@ test "a snapshot is taken in the background, and sent when it's cheaper" {
     expect leeds("SYNC {each(0, 1, 3)}\n") == "ROUTE 5 20\nSNAPSHOT 5 1\nmilk 5\n"
   })
 }
+
+test "old pieces are kept for a register in storage, until it's back or is forgotten" {
+  with_server(() => {
+    stock_shelves()
+    expect leeds("ACK stored 1\n") == "OK\n"
+    reprice_milk(2, 65)
+    reprice_milk(66, 129)
+    expect leeds("SYNC 1\n")
+      == "ROUTE 129 49\nCHANGES 1 65 1\nmilk 65\nCHANGES 65 129 1\nmilk 129\n"
+    expect leeds("SYNC 2\n").starts_with("ROUTE 129 1216\nSNAPSHOT 129 101\n")
+
+    reply = if each(true, false) {
+      leeds("ACK stored 129\n")
+    } else {
+      office("FORGET leeds stored\n")
+    }
+
+    expect reply == "OK\n"
+    wait(2s)
+    expect leeds("SYNC 1\n").starts_with("ROUTE 129 1216\nSNAPSHOT 129 101\n")
+  })
+}

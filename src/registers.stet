@@ -30,3 +30,6 @@ pub fn Registers.forget(edit self, id: RegisterId) {
   if not @acknowledged.has(id) { fail Refusal.missing }
   @acknowledged.remove(id)
 }
+
+// Returns each version that some register is at, once.
+pub fn Registers.positions(self) -> List<Version> { Set.of(@acknowledged.all().values()).keys() }
