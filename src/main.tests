@@ -1,6 +1,7 @@
 // These tests run the real main on a simulated network, disk and clock.
 import tasks
 import server/scenarios { close, power_loss, start, wait, write_bytes }
+import ./register { PriceList, Register }
 
 with scenarios
 
@@ -209,5 +210,74 @@ test "old pieces are kept for a register in storage, until it's back or is forgo
     expect reply == "OK\n"
     wait(2s)
     expect leeds("SYNC 1\n").starts_with("ROUTE 129 1216\nSNAPSHOT 129 101\n")
+  })
+}
+
+// The price lists that `stock_shelves` and `reprice_milk` make, up to version `last`.
+fn milk_history(last: Int) -> Map<Int, PriceList> {
+  var prices = PriceList(), published = Map<Int, PriceList>()
+  for i in 0..100 { prices["item-{i}"] = 100 }
+
+  for version in 1..=last {
+    if version > 1 { prices["milk"] = version }
+    published[version] = prices
+  }
+
+  published
+}
+
+fn catch_up(edit lane: Register, name: Str, published: Map<Int, PriceList>) {
+  reply = call(leeds_token, "SYNC {lane.version}\n", name)
+  (heading, some(steps)) = reply.cut('\n') else panic("no reply")
+  lane.commit(steps, published)
+  expect heading == "ROUTE {lane.version} {steps.size}"
+  expect call(leeds_token, "ACK {name} {lane.version}\n", name) == "OK\n"
+}
+
+test "registers get the right prices while head office and the chores are at work" {
+  set_time_limit(120s)
+  with_server(() => {
+    published = milk_history(129)
+    stock_shelves()
+    reprice_milk(2, 65)
+    var lanes = List.filled(3, Register {})
+    simulate(only: [], () => {
+      _ = tasks.all(
+        () => tasks.each(edit lanes, (i, lane) => {
+          for _ in 0..4 { catch_up(edit lane, "lane-{i}", published) }
+        }),
+        () => reprice_milk(66, 129),
+      )
+    })
+
+    expect lanes.all(lane => lane.version == 129)
+  })
+}
+
+test "whatever fails during the chores, every register can still catch up" {
+  set_time_limit(120s)
+  with_server(() => {
+    stock_shelves()
+    expect leeds("ACK stored 1\n") == "OK\n"
+
+    // These sets make a merge, a snapshot and a cleanup due in the next round.
+    sets = List.filled_by(8, i => "APPEND {i + 2} 1\nmilk {i + 2}\n").join("")
+    clearance = List.filled_by(100, i => "item-{i} 99\n").join("")
+    expect office("{sets}APPEND 10 100\n{clearance}") == "OK\n".repeat(9)
+    simulate(() => wait(1s))
+
+    var published = milk_history(9)
+    published[10] = published[9]
+    for i in 0..100 { published[10]["item-{i}"] = 99 }
+
+    for version in [0, 1, 5] {
+      var lane = Register { version, prices: published.get(version) else Map() }
+      catch_up(edit lane, "lane-{version}", published)
+      expect lane.version == 10
+    }
+
+    wait(2s)
+    expect leeds("SYNC 0\n").starts_with("ROUTE 10 1113\nSNAPSHOT 10 101\n")
+    expect not office("PIECES\n").contains("\n0 1 ")
   })
 }
