@@ -1,0 +1,140 @@
+#!/usr/bin/env python3
+"""Runs the built server at its largest sizes. The test runner sets PROGRAM and PORT."""
+import os
+import socket
+import subprocess
+import time
+from concurrent.futures import ThreadPoolExecutor
+
+PORT = int(os.environ["PORT"])
+OFFICE, STORE = "office-token-0123456789", "store-token-0123456789"
+MAX_ITEMS, MAX_SET_SIZE, MAX_PRICE = 250_000, 10_000, 2**63 - 1
+
+
+class Client:
+    def __init__(self, token):
+        self.socket = socket.create_connection(("127.0.0.1", PORT), timeout=60)
+        self.lines = self.socket.makefile("r")
+        assert self.ask(f"HELLO {token}") == ["OK"]
+
+    def ask(self, request):
+        self.socket.sendall(f"{request}\n".encode())
+        return self.lines.readline().split()
+
+
+class Office(Client):
+    def __init__(self):
+        super().__init__(OFFICE)
+        self.latest = int(self.ask("STATUS")[1])
+
+    def publish(self, changes):
+        """Sends any number of changes, as linked sets."""
+        for at in range(0, len(changes), MAX_SET_SIZE):
+            part = changes[at : at + MAX_SET_SIZE]
+            link = " LINKED" if at + MAX_SET_SIZE < len(changes) else ""
+            body = "".join(f"\n{item} {price}" for item, price in part)
+            self.latest += 1
+            assert self.ask(f"APPEND {self.latest} {len(part)}{link}{body}") == ["OK"]
+
+    def wait_for_pieces(self, condition):
+        for _ in range(600):
+            count = int(self.ask("PIECES")[1])
+            if condition({tuple(map(int, self.lines.readline().split()[:2])) for _ in range(count)}):
+                return
+            time.sleep(0.1)
+        raise AssertionError("the background work wasn't done")
+
+
+class Register(Client):
+    def __init__(self):
+        super().__init__(STORE)
+        self.version, self.prices = 0, {}
+
+    def request_route(self):
+        word, present, size = self.ask(f"SYNC {self.version}")
+        assert word == "ROUTE"
+        return int(present), int(size)
+
+    def follow(self, present, size):
+        while self.version != present:
+            heading = self.lines.readline()
+            kind, *start, end, count = heading.split()
+            if kind == "SNAPSHOT":
+                self.prices = {}
+            else:
+                assert start == [str(self.version)]
+            lines = [self.lines.readline() for _ in range(int(count))]
+            for item, price in map(str.split, lines):
+                if price == "-":
+                    del self.prices[item]
+                else:
+                    self.prices[item] = int(price)
+            self.version = int(end)
+            size -= len(heading) + sum(map(len, lines))
+        assert size == 0
+
+
+def start():
+    tokens = {"OFFICE_TOKENS": f"pricing:{OFFICE}", "STORE_TOKENS": f"leeds:{STORE}"}
+    command = [os.environ["PROGRAM"], "--listen", f"127.0.0.1:{PORT}"]
+    process = subprocess.Popen(command, env=os.environ | tokens, stdout=subprocess.PIPE)
+    assert process.stdout.readline().startswith(b"listening")
+    return process
+
+
+def full_list(letter):
+    return {f"{letter}{i:031}": MAX_PRICE - i for i in range(MAX_ITEMS)}
+
+
+def download_and_acknowledge(lane):
+    register = Register()
+    present, size = register.request_route()
+    while size > 0:
+        chunk = register.lines.read(min(size, 1 << 20))
+        assert chunk
+        size -= len(chunk)
+    assert register.ask(f"ACK lane-{lane} {present}") == ["OK"]
+
+
+server = start()
+try:
+    office = Office()
+    old_list, new_list = full_list("a"), full_list("b")
+    office.publish(list(old_list.items()))
+    stocked = office.latest
+    assert office.ask(f"APPEND {stocked + 1} 1\none-too-many 1") == ["ERR", "full"]
+
+    stored, slow = Register(), Register()
+    stored.follow(*stored.request_route())
+    assert stored.ask(f"ACK stored {stored.version}") == ["OK"]
+    slow_route = slow.request_route()
+
+    # The largest step that there can be replaces every item. Seven more get it merged.
+    office.publish([(item, "-") for item in old_list] + list(new_list.items()))
+    for item in list(new_list)[:7]:
+        new_list[item] = 1
+        office.publish([(item, 1)])
+    office.wait_for_pieces(lambda pieces: (stocked, office.latest) in pieces)
+
+    # A download that's under way outlives the deletion of its snapshot.
+    office.wait_for_pieces(lambda pieces: (0, stocked) not in pieces)
+    slow.follow(*slow_route)
+    assert slow.prices == old_list
+    stored.follow(*stored.request_route())
+    assert stored.prices == new_list
+
+    with ThreadPoolExecutor(50) as pool:
+        list(pool.map(download_and_acknowledge, range(50)))
+
+    server.kill()
+    server.wait()
+    server = start()
+    blank = Register()
+    blank.follow(*blank.request_route())
+    assert blank.prices == new_list
+    assert Office().ask("REGISTERS leeds") == ["OK", "51"]
+
+    server.terminate()
+    assert server.wait(30) == 0
+finally:
+    server.kill()
