@@ -47,15 +47,10 @@ pub fn Feed.append(edit self, set: ChangeSet, item_quota: Int = max_items) {
 }
 
 fn Feed.apply(edit self, change: Change) {
-  before = match @unpublished.get(change.item) {
-    some(earlier) => earlier.before
-    none => @prices.get(change.item)
-  }
-
-  if before == change.price {
-    @unpublished.remove(change.item)
-  } else {
-    @unpublished.put(change.item, Move { before, after: change.price })
+  move = Move { before: @prices.get(change.item), after: change.price }
+  match move.since(@unpublished.get(change.item)) {
+    some(net) => @unpublished.put(change.item, net)
+    none => @unpublished.remove(change.item)
   }
 
   match change.price {

@@ -1,5 +1,6 @@
 // A piece is what a register is sent in one step: all that differs between two versions.
-import ./prices { Cents, Item, Version }
+import ./history { price_at }
+import ./prices { Cents, ChangeSet, Item, Version }
 import ./routes { Leg }
 
 // An item's price at each end of a piece, or none where it isn't on the list.
@@ -15,10 +16,67 @@ pub data Piece {
 }
 
 pub fn Piece.new(from: Version, to: Version, take diff: Diff, level: Size = 0) -> Piece {
+  claim result.leg.from == from and result.leg.to == to and identical(result.diff.value, old diff)
+
   var bytes = heading(from, to, diff.size).size
   for item, move in diff { bytes += price_line(item, move.after).size }
 
   Piece { leg: Leg { from, to, bytes }, level, diff: Frozen.of(diff) }
+}
+
+// ## What a piece means
+
+// This is right for an item whose price went from `before` to `after`.
+pub spec fn records(entry: Move?, before: Cents?, after: Cents?) -> Bool {
+  if entry is some(move) { move.before == before and move.after == after } else { before == after }
+}
+
+pub spec fn describes(diff: Diff, history: [ChangeSet], from: Int, to: Int) -> Bool {
+  every item: Item {
+    records(diff.get(item), price_at(history, from, item), price_at(history, to, item))
+  }
+}
+
+pub spec fn Piece.follows(self, history: [ChangeSet]) -> Bool {
+  describes(@diff.value, history, @leg.from, @leg.to)
+}
+
+pub spec fn all_follow(pieces: [Piece], history: [ChangeSet]) -> Bool {
+  every piece in pieces { piece.follows(history) }
+}
+
+// An item's price on a register that has committed these steps, as README.md tells it to.
+pub spec fn price_after_steps(start: Cents?, steps: [Piece], item: Item) -> Cents? {
+  last = steps.last() else return start
+  if last.diff.value.get(item) is some(move) { return move.after }
+  if last.leg.from == 0 { none } else { price_after_steps(start, steps[..steps.size - 1], item) }
+}
+
+// Each step either starts where the register is or is a snapshot, and the last one reaches `end`.
+pub spec fn leads(steps: [Piece], start: Int, end: Int) -> Bool {
+  end == (if steps.size == 0 { start } else { steps[steps.size - 1].leg.to })
+    and every i, step in steps {
+      step.leg.from == 0 or step.leg.from == if i == 0 { start } else { steps[i - 1].leg.to }
+    }
+}
+
+// Any route, cheapest or not, gives the same prices as applying all the changes in order.
+pub proof fn every_route_agrees(
+  steps: [Piece],
+  history: [ChangeSet],
+  start: Int,
+  end: Int,
+  item: Item,
+) {
+  require leads(steps, start, end)
+  require all_follow(steps, history)
+  claim price_after_steps(price_at(history, start, item), steps, item)
+    == price_at(history, end, item)
+
+  if steps.size > 0 {
+    before = if steps.size == 1 { start } else { steps[steps.size - 2].leg.to }
+    every_route_agrees(steps[..steps.size - 1], history, start, before, item)
+  }
 }
 
 // ## Merging
@@ -28,22 +86,53 @@ pub fn merge(parts: [Piece]) -> Piece {
   require parts.size > 0
   require every i in 1..parts.size { parts[i - 1].leg.to == parts[i].leg.from }
 
+  claim result.leg.from == parts[0].leg.from and result.leg.to == parts[parts.size - 1].leg.to
+  claim every history: List<ChangeSet> {
+    if all_follow(parts, history) { result.follows(history) }
+  }
+
   var diff = Diff()
-  for part in parts { follow_with(edit diff, part.diff.value) }
+  for done, part in parts {
+    invariant every history: List<ChangeSet> {
+      if all_follow(parts, history) {
+        describes(
+          diff,
+          history,
+          parts[0].leg.from,
+          if done == 0 { parts[0].leg.from } else { parts[done - 1].leg.to },
+        )
+      }
+    }
+
+    follow_with(edit diff, part.diff.value)
+  }
 
   Piece(parts[0].leg.from, parts[parts.size - 1].leg.to, diff, level: parts[0].level + 1)
 }
 
-// A price that ends where it began drops out, so a promotion that has come and gone costs nothing.
 fn follow_with(edit diff: Diff, later: Diff) {
+  claim every item: Item {
+    diff.get(item)
+      == if later.get(item) is some(move) {
+        move.since((old diff).get(item))
+      } else {
+        (old diff).get(item)
+      }
+  }
+
   for item, move in later {
-    before = if diff.get(item) is some(earlier) { earlier.before } else { move.before }
-    if before == move.after {
-      _ = diff.swap_remove(item)
-    } else {
-      diff[item] = Move { before, after: move.after }
+    match move.since(diff.get(item)) {
+      some(net) => diff[item] = net
+      none => _ = diff.swap_remove(item)
     }
   }
+}
+
+// Returns the net effect of an earlier move, if there was one, and then this one. A price that ends
+// where it began drops out, so a promotion that has come and gone costs nothing.
+pub fn Move.since(self, earlier: Move?) -> Move? {
+  before = (earlier else self).before
+  if before == @after { none } else { Move { before, after: @after } }
 }
 
 // ## On the wire
