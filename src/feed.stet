@@ -2,7 +2,8 @@
 // made some of its edits, so each runs on a draft that the store then discards.
 import server/store
 import ./cleanup
-import ./pieces { Diff, Move, Piece }
+import ./history { is_inside_promotion, price_after, price_at }
+import ./pieces { Diff, Move, Piece, records }
 import ./prices { Cents, Change, ChangeSet, Digest, Item, Version }
 import ./refusal { Refusal }
 import ./routes { Leg, Planner }
@@ -27,23 +28,92 @@ pub type Feed {
 
 pub Feed is store.Tables
 
-pub fn Feed.new() -> Feed { Feed {} }
+// ## What always holds
+// A new feed has these properties, and each public method that edits one claims to keep them.
+
+// Each piece is under its own key, and none goes past the present.
+pub spec fn Feed.is_well_formed(self) -> Bool {
+  @previous_snapshot <= @last_snapshot <= @present <= @latest and every key: PieceKey {
+    if @pieces.row(key) is some(piece) { key == key_of(piece.leg) and piece.leg.to <= @present }
+  }
+}
+
+// All that's stored is right, if `history` begins with the sets that have been appended. No piece
+// ends inside a promotion.
+pub spec fn Feed.follows(self, history: [ChangeSet]) -> Bool {
+  @is_well_formed()
+    and not is_inside_promotion(history, @present)
+    and (every item: Item {
+      @tracks(item, price_at(history, @present, item), price_at(history, @latest, item))
+    })
+    and every key: PieceKey {
+      if @pieces.row(key) is some(piece) {
+        piece.follows(history) and not is_inside_promotion(history, piece.leg.to)
+      }
+    }
+}
+
+spec fn Feed.tracks(self, item: Item, at_present: Cents?, at_latest: Cents?) -> Bool {
+  @prices.row(item) == at_latest and records(@unpublished.row(item), at_present, at_latest)
+}
+
+pub fn Feed.new() -> Feed {
+  claim every history: List<ChangeSet> { result.follows(history) }
+
+  Feed {}
+}
 
 // ## Appending
 
 // An exact repeat of the last set does nothing, so head office can safely retry after a lost reply.
 pub fn Feed.append(edit self, set: ChangeSet, item_quota: Int = max_items) {
+  // Sets are accepted only in order, and the next one only fails for lack of room.
+  spec is_next = set.number == old @latest + 1
+  claim if succeeds {
+    @latest == set.number and (is_next or identical(self, old self))
+  }
+
+  claim if is_next and fails { @prices.size() > item_quota }
+
+  // A set is published at once, unless it's linked to the next.
+  claim if is_next and succeeds {
+    @present == if set.is_linked { old @present } else { set.number }
+  }
+
+  claim every history: List<ChangeSet> {
+    if succeeds and (old self).follows(history) and history.get(set.number - 1) == set {
+      @follows(history)
+    }
+  }
+
   digest = set.digest()
   if set.number == @latest and @latest_digest == digest { return }
   if set.number <= @latest { fail Refusal.conflict }
   if set.number - 1 > @latest { fail Refusal.gap }
 
-  for change in set.changes { @apply(change) }
-
+  @apply_all(set.changes)
   if @prices.size() > item_quota { fail Refusal.full }
   @latest = set.number
   @latest_digest = digest
   if not set.is_linked { @publish() }
+}
+
+fn Feed.apply_all(edit self, changes: [Change]) {
+  claim every item: Item, published: Cents?, start: Cents? {
+    if (old self).tracks(item, published, start) {
+      @tracks(item, published, price_after(start, changes, item))
+    }
+  }
+
+  for done, change in changes {
+    invariant every item: Item, published: Cents?, start: Cents? {
+      if (old self).tracks(item, published, start) {
+        @tracks(item, published, price_after(start, changes[..done], item))
+      }
+    }
+
+    @apply(change)
+  }
 }
 
 fn Feed.apply(edit self, change: Change) {
@@ -71,9 +141,19 @@ fn Feed.retain(edit self, take piece: Piece) { @pieces.put(key_of(piece.leg), pi
 // ## Building pieces
 
 // The legs have to be those of adjacent retained pieces.
-pub fn Feed.merge(edit self, run: [Leg]) { @retain(pieces.merge(run.map(leg => @piece(leg)))) }
+pub fn Feed.merge(edit self, run: [Leg]) {
+  claim every history: List<ChangeSet> {
+    if (old self).follows(history) { @follows(history) }
+  }
+
+  @retain(pieces.merge(@pieces_for(run)))
+}
 
 pub fn Feed.take_snapshot(edit self) {
+  claim every history: List<ChangeSet> {
+    if (old self).follows(history) { @follows(history) }
+  }
+
   if @present == @last_snapshot { return }
   @retain(Piece(0, @present, @published_prices()))
   @previous_snapshot = @last_snapshot
@@ -82,18 +162,17 @@ pub fn Feed.take_snapshot(edit self) {
 
 // Returns the price list at `present`, which has no part of a promotion that's still open.
 fn Feed.published_prices(self) -> Diff {
-  var diff = Diff()
-  for (item, cents) in @prices.all().to_list() { diff[item] = Move { before: none, after: cents } }
-
-  for (item, move) in @unpublished.all().to_list() {
-    if move.before is none {
-      _ = diff.swap_remove(item)
-    } else {
-      diff[item] = Move { before: none, after: move.before }
-    }
+  claim every item: Item {
+    records(
+      result.get(item),
+      none,
+      if @unpublished.row(item) is some(move) { move.before } else { @prices.row(item) },
+    )
   }
 
-  diff
+  var list = @prices.all().to_map()
+  pieces.undo(edit list, @unpublished.all().to_map())
+  pieces.from_blank(list)
 }
 
 // ## Routing
@@ -102,18 +181,42 @@ pub fn Feed.retained(self) -> List<Piece> { @pieces.all().values() }
 
 pub fn Feed.legs(self) -> List<Leg> { @retained().map(piece => piece.leg) }
 
-fn Feed.piece(self, leg: Leg) -> Piece {
-  @pieces.get(key_of(leg)) else panic("a leg comes from a retained piece")
+fn Feed.pieces_for(self, legs: [Leg]) -> List<Piece> {
+  claim result.size == legs.size
+  claim every i, piece in result { identical(@pieces.row(key_of(legs[i])), some(piece)) }
+
+  legs.map(leg => @pieces.get(key_of(leg)) else panic("a leg comes from a retained piece"))
 }
 
 // Returns the steps that bring a register at `start` to the present in the fewest bytes.
 pub fn Feed.route_from(self, start: Version) -> List<Piece> {
+  claim fails == (start > @present)
+
+  // The register ends with the prices that all the changes, applied in order, would give.
+  claim every history: List<ChangeSet>, item: Item {
+    if succeeds and @follows(history) {
+      pieces.price_after_steps(price_at(history, start, item), result, item)
+        == price_at(history, @present, item)
+    }
+  } by {
+    pieces.every_route_agrees(result, history, start, @present, item)
+  }
+
+  // No step leaves it with just a part of a promotion.
+  claim every history: List<ChangeSet> {
+    if succeeds and @follows(history) {
+      every step in result {
+        step.follows(history) and not is_inside_promotion(history, step.leg.to)
+      }
+    }
+  }
+
   if start > @present { fail Refusal.ahead }
   if start == @present { return [] }  // Most calls end here, without the cost of a plan.
 
   route = Planner(@legs(), @present).route_from(start)
     else panic("a snapshot always leads to the present")
-  route.map(leg => @piece(leg))
+  @pieces_for(route)
 }
 
 // ## Cleaning up
@@ -126,5 +229,9 @@ pub fn Feed.unneeded(self, positions: [Version]) -> List<Leg> {
 }
 
 pub fn Feed.clean_up(edit self, positions: [Version]) {
+  claim every history: List<ChangeSet> {
+    if (old self).follows(history) { @follows(history) }
+  }
+
   for leg in @unneeded(positions) { @pieces.remove(key_of(leg)) }
 }

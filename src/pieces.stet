@@ -135,6 +135,31 @@ pub fn Move.since(self, earlier: Move?) -> Move? {
   if before == @after { none } else { Move { before, after: @after } }
 }
 
+// ## Snapshots
+
+// Takes a price list back to how it was before `diff`.
+pub fn undo(edit list: Map<Item, Cents>, diff: Diff) {
+  claim every item: Item {
+    list.get(item) == if diff.get(item) is some(move) { move.before } else { (old list).get(item) }
+  }
+
+  for item, move in diff {
+    match move.before {
+      some(cents) => list[item] = cents
+      none => _ = list.swap_remove(item)
+    }
+  }
+}
+
+pub fn from_blank(list: Map<Item, Cents>) -> Diff {
+  claim every item: Item { records(result.get(item), none, list.get(item)) }
+
+  var diff = Diff()
+  for item, cents in list { diff[item] = Move { before: none, after: cents } }
+
+  diff
+}
+
 // ## On the wire
 
 const chunk_size = 16 << 10
