@@ -6,6 +6,10 @@ import ./routes { Leg, Planner }
 // keeps every piece that ends after `recent`, for registers that are further on than they've said
 // so far.
 pub fn needed(planner: Planner, positions: [Version], recent: Version) -> Set<Leg> {
+  claim every leg in planner.legs {
+    if leg.to > recent { result.has(leg) }
+  }
+
   var kept = Set.of(planner.legs.filter(leg => leg.to > recent))
   keep_route(edit kept, planner, 0)
   for position in positions { keep_route(edit kept, planner, position) }

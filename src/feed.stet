@@ -57,7 +57,21 @@ spec fn Feed.tracks(self, item: Item, at_present: Cents?, at_latest: Cents?) -> 
   @prices.row(item) == at_latest and records(@unpublished.row(item), at_present, at_latest)
 }
 
+// The pieces that end after the previous snapshot lead from a blank register to the present.
+pub spec fn Feed.is_connected(self) -> Bool {
+  @is_well_formed() and @goes_on_from(0) and every key: PieceKey {
+    if @pieces.row(key) is not none and key.0 > @previous_snapshot { @goes_on_from(key.0) }
+  }
+}
+
+spec fn Feed.goes_on_from(self, version: Version) -> Bool {
+  version == @present or any key: PieceKey {
+    @pieces.row(key) is not none and key.1 == version and key.0 > @previous_snapshot
+  }
+}
+
 pub fn Feed.new() -> Feed {
+  claim result.is_connected()
   claim every history: List<ChangeSet> { result.follows(history) }
 
   Feed {}
@@ -80,6 +94,7 @@ pub fn Feed.append(edit self, set: ChangeSet, item_quota: Int = max_items) {
     @present == if set.is_linked { old @present } else { set.number }
   }
 
+  claim if succeeds and (old self).is_connected() { @is_connected() }
   claim every history: List<ChangeSet> {
     if succeeds and (old self).follows(history) and history.get(set.number - 1) == set {
       @follows(history)
@@ -142,6 +157,7 @@ fn Feed.retain(edit self, take piece: Piece) { @pieces.put(key_of(piece.leg), pi
 
 // The legs have to be those of adjacent retained pieces.
 pub fn Feed.merge(edit self, run: [Leg]) {
+  claim if (old self).is_connected() { @is_connected() }
   claim every history: List<ChangeSet> {
     if (old self).follows(history) { @follows(history) }
   }
@@ -150,6 +166,7 @@ pub fn Feed.merge(edit self, run: [Leg]) {
 }
 
 pub fn Feed.take_snapshot(edit self) {
+  claim if (old self).is_connected() { @is_connected() }
   claim every history: List<ChangeSet> {
     if (old self).follows(history) { @follows(history) }
   }
@@ -179,7 +196,15 @@ fn Feed.published_prices(self) -> Diff {
 
 pub fn Feed.retained(self) -> List<Piece> { @pieces.all().values() }
 
-pub fn Feed.legs(self) -> List<Leg> { @retained().map(piece => piece.leg) }
+pub fn Feed.legs(self) -> List<Leg> {
+  claim if @is_well_formed() {
+    every leg: Leg { result.has(leg) == @retains(leg) }
+  }
+
+  @retained().map(piece => piece.leg)
+}
+
+pub spec fn Feed.retains(self, leg: Leg) -> Bool { @pieces.row(key_of(leg))?.leg == leg }
 
 fn Feed.pieces_for(self, legs: [Leg]) -> List<Piece> {
   claim result.size == legs.size
@@ -214,21 +239,31 @@ pub fn Feed.route_from(self, start: Version) -> List<Piece> {
   if start > @present { fail Refusal.ahead }
   if start == @present { return [] }  // Most calls end here, without the cost of a plan.
 
-  route = Planner(@legs(), @present).route_from(start)
-    else panic("a snapshot always leads to the present")
-  @pieces_for(route)
+  @pieces_for(@plan(start) else panic("the feed is connected"))
+}
+
+fn Feed.plan(self, start: Version) -> List<Leg>? {
+  // Every register has a route, whether or not it has ever acknowledged anything.
+  claim if @is_connected() and start <= @present { result is not none }
+
+  legs = @legs()
+  prove if @is_connected() { routes.are_connected(legs, @present, @previous_snapshot) }
+  Planner(legs, @present).route_from(start)
 }
 
 // ## Cleaning up
 
 // Returns the pieces that can be deleted, given the versions that registers have acknowledged.
 pub fn Feed.unneeded(self, positions: [Version]) -> List<Leg> {
+  claim every leg in result { leg.to <= @previous_snapshot }
+
   planner = Planner(@legs(), @present)
   needed = cleanup.needed(planner, positions, recent: @previous_snapshot)
   planner.legs.filter(leg => not needed.has(leg))
 }
 
 pub fn Feed.clean_up(edit self, positions: [Version]) {
+  claim if (old self).is_connected() { @is_connected() }
   claim every history: List<ChangeSet> {
     if (old self).follows(history) { @follows(history) }
   }

@@ -25,6 +25,18 @@ pub spec fn is_route(route: [Leg], legs: [Leg], start: Int, end: Int) -> Bool {
 
 pub spec fn cost(route: [Leg]) -> Int { route.sum(leg => leg.bytes) }
 
+// A leg is recent if it ends after `recent`. This says that one of those goes on from `version`.
+pub spec fn goes_on(version: Int, legs: [Leg], present: Int, recent: Int) -> Bool {
+  version == present or any leg in legs { leg.from == version and recent < leg.to <= present }
+}
+
+// The recent legs include a snapshot, and have no dead end.
+pub spec fn are_connected(legs: [Leg], present: Int, recent: Int) -> Bool {
+  goes_on(0, legs, present, recent) and every leg in legs {
+    if leg.to > recent { goes_on(leg.to, legs, present, recent) }
+  }
+}
+
 // ## Finding one
 
 // The first leg of the cheapest unbroken chain from some version, and that whole chain's bytes.
@@ -86,6 +98,16 @@ pub fn Planner.route_from(self, start: Version) -> List<Leg>? {
     }
   }
 
+  claim every recent: Version {
+    if start <= @present and are_connected(@legs, @present, recent) { result is not none }
+  }
+
+  prove every recent: Version {
+    if are_connected(@legs, @present, recent) { chain_cost(@choices, 0, @present) is not none }
+  } by {
+    recent_legs_reach_the_present(self, 0, recent)
+  }
+
   prove every other: List<Leg> {
     if is_route(other, @legs, start, @present) {
       @least_cost(start) is some(least) and least <= cost(other)
@@ -129,4 +151,16 @@ proof fn no_route_is_cheaper(planner: Planner, route: [Leg], start: Version) {
   claim planner.least_cost(start) is some(least) and least <= cost(route)
 
   if route.first() is some(first) { no_route_is_cheaper(planner, route[1..], first.to) }
+}
+
+proof fn recent_legs_reach_the_present(planner: Planner, from: Version, recent: Version) {
+  require are_connected(planner.legs, planner.present, recent)
+  require goes_on(from, planner.legs, planner.present, recent)
+  claim chain_cost(planner.choices, from, planner.present) is not none
+  decreases planner.present - from
+
+  if planner.legs.first_where(leg => leg.from == from and recent < leg.to <= planner.present)
+      is some(next) {
+    recent_legs_reach_the_present(planner, next.to, recent)
+  }
 }

@@ -13,5 +13,8 @@ pub const database = saved_state.Database<State>.new()
 pub State is saved_state.Stored {
   fn rules(before: State, after: State, edit tx: saved_state.Tx) {
     tx.guard_rule("a set's number is never used again", after.feed.latest >= before.feed.latest)
+
+    // No request or chore, including any that's added later, can leave a register without a route.
+    proved require if before.feed.is_connected() { after.feed.is_connected() }
   }
 }
