@@ -208,6 +208,7 @@ pub spec fn Feed.retains(self, leg: Leg) -> Bool { @pieces.row(key_of(leg))?.leg
 
 fn Feed.pieces_for(self, legs: [Leg]) -> List<Piece> {
   claim result.size == legs.size
+  claim if every leg in legs { @retains(leg) } { result.map(piece => piece.leg) == legs }
   claim every i, piece in result { identical(@pieces.row(key_of(legs[i])), some(piece)) }
 
   legs.map(leg => @pieces.get(key_of(leg)) else panic("a leg comes from a retained piece"))
@@ -236,6 +237,17 @@ pub fn Feed.route_from(self, start: Version) -> List<Piece> {
     }
   }
 
+  // It's a route through the retained pieces, and no other takes fewer bytes.
+  claim if succeeds and @is_well_formed() {
+    routes.is_route(result.map(step => step.leg), @legs(), start, @present)
+  }
+
+  claim every other: List<Leg> {
+    if succeeds and @is_well_formed() and routes.is_route(other, @legs(), start, @present) {
+      routes.cost(result.map(step => step.leg)) <= routes.cost(other)
+    }
+  }
+
   if start > @present { fail Refusal.ahead }
   if start == @present { return [] }  // Most calls end here, without the cost of a plan.
 
@@ -256,6 +268,15 @@ fn Feed.plan(self, start: Version) -> List<Leg>? {
 // Returns the pieces that can be deleted, given the versions that registers have acknowledged.
 pub fn Feed.unneeded(self, positions: [Version]) -> List<Leg> {
   claim every leg in result { leg.to <= @previous_snapshot }
+  claim if @is_well_formed() {
+    every leg in result { @retains(leg) }
+  }
+
+  claim every start: Version {
+    if (start == 0 or positions.has(start)) and @plan(start) is some(route) {
+      every leg in route { not result.has(leg) }
+    }
+  }
 
   planner = Planner(@legs(), @present)
   needed = cleanup.needed(planner, positions, recent: @previous_snapshot)
@@ -266,6 +287,15 @@ pub fn Feed.clean_up(edit self, positions: [Version]) {
   claim if (old self).is_connected() { @is_connected() }
   claim every history: List<ChangeSet> {
     if (old self).follows(history) { @follows(history) }
+  }
+
+  // The cheapest route is left whole, for a blank register and for each acknowledged position.
+  claim every start: Version {
+    if (old self).is_well_formed()
+        and (start == 0 or positions.has(start))
+        and (old self).plan(start) is some(route) {
+      every leg in route { @retains(leg) }
+    }
   }
 
   for leg in @unneeded(positions) { @pieces.remove(key_of(leg)) }
