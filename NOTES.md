@@ -1,7 +1,7 @@
 # Notes
 
 ## Open questions
-- **Can a promotion span several change sets?** SPEC.md doesn't say, so it can. A set is never divided, and one that's marked `LINKED` is held back until an unmarked set follows. Sets apply in order, so an unrelated change can't overtake a promotion that's still open.
+- **Can a promotion span several change sets?** SPEC.md doesn't say, so it can. A set is never divided, and those marked `LINKED` are held back until one marked `LAST` follows. Sets apply in order, so an unrelated one is refused until then.
 - **Who may call?** SPEC.md names no sign-in, but a stranger mustn't set prices. Head office has a token, and so does each store, whose registers share it.
 - **How much does an acknowledgement keep?** It keeps the cheapest route from that position, and not everything since. So a register that's in storage for months doesn't stop cleanup.
 

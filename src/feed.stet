@@ -81,17 +81,21 @@ pub fn Feed.new() -> Feed {
 
 // An exact repeat of the last set does nothing, so head office can safely retry after a lost reply.
 pub fn Feed.append(edit self, set: ChangeSet, item_quota: Int = max_items) {
-  // Sets are accepted only in order, and the next one only fails for lack of room.
   spec is_next = set.number == old @latest + 1
+  spec interrupts = set.link is :alone and old @present < old @latest
+
+  // Sets are accepted only in order. The next one fails only if it interrupts a promotion, or for
+  // lack of room.
   claim if succeeds {
     @latest == set.number and (is_next or identical(self, old self))
   }
 
-  claim if is_next and fails { @prices.size() > item_quota }
+  claim if is_next and interrupts { fails }
+  claim if is_next and fails { interrupts or @prices.size() > item_quota }
 
   // A set is published at once, unless it's linked to the next.
   claim if is_next and succeeds {
-    @present == if set.is_linked { old @present } else { set.number }
+    @present == if set.link is :linked { old @present } else { set.number }
   }
 
   claim if succeeds and (old self).is_connected() { @is_connected() }
@@ -105,12 +109,13 @@ pub fn Feed.append(edit self, set: ChangeSet, item_quota: Int = max_items) {
   if set.number == @latest and @latest_digest == digest { return }
   if set.number <= @latest { fail Refusal.conflict }
   if set.number - 1 > @latest { fail Refusal.gap }
+  if set.link is :alone and @present < @latest { fail Refusal.open }
 
   @apply_all(set.changes)
   if @prices.size() > item_quota { fail Refusal.full }
   @latest = set.number
   @latest_digest = digest
-  if not set.is_linked { @publish() }
+  if set.link is not :linked { @publish() }
 }
 
 fn Feed.apply_all(edit self, changes: [Change]) {

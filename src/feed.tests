@@ -2,8 +2,8 @@ fn priced(item: Item, cents: Cents) -> Change { Change { item, price: cents } }
 
 fn removed(item: Item) -> Change { Change { item, price: none } }
 
-fn Feed.add(edit self, changes: List<Change>, is_linked: Bool = false) {
-  @append(ChangeSet { number: @latest + 1, changes, is_linked })
+fn Feed.add(edit self, changes: List<Change>, link: prices.Link = :alone) {
+  @append(ChangeSet { number: @latest + 1, changes, link })
 }
 
 // Returns all that a register at this version would be sent.
@@ -36,7 +36,7 @@ test "the last set can be repeated, but only exactly" {
   feed.append(set)
   expect feed.latest == 1 and feed.text_from(0) == "SNAPSHOT 1 1\nmilk 0\n"
 
-  expect feed.append(ChangeSet { ..set, is_linked: true }) fails :conflict
+  expect feed.append(ChangeSet { ..set, link: :linked }) fails :conflict
   other = each(priced("milk", 1), priced("eggs", 0), removed("milk"))
   expect feed.append(ChangeSet { ..set, changes: [other] }) fails :conflict
 }
@@ -70,12 +70,15 @@ test "each set is a step, which leaves out what it didn't really change" {
 test "linked sets are held back, and then published as one step" {
   var feed = Feed()
   feed.add([priced("chips", 200), priced("dip", 150), priced("tea", 90)])
-  feed.add([priced("chips", 250), priced("tea", 1)], is_linked: true)
-  feed.add([priced("tea", 90)], is_linked: true)
+  feed.add([priced("chips", 250), priced("tea", 1)], link: :linked)
+  feed.add([priced("tea", 90)], link: :linked)
   expect feed.text_from(1) == ""
   expect feed.text_from(2) fails :ahead
 
-  feed.add([priced("dip", 0)])
+  // An ordinary set mustn't publish the half that has arrived.
+  expect feed.add([priced("milk", 1)]) fails :open
+
+  feed.add([priced("dip", 0)], link: :last)
   expect feed.text_from(1) == "CHANGES 1 4 2\nchips 250\ndip 0\n"
 
   // No register was ever given this version, so one that claims it starts over.
@@ -99,7 +102,7 @@ test "a snapshot has no part of a promotion that's still open" {
   var feed = Feed()
   feed.add([priced("chips", 200), priced("tea", 5)])
   feed.add([priced("tea", 6)])
-  feed.add([priced("chips", 250), priced("dip", 0), removed("tea")], is_linked: true)
+  feed.add([priced("chips", 250), priced("dip", 0), removed("tea")], link: :linked)
   feed.take_snapshot()
   expect feed.text_from(0) == "SNAPSHOT 2 2\nchips 200\ntea 6\n"
 }

@@ -14,5 +14,5 @@ pub spec fn price_at(history: [ChangeSet], version: Int, item: Item) -> Cents? {
 }
 
 pub spec fn is_inside_promotion(history: [ChangeSet], version: Int) -> Bool {
-  1 <= version <= history.size and history[version - 1].is_linked
+  1 <= version <= history.size and history[version - 1].link is :linked
 }

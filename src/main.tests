@@ -127,7 +127,8 @@ test "a promotion that's half sent stays hidden through a power failure" {
     power_loss()
     start([])
     expect leeds("SYNC 0\n") == "ROUTE 0 0\n"
-    expect office("STATUS\nAPPEND 2 1\ndip 0\nSTATUS\n") == "OK 1 0\nOK\nOK 2 2\n"
+    expect office("APPEND 2 1\nmilk 1\nSTATUS\n") == "ERR open\nOK 1 0\n"
+    expect office("APPEND 2 1 LAST\ndip 0\nSTATUS\n") == "OK\nOK 2 2\n"
     expect leeds("SYNC 0\n") == "ROUTE 2 29\nSNAPSHOT 2 2\nchips 250\ndip 0\n"
   })
 }

@@ -16,8 +16,9 @@ type World {
 }
 
 fn World.append(edit self, changes: List<Change>, is_linked: Bool) {
+  link: prices.Link = if is_linked { :linked } else if @present < @latest { :last } else { :alone }
   @latest += 1
-  @feed.append(ChangeSet { number: @latest, changes, is_linked })
+  @feed.append(ChangeSet { number: @latest, changes, link })
   for change in changes {
     match change.price {
       some(cents) => @prices[change.item] = cents

@@ -16,18 +16,20 @@ pub type Cents = Int where it >= 0
 // Sets an item's price, or with none takes it off the list.
 pub data Change { item: Item, price: Cents? }
 
-pub data ChangeSet {
-  number: Version,
-  changes: List<Change>,
-  is_linked: Bool = false,  // It holds part of a promotion that the next set continues.
-}
+// How a set is tied to its neighbors, for a promotion that takes several.
+pub type Link =
+  | alone
+  | linked  // The next set continues this one's promotion.
+  | last    // It completes a promotion.
+
+pub data ChangeSet { number: Version, changes: List<Change>, link: Link = :alone }
 
 pub type Digest = [u8; 32]
 
 // This is saved, so it has to stay the same from one release to the next.
 pub fn ChangeSet.digest(self) -> Digest {
   var hash = sha256.Sha256()
-  hash.add("{@number} {@is_linked}")
+  hash.add("{@number} {@link.name}")
   for change in @changes {
     hash.add("\n{change.item}")
     if change.price is some(cents) { hash.add(" {cents}") }

@@ -1,5 +1,5 @@
 // Parses the lines that clients send. README.md describes them.
-import ./prices { Change, Item, Version }
+import ./prices { Change, Item, Link, Version }
 import ./registers
 
 pub const max_line_size = 512
@@ -10,7 +10,7 @@ pub type StoreRequest = sync(Version) | acknowledge(register: registers.Name, ve
 
 pub type OfficeRequest =
   // `count` changes follow, each on a line.
-  | append(number: Version, count: Size, is_linked: Bool)
+  | append(number: Version, count: Size, link: Link)
   | status
   | pieces
   | registers(store: Text)
@@ -21,8 +21,9 @@ pub fn parse_hello(line: [u8]) -> Str? { (try line.utf8()).strip_prefix("HELLO "
 
 pub fn parse_request(line: [u8]) -> Request? {
   match (try line.utf8()).words().list() {
-    ["APPEND", number, count] => parse_append(number, count, is_linked: false)
-    ["APPEND", number, count, "LINKED"] => parse_append(number, count, is_linked: true)
+    ["APPEND", number, count] => parse_append(number, count, :alone)
+    ["APPEND", number, count, "LINKED"] => parse_append(number, count, :linked)
+    ["APPEND", number, count, "LAST"] => parse_append(number, count, :last)
     ["STATUS"] => :office(:status)
     ["PIECES"] => :office(:pieces)
     ["REGISTERS", store] => :office(:registers(store))
@@ -34,8 +35,8 @@ pub fn parse_request(line: [u8]) -> Request? {
   }
 }
 
-fn parse_append(number: Str, count: Str, is_linked: Bool) -> Request? {
-  :office(:append(try parse_version(number), try parse_count(count), is_linked))
+fn parse_append(number: Str, count: Str, link: Link) -> Request? {
+  :office(:append(try parse_version(number), try parse_count(count), link))
 }
 
 pub fn parse_change(line: [u8]) -> Change? {

@@ -2,6 +2,7 @@
 pub type Refusal =
   | conflict  // Another change set has that number.
   | gap       // An earlier change set hasn't arrived.
+  | open      // A promotion is unfinished, and this set isn't part of it.
   | ahead     // The register has a version that this server hasn't published.
   | missing   // There's no such register.
   | full      // It would go over a quota.

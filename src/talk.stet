@@ -91,8 +91,8 @@ fn send_route(edit connection: Connection, start: Version) {
 
 fn answer_office(edit connection: Connection, request: protocol.OfficeRequest) {
   match request {
-    :append(number, count, is_linked) => {
-      set = ChangeSet { number, changes: read_changes(edit connection, count), is_linked }
+    :append(number, count, link) => {
+      set = ChangeSet { number, changes: read_changes(edit connection, count), link }
       database.change(rules.no_caller(), (state, _) => state.feed.append(set))
       connection.send("OK\n")
     }
