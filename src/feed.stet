@@ -8,7 +8,7 @@ import ./prices { Cents, Change, ChangeSet, Digest, Item, Version }
 import ./refusal { Refusal }
 import ./routes { Leg, Planner }
 
-pub const max_items = 250_000
+const max_items = 250_000
 
 // A piece's `to`, and then its `from`.
 type PieceKey = (Version, Version)
@@ -23,7 +23,7 @@ pub type Feed {
   unpublished: store.Table<Item, Move> = store.Table(),  // From `present` to `latest`.
   pieces: store.Table<PieceKey, Piece> = store.Table(),
   pub readonly last_snapshot: Version = 0,
-  previous_snapshot: Version = 0,
+  previous_snapshot: Version = 0,  // Cleanup spares every piece that ends after this.
 }
 
 pub Feed is store.Tables
@@ -263,9 +263,7 @@ fn Feed.plan(self, start: Version) -> List<Leg>? {
   // Every register has a route, whether or not it has ever acknowledged anything.
   claim if @is_connected() and start <= @present { result is not none }
 
-  legs = @legs()
-  prove if @is_connected() { routes.are_connected(legs, @present, @previous_snapshot) }
-  Planner(legs, @present).route_from(start)
+  Planner(@legs(), @present).route_from(start)
 }
 
 // ## Cleaning up
