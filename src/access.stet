@@ -2,6 +2,7 @@
 import net
 import server/auth_throttle
 import server/config
+import ./registers
 
 pub type Caller = office | store(name: Text)
 
@@ -12,6 +13,11 @@ pub fn tokens_from_env() -> Tokens {
   stores = config.tokens_from_env("STORE_TOKENS")
   if office.overlaps(stores) {
     fail config.exit_error(2, "a token is in both OFFICE_TOKENS and STORE_TOKENS")
+  }
+
+  // Head office has to be able to write a store's name as one word of a request.
+  if stores.names().any(name => registers.Name.of(name) is none) {
+    fail config.exit_error(2, "a store's name has to be 1 to 64 ASCII characters, with no spaces")
   }
 
   Tokens { office, stores }
