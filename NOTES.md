@@ -13,3 +13,14 @@
 5. Cleanup never makes the route from my acknowledged position cost more.
 6. A change set that was confirmed is never lost, and none is applied twice, in part or out of order.
 7. Only head office changes prices, and a store speaks only for its own registers.
+
+## Other rules
+- The latest `ACK` wins, even if it's for an older version, since a register can be wiped or restored. `SYNC` acknowledges nothing.
+- A register exists from its first `ACK` until head office forgets it. Its name, like a store's, is 1 to 64 printable ASCII characters without spaces.
+- If changes and a snapshot cost the same, the register gets the changes.
+- A register that calls with a version inside a published promotion starts over from a snapshot.
+- The first published step is sent as a snapshot, since it starts from the empty list.
+- A set may be empty, name an item twice (the last one wins), or remove an item that isn't listed. A price may be 0, but not negative.
+- To abandon an open promotion, head office sends a `LAST` set that restores the old prices. Registers then get an empty step.
+- A version is only a number. After restoring the server from a backup, head office has to send the lost sets again with the same numbers and contents. Registers that already have them get `ERR ahead` until then.
+- Merges, snapshots and cleanup run once a second, so a route may get cheaper just after an append.

@@ -1,2 +1,85 @@
 # Register Price Catch Up
-A TCP price feed that brings each store register up to date. SPEC.md describes it.
+A TCP price feed for store registers. Head office appends numbered change sets, and the server builds merged sets and occasional snapshots from them. A register calls with its last committed version, and is sent the chain of those pieces that reaches the present in the fewest bytes.
+
+## Running it
+    stet build
+    export OFFICE_TOKENS=pricing:example-office-token
+    export STORE_TOKENS=leeds:example-leeds-token,york:example-york-token
+    tmp/main --listen 127.0.0.1:9000
+
+Each setting lists `name:token` pairs. Make real tokens from 16 random bytes. Nothing is encrypted, so use a private network or a TLS tunnel. The data is saved in the folder that `DATA` names, or else in ./data.
+
+In another bash shell, head office sends three sets, and then a register at version 1 catches up:
+
+    call() { exec 3<>/dev/tcp/127.0.0.1/9000; printf '%s\n' "$@" >&3; timeout 1 cat <&3; }
+    call 'HELLO example-office-token' 'APPEND 1 2' 'chips 200' 'milk 199' \
+      'APPEND 2 1 LINKED' 'chips 250' 'APPEND 3 1 LAST' 'dip 0'
+    call 'HELLO example-leeds-token' 'SYNC 1' 'ACK lane-1 3'
+
+Sets 2 and 3 are one promotion, so the register gets them as one step:
+
+    OK
+    ROUTE 3 30
+    CHANGES 1 3 2
+    chips 250
+    dip 0
+    OK
+
+## The protocol
+Requests and replies are lines of words. A connection begins with `HELLO token`, and is closed after a minute's silence. A request gets `OK` unless another reply is given below, and a write gets it only once it's on disk.
+
+A *change* is a line `item cents`, or `item -` to take the item off the list. An item is 1 to 32 printable ASCII characters, without spaces. *Version* n is the price list after sets 1 to n, so version 0 is empty.
+
+### For a register, with its store's token
+| Request | Meaning |
+|-|-|
+| `SYNC version` | Asks for the route from this version, which is 0 for a blank register. The reply is `ROUTE present bytes`, and then exactly that many bytes of steps |
+| `ACK register version` | Says that this register has committed this version |
+
+A step is one of these headings, followed by `count` changes:
+- `CHANGES from to count`: apply them to version `from`. This may be one set, or many that were merged.
+- `SNAPSHOT to count`: replace the whole list with them. This can be older than the register's own version, if that makes the route cheaper.
+
+Commit each step whole, together with its `to`, or commit the whole route at once. If the connection drops, discard the partial step and call again. Send `ACK` after committing.
+
+### For head office
+| Request | Meaning |
+|-|-|
+| `APPEND number count` | Appends the `count` changes that follow as the next set, and publishes it |
+| `APPEND number count LINKED` | Appends part of a promotion, and holds it back |
+| `APPEND number count LAST` | Appends the last part, and publishes all the parts as one step |
+| `STATUS` | Gets `OK latest present`: the last set appended, and the last one published |
+| `PIECES` | Gets `OK n`, and a line `from to bytes` for each retained piece. A snapshot's `from` is 0 |
+| `REGISTERS store` | Gets `OK n`, and a line `register version` for each of the store's registers |
+| `FORGET store register` | Drops a retired register's acknowledgement |
+
+A set is never divided, so a promotion that fits in one needs no mark. If a reply is lost, send the same set again: an exact repeat of the latest set gets `OK`, and changes nothing.
+
+### Errors and limits
+| `ERR` | Meaning | Closes the connection |
+|-|-|-|
+| `conflict`, `gap` | The set's number is already used, or skips one | no |
+| `open` | A promotion is unfinished, and this set is neither `LINKED` nor `LAST` | no |
+| `ahead` | The version is later than the present | no |
+| `missing` | There's no such register | no |
+| `full` | There would be over 250,000 items, or over 1,000 registers in the store | no |
+| `bad` | A line is malformed or over 512 bytes, or a set has over 10,000 changes | yes |
+| `token`, `forbidden` | The token is wrong, or is for the other kind of caller | yes |
+| `busy` | There are too many connections or wrong tokens, so try later | yes |
+| `down` | The write may or may not have been saved, so send it again later | yes |
+
+## What's retained
+Every 8 published steps are merged, then every 8 of those, and so on. A price that ends where it began drops out of a merged set. A snapshot is taken when the sets since the last one take as many bytes as it does, or after 1,000 sets.
+
+Cleanup keeps the cheapest route from each acknowledged position and from a blank register, and every piece that ends after the last snapshot but one. It deletes the rest. A register whose pieces are gone starts over from a snapshot.
+
+## What's proved
+These are proved in src/feed.stet, for any history of sets, assuming that the library's tables work as documented.
+- Every route gives exactly the prices that all the changes, applied in order, would give.
+- No step ends inside a promotion.
+- There's a route from every version up to the present, including a blank register's, after any append, merge, snapshot or cleanup.
+- No other chain of the retained pieces has a smaller total size. That a piece's recorded size is the number of bytes sent is only tested.
+- Cleanup leaves the cheapest route whole for a blank register, and for each position that it's given. That it's given all the acknowledged ones is only tested.
+- Sets are accepted only in order, and none is applied twice.
+
+The rest is only tested: parsing requests and writing replies, sign-in, when pieces are built, that unneeded ones are deleted, and that a confirmed write survives a crash or a power failure whole.
