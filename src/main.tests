@@ -267,6 +267,9 @@ test "registers get the right prices while head office and the chores are at wor
       )
     })
 
+    // Head office may still have been sending during a register's last call.
+    for i in 0..lanes.size { catch_up(edit lanes[i], "lane-{i}", published) }
+
     expect lanes.all(lane => lane.version == 129)
   })
 }
