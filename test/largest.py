@@ -31,10 +31,10 @@ class Office(Client):
         """Sends any number of changes, as linked sets."""
         for at in range(0, len(changes), MAX_SET_SIZE):
             part = changes[at : at + MAX_SET_SIZE]
-            link = " LINKED" if at + MAX_SET_SIZE < len(changes) else ""
+            link = "LINKED" if at + MAX_SET_SIZE < len(changes) else "LAST"
             body = "".join(f"\n{item} {price}" for item, price in part)
             self.latest += 1
-            assert self.ask(f"APPEND {self.latest} {len(part)}{link}{body}") == ["OK"]
+            assert self.ask(f"APPEND {self.latest} {len(part)} {link}{body}") == ["OK"]
 
     def wait_for_pieces(self, condition):
         for _ in range(600):
@@ -103,6 +103,7 @@ try:
     office.publish(list(old_list.items()))
     stocked = office.latest
     assert office.ask(f"APPEND {stocked + 1} 1\none-too-many 1") == ["ERR", "full"]
+    time.sleep(2)  # This lets the server take its first snapshot at this version.
 
     stored, slow = Register(), Register()
     stored.follow(*stored.request_route())
