@@ -1,7 +1,7 @@
 // These tests run the real main on a simulated network, disk and clock.
 import tasks
 import server/scenarios { close, power_loss, start, wait, write_bytes }
-import ./register { PriceList, Register }
+import ./register { PriceList, Register, number }
 
 with scenarios
 
@@ -227,6 +227,42 @@ test "old pieces are kept for a register in storage, until it's back or is forgo
     expect reply == "OK\n"
     wait(2s)
     expect leeds("SYNC 1\n").starts_with("ROUTE 129 1216\nSNAPSHOT 129 101\n")
+  })
+}
+
+// Lists the retained pieces that end at or before this version, each as "from-to".
+fn spans_up_to(version: Int) -> Text {
+  rows = office("PIECES\n").lines()[1..].map(line => line.words().map(word => number(word)))
+  rows.filter(row => row[1] <= version).map(row => "{row[0]}-{row[1]}").join(" ")
+}
+
+test "each register in each store keeps its own cheapest route, and no more is kept" {
+  with_server(() => {
+    stock_shelves()
+    reprice_milk(2, 33)
+    expect leeds("ACK lane-1 1\nACK lane-2 30\nACK lane-3 30\nACK blank 0\n") == "OK\n".repeat(4)
+    expect call(york_token, "ACK lane-1 15\nACK lane-2 24\n") == "OK\nOK\n"
+    power_loss()
+    start([])
+    reprice_milk(34, 65)
+    reprice_milk(66, 129)
+    reprice_milk(130, 193)
+
+    // A position keeps the single sets up to the next merged one, and then the merged ones.
+    expect spans_up_to(129)
+      == "15-16 16-17 17-25 24-25 30-31 31-32 25-33 32-33 33-41 41-49 49-57 1-65 57-65 65-129"
+    expect call(york_token, "SYNC 15\n").starts_with("ROUTE 193 245\nCHANGES 15 16 1\n")
+
+    // Leeds still has a register at 30, and a lane-1 of its own.
+    expect office("FORGET york lane-1\n") == "OK\n"
+    expect leeds("ACK lane-2 193\n") == "OK\n"
+    wait(2s)
+    expect spans_up_to(129) == "24-25 30-31 31-32 25-33 32-33 33-41 41-49 49-57 1-65 57-65 65-129"
+
+    expect leeds("ACK lane-1 193\nACK lane-3 57\n") == "OK\nOK\n"
+    expect call(york_token, "ACK lane-2 49\n") == "OK\n"
+    wait(2s)
+    expect spans_up_to(129) == "49-57 57-65 65-129"
   })
 }
 

@@ -32,4 +32,10 @@ pub fn Registers.forget(edit self, id: RegisterId) {
 }
 
 // Returns each version that some register is at, once.
-pub fn Registers.positions(self) -> List<Version> { Set.of(@acknowledged.all().values()).keys() }
+pub fn Registers.positions(self) -> List<Version> {
+  claim every id: RegisterId {
+    if @acknowledged.row(id) is some(version) { result.has(version) }
+  }
+
+  Set.of(@acknowledged.all().values()).keys()
+}
