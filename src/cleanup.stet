@@ -1,6 +1,6 @@
 // Decides which pieces have to be kept.
 import ./prices { Version }
-import ./routes { Leg, Planner }
+import ./routes { Leg, Planner, cost, is_route }
 
 // Keeps the cheapest route from each acknowledged position, and from a blank register. It also
 // keeps every piece that ends after `recent`, for registers that are further on than they've said
@@ -12,6 +12,9 @@ pub fn needed(planner: Planner, positions: [Version], recent: Version) -> Set<Le
 
   claim keeps_route(result, planner.route_from(0))
   claim every position in positions { keeps_route(result, planner.route_from(position)) }
+  claim every start: Version {
+    if start == 0 or positions.has(start) { has_cheapest_route(result, planner, start) }
+  }
 
   var kept = Set.of(planner.legs.filter(leg => leg.to > recent))
   keep_route(edit kept, planner, 0)
@@ -21,6 +24,10 @@ pub fn needed(planner: Planner, positions: [Version], recent: Version) -> Set<Le
 }
 
 fn keep_route(edit kept: Set<Leg>, planner: Planner, start: Version) {
+  claim has_cheapest_route(kept, planner, start)
+  claim keeps_route(kept, planner.route_from(start))
+  claim every leg in old kept { kept.has(leg) }
+
   if planner.route_from(start) is some(route) { kept.extend(route) }
 }
 
@@ -29,5 +36,18 @@ pub spec fn keeps_route(kept: Set<Leg>, route: List<Leg>?) -> Bool {
     every leg in legs { kept.has(leg) }
   } else {
     true
+  }
+}
+
+// No route from `start` is cheaper than the best one that has only kept legs.
+pub spec fn has_cheapest_route(kept: Set<Leg>, planner: Planner, start: Version) -> Bool {
+  every other: List<Leg> {
+    if is_route(other, planner.legs, start, planner.present) {
+      any route: List<Leg> {
+        is_route(route, planner.legs, start, planner.present)
+          and cost(route) <= cost(other)
+          and every leg in route { kept.has(leg) }
+      }
+    }
   }
 }

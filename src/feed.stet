@@ -70,6 +70,24 @@ spec fn Feed.goes_on_from(self, version: Version) -> Bool {
   }
 }
 
+// Each step is a retained piece, and either starts where the register is or is a snapshot.
+pub spec fn Feed.offers(self, route: [Leg], start: Version, end: Version) -> Bool {
+  routes.reached(start, route, route.size) == end and every i, leg in route {
+    @retains(leg) and (leg.from == 0 or leg.from == routes.reached(start, route, i))
+  }
+}
+
+// A register at `start` can get as far as it could in `earlier`, for no more bytes.
+pub spec fn Feed.costs_no_more_than(self, earlier: Feed, start: Version) -> Bool {
+  every was: List<Leg> {
+    if earlier.offers(was, start, earlier.present) {
+      any now: List<Leg> {
+        @offers(now, start, earlier.present) and routes.cost(now) <= routes.cost(was)
+      }
+    }
+  }
+}
+
 pub fn Feed.new() -> Feed {
   claim result.is_connected()
   claim every history: List<ChangeSet> { result.follows(history) }
@@ -98,6 +116,7 @@ pub fn Feed.append(edit self, set: ChangeSet, item_quota: Int = max_items) {
     @present == if set.link is :linked { old @present } else { set.number }
   }
 
+  claim every start: Version { @costs_no_more_than(old self, start) }
   claim if succeeds and (old self).is_connected() { @is_connected() }
   claim every history: List<ChangeSet> {
     if succeeds and (old self).follows(history) and history.get(set.number - 1) == set {
@@ -156,12 +175,16 @@ fn Feed.publish(edit self) {
   @present = @latest
 }
 
-fn Feed.retain(edit self, take piece: Piece) { @pieces.put(key_of(piece.leg), piece) }
+// A piece is never replaced, since some register's cheapest route may go through it.
+fn Feed.retain(edit self, take piece: Piece) {
+  if not @pieces.has(key_of(piece.leg)) { @pieces.put(key_of(piece.leg), piece) }
+}
 
 // ## Building pieces
 
 // The legs have to be those of adjacent retained pieces.
 pub fn Feed.merge(edit self, run: [Leg]) {
+  claim every start: Version { @costs_no_more_than(old self, start) }
   claim if (old self).is_connected() { @is_connected() }
   claim every history: List<ChangeSet> {
     if (old self).follows(history) { @follows(history) }
@@ -171,6 +194,7 @@ pub fn Feed.merge(edit self, run: [Leg]) {
 }
 
 pub fn Feed.take_snapshot(edit self) {
+  claim every start: Version { @costs_no_more_than(old self, start) }
   claim if (old self).is_connected() { @is_connected() }
   claim every history: List<ChangeSet> {
     if (old self).follows(history) { @follows(history) }
@@ -281,6 +305,18 @@ pub fn Feed.unneeded(self, positions: [Version]) -> List<Leg> {
     }
   }
 
+  claim every start: Version, was: List<Leg> {
+    if @is_well_formed()
+        and (start == 0 or positions.has(start))
+        and @offers(was, start, @present) {
+      any now: List<Leg> {
+        @offers(now, start, @present)
+          and routes.cost(now) <= routes.cost(was)
+          and every leg in now { not result.has(leg) }
+      }
+    }
+  }
+
   planner = Planner(@legs(), @present)
   needed = cleanup.needed(planner, positions, recent: @previous_snapshot)
   planner.legs.filter(leg => not needed.has(leg))
@@ -301,5 +337,25 @@ pub fn Feed.clean_up(edit self, positions: [Version]) {
     }
   }
 
-  for leg in @unneeded(positions) { @pieces.remove(key_of(leg)) }
+  claim every start: Version {
+    if (old self).is_well_formed() and (start == 0 or positions.has(start)) {
+      @costs_no_more_than(old self, start)
+    }
+  }
+
+  spec before = self
+  doomed = @unneeded(positions)
+  for leg in doomed { @pieces.remove(key_of(leg)) }
+
+  prove every leg: Leg {
+    if before.is_well_formed() and before.retains(leg) and not doomed.has(leg) { @retains(leg) }
+  }
+
+  prove every start: Version, route: List<Leg> {
+    if before.is_well_formed()
+        and before.offers(route, start, before.present)
+        and every leg in route { not doomed.has(leg) } {
+      @offers(route, start, before.present)
+    }
+  }
 }

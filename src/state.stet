@@ -2,7 +2,7 @@
 import server/saved_state
 import server/store
 import ./feed { Feed }
-import ./registers { Registers }
+import ./registers { RegisterId, Registers }
 
 pub data State { feed: Feed = Feed(), registers: Registers = Registers() }
 
@@ -16,5 +16,14 @@ pub State is saved_state.Stored {
 
     // No request or chore, including any that's added later, can leave a register without a route.
     proved require if before.feed.is_connected() { after.feed.is_connected() }
+
+    // Nor can it make the route cost more for a blank register, or from an acknowledged position.
+    proved require if before.feed.is_well_formed() {
+      after.feed.costs_no_more_than(before.feed, 0) and every id: RegisterId {
+        if after.registers.acknowledged.row(id) is some(position) {
+          after.feed.costs_no_more_than(before.feed, position)
+        }
+      }
+    }
   }
 }
