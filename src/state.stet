@@ -2,17 +2,32 @@
 import server/saved_state
 import server/store
 import ./feed { Feed }
+import ./prices { ChangeSet }
 import ./registers { RegisterId, Registers }
 
 pub data State { feed: Feed = Feed(), registers: Registers = Registers() }
 
 pub State is store.Tables
 
+// The rules below keep these true, from a new server on.
+pub proof fn a_new_state_is_valid() {
+  claim State {}.feed.is_connected()
+  claim every history: List<ChangeSet> { State {}.feed.follows(history) }
+}
+
 pub const database = saved_state.Database<State>.new()
 
 pub State is saved_state.Stored {
   fn rules(before: State, after: State, edit tx: saved_state.Tx) {
-    tx.guard_rule("a set's number is never used again", after.feed.latest >= before.feed.latest)
+    numbered = tx.keeps_rule(
+      "a set's number is never used again, or skipped",
+      0 <= after.feed.latest - before.feed.latest <= 1,
+    )
+    proved require numbered
+
+    moves_forward = after.feed.present >= before.feed.present
+    tx.guard_rule("the present never moves back", moves_forward)
+    proved require if before.feed.is_well_formed() { moves_forward }
 
     // No request or chore, including any that's added later, can leave a register without a route.
     proved require if before.feed.is_connected() { after.feed.is_connected() }
