@@ -1,5 +1,6 @@
 // The price feed's stored data, and every way in which it changes. A method that fails may have
 // made some of its edits, so each runs on a draft that the store then discards.
+import sha256
 import server/store
 import ./cleanup
 import ./history { is_inside_promotion, price_after, price_at }
@@ -42,6 +43,7 @@ pub spec fn Feed.is_well_formed(self) -> Bool {
 // ends inside a promotion.
 pub spec fn Feed.follows(self, history: [ChangeSet]) -> Bool {
   @is_well_formed()
+    and @remembers(history.get(@latest - 1))
     and not is_inside_promotion(history, @present)
     and (every item: Item {
       @tracks(item, price_at(history, @present, item), price_at(history, @latest, item))
@@ -51,6 +53,12 @@ pub spec fn Feed.follows(self, history: [ChangeSet]) -> Bool {
         piece.follows(history) and not is_inside_promotion(history, piece.leg.to)
       }
     }
+}
+
+// True if this is the latest set, as far as its digest can tell.
+pub spec fn Feed.remembers(self, set: ChangeSet?) -> Bool {
+  latest = set else return @latest == 0 and @latest_digest is none
+  latest.number == @latest and @latest_digest == sha256.sha256_of(latest.spelling())
 }
 
 spec fn Feed.tracks(self, item: Item, at_present: Cents?, at_latest: Cents?) -> Bool {
@@ -110,6 +118,19 @@ pub fn Feed.append(edit self, set: ChangeSet, item_quota: Int = max_items) {
 
   claim if is_next and interrupts { fails }
   claim if is_next and fails { interrupts or @prices.size() > item_quota }
+
+  // Head office is never told that a set was saved when a different one was.
+  claim if succeeds { @remembers(set) }
+  claim every history: List<ChangeSet> {
+    if succeeds and not is_next and (old self).follows(history) {
+      history.get(set.number - 1) is some(saved)
+        and (saved == set or prices.is_sha256_collision(saved.spelling(), set.spelling()))
+    }
+  } by {
+    prices.sets_are_spelled_differently(history.get(set.number - 1) else set, set)
+  }
+
+  claim if (old self).remembers(set) { succeeds and identical(self, old self) }
 
   // A set is published at once, unless it's linked to the next.
   claim if is_next and succeeds {

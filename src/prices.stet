@@ -28,12 +28,79 @@ pub type Digest = [u8; 32]
 
 // This is saved, so it has to stay the same from one release to the next.
 pub fn ChangeSet.digest(self) -> Digest {
-  var hash = sha256.Sha256()
-  hash.add("{@number} {@link.name}")
-  for change in @changes {
-    hash.add("\n{change.item}")
-    if change.price is some(cents) { hash.add(" {cents}") }
+  claim result == sha256.sha256_of(@spelling())
+
+  var text = "{@number} {@link.name}"
+  for done, change in @changes {
+    invariant text.bytes == @title() + lines_of(@changes[..done])
+
+    text.add("\n{change.item}")
+    if change.price is some(cents) { text.add(" {cents}") }
   }
 
-  hash.digest()
+  sha256.sha256(text)
+}
+
+// ## Telling sets apart
+
+// The text that a set's digest is taken of.
+pub spec fn ChangeSet.spelling(self) -> [u8] { @title() + lines_of(@changes) }
+
+spec fn ChangeSet.title(self) -> [u8] { signed_decimal(@number) + [' '] + @link.name.bytes }
+
+spec fn lines_of(changes: [Change]) -> [u8] {
+  last = changes.last() else return []
+  lines_of(changes[..changes.size - 1]) + ['\n'] + line_of(last)
+}
+
+spec fn line_of(change: Change) -> [u8] {
+  cents = change.price else return change.item.bytes
+  change.item.bytes + [' '] + signed_decimal(cents)
+}
+
+// Nobody has ever found two such texts.
+pub spec fn is_sha256_collision(a: [u8], b: [u8]) -> Bool {
+  a != b and sha256.sha256_of(a) == sha256.sha256_of(b)
+}
+
+// So nothing about a set is left out of its digest.
+pub proof fn sets_are_spelled_differently(a: ChangeSet, b: ChangeSet) {
+  claim if a.spelling() == b.spelling() { a == b }
+
+  splits_into_lines(a, a.changes)
+  splits_into_lines(b, b.changes)
+  titles_differ(a, b)
+  prove every i in 0..min(a.changes.size, b.changes.size) {
+    if line_of(a.changes[i]) == line_of(b.changes[i]) { a.changes[i] == b.changes[i] }
+  } by {
+    lines_differ(a.changes[i], b.changes[i])
+  }
+}
+
+proof fn splits_into_lines(set: ChangeSet, changes: [Change]) {
+  spec lines = (set.title() + lines_of(changes)).parts('\n')
+  claim lines.size == 1 + changes.size and lines[0] == set.title()
+  claim every i, change in changes { lines[i + 1] == line_of(change) }
+
+  if changes.last() is some(last) {
+    earlier = changes[..changes.size - 1]
+    splits_into_lines(set, earlier)
+    parts_join(set.title() + lines_of(earlier), '\n', line_of(last))
+  } else {
+    parts_one(set.title(), '\n')
+  }
+}
+
+proof fn titles_differ(a: ChangeSet, b: ChangeSet) {
+  claim if a.title() == b.title() { a.number == b.number and a.link == b.link }
+
+  parts_join(signed_decimal(a.number), ' ', a.link.name.bytes)
+  parts_join(signed_decimal(b.number), ' ', b.link.name.bytes)
+}
+
+proof fn lines_differ(a: Change, b: Change) {
+  claim if line_of(a) == line_of(b) { a == b }
+
+  parts_join(a.item.bytes, ' ', signed_decimal(a.price else 0))
+  parts_join(b.item.bytes, ' ', signed_decimal(b.price else 0))
 }
