@@ -65,6 +65,23 @@ spec fn Feed.tracks(self, item: Item, at_present: Cents?, at_latest: Cents?) -> 
   @prices.row(item) == at_latest and records(@unpublished.row(item), at_present, at_latest)
 }
 
+// It follows the same sets that `earlier` did, and perhaps one more, whose digest it has saved.
+pub spec fn Feed.stays_true(self, earlier: Feed) -> Bool {
+  if @latest == earlier.latest {
+    every history: List<ChangeSet> {
+      if earlier.follows(history) { @follows(history) }
+    }
+  } else {
+    any set: ChangeSet { @adds(set, earlier) }
+  }
+}
+
+pub spec fn Feed.adds(self, set: ChangeSet, earlier: Feed) -> Bool {
+  @remembers(set) and every history: List<ChangeSet> {
+    if earlier.follows(history) and history.get(earlier.latest) == set { @follows(history) }
+  }
+}
+
 // The pieces that end after the previous snapshot lead from a blank register to the present.
 pub spec fn Feed.is_connected(self) -> Bool {
   @is_well_formed() and @goes_on_from(0) and every key: PieceKey {
@@ -144,6 +161,8 @@ pub fn Feed.append(edit self, set: ChangeSet, item_quota: Int = max_items) {
       @follows(history)
     }
   }
+
+  claim if succeeds and is_next { @adds(set, old self) }
 
   digest = set.digest()
   if set.number == @latest and @latest_digest == digest { return }

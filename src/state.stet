@@ -29,10 +29,14 @@ pub State is saved_state.Stored {
     tx.guard_rule("the present never moves back", moves_forward)
     proved require if before.feed.is_well_formed() { moves_forward }
 
-    // No request or chore, including any that's added later, can leave a register without a route.
+    // No request or chore, including any that's added later, can save a price that the sets don't
+    // give, or a piece that ends inside a promotion.
+    proved require after.feed.stays_true(before.feed)
+
+    // Nor can it leave a register without a route.
     proved require if before.feed.is_connected() { after.feed.is_connected() }
 
-    // Nor can it make the route cost more for a blank register, or from an acknowledged position.
+    // Or make the route cost more for a blank register, or from an acknowledged position.
     proved require if before.feed.is_well_formed() {
       after.feed.costs_no_more_than(before.feed, 0) and every id: RegisterId {
         if after.registers.acknowledged.row(id) is some(position) {
