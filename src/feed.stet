@@ -8,6 +8,7 @@ import ./pieces { Diff, Move, Piece, records }
 import ./prices { Cents, Change, ChangeSet, Digest, Item, Version }
 import ./refusal { Refusal }
 import ./routes { Leg, Planner }
+import ./wire
 
 const max_items = 250_000
 
@@ -32,10 +33,12 @@ pub Feed is store.Tables
 // ## What always holds
 // A new feed has these properties, and each public method that edits one claims to keep them.
 
-// Each piece is under its own key, and none goes past the present.
+// Each piece is under its own key and has its true size, and none goes past the present.
 pub spec fn Feed.is_well_formed(self) -> Bool {
   @previous_snapshot <= @last_snapshot <= @present <= @latest and every key: PieceKey {
-    if @pieces.row(key) is some(piece) { key == key_of(piece.leg) and piece.leg.to <= @present }
+    if @pieces.row(key) is some(piece) {
+      key == key_of(piece.leg) and piece.leg.to <= @present and wire.is_measured(piece)
+    }
   }
 }
 

@@ -8,9 +8,7 @@ fn Feed.add(edit self, changes: List<Change>, link: prices.Link = :alone) {
 
 // Returns all that a register at this version would be sent.
 fn Feed.text_from(self, start: Version) -> Text {
-  var text = ""
-  for piece in @route_from(start) { piece.write(chunk => text.add(chunk)) }
-  text
+  @route_from(start).flat_map(piece => wire.Chunks(piece).list()).join("")
 }
 
 // ## Appending

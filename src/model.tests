@@ -4,6 +4,7 @@ import ./feed { Feed }
 import ./prices { Change, ChangeSet }
 import ./register { PriceList, Register }
 import ./schedule
+import ./wire
 
 type World {
   feed: Feed = Feed(),
@@ -33,9 +34,7 @@ fn World.append(edit self, changes: List<Change>, is_linked: Bool) {
 }
 
 fn World.text_from(self, start: Int) -> Text {
-  var text = ""
-  for piece in @feed.route_from(start) { piece.write(chunk => text.add(chunk)) }
-  text
+  @feed.route_from(start).flat_map(piece => wire.Chunks(piece).list()).join("")
 }
 
 // Tries every piece from every version that's been reached, until nothing gets cheaper.

@@ -2,6 +2,7 @@
 import ./history { price_at }
 import ./prices { Cents, ChangeSet, Item, Version }
 import ./routes { Leg }
+import ./wire
 
 // An item's price at each end of a piece, or none where it isn't on the list.
 pub data Move { before: Cents?, after: Cents? }
@@ -17,11 +18,9 @@ pub data Piece {
 
 pub fn Piece.new(from: Version, to: Version, take diff: Diff, level: Size = 0) -> Piece {
   claim result.leg.from == from and result.leg.to == to and identical(result.diff.value, old diff)
+  claim wire.is_measured(result)
 
-  var bytes = heading(from, to, diff.size).size
-  for item, move in diff { bytes += price_line(item, move.after).size }
-
-  Piece { leg: Leg { from, to, bytes }, level, diff: Frozen.of(diff) }
+  Piece { leg: Leg { from, to, bytes: wire.measure(from, to, diff) }, level, diff: Frozen.of(diff) }
 }
 
 // ## What a piece means
@@ -87,6 +86,7 @@ pub fn merge(parts: [Piece]) -> Piece {
   require every i in 1..parts.size { parts[i - 1].leg.to == parts[i].leg.from }
 
   claim result.leg.from == parts[0].leg.from and result.leg.to == parts[parts.size - 1].leg.to
+  claim wire.is_measured(result)
   claim every history: List<ChangeSet> {
     if all_follow(parts, history) { result.follows(history) }
   }
@@ -158,31 +158,4 @@ pub fn from_blank(list: Map<Item, Cents>) -> Diff {
   for item, cents in list { diff[item] = Move { before: none, after: cents } }
 
   diff
-}
-
-// ## On the wire
-
-const chunk_size = 16 << 10
-
-fn heading(from: Version, to: Version, count: Size) -> Text {
-  if from == 0 { "SNAPSHOT {to} {count}\n" } else { "CHANGES {from} {to} {count}\n" }
-}
-
-fn price_line(item: Str, price: Cents?) -> Text {
-  if price is some(cents) { "{item} {cents}\n" } else { "{item} -\n" }
-}
-
-// Writes the piece a chunk at a time, so that a slow register never holds a whole snapshot's text.
-pub fn Piece.write<E>(self, send: fn(Str) fails E) {
-  var chunk = heading(@leg.from, @leg.to, @diff.size)
-  for item, move in @diff.value {
-    if chunk.size >= chunk_size {
-      send(chunk)
-      chunk.clear()
-    }
-
-    chunk.add(price_line(item, move.after))
-  }
-
-  send(chunk)
 }

@@ -9,6 +9,7 @@ import ./prices { Change, ChangeSet, Version }
 import ./protocol { max_line_size }
 import ./refusal { Refusal }
 import ./state { database }
+import ./wire
 
 pub const options: listener.Options = listener.Options {
   files_per_connection: 0,
@@ -86,7 +87,9 @@ fn send_route(edit connection: Connection, start: Version) {
   route = database.state().feed.route_from(start)
   end = route.last()?.leg.to else start
   connection.send("ROUTE {end} {route.sum(piece => piece.leg.bytes)}\n")
-  for piece in route { piece.write(chunk => connection.send(chunk)) }
+  for piece in route {
+    for chunk in wire.Chunks(piece) { connection.send(chunk) }
+  }
 }
 
 fn answer_office(edit connection: Connection, request: protocol.OfficeRequest) {

@@ -1,8 +1,6 @@
-fn Piece.chunks(self) -> List<Text> {
-  var chunks = List<Text>()
-  @write(chunk => chunks.push(chunk))
-  chunks
-}
+import ./pieces { Move }
+
+fn Piece.chunks(self) -> List<Text> { Chunks(self).list() }
 
 test "a piece is written as a heading, and a line for each item" {
   added = Move { before: none, after: 199 }
