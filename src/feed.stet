@@ -6,6 +6,7 @@ import ./cleanup
 import ./history { is_inside_promotion, price_after, price_at }
 import ./pieces { Diff, Move, Piece, records }
 import ./prices { Cents, Change, ChangeSet, Digest, Item, Version }
+import ./reading { Held }
 import ./refusal { Refusal }
 import ./routes { Leg, Planner }
 import ./wire
@@ -298,6 +299,18 @@ pub fn Feed.route_from(self, start: Version) -> List<Piece> {
     }
   } by {
     pieces.every_route_agrees(result, history, start, @present, item)
+  }
+
+  // That's so of the text too, when it's read as README.md says.
+  claim every history: List<ChangeSet>, item: Item {
+    if succeeds and @follows(history) {
+      held = Held { version: start, price: price_at(history, start, item) }
+      reading.after_text(held, wire.text_of_steps(result), item.bytes)
+        == Held { version: @present, price: price_at(history, @present, item) }
+    }
+  } by {
+    pieces.every_route_agrees(result, history, start, @present, item)
+    reading.steps_read_back(result, start, @present, price_at(history, start, item), item, [])
   }
 
   // No step leaves it with just a part of a promotion.

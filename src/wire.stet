@@ -6,24 +6,31 @@ const chunk_size = 16 << 10
 
 // ## What the text is
 
-pub spec fn text_of(piece: Piece) -> [u8] {
-  diff = piece.diff.value
-  heading_of(piece.leg.from, piece.leg.to, diff.size) + lines_of(diff, diff.size)
+pub spec fn text_of_steps(steps: [Piece]) -> [u8] {
+  last = steps.last() else return []
+  text_of_steps(steps[..steps.size - 1]) + text_of(last)
 }
 
-spec fn heading_of(from: Int, to: Int, count: Int) -> [u8] {
+pub spec fn text_of(piece: Piece) -> [u8] {
+  diff = piece.diff.value
+  heading_of(piece.leg.from, piece.leg.to, diff.size) + ['\n'] + lines_of(diff, diff.size)
+}
+
+pub spec fn heading_of(from: Int, to: Int, count: Int) -> [u8] {
   kind = if from == 0 { "SNAPSHOT".bytes } else { "CHANGES".bytes + [' '] + signed_decimal(from) }
-  kind + [' '] + signed_decimal(to) + [' '] + signed_decimal(count) + ['\n']
+  kind + [' '] + signed_decimal(to) + [' '] + signed_decimal(count)
 }
 
 // The lines for the first `count` entries.
-spec fn lines_of(diff: Diff, count: Int) -> [u8] {
+pub spec fn lines_of(diff: Diff, count: Int) -> [u8] {
   if count < 1 or count > diff.size { return [] }
-  lines_of(diff, count - 1) + line_of(diff.key_at(count - 1), diff.value_at(count - 1).after)
+  lines_of(diff, count - 1)
+    + line_of(diff.key_at(count - 1), diff.value_at(count - 1).after)
+    + ['\n']
 }
 
-spec fn line_of(item: [u8], price: Cents?) -> [u8] {
-  item + [' '] + (if price is some(cents) { signed_decimal(cents) } else { ['-'] }) + ['\n']
+pub spec fn line_of(item: [u8], price: Cents?) -> [u8] {
+  item + [' '] + (if price is some(cents) { signed_decimal(cents) } else { ['-'] })
 }
 
 // The size that routes are chosen by is the size of the text.
@@ -35,23 +42,23 @@ pub spec fn is_measured(piece: Piece) -> Bool {
 // ## Writing it
 
 fn heading(from: Version, to: Version, count: Size) -> Text {
-  claim result.bytes == heading_of(from, to, count)
+  claim result.bytes == heading_of(from, to, count) + ['\n']
 
   if from == 0 { "SNAPSHOT {to} {count}\n" } else { "CHANGES {from} {to} {count}\n" }
 }
 
 fn price_line(item: Str, price: Cents?) -> Text {
-  claim result.bytes == line_of(item, price)
+  claim result.bytes == line_of(item, price) + ['\n']
 
   if price is some(cents) { "{item} {cents}\n" } else { "{item} -\n" }
 }
 
 pub fn measure(from: Version, to: Version, diff: Diff) -> Size {
-  claim result == heading_of(from, to, diff.size).size + lines_of(diff, diff.size).size
+  claim result == heading_of(from, to, diff.size).size + 1 + lines_of(diff, diff.size).size
 
   var bytes = heading(from, to, diff.size).size
   for i in 0..diff.size {
-    invariant bytes == heading_of(from, to, diff.size).size + lines_of(diff, i).size
+    invariant bytes == heading_of(from, to, diff.size).size + 1 + lines_of(diff, i).size
 
     bytes += price_line(diff.key_at(i), diff.value_at(i).after).size
   }
@@ -67,7 +74,7 @@ pub type Chunks { pub readonly piece: read Piece, has_begun: Bool = false, lines
 pub spec fn Chunks.given(self) -> [u8] {
   if not @has_begun { return [] }
   diff = @piece.diff.value
-  heading_of(@piece.leg.from, @piece.leg.to, diff.size) + lines_of(diff, @lines_done)
+  heading_of(@piece.leg.from, @piece.leg.to, diff.size) + ['\n'] + lines_of(diff, @lines_done)
 }
 
 pub fn Chunks.new(piece: Piece) -> Chunks {

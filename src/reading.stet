@@ -1,0 +1,170 @@
+// How README.md tells a register to read a route, and the proof that it then has the prices that
+// the pieces hold. Only claims use this, and the reader shares nothing with the writer.
+import ./pieces { Diff, Piece }
+import ./prices { Cents, Item, Version }
+import ./wire
+
+// ## The reader
+
+// A register's version, and its price for the one item in question.
+pub spec data Held { version: Int, price: Int? }
+
+// What a register holds after reading these steps, or none if it can't follow them.
+pub spec fn after_text(held: Held, text: [u8], item: [u8]) -> Held? {
+  after_steps(held, text.parts('\n'), item)
+}
+
+spec fn after_steps(held: Held, lines: [[u8]], item: [u8]) -> Held? {
+  decreases lines.size
+
+  first = lines.first() else return none
+  if lines.size == 1 and first.size == 0 { return held }  // Nothing follows the last line feed.
+
+  step = read_heading(first) else return none
+  if step.count < 0 or step.count >= lines.size { return none }
+  if step.from is some(from) and from != held.version { return none }
+
+  start = Held { version: step.to, price: if step.from is none { none } else { held.price } }
+  next = after_changes(start, lines[1..1 + step.count], item) else return none
+  after_steps(next, lines[1 + step.count..], item)
+}
+
+// A snapshot has no `from`.
+spec data Heading { from: Int?, to: Int, count: Int }
+
+spec fn read_heading(line: [u8]) -> Heading? {
+  words = line.parts(' ')
+  if words.size < 3 { return none }
+  to = parsed_int(words[words.size - 2]) else return none
+  count = parsed_int(words[words.size - 1]) else return none
+  if words.size == 3 and words[0] == "SNAPSHOT".bytes { return Heading { from: none, to, count } }
+  if words.size != 4 or words[0] != "CHANGES".bytes { return none }
+  from = parsed_int(words[1]) else return none
+  Heading { from, to, count }
+}
+
+spec fn after_changes(held: Held, lines: [[u8]], item: [u8]) -> Held? {
+  last = lines.last() else return held
+  before = after_changes(held, lines[..lines.size - 1], item) else return none
+  change = read_change(last) else return none
+  if change.item == item { Held { version: before.version, price: change.price } } else { before }
+}
+
+spec data ChangeLine { item: List<u8>, price: Int? }
+
+spec fn read_change(line: [u8]) -> ChangeLine? {
+  words = line.parts(' ')
+  if words.size != 2 { return none }
+  if words[1] == ['-'] { return ChangeLine { item: words[0], price: none } }
+  cents = parsed_int(words[1]) else return none
+  ChangeLine { item: words[0], price: cents }
+}
+
+// ## It reads what was written
+
+pub proof fn steps_read_back(
+  steps: [Piece],
+  start: Int,
+  end: Int,
+  price: Cents?,
+  item: Item,
+  rest: [u8],
+) {
+  require pieces.leads(steps, start, end)
+  claim after_text(Held { version: start, price }, wire.text_of_steps(steps) + rest, item.bytes)
+    == after_text(
+      Held { version: end, price: pieces.price_after_steps(price, steps, item) },
+      rest,
+      item.bytes,
+    )
+
+  if steps.last() is some(last) {
+    earlier = steps[..steps.size - 1]
+    reached = earlier.last()?.leg.to else start
+    steps_read_back(earlier, start, reached, price, item, wire.text_of(last) + rest)
+    step_reads_back(last, reached, pieces.price_after_steps(price, earlier, item), item, rest)
+  }
+}
+
+proof fn step_reads_back(step: Piece, version: Int, price: Cents?, item: Item, rest: [u8]) {
+  require step.leg.from == 0 or step.leg.from == version
+  claim after_text(Held { version, price }, wire.text_of(step) + rest, item.bytes) == after_text(
+    Held { version: step.leg.to, price: pieces.price_after_steps(price, [step], item) },
+    rest,
+    item.bytes,
+  )
+
+  diff = step.diff.value
+  heading = wire.heading_of(step.leg.from, step.leg.to, diff.size)
+  heading_reads_back(step.leg.from, step.leg.to, diff.size)
+  parts_join(heading, '\n', wire.lines_of(diff, diff.size) + rest)
+  splits_into_lines(diff, diff.size, rest)
+  changes_read_back(
+    Held { version: step.leg.to, price: if step.leg.from == 0 { none } else { price } },
+    diff,
+    diff.size,
+    item,
+  )
+  lines = (wire.text_of(step) + rest).parts('\n')
+  prove lines == [heading] + line_list(diff, diff.size) + rest.parts('\n')
+  prove lines[1..1 + diff.size] == line_list(diff, diff.size)
+  prove lines[1 + diff.size..] == rest.parts('\n')
+}
+
+proof fn heading_reads_back(from: Version, to: Version, count: Size) {
+  spec heading = wire.heading_of(from, to, count)
+  claim not heading.has('\n')
+  claim read_heading(heading) == Heading { from: if from == 0 { none } else { from }, to, count }
+
+  kind = if from == 0 { "SNAPSHOT".bytes } else { "CHANGES".bytes + [' '] + signed_decimal(from) }
+  parts_join("CHANGES".bytes, ' ', signed_decimal(from))
+  parts_join(kind, ' ', signed_decimal(to))
+  parts_join(kind + [' '] + signed_decimal(to), ' ', signed_decimal(count))
+  int_reads_back(from, 0)
+  int_reads_back(to, 0)
+  int_reads_back(count, 0)
+}
+
+spec fn line_list(diff: Diff, count: Int) -> [[u8]] {
+  claim if 0 <= count <= diff.size { result.size == count }
+
+  if count < 1 or count > diff.size { return [] }
+  line_list(diff, count - 1)
+    + [wire.line_of(diff.key_at(count - 1), diff.value_at(count - 1).after)]
+}
+
+proof fn splits_into_lines(diff: Diff, count: Int, rest: [u8]) {
+  require 0 <= count <= diff.size
+  claim (wire.lines_of(diff, count) + rest).parts('\n') == line_list(diff, count) + rest.parts('\n')
+
+  if count > 0 {
+    item = diff.key_at(count - 1)
+    price = diff.value_at(count - 1).after
+    change_reads_back(item, price)
+    parts_join(wire.line_of(item, price), '\n', rest)
+    splits_into_lines(diff, count - 1, wire.line_of(item, price) + ['\n'] + rest)
+  }
+}
+
+proof fn changes_read_back(held: Held, diff: Diff, count: Int, item: Item) {
+  require 0 <= count <= diff.size
+  claim after_changes(held, line_list(diff, count), item.bytes)
+    == if diff.get(item) is some(move) and any i in 0..count { diff.key_at(i) == item } {
+      Held { version: held.version, price: move.after }
+    } else {
+      held
+    }
+
+  if count > 0 {
+    change_reads_back(diff.key_at(count - 1), diff.value_at(count - 1).after)
+    changes_read_back(held, diff, count - 1, item)
+  }
+}
+
+proof fn change_reads_back(item: Item, price: Cents?) {
+  claim not wire.line_of(item, price).has('\n')
+  claim read_change(wire.line_of(item, price)) == ChangeLine { item: item.bytes, price }
+
+  parts_join(item.bytes, ' ', if price is some(cents) { signed_decimal(cents) } else { ['-'] })
+  int_reads_back(price else 0, 0)
+}
