@@ -279,6 +279,10 @@ pub fn Feed.legs(self) -> List<Leg> {
 
 pub spec fn Feed.retains(self, leg: Leg) -> Bool { @pieces.row(key_of(leg))?.leg == leg }
 
+pub spec fn Feed.has_all(self, steps: [Piece]) -> Bool {
+  every step in steps { identical(@pieces.row(key_of(step.leg)), some(step)) }
+}
+
 fn Feed.pieces_for(self, legs: [Leg]) -> List<Piece> {
   claim result.size == legs.size
   claim if every leg in legs { @retains(leg) } { result.map(piece => piece.leg) == legs }
@@ -331,6 +335,18 @@ pub fn Feed.route_from(self, start: Version) -> List<Piece> {
     if succeeds and @is_well_formed() and routes.is_route(other, @legs(), start, @present) {
       routes.cost(result.map(step => step.leg)) <= routes.cost(other)
     }
+  }
+
+  // Those bytes are the ones in its text.
+  claim if succeeds and @is_well_formed() { wire.are_measured(result) }
+  claim every other: List<Piece> {
+    if succeeds and @is_well_formed() and @has_all(other) and pieces.leads(other, start, @present) {
+      wire.text_of_steps(result).size <= wire.text_of_steps(other).size
+    }
+  } by {
+    prove routes.is_route(other.map(step => step.leg), @legs(), start, @present)
+    wire.cost_is_size(result)
+    wire.cost_is_size(other)
   }
 
   if start > @present { fail Refusal.ahead }

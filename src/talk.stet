@@ -5,6 +5,7 @@ import net
 import server/listener { Connection }
 import server/rules
 import ./access
+import ./pieces { Piece }
 import ./prices { Change, ChangeSet, Version }
 import ./protocol { max_line_size }
 import ./refusal { Refusal }
@@ -71,7 +72,10 @@ fn answer(edit connection: Connection, caller: access.Caller, request: protocol.
 
 fn answer_store(edit connection: Connection, store: Str, request: protocol.StoreRequest) {
   match request {
-    :sync(version) => send_route(edit connection, version)
+    :sync(version) => {
+      route = database.state().feed.route_from(version)
+      _ = send_route(edit connection, version, route)
+    }
     :acknowledge(register, version) => {
       database.change(rules.no_caller(), (state, _) => {
         state.registers.acknowledge((store, register), version, state.feed.present)
@@ -83,13 +87,51 @@ fn answer_store(edit connection: Connection, store: Str, request: protocol.Store
 }
 
 // The route holds its pieces, so it stays whole whatever happens to the feed while it's being sent.
-fn send_route(edit connection: Connection, start: Version) {
-  route = database.state().feed.route_from(start)
-  end = route.last()?.leg.to else start
-  connection.send("ROUTE {end} {route.sum(piece => piece.leg.bytes)}\n")
-  for piece in route {
-    for chunk in wire.Chunks(piece) { connection.send(chunk) }
+// Returns all that it sent.
+fn send_route(edit connection: Connection, start: Version, route: [Piece]) -> Transcript {
+  spec steps = wire.text_of_steps(route)
+  claim if succeeds and wire.are_measured(route) {
+    result == wire.announcement_of(route.last()?.leg.to else start, steps.size) + steps
+  } by {
+    wire.cost_is_size(route)
   }
+
+  claim never uses network.io except [send_and_record]
+
+  var sent: Transcript = proof_only([])
+  end = route.last()?.leg.to else start
+  send_and_record(edit connection, "ROUTE {end} {route.sum(piece => piece.leg.bytes)}\n", edit sent)
+  spec announcement = sent
+  for done, piece in route {
+    invariant sent == announcement + wire.text_of_steps(route[..done])
+
+    send_piece(edit connection, piece, edit sent)
+  }
+
+  sent
+}
+
+fn send_piece(edit connection: Connection, piece: Piece, edit sent: Transcript) {
+  claim if succeeds { sent == old sent + wire.text_of(piece) }
+
+  var chunks = wire.Chunks(piece)
+  while chunks.next() is some(chunk) {
+    invariant identical(chunks.piece, piece) and sent == old sent + chunks.given()
+
+    send_and_record(edit connection, chunk, edit sent)
+  }
+}
+
+// The bytes that have been sent. Only claims can read it, and it's never built.
+type Transcript = ProofOnly<List<u8>>
+
+fn send_and_record(edit connection: Connection, text: [u8], edit sent: Transcript) {
+  claim before Connection.send(_, bytes) { bytes == text }
+  claim Connection.send.calls.size == 1
+  claim if succeeds { Connection.send returned _ and sent == old sent + text }
+
+  connection.send(text)
+  sent = proof_only(sent + text)
 }
 
 fn answer_office(edit connection: Connection, request: protocol.OfficeRequest) {

@@ -1,10 +1,15 @@
-// The text that a register is sent for a piece.
+// The text that a register is sent for a route.
 import ./pieces { Diff, Piece }
 import ./prices { Cents, Version }
+import ./routes
 
 const chunk_size = 16 << 10
 
 // ## What the text is
+
+pub spec fn announcement_of(present: Int, size: Int) -> [u8] {
+  "ROUTE ".bytes + signed_decimal(present) + [' '] + signed_decimal(size) + ['\n']
+}
 
 pub spec fn text_of_steps(steps: [Piece]) -> [u8] {
   last = steps.last() else return []
@@ -37,6 +42,18 @@ pub spec fn line_of(item: [u8], price: Cents?) -> [u8] {
 pub spec fn is_measured(piece: Piece) -> Bool {
   opaque
   piece.leg.bytes == text_of(piece).size
+}
+
+pub spec fn are_measured(steps: [Piece]) -> Bool {
+  every step in steps { is_measured(step) }
+}
+
+pub proof fn cost_is_size(steps: [Piece]) {
+  require are_measured(steps)
+  claim steps.sum(step => step.leg.bytes) == text_of_steps(steps).size
+  claim routes.cost(steps.map(step => step.leg)) == text_of_steps(steps).size
+
+  if steps.size > 0 { cost_is_size(steps[..steps.size - 1]) }
 }
 
 // ## Writing it
