@@ -24,6 +24,16 @@ pub fn tokens_from_env() -> Tokens {
 }
 
 pub fn Tokens.identify(self, socket: net.Conn, token: Str) -> auth_throttle.Outcome<Caller> {
+  // A caller is only ever the one whose token it gave.
+  claim if result is :valid(caller) {
+    any auth_throttle.verify_token_text(_, given, list) returned outcome {
+      given == token and outcome is :valid(owner) and match caller {
+        :office => identical(list, @office)
+        :store(store) => identical(list, @stores) and store == owner
+      }
+    }
+  }
+
   // Stores come first, so that a store's many sign-ins don't count as wrong guesses by its address.
   if auth_throttle.verify_token_text(socket, token, @stores) is :valid(name) {
     return :valid(:store(name))

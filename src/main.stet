@@ -9,8 +9,16 @@ import server/listener
 import server/saved_state
 import ./access
 import ./chores
+import ./feed { Feed }
+import ./registers { Registers }
 import ./state { database }
 import ./talk
+
+// There's no way round the sign-in, or round the claims on who may do what.
+claim never uses talk.answer except [talk.converse]
+claim never uses Feed.append except [talk.answer]
+claim never uses Registers.acknowledge except [talk.answer]
+claim never uses Registers.forget except [talk.answer]
 
 data Options is cli.Cli {
   listen: net.Address,  // where head office and the registers connect

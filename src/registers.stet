@@ -18,6 +18,11 @@ pub fn Registers.new() -> Registers { Registers {} }
 
 // A position may move backward, since a register can be wiped or restored.
 pub fn Registers.acknowledge(edit self, id: RegisterId, version: Version, present: Version) {
+  spec has_room = (old @acknowledged).has(id) or (old @acknowledged).count_under(id.0) < 1_000
+  claim succeeds == (version <= present and has_room)
+  claim if succeeds { @acknowledged.row(id) == version }
+  claim @acknowledged.differs_only_at(old @acknowledged, id)
+
   if version > present { fail Refusal.ahead }
   if not @acknowledged.has(id) and @acknowledged.count_under(id.0) >= max_registers_per_store {
     fail Refusal.full
@@ -27,6 +32,9 @@ pub fn Registers.acknowledge(edit self, id: RegisterId, version: Version, presen
 }
 
 pub fn Registers.forget(edit self, id: RegisterId) {
+  claim succeeds == (old @acknowledged).has(id) and @acknowledged.row(id) is none
+  claim @acknowledged.differs_only_at(old @acknowledged, id)
+
   if not @acknowledged.has(id) { fail Refusal.missing }
   @acknowledged.remove(id)
 }

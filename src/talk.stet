@@ -5,10 +5,12 @@ import net
 import server/listener { Connection }
 import server/rules
 import ./access
+import ./feed { Feed }
 import ./pieces { Piece }
 import ./prices { Change, ChangeSet, Version }
 import ./protocol { max_line_size }
 import ./refusal { Refusal }
+import ./registers { Registers }
 import ./state { database }
 import ./wire
 
@@ -40,6 +42,10 @@ pub fn handle_connection(edit connection: Connection, tokens: access.Tokens) {
 }
 
 fn converse(edit connection: Connection, tokens: access.Tokens) {
+  claim before answer(_, speaker, _) {
+    last access.Tokens.identify returned :valid(known) and known == speaker
+  }
+
   caller = sign_in(edit connection, tokens)
   connection.send("OK\n")
   loop {
@@ -63,6 +69,10 @@ fn sign_in(edit connection: Connection, tokens: access.Tokens) -> access.Caller 
 }
 
 fn answer(edit connection: Connection, caller: access.Caller, request: protocol.Request) {
+  // Only head office changes prices or forgets registers, and a store speaks only for its own.
+  claim if caller is not :office { Feed.append never called and Registers.forget never called }
+  claim before Registers.acknowledge(_, id, _, _) { caller is :store(store) and id.0 == store }
+
   match (caller, request) {
     (:office, :office(asked)) => answer_office(edit connection, asked)
     (:store(name), :store(asked)) => answer_store(edit connection, name, asked)
