@@ -20,6 +20,9 @@ claim never uses Feed.append except [talk.answer]
 claim never uses Registers.acknowledge except [talk.answer]
 claim never uses Registers.forget except [talk.answer]
 
+// Or round the claim on when a set is confirmed.
+claim never uses Feed.append except [talk.save_and_confirm]
+
 data Options is cli.Cli {
   listen: net.Address,  // where head office and the registers connect
 }

@@ -4,6 +4,7 @@ import error
 import net
 import server/listener { Connection }
 import server/rules
+import server/saved_state
 import ./access
 import ./feed { Feed }
 import ./pieces { Piece }
@@ -148,8 +149,7 @@ fn answer_office(edit connection: Connection, request: protocol.OfficeRequest) {
   match request {
     :append(number, count, link) => {
       set = ChangeSet { number, changes: read_changes(edit connection, count), link }
-      database.change(rules.no_caller(), (state, _) => state.feed.append(set))
-      connection.send("OK\n")
+      save_and_confirm(edit connection, set)
     }
     :status => {
       state = database.state()
@@ -168,6 +168,16 @@ fn answer_office(edit connection: Connection, request: protocol.OfficeRequest) {
       connection.send("OK\n")
     }
   }
+}
+
+fn save_and_confirm(edit connection: Connection, set: ChangeSet) {
+  // Head office hears nothing until the feed has accepted this set, and the store has saved it.
+  claim before Connection.send(_, _) {
+    Feed.append(_, set, _) returned _ and saved_state.Database.change returned _
+  }
+
+  database.change(rules.no_caller(), (state, _) => state.feed.append(set))
+  connection.send("OK\n")
 }
 
 fn send_listing(edit connection: Connection, lines: [Text]) {
