@@ -1,7 +1,11 @@
 // These tests run the real main on a simulated network, disk and clock.
+import random { Rng }
 import tasks
 import server/scenarios { close, power_loss, start, wait, write_bytes }
+import ./ledger { Append, Ledger }
+import ./model { fewest_bytes }
 import ./register { PriceList, Register, number }
+import ./routes { Leg }
 
 with scenarios
 
@@ -230,10 +234,14 @@ test "old pieces are kept for a register in storage, until it's back or is forgo
   })
 }
 
+fn listed_pieces() -> List<Leg> {
+  rows = office("PIECES\n").lines()[1..].map(line => line.words().map(word => number(word)))
+  rows.map(row => Leg { from: row[0], to: row[1], bytes: row[2] })
+}
+
 // Lists the retained pieces that end at or before this version, each as "from-to".
 fn spans_up_to(version: Int) -> Text {
-  rows = office("PIECES\n").lines()[1..].map(line => line.words().map(word => number(word)))
-  rows.filter(row => row[1] <= version).map(row => "{row[0]}-{row[1]}").join(" ")
+  listed_pieces().filter(leg => leg.to <= version).map(leg => "{leg.from}-{leg.to}").join(" ")
 }
 
 test "each register in each store keeps its own cheapest route, and no more is kept" {
@@ -335,5 +343,162 @@ test "whatever fails during the chores, every register can still catch up" {
     wait(2s)
     expect leeds("SYNC 0\n").starts_with("ROUTE 10 1113\nSNAPSHOT 10 101\n")
     expect not office("PIECES\n").contains("\n0 1 ")
+  })
+}
+
+// ## Random histories
+
+data Lane {
+  store: Text,
+  token: Text,
+  name: Text,
+  register: Register = Register {},
+  acknowledged: Int? = none,
+}
+
+// The register may lose its connection partway, and commit just `max_steps` of its route.
+fn Lane.sync(edit self, ledger: Ledger, max_steps: Int = Int.max_value()) {
+  from = @register.version
+  (reply, legs) = @route_and_pieces()
+  (heading, some(steps)) = reply.cut('\n') else panic("no reply")
+  expect heading == "ROUTE {ledger.present} {steps.size}"
+  expect fewest_bytes(legs, from, ledger.present) == steps.size
+  @register.commit(steps, ledger.published, max_steps)
+}
+
+// Returns a route with the pieces that it was chosen from. It asks again if a chore came between.
+fn Lane.route_and_pieces(self) -> (Text, List<Leg>) {
+  loop {
+    legs = listed_pieces()
+    reply = call(@token, "SYNC {@register.version}\n")
+    if listed_pieces() == legs { return (reply, legs) }
+  }
+}
+
+fn Lane.act(edit self, ledger: Ledger, edit rng: Rng) {
+  match rng.below(12) {
+    0..=7 => {
+      @sync(ledger, max_steps: rng.below(12))
+      if rng.below(4) == 0 { return }
+      expect call(@token, "ACK {@name} {@register.version}\n") == "OK\n"
+      @acknowledged = @register.version
+    }
+    8 => @register = Register {}
+    9 => {
+      expected = if @acknowledged.take() is none { "ERR missing\n" } else { "OK\n" }
+      expect office("FORGET {@store} {@name}\n") == expected
+    }
+    else => {
+      future = ledger.present + 1
+      expect call(@token, "SYNC {future}\nACK {@name} {future}\n") == "ERR ahead\nERR ahead\n"
+    }
+  }
+}
+
+fn random_set(edit rng: Rng, set_number: Int) -> Append {
+  var changes = List<(Text, Int?)>()
+  for _ in 0..rng.below(4) {
+    changes.push(("item-{rng.below(6)}", if rng.below(4) == 0 { none } else { rng.below(3) * 55 }))
+  }
+
+  Append { number: set_number, changes, mark: ["", "", "LINKED", "LAST", "LAST"][rng.below(5)] }
+}
+
+// It's usually the next set, but may repeat one, nearly repeat one or be out of order.
+fn choose_set(ledger: Ledger, edit rng: Rng) -> Append {
+  latest = ledger.accepted[ledger.accepted.size - 1]
+  other = random_set(edit rng, latest.number)
+  match rng.below(20) {
+    0 | 1 => latest
+    2 => Append { ..latest, mark: other.mark }
+    3 => Append { ..latest, changes: other.changes }
+    4 => Append { ..latest, changes: latest.changes.reversed() }
+    5 => ledger.accepted[rng.below(ledger.accepted.size)]
+    6 => Append { ..other, number: latest.number + 2 }
+    7 => Append { ..latest, number: latest.number + 1 }
+    else => Append { ..other, number: latest.number + 1 }
+  }
+}
+
+fn send_sets(edit ledger: Ledger, edit rng: Rng) {
+  var requests = "", replies = ""
+  for _ in 0..=rng.below(12) {
+    set = choose_set(ledger, edit rng)
+    requests += set.request()
+    replies += ledger.answer(set)
+  }
+
+  // Head office then hangs up, at any point before the end of one more.
+  unfinished = random_set(edit rng, ledger.accepted.size + 1).request()
+  expect office(requests + unfinished.first_bytes(rng.below(unfinished.size))) == replies
+}
+
+// Head office then sends its latest set again, as it would if the reply had been lost.
+fn restart(ledger: Ledger, lanes: [Lane], edit rng: Rng) {
+  match rng.below(3) {
+    0 => scenarios.kill()
+    1 => power_loss()
+    else => scenarios.send_sigterm()
+  }
+
+  start([])
+  expect_saved(ledger, lanes)
+  expect office(ledger.accepted[ledger.accepted.size - 1].request()) == "OK\n"
+}
+
+// They mustn't make the route from an acknowledged position cost more.
+fn wait_for_chores(ledger: Ledger, lanes: [Lane]) {
+  before = listed_pieces()
+  wait(1s)
+  after = listed_pieces()
+  for position in lanes.map(lane => lane.acknowledged else 0) {
+    was = fewest_bytes(before, position, ledger.present) else panic("no route")
+    expect fewest_bytes(after, position, ledger.present) is some(now) and now <= was
+  }
+}
+
+fn expect_saved(ledger: Ledger, lanes: [Lane]) {
+  var requests = "STATUS\n", replies = "OK {ledger.accepted.size} {ledger.present}\n"
+  for peers in lanes.chunks_by(lane => lane.store) {
+    rows = peers.filter_map(lane => lane.acknowledged.map(version => "{lane.name} {version}\n"))
+    requests += "REGISTERS {peers[0].store}\n"
+    replies += "OK {rows.size}\n{rows.join("")}"
+  }
+
+  expect office(requests) == replies
+}
+
+test "the server agrees with a model through repeats, refusals and restarts" (seed: u32) {
+  set_time_limit(120s)
+  with_server(() => {
+    var rng = random.new(seed), ledger = Ledger {}
+    var lanes = [
+      Lane { store: "leeds", token: leeds_token, name: "lane-1" },
+      Lane { store: "leeds", token: leeds_token, name: "lane-2" },
+      Lane { store: "york", token: york_token, name: "lane-1" },
+      Lane { store: "york", token: york_token, name: "lane-2" },
+    ]
+
+    // The size of the list decides how often snapshots are taken, and when they're cheaper.
+    stock = Append { number: 1, changes: List.filled_by(rng.below(80), i => ("item-{i}", some(i))) }
+    expect office(stock.request()) == ledger.answer(stock)
+
+    for _ in 0..50 {
+      match rng.below(10) {
+        0..=4 => {
+          send_sets(edit ledger, edit rng)
+          if rng.below(3) > 0 { wait_for_chores(ledger, lanes) }
+        }
+        5..=8 => lanes[rng.below(lanes.size)].act(ledger, edit rng)
+        else => restart(ledger, lanes, edit rng)
+      }
+
+      expect_saved(ledger, lanes)
+    }
+
+    for edit lane in lanes {
+      lane.sync(ledger)
+      expect lane.register.version == ledger.present
+    }
   })
 }

@@ -3,6 +3,7 @@ import random
 import ./feed { Feed }
 import ./prices { Change, ChangeSet }
 import ./register { PriceList, Register }
+import ./routes { Leg }
 import ./schedule
 import ./wire
 
@@ -38,8 +39,7 @@ fn World.text_from(self, start: Int) -> Text {
 }
 
 // Tries every piece from every version that's been reached, until nothing gets cheaper.
-fn World.fewest_bytes(self, start: Int) -> Int? {
-  legs = @feed.legs()
+pub fn fewest_bytes(legs: [Leg], start: Int, present: Int) -> Int? {
   var costs = Map.of_pairs([(start, 0)])
   loop {
     before = copy costs
@@ -50,14 +50,14 @@ fn World.fewest_bytes(self, start: Int) -> Int? {
       }
     }
 
-    if costs == before { return costs.get(@present) }
+    if costs == before { return costs.get(present) }
   }
 }
 
 // The register may lose its connection partway, and may not get to acknowledge what it committed.
 fn World.sync(edit self, index: Size, max_steps: Int, acknowledges: Bool) {
   text = @text_from(@registers[index].version)
-  expect @fewest_bytes(@registers[index].version) == text.size
+  expect fewest_bytes(@feed.legs(), @registers[index].version, @present) == text.size
   @registers[index].commit(text, @published, max_steps)
   if acknowledges { @acknowledged[index] = @registers[index].version }
 }
