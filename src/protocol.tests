@@ -2,6 +2,23 @@ expect parse_change("0012 199") == Change { item: "0012", price: 199 }
 expect parse_change("bag 0") == Change { item: "bag", price: 0 }
 expect parse_change("milk -") == Change { item: "milk", price: none }
 
+test "a change is read as it was written" (change: Change) {
+  price = if change.price is some(cents) { "{cents}" } else { "-" }
+  expect parse_change("{change.item} {price}") == change
+}
+
+test "a request is read as it was written" (version: Version, name: registers.Name, count: u8) {
+  expect parse_request("SYNC {version}") == some(:store(:sync(version)))
+  expect parse_request("ACK {name} {version}") == some(:store(:acknowledge(name, version)))
+  expect parse_request("FORGET york {name}") == some(:office(:forget(("york", name))))
+  expect parse_request("APPEND {version} {count}") == some(:office(:append(version, count, :alone)))
+}
+
+// Otherwise part of a promotion would be published.
+test "a mark that's misspelled isn't taken for no mark" {
+  expect parse_request("APPEND 1 1 {each("linked", "LINK", "LINKED LAST", "1")}") is none
+}
+
 test "a malformed change is refused" {
   line = each("", "milk", "milk -1", "milk 1.99", "milk 1 2", "café 1", "a 9223372036854775808")
   expect parse_change(line) is none
