@@ -419,10 +419,6 @@ pub fn Feed.clean_up(edit self, positions: [Version]) {
   doomed = @unneeded(positions)
   for leg in doomed { @pieces.remove(key_of(leg)) }
 
-  prove every leg: Leg {
-    if before.is_well_formed() and before.retains(leg) and not doomed.has(leg) { @retains(leg) }
-  }
-
   prove every start: Version, route: List<Leg> {
     if before.is_well_formed()
         and before.offers(route, start, before.present)

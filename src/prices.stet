@@ -69,7 +69,6 @@ pub proof fn sets_are_spelled_differently(a: ChangeSet, b: ChangeSet) {
 
   splits_into_lines(a, a.changes)
   splits_into_lines(b, b.changes)
-  titles_differ(a, b)
   prove every i in 0..min(a.changes.size, b.changes.size) {
     if line_of(a.changes[i]) == line_of(b.changes[i]) { a.changes[i] == b.changes[i] }
   } by {
@@ -91,16 +90,6 @@ proof fn splits_into_lines(set: ChangeSet, changes: [Change]) {
   }
 }
 
-proof fn titles_differ(a: ChangeSet, b: ChangeSet) {
-  claim if a.title() == b.title() { a.number == b.number and a.link == b.link }
-
-  parts_join(signed_decimal(a.number), ' ', a.link.name.bytes)
-  parts_join(signed_decimal(b.number), ' ', b.link.name.bytes)
-}
-
 proof fn lines_differ(a: Change, b: Change) {
   claim if line_of(a) == line_of(b) { a == b }
-
-  parts_join(a.item.bytes, ' ', signed_decimal(a.price else 0))
-  parts_join(b.item.bytes, ' ', signed_decimal(b.price else 0))
 }

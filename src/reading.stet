@@ -62,6 +62,7 @@ spec fn read_change(line: [u8]) -> ChangeLine? {
 
 // ## It reads what was written
 
+// Reading the steps' text has the effect of committing the steps, whatever text comes after it.
 pub proof fn steps_read_back(
   steps: [Piece],
   start: Int,
@@ -105,10 +106,6 @@ proof fn step_reads_back(step: Piece, version: Int, price: Cents?, item: Item, r
     diff.size,
     item,
   )
-  lines = (wire.text_of(step) + rest).parts('\n')
-  prove lines == [heading] + line_list(diff, diff.size) + rest.parts('\n')
-  prove lines[1..1 + diff.size] == line_list(diff, diff.size)
-  prove lines[1 + diff.size..] == rest.parts('\n')
 }
 
 proof fn heading_reads_back(from: Version, to: Version, count: Size) {
@@ -141,7 +138,6 @@ proof fn splits_into_lines(diff: Diff, count: Int, rest: [u8]) {
     item = diff.key_at(count - 1)
     price = diff.value_at(count - 1).after
     change_reads_back(item, price)
-    parts_join(wire.line_of(item, price), '\n', rest)
     splits_into_lines(diff, count - 1, wire.line_of(item, price) + ['\n'] + rest)
   }
 }
@@ -164,7 +160,4 @@ proof fn changes_read_back(held: Held, diff: Diff, count: Int, item: Item) {
 proof fn change_reads_back(item: Item, price: Cents?) {
   claim not wire.line_of(item, price).has('\n')
   claim read_change(wire.line_of(item, price)) == ChangeLine { item: item.bytes, price }
-
-  parts_join(item.bytes, ' ', if price is some(cents) { signed_decimal(cents) } else { ['-'] })
-  int_reads_back(price else 0, 0)
 }

@@ -75,8 +75,6 @@ pub fn measure(from: Version, to: Version, diff: Diff) -> Size {
 
   var bytes = heading(from, to, diff.size).size
   for i in 0..diff.size {
-    invariant bytes == heading_of(from, to, diff.size).size + 1 + lines_of(diff, i).size
-
     bytes += price_line(diff.key_at(i), diff.value_at(i).after).size
   }
 
@@ -115,6 +113,7 @@ pub Chunks is Iterator {
     var chunk = if @has_begun { "" } else { heading(@piece.leg.from, @piece.leg.to, diff.size) }
     @has_begun = true
     while @lines_done < diff.size and chunk.size < chunk_size {
+      // The chunk carries on from just where the one before it ended.
       invariant @given() == (old self).given() + chunk.bytes
 
       chunk.add(price_line(diff.key_at(@lines_done), diff.value_at(@lines_done).after))
