@@ -13,6 +13,8 @@
 5. Cleanup never makes the route from my acknowledged position cost more.
 6. A change set that was confirmed is never lost, and none is applied twice, in part or out of order.
 7. Only head office changes prices, and a store speaks only for its own registers.
+8. Head office is never told `OK` for a set when a different one was saved under that number.
+9. The present never moves back, unless the server is restored from a backup.
 
 ## Other rules
 - The latest `ACK` wins, even if it's for an older version, since a register can be wiped or restored. `SYNC` acknowledges nothing.

@@ -74,12 +74,39 @@ Every 8 published steps are merged, then every 8 of those, and so on. A price th
 Cleanup keeps the cheapest route from each acknowledged position and from a blank register, and every piece that ends after the last snapshot but one. It deletes the rest. A register whose pieces are gone starts over from a snapshot.
 
 ## What's proved
-These are proved in src/feed.stet, for any history of sets, assuming that the library's tables work as documented.
-- Every route gives exactly the prices that all the changes, applied in order, would give.
-- No step ends inside a promotion.
-- There's a route from every version up to the present, including a blank register's, after any append, merge, snapshot or cleanup.
-- No other chain of the retained pieces has a smaller total size. That a piece's recorded size is the number of bytes sent is only tested.
-- Cleanup leaves the cheapest route whole for a blank register, and for each position that it's given. That it's given all the acknowledged ones is only tested.
-- Sets are accepted only in order, and none is applied twice.
+These hold for any history of sets.
 
-The rest is only tested: parsing requests and writing replies, sign-in, when pieces are built, that unneeded ones are deleted, and that a confirmed write survives a crash or a power failure whole.
+**What a register is sent**
+- A register that reads its route as described above ends at the present, with exactly the prices that all the changes, applied in order, would give. That supposes that it had the right prices for the version that it called with.
+- No step ends inside a promotion.
+- No other chain of the retained pieces takes fewer bytes to send.
+- A reply that's sent to its end is the `ROUTE` line, with the true number of bytes, and then just the route's steps.
+
+**What's saved.** These are rules of the store (src/state.stet), so they're proved for every request and chore, including any that's added later.
+- The prices and the pieces stay true to the sets, and no piece ends inside a promotion.
+- There's a route from every version up to the present, including a blank register's.
+- From each acknowledged position in each store, and from a blank register, nothing makes it cost more to reach what was the present.
+- The present never moves back, and a set's number is never used again or skipped. These two are also checked at each save.
+
+**Appending**
+- Sets are accepted only in order, and none is applied twice. The feed refuses the next set only if it interrupts a promotion or makes too many items.
+- A set with the latest set's number is confirmed if it's the same set, and otherwise only if the two collide in SHA-256.
+- A set gets `OK` only after the feed has accepted it and the store has reported it saved.
+
+**Who may do what**
+- A caller counts as head office, or as a store, only if the library's check found its token in that list.
+- Only head office's requests append a set or forget a register. A store's acknowledgement changes one of its own registers and no other, and is refused only as `ahead` or `full`, unless it can't be saved.
+
+### Where the proofs stop
+- They assume that the library's store, connections, token check and SHA-256 work as documented.
+- They're about calls that return, so they don't rule out a panic or running out of memory.
+- The rules on what's saved hold of a new server, and each change keeps them. They aren't checked on data that's loaded from the disk.
+- Who may do what is proved of every call of today's methods for appending, acknowledging and forgetting. A new method that did one of those jobs would need a claim of its own.
+
+### What's only tested
+- Parsing requests, handing their values and the saved feed to the proved code, and the text of the replies other than routes.
+- Reading the tokens from the settings, and that a right token is let in.
+- When pieces are built, and that unneeded ones are deleted.
+- That a refused or unfinished set leaves nothing behind, and that a confirmed write survives a crash or a power failure whole.
+
+The tests include random histories that go through the protocol beside a model, with repeated, refused and unfinished sets, several stores and restarts. test/largest.py runs the built server at its largest sizes.
