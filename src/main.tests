@@ -106,6 +106,28 @@ test "a set that's malformed or cut off isn't saved" {
   })
 }
 
+test "the end of a promotion isn't published when its start was refused" {
+  with_server(() => {
+    expect office("APPEND 1 1\nchips 200\nAPPEND 2 1\nmilk 189\n") == "OK\nOK\n"
+    reply = office("APPEND 2 1 LINKED\nchips 250\nAPPEND 3 1 LAST\ndip 0\n")
+    expect leeds("SYNC 2\n") == "ROUTE 2 0\n"
+    expect reply == "ERR conflict\n"
+
+    expect office("STATUS\nAPPEND 3 1 LINKED\nchips 250\nAPPEND 4 1 LAST\ndip 0\n")
+      == "OK 2 2\nOK\nOK\n"
+    expect leeds("SYNC 2\n") == "ROUTE 4 30\nCHANGES 2 4 2\nchips 250\ndip 0\n"
+  })
+}
+
+test "the sets behind a refused one don't publish a promotion that was left open" {
+  with_server(() => {
+    expect office("APPEND 1 1\nchips 200\nAPPEND 2 1 LINKED\ndip 0\n") == "OK\nOK\n"
+    reply = office("APPEND 2 1\nmilk 189\nAPPEND 3 1 LINKED\ntea 90\nAPPEND 4 1 LAST\ncake 50\n")
+    expect leeds("SYNC 1\n") == "ROUTE 1 0\n"
+    expect reply == "ERR conflict\n"
+  })
+}
+
 test "when different sets with one number arrive at once, only one is accepted" {
   with_server(() => {
     replies = simulate(only: [], () => {
