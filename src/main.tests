@@ -447,7 +447,16 @@ fn send_sets(edit ledger: Ledger, edit rng: Rng) {
   for _ in 0..=rng.below(12) {
     set = choose_set(ledger, edit rng)
     requests += set.request()
-    replies += ledger.answer(set)
+    reply = ledger.answer(set)
+    replies += reply
+    if reply == "OK\n" { continue }
+
+    // More sets are on their way before head office hears of the refusal. It then calls again.
+    for _ in 0..rng.below(3) { requests += choose_set(ledger, edit rng).request() }
+
+    expect last_words("HELLO {office_token}\n{requests}") == "OK\n{replies}"
+    requests.clear()
+    replies.clear()
   }
 
   // Head office then hangs up, at any point before the end of one more.

@@ -30,6 +30,11 @@ type Dismissal =
   | forbidden  // The request is for the other kind of caller.
 
 pub fn handle_connection(edit connection: Connection, tokens: access.Tokens) {
+  // A set may depend on those sent before it, so none is saved once one of them has failed.
+  claim before save_and_confirm(_, _) {
+    read_changes never failed _ and save_and_confirm never failed _
+  }
+
   converse(edit connection, tokens) catch e {
     match e {
       Dismissal(reason) => connection.send("ERR {reason.name}\n")
@@ -174,6 +179,10 @@ fn save_and_confirm(edit connection: Connection, set: ChangeSet) {
   // Head office hears nothing until the feed has accepted this set, and the store has saved it.
   claim before Connection.send(_, _) {
     Feed.append(_, set, _) returned _ and saved_state.Database.change returned _
+  }
+
+  claim if succeeds {
+    saved_state.Database.change returned _ and Feed.append(_, set, _) returned _
   }
 
   database.change(rules.no_caller(), (state, _) => state.feed.append(set))
