@@ -15,6 +15,7 @@
 7. Only head office changes prices, and a store speaks only for its own registers.
 8. Head office is never told `OK` for a set when a different one was saved under that number.
 9. The present never moves back, unless the server is restored from a backup.
+10. Once a set has failed, no set that head office sent behind it on that connection is saved.
 
 ## Other rules
 - The latest `ACK` wins, even if it's for an older version, since a register can be wiped or restored. `SYNC` acknowledges nothing.

@@ -55,14 +55,16 @@ Commit each step whole, together with its `to`, or commit the whole route at onc
 
 A set is never divided, so a promotion that fits in one needs no mark. If a reply is lost, send the same set again: an exact repeat of the latest set gets `OK`, and changes nothing.
 
+Several sets may be sent without waiting for their replies. A refused set closes the connection, and those behind it aren't saved. If several replies are lost, ask `STATUS` and resend from set `latest` on, since a repeat of an older one gets `ERR conflict`.
+
 ### Errors and limits
 | `ERR` | Meaning | Closes the connection |
 |-|-|-|
-| `conflict`, `gap` | The set's number is already used, or skips one | no |
-| `open` | A promotion is unfinished, and this set is neither `LINKED` nor `LAST` | no |
+| `conflict`, `gap` | The set's number is already used, or skips one | yes |
+| `open` | A promotion is unfinished, and this set is neither `LINKED` nor `LAST` | yes |
 | `ahead` | The version is later than the present | no |
 | `missing` | There's no such register | no |
-| `full` | There would be over 250,000 items, or over 1,000 registers in the store | no |
+| `full` | There would be over 250,000 items, or over 1,000 registers in the store | only for a set |
 | `bad` | A line is malformed or over 512 bytes, or a set has over 10,000 changes | yes |
 | `token`, `forbidden` | The token is wrong, or is for the other kind of caller | yes |
 | `busy` | There are too many connections or wrong tokens, so try later | yes |

@@ -59,7 +59,8 @@ test "only head office can append" {
     expect last_words("HELLO guess\nAPPEND 1 0\n") == "ERR token\n"
     expect last_words("HELLO \nAPPEND 1 0\n") == "ERR token\n"
     expect last_words("HELLO {leeds_token}\nAPPEND 1 0\n") == "OK\nERR forbidden\n"
-    expect office("APPEND 2 0\nAPPEND 1 0\n") == "ERR gap\nOK\n"
+    expect office("APPEND 2 0\n") == "ERR gap\n"
+    expect office("APPEND 1 0\n") == "OK\n"
   })
 }
 
@@ -93,7 +94,9 @@ test "a confirmed change set survives a power failure" {
     power_loss()
     start([])
     expect leeds("SYNC 0\n") == "ROUTE 1 22\nSNAPSHOT 1 1\nmilk 199\n"
-    expect office("APPEND 1 0\nAPPEND 3 0\nAPPEND 2 0\n") == "ERR conflict\nERR gap\nOK\n"
+    expect office("APPEND 1 0\n") == "ERR conflict\n"
+    expect office("APPEND 3 0\n") == "ERR gap\n"
+    expect office("APPEND 2 0\n") == "OK\n"
   })
 }
 
@@ -169,7 +172,8 @@ test "a promotion that's half sent stays hidden through a power failure" {
     power_loss()
     start([])
     expect leeds("SYNC 0\n") == "ROUTE 0 0\n"
-    expect office("APPEND 2 1\nmilk 1\nSTATUS\n") == "ERR open\nOK 1 0\n"
+    expect office("APPEND 2 1\nmilk 1\n") == "ERR open\n"
+    expect office("STATUS\n") == "OK 1 0\n"
     expect office("APPEND 2 1 LAST\ndip 0\nSTATUS\n") == "OK\nOK 2 2\n"
     expect leeds("SYNC 0\n") == "ROUTE 2 29\nSNAPSHOT 2 2\nchips 250\ndip 0\n"
   })

@@ -59,6 +59,9 @@ fn converse(edit connection: Connection, tokens: access.Tokens) {
     request = protocol.parse_request(connection.read_line(max_line_size)) else fail Dismissal.bad
     answer(edit connection, caller, request) catch Refusal(reason) {
       connection.send("ERR {reason.name}\n")
+
+      // The rest of this set's promotion may already be on its way.
+      if request is :office(:append(_, _, _)) { return }
     }
   }
 }

@@ -102,7 +102,14 @@ try:
     old_list, new_list = full_list("a"), full_list("b")
     office.publish(list(old_list.items()))
     stocked = office.latest
-    assert office.ask(f"APPEND {stocked + 1} 1\none-too-many 1") == ["ERR", "full"]
+
+    # A refusal still arrives when megabytes of sets are behind it, and none of those is saved.
+    refused, body = Office(), f"\n{'a':0<32} 1" * MAX_SET_SIZE
+    behind = "".join(f"\nAPPEND {stocked + n} {MAX_SET_SIZE}{body}" for n in range(1, 51))
+    assert refused.ask(f"APPEND {stocked + 1} 1\none-too-many 1{behind}") == ["ERR", "full"]
+    assert refused.lines.read() == ""
+    assert Office().latest == stocked
+
     time.sleep(2)  # This lets the server take its first snapshot at this version.
 
     stored, slow = Register(), Register()
