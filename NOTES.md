@@ -1,7 +1,10 @@
 # Notes
 
 ## Open questions
-- **Can a promotion span several change sets?** SPEC.md doesn't say, so it can. A set is never divided, and those marked `LINKED` are held back until one marked `LAST` follows. Sets apply in order, so an unrelated one is refused until then.
+- **Can a promotion span several change sets?** SPEC.md doesn't say, so it can. A set is never divided, and those marked `LINKED` are held back until one marked `LAST` follows. Sets apply in order, so one with no mark is refused until then.
+- **Can several systems at head office append at once?** It's assumed that they take turns. Any `LAST` set publishes the open promotion, whoever began it, so a second sender can publish half of the first one's. To stop that, each set would have to name its promotion.
+- **Should a register be told that a restored server has a different history?** Today it isn't. If a lost set's number is used for different contents, a register that had the lost one keeps wrong prices with no warning. To catch that, `SYNC` would have to carry a digest of the history.
+- **Should a store's connections be limited?** They aren't, so one store can take them all, and head office then gets `ERR busy`. A quota for each store would stop that.
 - **Who may call?** SPEC.md names no sign-in, but a stranger mustn't set prices. Head office has a token, and so does each store, whose registers share it.
 - **How much does an acknowledgement keep?** It keeps the cheapest route from that position, and not everything since. So a register that's in storage for months doesn't stop cleanup.
 
@@ -24,6 +27,6 @@
 - A register that calls with a version inside a published promotion starts over from a snapshot.
 - The first published step is sent as a snapshot, since it starts from the empty list.
 - A set may be empty, name an item twice (the last one wins), or remove an item that isn't listed. A price may be 0, but not negative.
-- To abandon an open promotion, head office sends a `LAST` set that restores the old prices. Registers then get an empty step.
+- To abandon an open promotion, head office sends sets that restore the old prices, and marks the final one `LAST`. Registers then get an empty step.
 - A version is only a number. After restoring the server from a backup, head office has to send the lost sets again with the same numbers and contents. Registers that already have them get `ERR ahead` until then.
 - Merges, snapshots and cleanup run once a second, so a route may get cheaper just after an append.

@@ -7,7 +7,7 @@ A TCP price feed for store registers. Head office appends numbered change sets, 
     export STORE_TOKENS=leeds:example-leeds-token,york:example-york-token
     tmp/main --listen 127.0.0.1:9000
 
-Each setting lists `name:token` pairs. Make real tokens from 16 random bytes. Nothing is encrypted, so use a private network or a TLS tunnel. The data is saved in the folder that `DATA` names, or else in ./data.
+Each setting lists `name:token` pairs. Make real tokens from 16 random bytes. Nothing is encrypted, so use a private network or a TLS tunnel. The data is saved in the folder that `DATA` names, or else in ./data. After the first start, set `DATA_THERE=1`, so that the server won't start empty if that folder is missing.
 
 In another bash shell, head office sends three sets, and then a register at version 1 catches up:
 
@@ -26,7 +26,7 @@ Sets 2 and 3 are one promotion, so the register gets them as one step:
     OK
 
 ## The protocol
-Requests and replies are lines of words. A connection begins with `HELLO token`, and is closed after a minute's silence. A request gets `OK` unless another reply is given below, and a write gets it only once it's on disk.
+Requests and replies are lines of words. A connection begins with `HELLO token`, and is closed after a minute's silence, or if one request takes over a minute to arrive. A request gets `OK` unless another reply is given below, and a write gets it only once it's on disk.
 
 A *change* is a line `item cents`, or `item -` to take the item off the list. An item is 1 to 32 printable ASCII characters, without spaces. *Version* n is the price list after sets 1 to n, so version 0 is empty.
 
@@ -80,20 +80,21 @@ These hold for any history of sets.
 
 **What a register is sent**
 - A register that reads its route as described above ends at the present, with exactly the prices that all the changes, applied in order, would give. That supposes that it had the right prices for the version that it called with.
-- No step ends inside a promotion.
+- No step ends inside a promotion, that is, at a set marked `LINKED`.
 - No other chain of the retained pieces takes fewer bytes to send.
 - A reply that's sent to its end is the `ROUTE` line, with the true number of bytes, and then just the route's steps.
 
 **What's saved.** These are rules of the store (src/state.stet), so they're proved for every request and chore, including any that's added later.
 - The prices and the pieces stay true to the sets, and no piece ends inside a promotion.
-- There's a route from every version up to the present, including a blank register's.
-- From each acknowledged position in each store, and from a blank register, nothing makes it cost more to reach what was the present.
+- Every register that isn't ahead of the server has a route to the present, even a blank one.
+- Cleanup never makes the route cost more from an acknowledged position, or for a blank register.
 - The present never moves back, and a set's number is never used again or skipped. These two are also checked at each save.
 
 **Appending**
 - Sets are accepted only in order, and none is applied twice. The feed refuses the next set only if it interrupts a promotion or makes too many items.
 - A set with the latest set's number is confirmed if it's the same set, and otherwise only if the two collide in SHA-256.
 - A set gets `OK` only after the feed has accepted it and the store has reported it saved.
+- Once a set is refused or can't be saved, no later set on that connection is saved.
 
 **Who may do what**
 - A caller counts as head office, or as a store, only if the library's check found its token in that list.
@@ -101,6 +102,7 @@ These hold for any history of sets.
 
 ### Where the proofs stop
 - They assume that the library's store, connections, token check and SHA-256 work as documented.
+- They know a promotion only by its marks, so head office has to finish one before it starts another.
 - They're about calls that return, so they don't rule out a panic or running out of memory.
 - The rules on what's saved hold of a new server, and each change keeps them. They aren't checked on data that's loaded from the disk.
 - Who may do what is proved of every call of today's methods for appending, acknowledging and forgetting. A new method that did one of those jobs would need a claim of its own.
@@ -108,6 +110,8 @@ These hold for any history of sets.
 ### What's only tested
 - Parsing requests, handing their values and the saved feed to the proved code, and the text of the replies other than routes.
 - Reading the tokens from the settings, and that a right token is let in.
+- That a store can't use `STATUS`, `PIECES` or `REGISTERS`.
+- The limits on a line, on a set and on the number of items.
 - When pieces are built, and that unneeded ones are deleted.
 - That a refused or unfinished set leaves nothing behind, and that a confirmed write survives a crash or a power failure whole.
 
