@@ -10,6 +10,7 @@ import ./routes { Leg }
 with scenarios
 
 const office_token = "office-token-0123456789"
+const marketing_token = "marketing-token-0123456789"
 const leeds_token = "leeds-token-0123456789"
 const york_token = "york-token-0123456789"
 
@@ -19,7 +20,7 @@ fn with_server(scene: fn()) {
     settings: [
       "--listen",
       "127.0.0.1:8090",
-      "OFFICE_TOKENS=pricing:{office_token}",
+      "OFFICE_TOKENS=pricing:{office_token},marketing:{marketing_token}",
       "STORE_TOKENS=leeds:{leeds_token},york:{york_token}",
     ],
     scene,
@@ -40,6 +41,8 @@ fn call(token: Str, text: Str, connection: Str = "caller") -> Text {
 }
 
 fn office(text: Str) -> Text { call(office_token, text) }
+
+fn marketing(text: Str) -> Text { call(marketing_token, text) }
 
 fn leeds(text: Str) -> Text { call(leeds_token, text) }
 
@@ -151,6 +154,30 @@ test "whatever fails, a set is saved whole or not at all, and it's safe to send 
     expect route == whole or (route == "ROUTE 0 0\n" and reply != "OK\n")
     expect office(request) == "OK\n"
     expect leeds("SYNC 0\n") == whole
+  })
+}
+
+// ## Several senders
+
+const first_set = "APPEND 1 3\nchips 200\ndip 150\nmilk 199\n"
+
+test "another system can't add to a promotion or publish it, even after a restart" {
+  with_server(() => {
+    expect office("{first_set}APPEND 2 1 LINKED\ndip 0\n") == "OK\nOK\n"
+    for mark in [" LAST", " LINKED", ""] {
+      expect last_words("HELLO {marketing_token}\nAPPEND 3 1{mark}\nmilk 189\n") == "OK\nERR open\n"
+    }
+
+    expect office("STATUS\n") == "OK 2 1\n"
+    expect leeds("SYNC 1\n") == "ROUTE 1 0\n"
+
+    power_loss()
+    start([])
+    expect marketing("APPEND 3 1 LAST\nmilk 189\n") == "ERR open\n"
+    expect office("APPEND 3 1 LAST\nchips 250\n") == "OK\n"
+    expect leeds("SYNC 1\n") == "ROUTE 3 30\nCHANGES 1 3 2\nchips 250\ndip 0\n"
+    expect marketing("APPEND 4 1 LINKED\nmilk 189\n") == "OK\n"
+    expect office("APPEND 5 0 LAST\n") == "ERR open\n"
   })
 }
 
