@@ -15,19 +15,23 @@ pub fn Append.request(self) -> Text {
 
 pub data Ledger {
   accepted: List<Append> = [],
+  senders: List<Text> = [],  // Who sent each of those.
   present: Int = 0,
   prices: PriceList = Map(),
   published: Map<Int, PriceList> = Map.of_pairs([(0, PriceList())]),
 }
 
 // Returns the reply that the set has to get.
-pub fn Ledger.answer(edit self, set: Append) -> Text {
+pub fn Ledger.answer(edit self, set: Append, sender: Str) -> Text {
   if @accepted.last() == set { return "OK\n" }
   if set.number <= @accepted.size { return "ERR conflict\n" }
   if set.number > @accepted.size + 1 { return "ERR gap\n" }
-  if set.mark == "" and @present < @accepted.size { return "ERR open\n" }
+  if @senders.get(@present) is some(starter) and (set.mark == "" or sender != starter) {
+    return "ERR open\n"
+  }
 
   @accepted.push(set)
+  @senders.push(sender)
   for (item, price) in set.changes {
     if price is some(cents) { @prices[item] = cents } else { _ = @prices.swap_remove(item) }
   }

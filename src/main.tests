@@ -181,6 +181,32 @@ test "another system can't add to a promotion or publish it, even after a restar
   })
 }
 
+test "a promotion belongs to a name, and not to its token" {
+  with_server(() => {
+    expect office("APPEND 1 0 LINKED\n") == "OK\n"
+    scenarios.send_sigterm()
+    start(["OFFICE_TOKENS=marketing:{office_token},pricing:new-{office_token}"])
+    expect call(office_token, "APPEND 2 0 LAST\n") == "ERR open\n"
+    expect call("new-{office_token}", "APPEND 2 0 LAST\n") == "OK\n"
+  })
+}
+
+test "when two systems race to finish a promotion, the one that began it wins" {
+  with_server(() => {
+    expect marketing("APPEND 1 0 LINKED\n") == "OK\n"
+    (intruder, owner) = simulate(
+      only: [],
+      () => tasks.all(
+        () => call(office_token, "APPEND 2 1 LAST\nchips 250\n", "pricing"),
+        () => call(marketing_token, "APPEND 2 1 LAST\nmilk 189\n", "marketing"),
+      ),
+    )
+
+    expect owner == "OK\n" and intruder is "ERR open\n" | "ERR conflict\n"
+    expect leeds("SYNC 0\n") == "ROUTE 2 22\nSNAPSHOT 2 1\nmilk 189\n"
+  })
+}
+
 // ## Catching up
 
 test "a register is sent the steps from its version to the present" {
@@ -473,29 +499,39 @@ fn choose_set(ledger: Ledger, edit rng: Rng) -> Append {
   }
 }
 
+table Sender | token: Str {
+  pricing    | office_token
+  marketing  | marketing_token
+}
+
+fn choose_sender(edit rng: Rng) -> Sender { Sender.all[rng.below(Sender.all.size)] }
+
 fn send_sets(edit ledger: Ledger, edit rng: Rng) {
-  var requests = "", replies = ""
-  for _ in 0..=rng.below(12) {
+  var requests = "", replies = "", sender = choose_sender(edit rng)
+  for _ in 0..=rng.below(16) {
     set = choose_set(ledger, edit rng)
     requests += set.request()
-    reply = ledger.answer(set)
+    reply = ledger.answer(set, sender.name)
     replies += reply
     if reply == "OK\n" { continue }
 
     // More sets are on their way before head office hears of the refusal. It then calls again.
     for _ in 0..rng.below(3) { requests += choose_set(ledger, edit rng).request() }
 
-    expect last_words("HELLO {office_token}\n{requests}") == "OK\n{replies}"
+    expect last_words("HELLO {sender.token}\n{requests}") == "OK\n{replies}"
     requests.clear()
     replies.clear()
+    sender = choose_sender(edit rng)
   }
 
   // Head office then hangs up, at any point before the end of one more.
   unfinished = random_set(edit rng, ledger.accepted.size + 1).request()
-  expect office(requests + unfinished.first_bytes(rng.below(unfinished.size))) == replies
+  expect call(sender.token, requests + unfinished.first_bytes(rng.below(unfinished.size)))
+    == replies
 }
 
-// Head office then sends its latest set again, as it would if the reply had been lost.
+// Head office then sends its latest set again, as it would if the reply had been lost. Any of its
+// systems may.
 fn restart(ledger: Ledger, lanes: [Lane], edit rng: Rng) {
   match rng.below(3) {
     0 => scenarios.kill()
@@ -505,7 +541,8 @@ fn restart(ledger: Ledger, lanes: [Lane], edit rng: Rng) {
 
   start([])
   expect_saved(ledger, lanes)
-  expect office(ledger.accepted[ledger.accepted.size - 1].request()) == "OK\n"
+  latest = ledger.accepted[ledger.accepted.size - 1]
+  expect call(choose_sender(edit rng).token, latest.request()) == "OK\n"
 }
 
 // They mustn't make the route from an acknowledged position cost more.
@@ -543,7 +580,7 @@ test "the server agrees with a model through repeats, refusals and restarts" (se
 
     // The size of the list decides how often snapshots are taken, and when they're cheaper.
     stock = Append { number: 1, changes: List.filled_by(rng.below(80), i => ("item-{i}", some(i))) }
-    expect office(stock.request()) == ledger.answer(stock)
+    expect office(stock.request()) == ledger.answer(stock, "pricing")
 
     for _ in 0..50 {
       match rng.below(10) {
