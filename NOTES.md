@@ -1,12 +1,8 @@
 # Notes
 
 ## Open questions
-- **Can a promotion span several change sets?** SPEC.md doesn't say, so it can. A set is never divided, and those marked `LINKED` are held back until one marked `LAST` follows. Sets apply in order, so one with no mark is refused until then.
-- **Can several systems at head office append at once?** It's assumed that they take turns. Any `LAST` set publishes the open promotion, whoever began it, so a second sender can publish half of the first one's. To stop that, each set would have to name its promotion.
 - **Should a register be told that a restored server has a different history?** Today it isn't. If a lost set's number is used for different contents, a register that had the lost one keeps wrong prices with no warning. To catch that, `SYNC` would have to carry a digest of the history.
 - **Should a store's connections be limited?** They aren't, so one store can take them all, and head office then gets `ERR busy`. A quota for each store would stop that.
-- **Who may call?** SPEC.md names no sign-in, but a stranger mustn't set prices. Head office has a token, and so does each store, whose registers share it.
-- **How much does an acknowledgement keep?** It keeps the cheapest route from that position, and not everything since. So a register that's in storage for months doesn't stop cleanup.
 
 ## Rules that must always hold
 1. Whichever route my register takes, it ends with exactly the prices that all the changes, applied in order, would give.
@@ -19,6 +15,7 @@
 8. Head office is never told `OK` for a set when a different one was saved under that number.
 9. The present never moves back, unless the server is restored from a backup.
 10. Once a set has failed, no set that head office sent behind it on that connection is saved.
+11. Only the system that began a promotion can add to it or publish it.
 
 ## Other rules
 - The latest `ACK` wins, even if it's for an older version, since a register can be wiped or restored. `SYNC` acknowledges nothing.
@@ -27,6 +24,9 @@
 - A register that calls with a version inside a published promotion starts over from a snapshot.
 - The first published step is sent as a snapshot, since it starts from the empty list.
 - A set may be empty, name an item twice (the last one wins), or remove an item that isn't listed. A price may be 0, but not negative.
-- To abandon an open promotion, head office sends sets that restore the old prices, and marks the final one `LAST`. Registers then get an empty step.
+- To abandon an open promotion, its owner sends sets that restore the old prices, and marks the final one `LAST`. Registers then get an empty step. If the owner has been retired, its name has to be given a token again for that.
+- An open promotion that an earlier release saved has no owner, and goes to the sender of the next set that's accepted.
+- Any head office name may repeat the latest set, which doesn't make a promotion its own.
+- The item limit applies after each set, even inside a promotion.
 - A version is only a number. After restoring the server from a backup, head office has to send the lost sets again with the same numbers and contents. Registers that already have them get `ERR ahead` until then.
 - Merges, snapshots and cleanup run once a second, so a route may get cheaper just after an append.

@@ -55,13 +55,15 @@ Commit each step whole, together with its `to`, or commit the whole route at onc
 
 A set is never divided, so a promotion that fits in one needs no mark. If a reply is lost, send the same set again: an exact repeat of the latest set gets `OK`, and changes nothing.
 
+A promotion belongs to the name in `OFFICE_TOKENS` that sent its first set, through reconnections, restarts and a change of that name's token. Until it's finished, the next set from any other name gets `ERR open`, whatever its mark. So give each system a name of its own.
+
 Several sets may be sent without waiting for their replies. A refused set closes the connection, and those behind it aren't saved. If several replies are lost, ask `STATUS` and resend from set `latest` on, since a repeat of an older one gets `ERR conflict`.
 
 ### Errors and limits
 | `ERR` | Meaning | Closes the connection |
 |-|-|-|
 | `conflict`, `gap` | The set's number is already used, or skips one | yes |
-| `open` | A promotion is unfinished, and this set is neither `LINKED` nor `LAST` | yes |
+| `open` | A promotion is unfinished, and this set is from another name, or is neither `LINKED` nor `LAST` | yes |
 | `ahead` | The version is later than the present | no |
 | `missing` | There's no such register | no |
 | `full` | There would be over 250,000 items, or over 1,000 registers in the store | only for a set |
@@ -92,6 +94,7 @@ These hold for any history of sets.
 
 **Appending**
 - Sets are accepted only in order, and none is applied twice. The feed refuses the next set only if it interrupts a promotion or makes too many items.
+- A promotion belongs to the name whose token sent its first set. Until it's finished, no other name's set changes anything, and no request or chore changes its owner.
 - A set with the latest set's number is confirmed if it's the same set, and otherwise only if the two collide in SHA-256.
 - A set gets `OK` only after the feed has accepted it and the store has reported it saved.
 - Once a set is refused or can't be saved, no later set on that connection is saved.
@@ -102,7 +105,7 @@ These hold for any history of sets.
 
 ### Where the proofs stop
 - They assume that the library's store, connections, token check and SHA-256 work as documented.
-- They know a promotion only by its marks, so head office has to finish one before it starts another.
+- They know a promotion only by its marks and its sender's name, so a system has to finish one before it starts another.
 - They're about calls that return, so they don't rule out a panic or running out of memory.
 - The rules on what's saved hold of a new server, and each change keeps them. They aren't checked on data that's loaded from the disk.
 - Who may do what is proved of every call of today's methods for appending, acknowledging and forgetting. A new method that did one of those jobs would need a claim of its own.
@@ -115,4 +118,4 @@ These hold for any history of sets.
 - When pieces are built, and that unneeded ones are deleted.
 - That a refused or unfinished set leaves nothing behind, and that a confirmed write survives a crash or a power failure whole.
 
-The tests include random histories that go through the protocol beside a model, with repeated, refused and unfinished sets, several stores and restarts. test/largest.py runs the built server at its largest sizes.
+The tests include random histories that go through the protocol beside a model, with repeated, refused and unfinished sets, several senders, several stores and restarts. test/largest.py runs the built server at its largest sizes.

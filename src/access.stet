@@ -1,10 +1,10 @@
-// Who is calling. Head office has tokens of its own, and each store has one for all its registers.
+// Who is calling. Each head office system has a token, and each store has one for its registers.
 import net
 import server/auth_throttle
 import server/config
 import ./registers
 
-pub type Caller = office | store(name: Text)
+pub type Caller = office(name: Text) | store(name: Text)
 
 pub type Tokens { office: config.Tokens, stores: config.Tokens }
 
@@ -28,7 +28,7 @@ pub fn Tokens.identify(self, socket: net.Conn, token: Str) -> auth_throttle.Outc
   claim if result is :valid(caller) {
     any auth_throttle.verify_token_text(_, given, list) returned outcome {
       given == token and outcome is :valid(owner) and match caller {
-        :office => identical(list, @office)
+        :office(system) => identical(list, @office) and system == owner
         :store(store) => identical(list, @stores) and store == owner
       }
     }
@@ -40,7 +40,7 @@ pub fn Tokens.identify(self, socket: net.Conn, token: Str) -> auth_throttle.Outc
   }
 
   match auth_throttle.verify_token_text(socket, token, @office) {
-    :valid(_) => :valid(:office)
+    :valid(name) => :valid(:office(name))
     :invalid => :invalid
     :try_later => :try_later
   }

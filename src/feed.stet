@@ -27,6 +27,9 @@ pub type Feed {
   pieces: store.Table<PieceKey, Piece> = store.Table(),
   pub readonly last_snapshot: Version = 0,
   previous_snapshot: Version = 0,  // Cleanup spares every piece that ends after this.
+
+  // Who began the open promotion. Earlier releases didn't save this, so one may have no owner yet.
+  pub readonly promotion_owner: Text? = none,
 }
 
 pub Feed is store.Tables
@@ -127,9 +130,10 @@ pub fn Feed.new() -> Feed {
 // ## Appending
 
 // An exact repeat of the last set does nothing, so head office can safely retry after a lost reply.
-pub fn Feed.append(edit self, set: ChangeSet, item_quota: Int = max_items) {
+pub fn Feed.append(edit self, set: ChangeSet, sender: Str, item_quota: Int = max_items) {
   spec is_next = set.number == old @latest + 1
-  spec interrupts = set.link is :alone and old @present < old @latest
+  spec is_outsider = old @promotion_owner is some(owner) and owner != sender
+  spec interrupts = is_outsider or (set.link is :alone and old @present < old @latest)
 
   // Sets are accepted only in order. The next one fails only if it interrupts a promotion, or for
   // lack of room.
@@ -139,6 +143,14 @@ pub fn Feed.append(edit self, set: ChangeSet, item_quota: Int = max_items) {
 
   claim if is_next and interrupts { fails }
   claim if is_next and fails { interrupts or @prices.size() > item_quota }
+
+  // A promotion belongs to its first set's sender until it's finished, and nothing that another
+  // sends meanwhile has any effect.
+  claim if is_next and succeeds {
+    if set.link is :linked { @promotion_owner == sender } else { @promotion_owner is none }
+  }
+
+  claim if is_outsider { identical(self, old self) }
 
   // Head office is never told that a set was saved when a different one was.
   claim if succeeds { @remembers(set) }
@@ -173,11 +185,13 @@ pub fn Feed.append(edit self, set: ChangeSet, item_quota: Int = max_items) {
   if set.number <= @latest { fail Refusal.conflict }
   if set.number - 1 > @latest { fail Refusal.gap }
   if set.link is :alone and @present < @latest { fail Refusal.open }
+  if @promotion_owner is some(owner) and owner != sender { fail Refusal.open }
 
   @apply_all(set.changes)
   if @prices.size() > item_quota { fail Refusal.full }
   @latest = set.number
   @latest_digest = digest
+  @promotion_owner = if set.link is :linked { sender } else { none }
   if set.link is not :linked { @publish() }
 }
 

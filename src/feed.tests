@@ -3,7 +3,7 @@ fn priced(item: Item, cents: Cents) -> Change { Change { item, price: cents } }
 fn removed(item: Item) -> Change { Change { item, price: none } }
 
 fn Feed.add(edit self, changes: List<Change>, link: prices.Link = :alone) {
-  @append(ChangeSet { number: @latest + 1, changes, link })
+  @append(ChangeSet { number: @latest + 1, changes, link }, "pricing")
 }
 
 // Returns all that a register at this version would be sent.
@@ -23,28 +23,36 @@ test "changes apply in order, even within a set" {
 test "only the next number is accepted" {
   var feed = Feed()
   feed.add([priced("milk", 1)])
-  expect feed.append(ChangeSet { number: each(0, 1), changes: [] }) fails :conflict
-  expect feed.append(ChangeSet { number: each(3, Int.max_value()), changes: [] }) fails :gap
+  expect feed.append(ChangeSet { number: each(0, 1), changes: [] }, "pricing") fails :conflict
+  expect feed.append(
+    ChangeSet { number: each(3, Int.max_value()), changes: [] },
+    "pricing",
+  ) fails :gap
 }
 
 test "the last set can be repeated, but only exactly" {
   var feed = Feed()
   set = ChangeSet { number: 1, changes: [priced("milk", 0)] }
-  feed.append(set)
-  feed.append(set)
+  feed.append(set, "pricing")
+  feed.append(set, "pricing")
   expect feed.latest == 1 and feed.text_from(0) == "SNAPSHOT 1 1\nmilk 0\n"
 
-  expect feed.append(ChangeSet { ..set, link: :linked }) fails :conflict
+  expect feed.append(ChangeSet { ..set, link: :linked }, "pricing") fails :conflict
   other = each(priced("milk", 1), priced("eggs", 0), removed("milk"))
-  expect feed.append(ChangeSet { ..set, changes: [other] }) fails :conflict
+  expect feed.append(ChangeSet { ..set, changes: [other] }, "pricing") fails :conflict
 }
 
 test "the quota counts the items that are left at the end of a set" {
   var feed = Feed()
   feed.add([priced("milk", 1)])
-  feed.append(ChangeSet { number: 2, changes: [priced("eggs", 2), removed("milk")] }, item_quota: 1)
+  feed.append(
+    ChangeSet { number: 2, changes: [priced("eggs", 2), removed("milk")] },
+    "pricing",
+    item_quota: 1,
+  )
   expect feed.append(
     ChangeSet { number: 3, changes: [priced("tea", 3)] },
+    "pricing",
     item_quota: 1,
   ) fails :full
 }
@@ -81,6 +89,19 @@ test "linked sets are held back, and then published as one step" {
 
   // No register was ever given this version, so one that claims it starts over.
   expect feed.text_from(2) == feed.text_from(0)
+}
+
+test "a promotion that was saved with no owner goes to whoever adds its next set" {
+  var feed = Feed()
+  first = ChangeSet { number: 1, changes: [], link: :linked }
+  feed.append(first, "pricing")
+  feed.promotion_owner = none
+
+  // Neither a repeat nor a refused set takes it.
+  feed.append(first, "pricing")
+  expect feed.add([]) fails :open
+  feed.append(ChangeSet { ..first, number: 2 }, "marketing")
+  expect feed.add([], link: :last) fails :open
 }
 
 // ## Building pieces

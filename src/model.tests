@@ -20,7 +20,7 @@ type World {
 fn World.append(edit self, changes: List<Change>, is_linked: Bool) {
   link: prices.Link = if is_linked { :linked } else if @present < @latest { :last } else { :alone }
   @latest += 1
-  @feed.append(ChangeSet { number: @latest, changes, link })
+  @feed.append(ChangeSet { number: @latest, changes, link }, "pricing")
   for change in changes {
     match change.price {
       some(cents) => @prices[change.item] = cents
@@ -104,13 +104,16 @@ test "every route gives the right prices in the fewest bytes" (seed: u32, stock:
 
 test "a register in storage keeps few pieces, however many sets it misses" {
   var feed = Feed()
-  feed.append(ChangeSet {
-    number: 1,
-    changes: List.filled_by(500, i => Change { item: "{i}", price: i }),
-  })
+  feed.append(
+    ChangeSet { number: 1, changes: List.filled_by(500, i => Change { item: "{i}", price: i }) },
+    "pricing",
+  )
 
   for number in 2..=5_000 {
-    feed.append(ChangeSet { number, changes: [Change { item: "{number % 5}", price: number }] })
+    feed.append(
+      ChangeSet { number, changes: [Change { item: "{number % 5}", price: number }] },
+      "pricing",
+    )
     if number % 10 != 0 { continue }
 
     for run in schedule.due_merges(feed.retained(), number) { feed.merge(run) }

@@ -33,6 +33,11 @@ pub State is saved_state.Stored {
     // give, or a piece that ends inside a promotion.
     proved require after.feed.stays_true(before.feed)
 
+    // Nor take an unfinished promotion from its owner.
+    proved require if before.feed.promotion_owner is some(owner) {
+      after.feed.promotion_owner == owner or after.feed.present == after.feed.latest
+    }
+
     // Nor can it leave a register without a route.
     proved require if before.feed.is_connected() { after.feed.is_connected() }
 

@@ -3,7 +3,7 @@
 fn state_after(links: [prices.Link]) -> State {
   var state = State {}
   for i, link in links {
-    state.feed.append(ChangeSet { number: i + 1, changes: [], link })
+    state.feed.append(ChangeSet { number: i + 1, changes: [], link }, "pricing")
   }
 
   state

@@ -31,7 +31,7 @@ type Dismissal =
 
 pub fn handle_connection(edit connection: Connection, tokens: access.Tokens) {
   // A set may depend on those sent before it, so none is saved once one of them has failed.
-  claim before save_and_confirm(_, _) {
+  claim before save_and_confirm(_, _, _) {
     read_changes never failed _ and save_and_confirm never failed _
   }
 
@@ -79,13 +79,16 @@ fn sign_in(edit connection: Connection, tokens: access.Tokens) -> access.Caller 
 
 fn answer(edit connection: Connection, caller: access.Caller, request: protocol.Request) {
   // Only head office changes prices or forgets registers, and a store speaks only for its own.
-  claim if caller is not :office { Feed.append never called and Registers.forget never called }
+  claim if caller is not :office(_) { Feed.append never called and Registers.forget never called }
   claim before Registers.acknowledge(_, id, _, _) { caller is :store(store) and id.0 == store }
 
+  // One head office system can't append in another's name.
+  claim before Feed.append(_, _, sender, _) { caller is :office(system) and sender == system }
+
   match (caller, request) {
-    (:office, :office(asked)) => answer_office(edit connection, asked)
+    (:office(name), :office(asked)) => answer_office(edit connection, name, asked)
     (:store(name), :store(asked)) => answer_store(edit connection, name, asked)
-    (:office, :store(_)) | (:store(_), :office(_)) => fail Dismissal.forbidden
+    (:office(_), :store(_)) | (:store(_), :office(_)) => fail Dismissal.forbidden
   }
 }
 
@@ -153,11 +156,11 @@ fn send_and_record(edit connection: Connection, text: [u8], edit sent: Transcrip
   sent = proof_only(sent + text)
 }
 
-fn answer_office(edit connection: Connection, request: protocol.OfficeRequest) {
+fn answer_office(edit connection: Connection, sender: Str, request: protocol.OfficeRequest) {
   match request {
     :append(number, count, link) => {
       set = ChangeSet { number, changes: read_changes(edit connection, count), link }
-      save_and_confirm(edit connection, set)
+      save_and_confirm(edit connection, set, sender)
     }
     :status => {
       state = database.state()
@@ -178,17 +181,17 @@ fn answer_office(edit connection: Connection, request: protocol.OfficeRequest) {
   }
 }
 
-fn save_and_confirm(edit connection: Connection, set: ChangeSet) {
+fn save_and_confirm(edit connection: Connection, set: ChangeSet, sender: Str) {
   // Head office hears nothing until the feed has accepted this set, and the store has saved it.
   claim before Connection.send(_, _) {
-    Feed.append(_, set, _) returned _ and saved_state.Database.change returned _
+    Feed.append(_, set, _, _) returned _ and saved_state.Database.change returned _
   }
 
   claim if succeeds {
-    saved_state.Database.change returned _ and Feed.append(_, set, _) returned _
+    saved_state.Database.change returned _ and Feed.append(_, set, _, _) returned _
   }
 
-  database.change(rules.no_caller(), (state, _) => state.feed.append(set))
+  database.change(rules.no_caller(), (state, _) => state.feed.append(set, sender))
   connection.send("OK\n")
 }
 
