@@ -232,6 +232,76 @@ test "a promotion that's half sent stays hidden through a power failure" {
   })
 }
 
+// ## Stamps
+
+type Backup = Map<Text, List<u8>>
+
+fn take_backup() -> Backup {
+  scenarios.send_sigterm()
+  files = scenarios.main_host().edit_disk(disk => copy disk.files)
+  start([])
+  files
+}
+
+fn restore(backup: Backup) {
+  scenarios.kill()
+  scenarios.main_host().edit_disk(disk => { disk.files = backup })
+  start([])
+}
+
+fn stamp_in(reply: Str) -> Text {
+  ["ROUTE", _, _, stamp] = reply.cut('\n').0.split(' ').list() else panic("no stamp")
+  expect 1 <= stamp.size <= 64 and stamp != "-" and stamp.bytes.all(c => c is '!'..='~')
+  stamp
+}
+
+fn present_stamp() -> Text { stamp_in(leeds("SYNC 0 -\n")) }
+
+// Takes a register to version 2, and then restores version 1. Returns the two versions' stamps.
+fn lose_second_set() -> (Text, Text) {
+  expect office(first_set) == "OK\n"
+  first = present_stamp()
+  snapshot = "ROUTE 1 40 {first}\nSNAPSHOT 1 3\nchips 200\ndip 150\nmilk 199\n"
+  expect leeds("SYNC 0 -\nSYNC 1 -\nSYNC 1 {first}\n") == "{snapshot}{snapshot}ROUTE 1 0 {first}\n"
+  wait(2s)  // The chores take their first snapshot.
+  backup = take_backup()
+
+  expect office("APPEND 2 1\nmilk 99\n") == "OK\n"
+  second = present_stamp()
+  expect leeds("SYNC 1 {first}\n") == "ROUTE 2 22 {second}\nCHANGES 1 2 1\nmilk 99\n"
+  power_loss()
+  start([])
+  expect leeds("SYNC 2 {second}\n") == "ROUTE 2 0 {second}\n"
+
+  restore(backup)
+  expect leeds("SYNC 2 {second}\nSYNC 2 -\n") == "ERR ahead\nERR ahead\n"
+  (first, second)
+}
+
+test "a register that took a lost set starts over, if another set has taken its number" {
+  with_server(() => {
+    (first, lost) = lose_second_set()
+    expect office("APPEND 2 1\nchips 210\n") == "OK\n"
+    wait(2s)
+    stamp = present_stamp()
+    expect stamp != lost
+
+    steps = "SNAPSHOT 1 3\nchips 200\ndip 150\nmilk 199\nCHANGES 1 2 1\nchips 210\n"
+    expect leeds("SYNC 0\n") == "ROUTE 2 64\n{steps}"
+    expect leeds("SYNC 2 {lost}\n") == "ROUTE 2 64 {stamp}\n{steps}"
+    expect leeds("SYNC 1 {first}\n") == "ROUTE 2 24 {stamp}\nCHANGES 1 2 1\nchips 210\n"
+    expect leeds("SYNC 2\n") == "ROUTE 2 0\n"
+  })
+}
+
+test "a lost set that's resent unchanged gets its old stamp" {
+  with_server(() => {
+    (_, lost) = lose_second_set()
+    expect office("APPEND 2 1\nmilk 99\n") == "OK\n"
+    expect leeds("SYNC 2 {lost}\n") == "ROUTE 2 0 {lost}\n"
+  })
+}
+
 // ## Acknowledging
 
 test "each store's acknowledgements are its own, and are saved" {
