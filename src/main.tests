@@ -569,6 +569,12 @@ fn choose_set(ledger: Ledger, edit rng: Rng) -> Append {
   }
 }
 
+// The size of the list decides how often snapshots are taken, and when they're cheaper.
+fn send_stock(edit ledger: Ledger, edit rng: Rng) {
+  stock = Append { number: 1, changes: List.filled_by(rng.below(80), i => ("item-{i}", some(i))) }
+  expect office(stock.request()) == ledger.answer(stock, "pricing")
+}
+
 table Sender | token: Str {
   pricing    | office_token
   marketing  | marketing_token
@@ -648,10 +654,7 @@ test "the server agrees with a model through repeats, refusals and restarts" (se
       Lane { store: "york", token: york_token, name: "lane-2" },
     ]
 
-    // The size of the list decides how often snapshots are taken, and when they're cheaper.
-    stock = Append { number: 1, changes: List.filled_by(rng.below(80), i => ("item-{i}", some(i))) }
-    expect office(stock.request()) == ledger.answer(stock, "pricing")
-
+    send_stock(edit ledger, edit rng)
     for _ in 0..50 {
       match rng.below(10) {
         0..=4 => {
@@ -669,5 +672,79 @@ test "the server agrees with a model through repeats, refusals and restarts" (se
       lane.sync(ledger)
       expect lane.register.version == ledger.present
     }
+  })
+}
+
+// ## Random histories with restores
+
+data StampedLane { name: Text, register: Register = Register {}, stamp: Text = "-" }
+
+// Every list that a register has committed, with its stamp.
+type Stamps = List<(Register, Text)>
+
+fn StampedLane.sync(edit self, ledger: Ledger, edit given: Stamps) {
+  from = @register.version
+  request = "SYNC {from} {@stamp}\n"
+  if from > ledger.present {
+    expect leeds(request) == "ERR ahead\n"
+    return
+  }
+
+  is_right = @stamp != "-" and ledger.published.get(from) == @register.prices
+  (reply, plain) = reply_beside(request, "SYNC {if is_right { from } else { 0 }}\n")
+  (_, some(steps)) = plain.cut('\n') else panic("no reply")
+  @stamp = stamp_in(reply)
+  expect reply == "ROUTE {ledger.present} {steps.size} {@stamp}\n{steps}"
+
+  @register.commit(steps, ledger.published)
+  expect @register == Register { version: ledger.present, prices: ledger.published[ledger.present] }
+  for (other, stamp) in given { expect (stamp == @stamp) == (other == @register) }
+
+  given.push((@register, @stamp))
+  expect leeds("ACK {@name} {ledger.present}\n") == "OK\n"
+}
+
+// Returns the replies to both requests. It asks again if a chore came between.
+fn reply_beside(request: Str, other: Str) -> (Text, Text) {
+  loop {
+    before = leeds(other)
+    reply = leeds(request)
+    if leeds(other) == before { return (reply, before) }
+  }
+}
+
+// Head office resends any number of the lost sets. The rest of their numbers get used again.
+fn resend_some(edit ledger: Ledger, lost: Ledger, edit rng: Rng) {
+  while lost.accepted.get(ledger.accepted.size) is some(set) and rng.below(10) > 0 {
+    sender = Sender.from_name(lost.senders[ledger.accepted.size]) else panic("not a sender")
+    expect call(sender.token, set.request()) == ledger.answer(set, sender.name)
+  }
+}
+
+test "a register with a stamp ends every route with the server's prices" (seed: u32) {
+  set_time_limit(120s)
+  with_server(() => {
+    var rng = random.new(seed), ledger = Ledger {}, given = Stamps()
+    var lanes = List.filled_by(4, i => StampedLane { name: "lane-{i}" })
+    var backups: List<(Backup, Ledger)> = [(take_backup(), ledger)]
+    send_stock(edit ledger, edit rng)
+    for _ in 0..60 {
+      match rng.below(20) {
+        0..=6 => send_sets(edit ledger, edit rng)
+        7..=14 => lanes[rng.below(lanes.size)].sync(ledger, edit given)
+        15 => wait(1s)
+        16 | 17 => backups.push((take_backup(), ledger))
+        else => {
+          // It's usually the latest backup, but may be one of a history that was given up.
+          (backup, saved) = backups[backups.size - 1 - rng.below(1 + rng.below(backups.size))]
+          restore(backup)
+          lost = replace(edit ledger, saved)
+          resend_some(edit ledger, lost, edit rng)
+          if ledger.accepted.is_empty() { send_stock(edit ledger, edit rng) }
+        }
+      }
+    }
+
+    for edit lane in lanes { lane.sync(ledger, edit given) }
   })
 }
