@@ -1,7 +1,6 @@
 # Notes
 
 ## Open questions
-- **Should a register be told that a restored server has a different history?** Today it isn't. If a lost set's number is used for different contents, a register that had the lost one keeps wrong prices with no warning. To catch that, `SYNC` would have to carry a digest of the history.
 - **Should a store's connections be limited?** They aren't, so one store can take them all, and head office then gets `ERR busy`. A quota for each store would stop that.
 
 ## Rules that must always hold
@@ -16,6 +15,7 @@
 9. The present never moves back, unless the server is restored from a backup.
 10. Once a set has failed, no set that head office sent behind it on that connection is saved.
 11. Only the system that began a promotion can add to it or publish it.
+12. A register that calls with its stamp ends every route with the server's prices, even after a restore.
 
 ## Other rules
 - The latest `ACK` wins, even if it's for an older version, since a register can be wiped or restored. `SYNC` acknowledges nothing.
@@ -28,5 +28,7 @@
 - An open promotion that an earlier release saved has no owner, and goes to the sender of the next set that's accepted.
 - Any head office name may repeat the latest set, which doesn't make a promotion its own.
 - The item limit applies after each set, even inside a promotion.
-- A version is only a number. After restoring the server from a backup, head office has to send the lost sets again with the same numbers and contents. Registers that already have them get `ERR ahead` until then.
+- A stamp depends only on the version and its price list. So a register isn't made to start over if different sets led to the same prices.
+- A stamp that's over 64 characters, or isn't printable ASCII, gets `ERR bad`.
+- In data that an earlier release saved, the versions before its present have no right stamp.
 - Merges, snapshots and cleanup run once a second, so a route may get cheaper just after an append.

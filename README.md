@@ -33,14 +33,19 @@ A *change* is a line `item cents`, or `item -` to take the item off the list. An
 ### For a register, with its store's token
 | Request | Meaning |
 |-|-|
-| `SYNC version` | Asks for the route from this version, which is 0 for a blank register. The reply is `ROUTE present bytes`, and then exactly that many bytes of steps |
+| `SYNC version stamp` | Asks for the route from this version, which is 0 for a blank register. The reply is `ROUTE present bytes stamp`, with the present's stamp, and then exactly that many bytes of steps |
+| `SYNC version` | The same, but takes the register's prices on trust. The reply is `ROUTE present bytes`, and then the steps |
 | `ACK register version` | Says that this register has committed this version |
 
 A step is one of these headings, followed by `count` changes:
 - `CHANGES from to count`: apply them to version `from`. This may be one set, or many that were merged.
 - `SNAPSHOT to count`: replace the whole list with them. This can be older than the register's own version, if that makes the route cheaper.
 
-Commit each step whole, together with its `to`, or commit the whole route at once. If the connection drops, discard the partial step and call again. Send `ACK` after committing.
+**Use stamps.** A *stamp* is one word of at most 64 printable ASCII characters, which identifies a version's price list. Commit the whole route together with its stamp, and give that next time. A register that has none sends `-`. The right stamp gets the same steps as `SYNC version`, and any other gets a blank register's route, which replaces the whole list.
+
+Without stamps, a register may also commit a step at a time, each whole and together with its `to`. But if the server is restored from a backup, and a lost set's number is used for other changes, a register that had the lost set goes on charging wrong prices, and nobody is told.
+
+If the connection drops, discard what isn't committed and call again. Send `ACK` after committing.
 
 ### For head office
 | Request | Meaning |
@@ -72,6 +77,11 @@ Several sets may be sent without waiting for their replies. A refused set closes
 | `busy` | There are too many connections or wrong tokens, so try later | yes |
 | `down` | The write may or may not have been saved, so send it again later | yes |
 
+## Restoring and upgrading
+After a restore, a register that's past the present gets `ERR ahead` until head office has caught up. Lost sets that are resent unchanged get their old stamps again, so registers carry on as they were. If the prices differ, those with stamps start over, and those without have to be wiped.
+
+Data from the release before stamps opens as it is, and its present gets a stamp. That release can't open it afterward, so take a backup first.
+
 ## What's retained
 Every 8 published steps are merged, then every 8 of those, and so on. A price that ends where it began drops out of a merged set. A snapshot is taken when the sets since the last one take as many bytes as it does, or after 1,000 sets.
 
@@ -82,14 +92,16 @@ These hold for any history of sets.
 
 **What a register is sent**
 - A register that reads its route as described above ends at the present, with exactly the prices that all the changes, applied in order, would give. That supposes that it had the right prices for the version that it called with.
+- If the server doesn't recognize its stamp, it ends with those prices whatever it had before, supposing only that a register at version 0 is blank. If it does, the route is that of `SYNC version`.
 - No step ends inside a promotion, that is, at a set marked `LINKED`.
-- No other chain of the retained pieces takes fewer bytes to send.
+- No other chain of the retained pieces takes fewer bytes to send, counting a register whose stamp isn't recognized as blank.
 - A reply that's sent to its end is the `ROUTE` line, with the true number of bytes, and then just the route's steps.
 
 **What's saved.** These are rules of the store (src/state.stet), so they're proved for every request and chore, including any that's added later.
 - The prices and the pieces stay true to the sets, and no piece ends inside a promotion.
 - Every register that isn't ahead of the server has a route to the present, even a blank one.
 - Cleanup never makes the route cost more from an acknowledged position, or for a blank register.
+- What's saved for a version's stamp never changes, and is kept while that version is the present or a piece starts from it.
 - The present never moves back, and a set's number is never used again or skipped. These two are also checked at each save.
 
 **Appending**
@@ -112,10 +124,12 @@ These hold for any history of sets.
 
 ### What's only tested
 - Parsing requests, handing their values and the saved feed to the proved code, and the text of the replies other than routes.
+- That a version's stamp is the same just when its price list is, so that the server recognizes the right stamps and no others. It's a hash of the version and of the sum of the entries' SHA-256 hashes. Such sums don't collide by accident, though head office could make two collide on purpose.
+- That an earlier release's data opens.
 - Reading the tokens from the settings, and that a right token is let in.
 - That a store can't use `STATUS`, `PIECES` or `REGISTERS`.
 - The limits on a line, on a set and on the number of items.
 - When pieces are built, and that unneeded ones are deleted.
 - That a refused or unfinished set leaves nothing behind, and that a confirmed write survives a crash or a power failure whole.
 
-The tests include random histories that go through the protocol beside a model, with repeated, refused and unfinished sets, several senders, several stores and restarts. test/largest.py runs the built server at its largest sizes.
+The tests include random histories that go through the protocol beside a model, with repeated, refused and unfinished sets, several senders, several stores, restarts and restores. test/largest.py runs the built server at its largest sizes.

@@ -8,6 +8,16 @@ import ./state { database }
 
 const round_interval = 1s
 
+// An earlier release's data has no checksum, which each request would otherwise have to work out.
+pub fn prepare() {
+  attempt("save the present's checksum", () => {
+    database.change(rules.no_caller(), (state, tx) => {
+      tx.allow_when_full()
+      state.feed.save_checksum()
+    })
+  })
+}
+
 pub fn run_forever() {
   while tasks.sleep(round_interval) is :woke {
     attempt("merge change sets", build_merges)

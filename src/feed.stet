@@ -9,6 +9,7 @@ import ./prices { Cents, Change, ChangeSet, Digest, Item, Version }
 import ./reading { Held }
 import ./refusal { Refusal }
 import ./routes { Leg, Planner }
+import ./stamps { Checksum, Stamp }
 import ./wire
 
 const max_items = 250_000
@@ -30,6 +31,9 @@ pub type Feed {
 
   // Who began the open promotion. Earlier releases didn't save this, so one may have no owner yet.
   pub readonly promotion_owner: Text? = none,
+
+  // For the present, and each version that a piece starts from. Earlier releases didn't save these.
+  checksums: store.Table<Version, Checksum> = store.Table(),
 }
 
 pub Feed is store.Tables
@@ -115,6 +119,21 @@ pub spec fn Feed.costs_no_more_than(self, earlier: Feed, start: Version) -> Bool
     if earlier.offers(was, start, earlier.present) {
       any now: List<Leg> {
         @offers(now, start, earlier.present) and routes.cost(now) <= routes.cost(was)
+      }
+    }
+  }
+}
+
+// A version's saved checksum never changes, and is only dropped once no route can start from it.
+pub spec fn Feed.keeps_checksums(self, earlier: Feed) -> Bool {
+  every version: Version {
+    if version <= earlier.present and earlier.checksums.row(version) is some(was) {
+      if @checksums.row(version) is some(now) {
+        now == was
+      } else {
+        version != @present and every leg: Leg {
+          if @retains(leg) { leg.from != version }
+        }
       }
     }
   }
@@ -228,7 +247,10 @@ fn Feed.apply(edit self, change: Change) {
 
 // Linked sets become one piece, so there's no version inside a promotion for a step to stop at.
 fn Feed.publish(edit self) {
-  @retain(Piece(@present, @latest, @unpublished.all().to_map()))
+  diff = @unpublished.all().to_map()
+  @save_checksum()
+  @checksums.put(@latest, stamps.checksum_after(@checksum(), diff))
+  @retain(Piece(@present, @latest, diff))
   @unpublished.clear()
   @present = @latest
 }
@@ -376,6 +398,64 @@ fn Feed.plan(self, start: Version) -> List<Leg>? {
   Planner(@legs(), @present).route_from(start)
 }
 
+// ## Stamps
+
+// The present's checksum has to be worked out from the whole list, until it has been saved.
+fn Feed.checksum(self) -> Checksum {
+  @checksums.get(@present) else stamps.checksum_after(stamps.blank, @published_prices())
+}
+
+pub fn Feed.save_checksum(edit self) {
+  claim every start: Version { @costs_no_more_than(old self, start) }
+  claim if (old self).is_connected() { @is_connected() }
+  claim every history: List<ChangeSet> {
+    if (old self).follows(history) { @follows(history) }
+  }
+
+  if not @checksums.has(@present) { @checksums.put(@present, @checksum()) }
+}
+
+pub fn Feed.stamp(self) -> Stamp { stamps.stamp_of(@present, @checksum()) }
+
+fn Feed.stamp_at(self, version: Version) -> Stamp? {
+  if version == @present { @stamp() } else { stamps.stamp_of(version, try @checksums.get(version)) }
+}
+
+pub fn Feed.route_from_stamp(self, start: Version, stamp: Stamp) -> List<Piece> {
+  claim fails == (start > @present)
+
+  // All that's claimed of `route_from` holds of this route too.
+  claim if succeeds {
+    identical(result, @route_from(if @stamp_at(start) == stamp { start } else { 0 }))
+  }
+
+  // A register whose stamp isn't recognized ends with the right prices, whatever it had before.
+  claim every history: List<ChangeSet>, item: Item, price: Cents? {
+    if succeeds
+        and @follows(history)
+        and (price == price_at(history, start, item) or (start > 0 and @stamp_at(start) != stamp)) {
+      reading.after_text(Held { version: start, price }, wire.text_of_steps(result), item.bytes)
+        == Held { version: @present, price: price_at(history, @present, item) }
+    }
+  } by {
+    origin = if price == price_at(history, start, item) { start } else { 0 }
+    pieces.every_route_agrees(result, history, origin, @present, item)
+    if origin != start { pieces.a_snapshot_replaces_all(result, price, item) }
+    reading.steps_read_back(result, start, @present, price, item, [])
+  }
+
+  if start > @present { fail Refusal.ahead }
+  @route_from(if @stamp_at(start) == stamp { start } else { 0 })
+}
+
+// From a version that no piece starts at, the route is a blank register's whatever the stamp.
+fn Feed.drop_unneeded_checksums(edit self) {
+  starts = Set.of(@legs().map(leg => leg.from))
+  for version in @checksums.all().keys() {
+    if version != @present and not starts.has(version) { @checksums.remove(version) }
+  }
+}
+
 // ## Cleaning up
 
 // Returns the pieces that can be deleted, given the versions that registers have acknowledged.
@@ -432,6 +512,8 @@ pub fn Feed.clean_up(edit self, positions: [Version]) {
   spec before = self
   doomed = @unneeded(positions)
   for leg in doomed { @pieces.remove(key_of(leg)) }
+
+  @drop_unneeded_checksums()
 
   prove every start: Version, route: List<Leg> {
     if before.is_well_formed()

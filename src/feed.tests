@@ -158,6 +158,17 @@ test "an old position keeps its cheapest route, until the register moves on" {
   expect feed.spans() == "4-5 5-6 0-7 6-7"
 }
 
+test "a stamp gets its version's route after cleanup, and only the useful ones are kept" {
+  var feed = feed_with_history()
+  given = List.filled_by(8, version => feed.stamp_at(version) else panic("no stamp"))
+  feed.merge(feed.legs()[2..4])
+  feed.clean_up([2])
+  expect feed.checksums.all().keys() == [0, 2, 4, 5, 6, 7]
+  for version, stamp in given {
+    expect feed.route_from_stamp(version, stamp) == feed.route_from(version)
+  }
+}
+
 test "a position keeps nothing once a snapshot is cheaper" {
   var feed = Feed()
   for number in 1..=5 {

@@ -28,6 +28,7 @@ data Options is cli.Cli {
 }
 
 fn serve(address: net.Address, tokens: access.Tokens) {
+  chores.prepare()
   has_listened = listener.serve(
     address.host,
     address.port,

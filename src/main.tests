@@ -302,6 +302,43 @@ test "a lost set that's resent unchanged gets its old stamp" {
   })
 }
 
+// ## An earlier release's data
+
+// The last release with no stamps or owners saved `first_set`, then `milk 99`, and then `dip 0` as
+// a LINKED set. Most of the padding has been cut off.
+const earlier_files = embed "../test/before-stamps/"
+
+fn restore_earlier_data() {
+  restore(Map.of(earlier_files, ((name, bytes)) => ("data/{name}", copy bytes)))
+}
+
+test "in earlier data, an open promotion belongs to whoever sends its next set" {
+  with_server(() => {
+    restore_earlier_data()
+    expect office("STATUS\nAPPEND 3 1 LINKED\ndip 0\n") == "OK 3 2\nOK\n"
+    expect marketing("APPEND 4 1 LINKED\nchips 250\n") == "OK\n"
+    expect office("APPEND 5 0 LAST\n") == "ERR open\n"
+    expect marketing("APPEND 5 0 LAST\n") == "OK\n"
+    expect leeds("SYNC 2\n") == "ROUTE 5 30\nCHANGES 2 5 2\nchips 250\ndip 0\n"
+  })
+}
+
+test "earlier data gets the stamps that its sets would get today" {
+  with_server(() => {
+    ending = "APPEND 3 1 LINKED\ndip 0\nAPPEND 4 1 LAST\nchips 250\n"
+    expect office("{first_set}APPEND 2 1\nmilk 99\n") == "OK\nOK\n"
+    second = present_stamp()
+    expect office(ending) == "OK\nOK\n"
+    fourth = present_stamp()
+
+    restore_earlier_data()
+    expect scenarios.stored_rows("feed.checksums").size == 1
+    expect leeds("SYNC 2 {second}\n") == "ROUTE 2 0 {second}\n"
+    expect office(ending) == "OK\nOK\n"
+    expect leeds("SYNC 2 {second}\n") == "ROUTE 4 30 {fourth}\nCHANGES 2 4 2\nchips 250\ndip 0\n"
+  })
+}
+
 // ## Acknowledging
 
 test "each store's acknowledgements are its own, and are saved" {

@@ -78,6 +78,15 @@ pub proof fn every_route_agrees(
   }
 }
 
+pub proof fn a_snapshot_replaces_all(steps: [Piece], price: Cents?, item: Item) {
+  require steps.size > 0 and steps[0].leg.from == 0
+  claim price_after_steps(price, steps, item) == price_after_steps(none, steps, item)
+
+  if steps.size > 1 {
+    a_snapshot_replaces_all(steps[..steps.size - 1], price, item)
+  }
+}
+
 // ## Merging
 
 // Makes one piece that has the effect of several adjacent ones.

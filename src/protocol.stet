@@ -1,12 +1,15 @@
 // Parses the lines that clients send. README.md describes them.
 import ./prices { Change, Item, Link, Version }
 import ./registers
+import ./stamps { Stamp }
 
 pub const max_line_size = 512
 
 pub type Request = office(OfficeRequest) | store(StoreRequest)
 
-pub type StoreRequest = sync(Version) | acknowledge(register: registers.Name, version: Version)
+pub type StoreRequest =
+  | sync(Version, Stamp?)
+  | acknowledge(register: registers.Name, version: Version)
 
 pub type OfficeRequest =
   // `count` changes follow, each on a line.
@@ -28,7 +31,8 @@ pub fn parse_request(line: [u8]) -> Request? {
     ["PIECES"] => :office(:pieces)
     ["REGISTERS", store] => :office(:registers(store))
     ["FORGET", store, name] => :office(:forget((store, try registers.Name.of(name))))
-    ["SYNC", version] => :store(:sync(try parse_version(version)))
+    ["SYNC", version] => :store(:sync(try parse_version(version), none))
+    ["SYNC", version, stamp] => :store(:sync(try parse_version(version), try Stamp.of(stamp)))
     ["ACK", name, version] =>
       :store(:acknowledge(try registers.Name.of(name), try parse_version(version)))
     else => none

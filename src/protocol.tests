@@ -8,10 +8,20 @@ test "a change is read as it was written" (change: Change) {
 }
 
 test "a request is read as it was written" (version: Version, name: registers.Name, count: u8) {
-  expect parse_request("SYNC {version}") == some(:store(:sync(version)))
+  expect parse_request("SYNC {version}") == some(:store(:sync(version, none)))
   expect parse_request("ACK {name} {version}") == some(:store(:acknowledge(name, version)))
   expect parse_request("FORGET york {name}") == some(:office(:forget(("york", name))))
   expect parse_request("APPEND {version} {count}") == some(:office(:append(version, count, :alone)))
+}
+
+test "a stamp is read as it was written" (version: Version, stamp: Stamp) {
+  expect parse_request("SYNC {version} {stamp}") == some(:store(:sync(version, stamp)))
+}
+
+// Otherwise a register with wrong prices could be told that it's up to date.
+test "a malformed stamp isn't taken for no stamp" {
+  expect parse_request("SYNC 1 {"x".repeat(64)}") is not none
+  expect parse_request("SYNC 1 {each("x".repeat(65), "é", "a b")}") is none
 }
 
 // Otherwise part of a promotion would be published.

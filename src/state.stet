@@ -38,6 +38,9 @@ pub State is saved_state.Stored {
       after.feed.promotion_owner == owner or after.feed.present == after.feed.latest
     }
 
+    // Nor change a version's stamp.
+    proved require if before.feed.is_well_formed() { after.feed.keeps_checksums(before.feed) }
+
     // Nor can it leave a register without a route.
     proved require if before.feed.is_connected() { after.feed.is_connected() }
 

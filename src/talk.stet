@@ -12,6 +12,7 @@ import ./prices { Change, ChangeSet, Version }
 import ./protocol { max_line_size }
 import ./refusal { Refusal }
 import ./registers { Registers }
+import ./stamps { Stamp }
 import ./state { database }
 import ./wire
 
@@ -94,9 +95,13 @@ fn answer(edit connection: Connection, caller: access.Caller, request: protocol.
 
 fn answer_store(edit connection: Connection, store: Str, request: protocol.StoreRequest) {
   match request {
-    :sync(version) => {
+    :sync(version, none) => {
       route = database.state().feed.route_from(version)
-      _ = send_route(edit connection, version, route)
+      _ = send_route(edit connection, version, route, none)
+    }
+    :sync(version, some(given)) => {
+      (route, stamp) = stamped_route(version, given)
+      _ = send_route(edit connection, version, route, stamp)
     }
     :acknowledge(register, version) => {
       database.change(rules.no_caller(), (state, _) => {
@@ -108,12 +113,23 @@ fn answer_store(edit connection: Connection, store: Str, request: protocol.Store
   }
 }
 
+// Both come from one state, so the stamp is that of the list that the route ends with.
+fn stamped_route(start: Version, given: Stamp) -> (List<Piece>, Stamp) {
+  state = database.state()
+  (state.feed.route_from_stamp(start, given), state.feed.stamp())
+}
+
 // The route holds its pieces, so it stays whole whatever happens to the feed while it's being sent.
 // Returns all that it sent.
-fn send_route(edit connection: Connection, start: Version, route: [Piece]) -> Transcript {
+fn send_route(
+  edit connection: Connection,
+  start: Version,
+  route: [Piece],
+  stamp: Stamp?,
+) -> Transcript {
   spec steps = wire.text_of_steps(route)
   claim if succeeds and wire.are_measured(route) {
-    result == wire.announcement_of(route.last()?.leg.to else start, steps.size) + steps
+    result == wire.announcement_of(route.last()?.leg.to else start, steps.size, stamp) + steps
   } by {
     wire.cost_is_size(route)
   }
@@ -122,7 +138,9 @@ fn send_route(edit connection: Connection, start: Version, route: [Piece]) -> Tr
 
   var sent: Transcript = proof_only([])
   end = route.last()?.leg.to else start
-  send_and_record(edit connection, "ROUTE {end} {route.sum(piece => piece.leg.bytes)}\n", edit sent)
+  size = route.sum(piece => piece.leg.bytes)
+  line = if stamp is some(word) { "ROUTE {end} {size} {word}\n" } else { "ROUTE {end} {size}\n" }
+  send_and_record(edit connection, line, edit sent)
   spec announcement = sent
   for done, piece in route {
     invariant sent == announcement + wire.text_of_steps(route[..done])

@@ -2,13 +2,15 @@
 import ./pieces { Diff, Piece }
 import ./prices { Cents, Version }
 import ./routes
+import ./stamps { Stamp }
 
 const chunk_size = 16 << 10
 
 // ## What the text is
 
-pub spec fn announcement_of(present: Int, size: Int) -> [u8] {
-  "ROUTE ".bytes + signed_decimal(present) + [' '] + signed_decimal(size) + ['\n']
+pub spec fn announcement_of(present: Int, size: Int, stamp: Stamp?) -> [u8] {
+  plain = "ROUTE ".bytes + signed_decimal(present) + [' '] + signed_decimal(size)
+  if stamp is some(word) { plain + [' '] + word.bytes + ['\n'] } else { plain + ['\n'] }
 }
 
 pub spec fn text_of_steps(steps: [Piece]) -> [u8] {

@@ -2,9 +2,11 @@
 """Runs the built server at its largest sizes. The test runner sets PROGRAM and PORT."""
 import os
 import socket
+import struct
 import subprocess
 import time
 from concurrent.futures import ThreadPoolExecutor
+from hashlib import sha256
 
 PORT = int(os.environ["PORT"])
 OFFICE, STORE = "office-token-0123456789", "store-token-0123456789"
@@ -48,12 +50,18 @@ class Office(Client):
 class Register(Client):
     def __init__(self):
         super().__init__(STORE)
-        self.version, self.prices = 0, {}
+        self.version, self.stamp, self.prices = 0, "-", {}
 
     def request_route(self):
         word, present, size = self.ask(f"SYNC {self.version}")
         assert word == "ROUTE"
         return int(present), int(size)
+
+    def catch_up_by_stamp(self):
+        word, present, size, self.stamp = self.ask(f"SYNC {self.version} {self.stamp}")
+        assert word == "ROUTE"
+        self.follow(int(present), int(size))
+        assert self.stamp == stamp_of(self.version, self.prices)
 
     def follow(self, present, size):
         while self.version != present:
@@ -72,6 +80,12 @@ class Register(Client):
             self.version = int(end)
             size -= len(heading) + sum(map(len, lines))
         assert size == 0
+
+
+def stamp_of(version, prices):
+    digests = (sha256(f"{item} {price}".encode()).digest() for item, price in prices.items())
+    sums = (sum(words) % 2**64 for words in zip(*(struct.unpack(">4Q", d) for d in digests)))
+    return sha256(" ".join(map(str, [version, *sums])).encode()).hexdigest()
 
 
 def start():
@@ -112,7 +126,8 @@ try:
 
     time.sleep(2)  # This lets the server take its first snapshot at this version.
 
-    stored, slow = Register(), Register()
+    stored, slow, stamped = Register(), Register(), Register()
+    stamped.catch_up_by_stamp()
     stored.follow(*stored.request_route())
     assert stored.ask(f"ACK stored {stored.version}") == ["OK"]
     slow_route = slow.request_route()
@@ -130,6 +145,8 @@ try:
     assert slow.prices == old_list
     stored.follow(*stored.request_route())
     assert stored.prices == new_list
+    stamped.catch_up_by_stamp()
+    assert stamped.prices == new_list
 
     with ThreadPoolExecutor(50) as pool:
         list(pool.map(download_and_acknowledge, range(50)))
@@ -140,6 +157,8 @@ try:
     blank = Register()
     blank.follow(*blank.request_route())
     assert blank.prices == new_list
+    present, stamp = str(stamped.version), stamped.stamp
+    assert blank.ask(f"SYNC {present} {stamp}") == ["ROUTE", present, "0", stamp]
     assert Office().ask("REGISTERS leeds") == ["OK", "51"]
 
     server.terminate()
