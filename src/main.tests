@@ -89,6 +89,32 @@ test "a line that's too long ends the connection" {
   })
 }
 
+// ## A store's share of the connections
+
+const leeds_hello = "HELLO {leeds_token}\n"
+
+// Signs in on all of these at once, and leaves them open. Returns the replies.
+fn sign_in_many(token: Str, name: Str, count: Size) -> List<Text> {
+  tasks.map_index(count, i => send("{name}-{i}", "HELLO {token}\n"))
+}
+
+test "a store gets 1,000 connections, and the others can still sign in" {
+  set_time_limit(120s)
+  with_server(() => {
+    expect office(first_set) == "OK\n"
+    expect sign_in_many(leeds_token, "leeds", 1_000).all(reply => reply == "OK\n")
+    expect last_words(leeds_hello) == "ERR busy\n"
+    expect call(york_token, "SYNC 1\n") == "ROUTE 1 0\n"
+    expect office("STATUS\n") == "OK 1 1\n"
+    expect send("leeds-0", "SYNC 1\n") == "ROUTE 1 0\n"
+
+    close("leeds-1")
+    expect send("leeds-2", "nonsense\n") == "ERR bad\n"
+    expect sign_in_many(leeds_token, "more", 2) == ["OK\n", "OK\n"]
+    expect last_words(leeds_hello) == "ERR busy\n"
+  })
+}
+
 // ## Appending
 
 test "a confirmed change set survives a power failure" {
