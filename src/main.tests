@@ -115,6 +115,48 @@ test "a store gets 1,000 connections, and the others can still sign in" {
   })
 }
 
+test "when all callers sign in at once, each store gets its own share and head office has no limit" {
+  set_time_limit(120s)
+  with_server(() => {
+    tokens = [leeds_token, york_token, office_token]
+    replies = tasks.map(tokens, token => sign_in_many(token, token, 1_010))
+    expect replies.map(all => all.count(reply => reply == "OK\n")) == [1_000, 1_000, 1_010]
+    expect replies.map(all => all.count(reply => reply == "ERR busy\n")) == [10, 10, 0]
+  })
+}
+
+// What a store's connection sends last. The server ends those that don't hang up.
+table Ending         | request: Str     | hangs_up: Bool {
+  between_requests   | "SYNC 1\n"       | true
+  inside_request     | "SYNC"           | true
+  inside_route       | "SYNC 0\n"       | true
+  inside_save        | "ACK lane-1 1\n" | true
+  malformed          | "nonsense\n"     | false
+  too_long           | too_long_line    | false
+  forbidden          | "STATUS\n"       | false
+  silent             | ""               | false
+  unfinished_request | "SYNC"           | false
+  unread_route       | "SYNC 0\n"       | false
+}
+
+const too_long_line = "x".repeat(600)
+
+test "however a connection ends, just its place is free again" {
+  set_time_limit(120s)
+  with_server(() => {
+    lines = List.filled_by(10_000, i => "{i.zero_pad(32)} 100\n").join("")
+    expect office("APPEND 1 10000\n{lines}") == "OK\n"
+    for ending in Ending.all {
+      expect send(ending.name, leeds_hello) == "OK\n"
+      _ = write_bytes(ending.name, ending.request, 0s)
+      if ending.hangs_up { close(ending.name) }
+    }
+
+    wait(5m)
+    expect sign_in_many(leeds_token, "leeds", 1_001).count(reply => reply == "OK\n") == 1_000
+  })
+}
+
 // ## Appending
 
 test "a confirmed change set survives a power failure" {
