@@ -1,7 +1,7 @@
 # Notes
 
 ## Open questions
-- **Should a store's connections be limited?** They aren't, so one store can take them all, and head office then gets `ERR busy`. A quota for each store would stop that.
+None.
 
 ## Rules that must always hold
 1. Whichever route my register takes, it ends with exactly the prices that all the changes, applied in order, would give.
@@ -16,6 +16,7 @@
 10. Once a set has failed, no set that head office sent behind it on that connection is saved.
 11. Only the system that began a promotion can add to it or publish it.
 12. A register that calls with its stamp ends every route with the server's prices, even after a restore.
+13. No one store's connections keep head office or another store out.
 
 ## Other rules
 - The latest `ACK` wins, even if it's for an older version, since a register can be wiped or restored. `SYNC` acknowledges nothing.
@@ -32,3 +33,4 @@
 - A stamp that's over 64 characters, or isn't printable ASCII, gets `ERR bad`.
 - In data that an earlier release saved, the versions before its present have no right stamp.
 - Merges, snapshots and cleanup run once a second, so a route may get cheaper just after an append.
+- When it dismisses a store or a caller that hasn't signed in, the server waits up to 2 seconds for it to hang up, so that the last reply isn't lost to a reset. It waits for at most a quarter of the quota at once for each store, and as many for all those that haven't signed in. The rest are closed straight after the reply.

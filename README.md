@@ -74,8 +74,10 @@ Several sets may be sent without waiting for their replies. A refused set closes
 | `full` | There would be over 250,000 items, or over 1,000 registers in the store | only for a set |
 | `bad` | A line is malformed or over 512 bytes, or a set has over 10,000 changes | yes |
 | `token`, `forbidden` | The token is wrong, or is for the other kind of caller | yes |
-| `busy` | There are too many connections or wrong tokens, so try later | yes |
+| `busy` | The server or this store has too many connections, or there have been too many wrong tokens, so try later | yes |
 | `down` | The write may or may not have been saved, so send it again later | yes |
+
+A store may have 1,000 connections signed in at once, or half of what the server can take if that's fewer, which depends on its limits on open files and memory. Its next `HELLO` gets `ERR busy`, which isn't counted as a wrong token, and its other connections carry on. However a connection ends, its place is free again. Head office has no quota.
 
 ## Restoring and upgrading
 After a restore, a register that's past the present gets `ERR ahead` until head office has caught up. Lost sets that are resent unchanged get their old stamps again, so registers carry on as they were. If the prices differ, those with stamps start over, and those without have to be wiped.
@@ -128,8 +130,9 @@ These hold for any history of sets.
 - That an earlier release's data opens.
 - Reading the tokens from the settings, and that a right token is let in.
 - That a store can't use `STATUS`, `PIECES` or `REGISTERS`.
+- That a store is held to its quota of connections, that their places are freed, and that other callers get in meanwhile.
 - The limits on a line, on a set and on the number of items.
 - When pieces are built, and that unneeded ones are deleted.
 - That a refused or unfinished set leaves nothing behind, and that a confirmed write survives a crash or a power failure whole.
 
-The tests include random histories that go through the protocol beside a model, with repeated, refused and unfinished sets, several senders, several stores, restarts and restores. test/largest.py runs the built server at its largest sizes.
+The tests include random histories that go through the protocol beside a model, with repeated, refused and unfinished sets, several senders, several stores, restarts and restores. test/largest.py runs the built server at its largest sizes, and test/crowded.py has one store try to fill a small one.

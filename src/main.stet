@@ -10,12 +10,13 @@ import server/saved_state
 import ./access
 import ./chores
 import ./feed { Feed }
+import ./quota { Quota }
 import ./registers { Registers }
 import ./state { database }
 import ./talk
 
 // There's no way round the sign-in, or round the claims on who may do what.
-claim never uses talk.answer except [talk.converse]
+claim never uses talk.answer except [talk.handle_connection]
 claim never uses Feed.append except [talk.answer]
 claim never uses Registers.acknowledge except [talk.answer]
 claim never uses Registers.forget except [talk.answer]
@@ -29,12 +30,13 @@ data Options is cli.Cli {
 
 fn serve(address: net.Address, tokens: access.Tokens) {
   chores.prepare()
+  quota = Quota(talk.options.effective_max_connections())
   has_listened = listener.serve(
     address.host,
     address.port,
     talk.options,
     port => Console.line("listening on {address.line_with_port(port)}"),
-    connection => talk.handle_connection(edit connection, tokens),
+    connection => talk.handle_connection(edit connection, tokens, quota),
     talk.send_goodbye,
     background: chores.run_forever,
   )

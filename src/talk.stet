@@ -5,11 +5,13 @@ import net
 import server/listener { Connection }
 import server/rules
 import server/saved_state
+import server/slots
 import ./access
 import ./feed { Feed }
 import ./pieces { Piece }
 import ./prices { Change, ChangeSet, Version }
 import ./protocol { max_line_size }
+import ./quota { Quota }
 import ./refusal { Refusal }
 import ./registers { Registers }
 import ./stamps { Stamp }
@@ -25,18 +27,41 @@ pub const options: listener.Options = listener.Options {
 
 // These end the connection, since the lines that follow might not be requests.
 type Dismissal =
-  | bad        // A line is malformed.
+  | bad        // A line is malformed or too long.
   | token      // The token is wrong.
   | busy       // This address has made too many wrong guesses.
   | forbidden  // The request is for the other kind of caller.
 
-pub fn handle_connection(edit connection: Connection, tokens: access.Tokens) {
+pub fn handle_connection(edit connection: Connection, tokens: access.Tokens, quota: Quota) {
+  claim before answer(_, speaker, _) {
+    last access.Tokens.identify returned :valid(known) and known == speaker
+  }
+
   // A set may depend on those sent before it, so none is saved once one of them has failed.
   claim before save_and_confirm(_, _, _) {
     read_changes never failed _ and save_and_confirm never failed _
   }
 
-  converse(edit connection, tokens) catch e {
+  caller = sign_in(edit connection, tokens) catch Dismissal(reason) {
+    connection.send("ERR {reason.name}\n")
+    quota.hang_up(edit connection, none)
+    return
+  }
+
+  match caller {
+    :office(_) => converse(edit connection, caller)
+    :store(name) => {
+      if slots.try_run(quota.signed_in, name, () => converse(edit connection, caller)) is none {
+        connection.send("ERR busy\n")
+      }
+
+      quota.hang_up(edit connection, name)
+    }
+  }
+}
+
+fn converse(edit connection: Connection, caller: access.Caller) {
+  answer_all(edit connection, caller) catch e {
     match e {
       Dismissal(reason) => connection.send("ERR {reason.name}\n")
       error.Error(failure) => {
@@ -46,18 +71,16 @@ pub fn handle_connection(edit connection: Connection, tokens: access.Tokens) {
       listener.EndReason(reason) => fail reason
     }
   }
+
+  // This can wait for a client that isn't reading, so it has to count toward a store's quota.
+  connection.flush()
 }
 
-fn converse(edit connection: Connection, tokens: access.Tokens) {
-  claim before answer(_, speaker, _) {
-    last access.Tokens.identify returned :valid(known) and known == speaker
-  }
-
-  caller = sign_in(edit connection, tokens)
+fn answer_all(edit connection: Connection, caller: access.Caller) {
   connection.send("OK\n")
   loop {
     connection.mark_idle()
-    request = protocol.parse_request(connection.read_line(max_line_size)) else fail Dismissal.bad
+    request = protocol.parse_request(read_line(edit connection)) else fail Dismissal.bad
     answer(edit connection, caller, request) catch Refusal(reason) {
       connection.send("ERR {reason.name}\n")
 
@@ -69,7 +92,7 @@ fn converse(edit connection: Connection, tokens: access.Tokens) {
 
 fn sign_in(edit connection: Connection, tokens: access.Tokens) -> access.Caller {
   connection.mark_idle()
-  line = connection.read_line(max_line_size)
+  line = read_line(edit connection)
   token = protocol.parse_hello(line) else fail Dismissal.bad
   match tokens.identify(connection.socket, token) {
     :valid(caller) => caller
@@ -220,16 +243,19 @@ fn send_listing(edit connection: Connection, lines: [Text]) {
 fn read_changes(edit connection: Connection, count: Size) -> List<Change> {
   var changes = List<Change>()
   for _ in 0..count {
-    changes.push(protocol.parse_change(connection.read_line(max_line_size)) else fail Dismissal.bad)
+    changes.push(protocol.parse_change(read_line(edit connection)) else fail Dismissal.bad)
   }
 
   changes
 }
 
+fn read_line(edit connection: Connection) -> List<u8> {
+  connection.read_line(max_line_size) catch :too_long { fail Dismissal.bad }
+}
+
 pub fn send_goodbye(socket: net.Conn, reason: listener.EndReason) {
   match reason {
     :full => _ = Net.write(socket, "ERR busy\n")
-    :too_long => _ = Net.write(socket, "ERR bad\n")
-    :draining | :idle | :stopped(_) | :closed | :aborted => {}
+    :too_long | :draining | :idle | :stopped(_) | :closed | :aborted => {}
   }
 }
