@@ -438,9 +438,10 @@ pub fn Feed.route_from_stamp(self, start: Version, stamp: Stamp) -> List<Piece> 
         == Held { version: @present, price: price_at(history, @present, item) }
     }
   } by {
-    origin = if price == price_at(history, start, item) { start } else { 0 }
-    pieces.every_route_agrees(result, history, origin, @present, item)
-    if origin != start { pieces.a_snapshot_replaces_all(result, price, item) }
+    if price != price_at(history, start, item) {
+      pieces.a_snapshot_replaces_all(result, price, item)
+    }
+
     reading.steps_read_back(result, start, @present, price, item, [])
   }
 
