@@ -370,6 +370,24 @@ test "a lost set that's resent unchanged gets its old stamp" {
   })
 }
 
+test "a route and its stamp agree, even while head office is appending" {
+  set_time_limit(120s)
+  with_server(() => {
+    stock_shelves()
+    first = present_stamp()
+    (replies, _) = simulate(
+      only: [],
+      () => tasks.all(
+        () => tasks.map_index(3, i => call(leeds_token, "SYNC 1 {first}\n", "lane-{i}")),
+        () => reprice_milk(2, 2),
+      ),
+    )
+
+    caught_up = "ROUTE 2 21 {present_stamp()}\nCHANGES 1 2 1\nmilk 2\n"
+    expect replies.all(reply => reply == "ROUTE 1 0 {first}\n" or reply == caught_up)
+  })
+}
+
 // ## An earlier release's data
 
 // The last release with no stamps or owners saved `first_set`, then `milk 99`, and then `dip 0` as
