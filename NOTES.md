@@ -4,18 +4,18 @@
 None.
 
 ## Rules that must always hold
-1. Whichever route my register takes, it ends with exactly the prices that all the changes, applied in order, would give.
+1. Whichever route my register takes, it ends with exactly the prices that all the changes, applied in order, would give: my store's own price where there is one, and otherwise the chain's. Another store's prices never reach it.
 2. My register never has just a part of a promotion.
 3. My register can always reach the present, whatever has been cleaned up, and even if it's blank.
-4. No other chain of the retained pieces would have taken fewer bytes.
-5. Cleanup never makes the route from my acknowledged position cost more.
+4. No other chain of the retained pieces would have taken fewer bytes for my store.
+5. Cleanup never makes my store's route cost more, from my acknowledged position or from blank.
 6. A change set that was confirmed is never lost, and none is applied twice, in part or out of order.
 7. Only head office changes prices, and a store speaks only for its own registers.
 8. Head office is never told `OK` for a set when a different one was saved under that number.
 9. The present never moves back, unless the server is restored from a backup.
 10. Once a set has failed, no set that head office sent behind it on that connection is saved.
 11. Only the system that began a promotion can add to it or publish it.
-12. A register that calls with its stamp ends every route with the server's prices, even after a restore.
+12. A register that calls with its stamp ends every route with its store's prices, even after a restore or a move to another store.
 13. No one store's connections keep head office or another store out.
 
 ## Other rules
@@ -28,8 +28,10 @@ None.
 - To abandon an open promotion, its owner sends sets that restore the old prices, and marks the final one `LAST`. Registers then get an empty step. If the owner has been retired, its name has to be given a token again for that.
 - An open promotion that an earlier release saved has no owner, and goes to the sender of the next set that's accepted.
 - Any head office name may repeat the latest set, which doesn't make a promotion its own.
-- The item limit applies after each set, even inside a promotion.
-- A stamp depends only on the version and its price list. So a register isn't made to start over if different sets led to the same prices.
+- The limits on items and on store prices apply after each set, even inside a promotion. The prices of a store that has lost its token still count.
+- Any word may name a store in a change, `PRICES` or `PIECES`, even one that no store could be called. Giving it a price gets `ERR missing`, and not `ERR bad`, even if the same set drops that price again.
+- Tokens are checked as each set arrives. So a promotion can be finished after a store that an earlier part named has lost its token.
+- A stamp depends only on the version and the store's list. So a register isn't made to start over if different sets led to the same prices, and a store's own price that equals the chain's makes no difference.
 - A stamp that's over 64 characters, or isn't printable ASCII, gets `ERR bad`.
 - In data that an earlier release saved, the versions before its present have no right stamp.
 - Merges, snapshots and cleanup run once a second, so a route may get cheaper just after an append.
