@@ -425,6 +425,18 @@ test "earlier data gets the stamps that its sets would get today" {
   })
 }
 
+// The last release with no store prices saved `first_set`, and gave a Leeds register this stamp.
+const chain_only_files = embed "../test/before-stores/"
+const chain_only_stamp = "e7521ac2fbf82fbf40fc4d557e0b885aad748a95705962a7777fba00843868da"
+
+test "data from before store prices opens, and its stamps stay right" {
+  with_server(() => {
+    restore(Map.of(chain_only_files, ((name, bytes)) => ("data/{name}", copy bytes)))
+    expect office("STATUS\n{first_set}") == "OK 1 1\nOK\n"
+    expect leeds("SYNC 1 {chain_only_stamp}\n") == "ROUTE 1 0 {chain_only_stamp}\n"
+  })
+}
+
 // ## Acknowledging
 
 test "each store's acknowledgements are its own, and are saved" {

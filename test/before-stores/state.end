@@ -1,0 +1,2 @@
+
+2182220373 3151 8 2 2633
