@@ -10,6 +10,7 @@ import ./reading { Held }
 import ./refusal { Refusal }
 import ./routes { Leg, Planner }
 import ./stamps { Checksum, Stamp }
+import ./steps { Step }
 import ./wire
 
 const max_items = 250_000
@@ -45,7 +46,7 @@ pub Feed is store.Tables
 pub spec fn Feed.is_well_formed(self) -> Bool {
   @previous_snapshot <= @last_snapshot <= @present <= @latest and every key: PieceKey {
     if @pieces.row(key) is some(piece) {
-      key == key_of(piece.leg) and piece.leg.to <= @present and wire.is_measured(piece)
+      key == key_of(piece.leg) and piece.leg.to <= @present and piece.is_measured()
     }
   }
 }
@@ -315,8 +316,10 @@ pub fn Feed.legs(self) -> List<Leg> {
 
 pub spec fn Feed.retains(self, leg: Leg) -> Bool { @pieces.row(key_of(leg))?.leg == leg }
 
-pub spec fn Feed.has_all(self, steps: [Piece]) -> Bool {
-  every step in steps { identical(@pieces.row(key_of(step.leg)), some(step)) }
+pub spec fn Feed.has_all(self, route: [Step]) -> Bool {
+  every step in route {
+    @pieces.row(key_of(step.leg)) is some(piece) and identical(piece.step_for(none), step)
+  }
 }
 
 fn Feed.pieces_for(self, legs: [Leg]) -> List<Piece> {
@@ -328,17 +331,17 @@ fn Feed.pieces_for(self, legs: [Leg]) -> List<Piece> {
 }
 
 // Returns the steps that bring a register at `start` to the present in the fewest bytes.
-pub fn Feed.route_from(self, start: Version) -> List<Piece> {
+pub fn Feed.route_from(self, start: Version) -> List<Step> {
   claim fails == (start > @present)
 
   // The register ends with the prices that all the changes, applied in order, would give.
   claim every history: List<ChangeSet>, item: Item {
     if succeeds and @follows(history) {
-      pieces.price_after_steps(price_at(history, start, item), result, item)
+      steps.price_after_steps(price_at(history, start, item), result, item)
         == price_at(history, @present, item)
     }
   } by {
-    pieces.every_route_agrees(result, history, start, @present, item)
+    steps.every_route_agrees(result, history, start, @present, item)
   }
 
   // That's so of the text too, when it's read as README.md says.
@@ -349,7 +352,7 @@ pub fn Feed.route_from(self, start: Version) -> List<Piece> {
         == Held { version: @present, price: price_at(history, @present, item) }
     }
   } by {
-    pieces.every_route_agrees(result, history, start, @present, item)
+    steps.every_route_agrees(result, history, start, @present, item)
     reading.steps_read_back(result, start, @present, price_at(history, start, item), item, [])
   }
 
@@ -375,8 +378,8 @@ pub fn Feed.route_from(self, start: Version) -> List<Piece> {
 
   // Those bytes are the ones in its text.
   claim if succeeds and @is_well_formed() { wire.are_measured(result) }
-  claim every other: List<Piece> {
-    if succeeds and @is_well_formed() and @has_all(other) and pieces.leads(other, start, @present) {
+  claim every other: List<Step> {
+    if succeeds and @is_well_formed() and @has_all(other) and steps.leads(other, start, @present) {
       wire.text_of_steps(result).size <= wire.text_of_steps(other).size
     }
   } by {
@@ -388,7 +391,7 @@ pub fn Feed.route_from(self, start: Version) -> List<Piece> {
   if start > @present { fail Refusal.ahead }
   if start == @present { return [] }  // Most calls end here, without the cost of a plan.
 
-  @pieces_for(@plan(start) else panic("the feed is connected"))
+  @pieces_for(@plan(start) else panic("the feed is connected")).map(piece => piece.step_for(none))
 }
 
 fn Feed.plan(self, start: Version) -> List<Leg>? {
@@ -421,7 +424,7 @@ fn Feed.stamp_at(self, version: Version) -> Stamp? {
   if version == @present { @stamp() } else { stamps.stamp_of(version, try @checksums.get(version)) }
 }
 
-pub fn Feed.route_from_stamp(self, start: Version, stamp: Stamp) -> List<Piece> {
+pub fn Feed.route_from_stamp(self, start: Version, stamp: Stamp) -> List<Step> {
   claim fails == (start > @present)
 
   // All that's claimed of `route_from` holds of this route too.
@@ -439,7 +442,7 @@ pub fn Feed.route_from_stamp(self, start: Version, stamp: Stamp) -> List<Piece> 
     }
   } by {
     if price != price_at(history, start, item) {
-      pieces.a_snapshot_replaces_all(result, price, item)
+      steps.a_snapshot_replaces_all(result, price, item)
     }
 
     reading.steps_read_back(result, start, @present, price, item, [])

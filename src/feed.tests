@@ -8,7 +8,7 @@ fn Feed.add(edit self, changes: List<Change>, link: prices.Link = :alone) {
 
 // Returns all that a register at this version would be sent.
 fn Feed.text_from(self, start: Version) -> Text {
-  @route_from(start).flat_map(piece => wire.Chunks(piece).list()).join("")
+  @route_from(start).flat_map(step => wire.Chunks(step).list()).join("")
 }
 
 // ## Appending

@@ -35,7 +35,7 @@ fn World.append(edit self, changes: List<Change>, is_linked: Bool) {
 }
 
 fn World.text_from(self, start: Int) -> Text {
-  @feed.route_from(start).flat_map(piece => wire.Chunks(piece).list()).join("")
+  @feed.route_from(start).flat_map(step => wire.Chunks(step).list()).join("")
 }
 
 // Tries every piece from every version that's been reached, until nothing gets cheaper.
@@ -129,6 +129,7 @@ test "a register in storage keeps few pieces, however many sets it misses" {
   for run in schedule.due_merges(feed.retained(), 5_000) { feed.merge(run) }
 
   // 4,999 sets are 4,096 + 512 + 6 * 64 + 7.
-  expect feed.route_from(1).map(piece => piece.level)
+  levels = Map.of(feed.retained(), piece => (piece.leg, piece.level))
+  expect feed.route_from(1).map(step => levels[step.leg])
     == [4, 3, 2, 2, 2, 2, 2, 2, 0, 0, 0, 0, 0, 0, 0]
 }

@@ -1,7 +1,8 @@
-// A piece is what a register is sent in one step: all that differs between two versions.
+// A piece is all that differs between two versions. It holds one step for each store.
 import ./history { price_at }
-import ./prices { Cents, ChangeSet, Item, Version }
+import ./prices { Cents, ChangeSet, Item, Store, Version }
 import ./routes { Leg }
+import ./steps { Exceptions, Overlay, Step }
 import ./wire
 
 // An item's price at each end of a piece, or none where it isn't on the list.
@@ -11,16 +12,56 @@ pub data Move { before: Cents?, after: Cents? }
 pub type Diff = Map<Item, Move>
 
 pub data Piece {
-  leg: Leg,
+  leg: Leg,            // Its bytes are those of the chain's step.
   level: Size,         // 0 unless it was merged, and then one more than its parts' level.
-  diff: Frozen<Diff>,  // Shared with every connection that's sending it.
+  diff: Frozen<Diff>,  // The chain's. It's shared with every connection that's sending it.
+
+  // For just the stores whose step isn't the chain's.
+  overlays: Frozen<Overlays> = Frozen.of(Map()),
 }
 
-pub fn Piece.new(from: Version, to: Version, take diff: Diff, level: Size = 0) -> Piece {
-  claim result.leg.from == from and result.leg.to == to and identical(result.diff.value, old diff)
-  claim wire.is_measured(result)
+pub type Overlays = Map<Store, Frozen<Overlay>>
 
-  Piece { leg: Leg { from, to, bytes: wire.measure(from, to, diff) }, level, diff: Frozen.of(diff) }
+pub type StoreExceptions = Map<Store, Exceptions>
+
+pub fn Piece.new(
+  from: Version,
+  to: Version,
+  take diff: Diff,
+  level: Size = 0,
+  exceptions: StoreExceptions = Map(),
+) -> Piece {
+  claim result.leg.from == from and result.leg.to == to and result.is_measured()
+  claim every store: Store?, item: Item {
+    result.move(store, item) == move_given(old diff, exceptions, store, item)
+  }
+
+  chain_bytes = wire.measure_lines(diff)
+  var overlays = Overlays()
+  for store, moves in exceptions {
+    var overlay = Overlay(diff, moves)
+    if overlay.is_empty() { continue }
+    overlay.bytes = wire.measure(from, to, diff, chain_bytes, overlay)
+    overlays[store] = Frozen.of(overlay)
+  }
+
+  leg = Leg { from, to, bytes: wire.measure(from, to, diff, chain_bytes, Overlay {}) }
+  Piece { leg, level, diff: Frozen.of(diff), overlays: Frozen.of(overlays) }
+}
+
+fn Piece.overlay(self, store: Store?) -> read Frozen<Overlay>? { @overlays.get(try store) }
+
+pub fn Piece.leg_for(self, store: Store?) -> Leg {
+  Leg { ..@leg, bytes: @overlay(store)?.bytes else @leg.bytes }
+}
+
+pub fn Piece.step_for(self, store: Store?) -> Step {
+  Step { leg: @leg_for(store), chain: @diff, overlay: @overlay(store) else Frozen.of(Overlay {}) }
+}
+
+pub fn Piece.move(self, store: Store?, item: Item) -> Move? {
+  overlay = @overlay(store) else return @diff.get(item)
+  overlay.move(@diff.value, item)
 }
 
 // ## What a piece means
@@ -30,61 +71,27 @@ pub spec fn records(entry: Move?, before: Cents?, after: Cents?) -> Bool {
   if entry is some(move) { move.before == before and move.after == after } else { before == after }
 }
 
-pub spec fn describes(diff: Diff, history: [ChangeSet], from: Int, to: Int) -> Bool {
-  every item: Item {
-    records(diff.get(item), price_at(history, from, item), price_at(history, to, item))
+pub spec fn move_given(
+  chain: Diff,
+  exceptions: StoreExceptions,
+  store: Store?,
+  item: Item,
+) -> Move? {
+  if store is some(name) and exceptions.get(name) is some(moves) and moves.get(item) is some(move) {
+    move
+  } else {
+    chain.get(item)
   }
 }
 
-pub spec fn Piece.follows(self, history: [ChangeSet]) -> Bool {
-  describes(@diff.value, history, @leg.from, @leg.to)
+pub spec fn Piece.is_measured(self) -> Bool {
+  every store: Store? { wire.is_measured(@step_for(store)) }
 }
+
+pub spec fn Piece.follows(self, history: [ChangeSet]) -> Bool { @step_for(none).follows(history) }
 
 pub spec fn all_follow(pieces: [Piece], history: [ChangeSet]) -> Bool {
   every piece in pieces { piece.follows(history) }
-}
-
-// An item's price on a register that has committed these steps, as README.md tells it to.
-pub spec fn price_after_steps(start: Cents?, steps: [Piece], item: Item) -> Cents? {
-  last = steps.last() else return start
-  if last.diff.value.get(item) is some(move) { return move.after }
-  if last.leg.from == 0 { none } else { price_after_steps(start, steps[..steps.size - 1], item) }
-}
-
-// Each step either starts where the register is or is a snapshot, and the last one reaches `end`.
-pub spec fn leads(steps: [Piece], start: Int, end: Int) -> Bool {
-  end == (if steps.size == 0 { start } else { steps[steps.size - 1].leg.to })
-    and every i, step in steps {
-      step.leg.from == 0 or step.leg.from == if i == 0 { start } else { steps[i - 1].leg.to }
-    }
-}
-
-// Any route, cheapest or not, gives the same prices as applying all the changes in order.
-pub proof fn every_route_agrees(
-  steps: [Piece],
-  history: [ChangeSet],
-  start: Int,
-  end: Int,
-  item: Item,
-) {
-  require leads(steps, start, end)
-  require all_follow(steps, history)
-  claim price_after_steps(price_at(history, start, item), steps, item)
-    == price_at(history, end, item)
-
-  if steps.size > 0 {
-    before = if steps.size == 1 { start } else { steps[steps.size - 2].leg.to }
-    every_route_agrees(steps[..steps.size - 1], history, start, before, item)
-  }
-}
-
-pub proof fn a_snapshot_replaces_all(steps: [Piece], price: Cents?, item: Item) {
-  require steps.size > 0 and steps[0].leg.from == 0
-  claim price_after_steps(price, steps, item) == price_after_steps(none, steps, item)
-
-  if steps.size > 1 {
-    a_snapshot_replaces_all(steps[..steps.size - 1], price, item)
-  }
 }
 
 // ## Merging
@@ -95,28 +102,36 @@ pub fn merge(parts: [Piece]) -> Piece {
   require every i in 1..parts.size { parts[i - 1].leg.to == parts[i].leg.from }
 
   claim result.leg.from == parts[0].leg.from and result.leg.to == parts[parts.size - 1].leg.to
-  claim wire.is_measured(result)
+  claim result.is_measured()
   claim every history: List<ChangeSet> {
     if all_follow(parts, history) { result.follows(history) }
   }
 
-  var diff = Diff()
-  for done, part in parts {
-    invariant every history: List<ChangeSet> {
-      if all_follow(parts, history) {
-        describes(
-          diff,
-          history,
-          parts[0].leg.from,
-          if done == 0 { parts[0].leg.from } else { parts[done - 1].leg.to },
-        )
-      }
-    }
-
+  var diff = Diff(), exceptions = StoreExceptions()
+  for part in parts {
     follow_with(edit diff, part.diff.value)
+    for store, overlay in part.overlays.value {
+      edit moves = exceptions.get_or_insert(store, Map())
+      add_net_moves(edit moves, parts, store, overlay.items(part.diff.value))
+    }
   }
 
-  Piece(parts[0].leg.from, parts[parts.size - 1].leg.to, diff, level: parts[0].level + 1)
+  Piece(parts[0].leg.from, parts[parts.size - 1].leg.to, diff, parts[0].level + 1, exceptions)
+}
+
+fn add_net_moves(edit moves: Exceptions, parts: [Piece], store: Store?, items: [Item]) {
+  for item in items {
+    if not moves.has(item) { moves[item] = net_move(parts, store, item) }
+  }
+}
+
+fn net_move(parts: [Piece], store: Store?, item: Item) -> Move? {
+  var net: Move? = none
+  for part in parts {
+    if part.move(store, item) is some(move) { net = move.since(net) }
+  }
+
+  net
 }
 
 fn follow_with(edit diff: Diff, later: Diff) {

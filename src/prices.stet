@@ -11,6 +11,9 @@ pub type Version = Int where it >= 0
 // A barcode, or any other code for something that's sold.
 pub type Item = Text where 1 <= it.size <= max_item_size and it.bytes.all(c => c is '!'..='~')
 
+// A store's name. Where one is optional, none stands for the chain.
+pub type Store = Text
+
 pub type Cents = Int where it >= 0
 
 // Sets an item's price, or with none takes it off the list.

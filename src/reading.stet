@@ -1,7 +1,9 @@
 // How README.md tells a register to read a route, and the proof that it then has the prices that
-// the pieces hold. Only claims use this, and the reader shares nothing with the writer.
-import ./pieces { Diff, Piece }
+// the steps hold. Only claims use this, and the reader shares nothing with the writer.
+import bitset { BitSet }
+import ./pieces { Diff }
 import ./prices { Cents, Item, Version }
+import ./steps { Step, leads, price_after_steps }
 import ./wire
 
 // ## The reader
@@ -64,17 +66,17 @@ spec fn read_change(line: [u8]) -> ChangeLine? {
 
 // Reading the steps' text has the effect of committing the steps, whatever text comes after it.
 pub proof fn steps_read_back(
-  steps: [Piece],
+  steps: [Step],
   start: Int,
   end: Int,
   price: Cents?,
   item: Item,
   rest: [u8],
 ) {
-  require pieces.leads(steps, start, end)
+  require leads(steps, start, end)
   claim after_text(Held { version: start, price }, wire.text_of_steps(steps) + rest, item.bytes)
     == after_text(
-      Held { version: end, price: pieces.price_after_steps(price, steps, item) },
+      Held { version: end, price: price_after_steps(price, steps, item) },
       rest,
       item.bytes,
     )
@@ -83,29 +85,35 @@ pub proof fn steps_read_back(
     earlier = steps[..steps.size - 1]
     reached = earlier.last()?.leg.to else start
     steps_read_back(earlier, start, reached, price, item, wire.text_of(last) + rest)
-    step_reads_back(last, reached, pieces.price_after_steps(price, earlier, item), item, rest)
+    step_reads_back(last, reached, price_after_steps(price, earlier, item), item, rest)
   }
 }
 
-proof fn step_reads_back(step: Piece, version: Int, price: Cents?, item: Item, rest: [u8]) {
+proof fn step_reads_back(step: Step, version: Int, price: Cents?, item: Item, rest: [u8]) {
   require step.leg.from == 0 or step.leg.from == version
   claim after_text(Held { version, price }, wire.text_of(step) + rest, item.bytes) == after_text(
-    Held { version: step.leg.to, price: pieces.price_after_steps(price, [step], item) },
+    Held { version: step.leg.to, price: price_after_steps(price, [step], item) },
     rest,
     item.bytes,
   )
 
-  diff = step.diff.value
-  heading = wire.heading_of(step.leg.from, step.leg.to, diff.size)
-  heading_reads_back(step.leg.from, step.leg.to, diff.size)
-  parts_join(heading, '\n', wire.lines_of(diff, diff.size) + rest)
-  splits_into_lines(diff, diff.size, rest)
-  changes_read_back(
-    Held { version: step.leg.to, price: if step.leg.from == 0 { none } else { price } },
-    diff,
-    diff.size,
-    item,
+  chain = step.chain.value
+  hidden = step.overlay.hidden
+  own = step.overlay.own
+  count = wire.count_of(chain, step.overlay.value)
+  after_chain = wire.lines_of(own, none, own.size) + rest
+  heading_reads_back(step.leg.from, step.leg.to, count)
+  parts_join(
+    wire.heading_of(step.leg.from, step.leg.to, count),
+    '\n',
+    wire.lines_of(chain, hidden, chain.size) + after_chain,
   )
+  splits_into_lines(chain, hidden, chain.size, after_chain)
+  splits_into_lines(own, none, own.size, rest)
+
+  start = Held { version: step.leg.to, price: if step.leg.from == 0 { none } else { price } }
+  changes_read_back(start, [], chain, hidden, chain.size, item)
+  changes_read_back(start, line_list(chain, hidden, chain.size), own, none, own.size, item)
 }
 
 proof fn heading_reads_back(from: Version, to: Version, count: Size) {
@@ -122,38 +130,51 @@ proof fn heading_reads_back(from: Version, to: Version, count: Size) {
   int_reads_back(count, 0)
 }
 
-spec fn line_list(diff: Diff, count: Int) -> [[u8]] {
-  claim if 0 <= count <= diff.size { result.size == count }
+spec fn line_list(diff: Diff, hidden: BitSet?, count: Int) -> [[u8]] {
+  claim if 0 <= count <= diff.size { result.size == wire.count_shown(hidden, count) }
 
   if count < 1 or count > diff.size { return [] }
-  line_list(diff, count - 1)
-    + [wire.line_of(diff.key_at(count - 1), diff.value_at(count - 1).after)]
+  earlier = line_list(diff, hidden, count - 1)
+  if not wire.is_shown(hidden, count - 1) { return earlier }
+  earlier + [wire.line_of(diff.key_at(count - 1), diff.value_at(count - 1).after)]
 }
 
-proof fn splits_into_lines(diff: Diff, count: Int, rest: [u8]) {
+proof fn splits_into_lines(diff: Diff, hidden: BitSet?, count: Int, rest: [u8]) {
   require 0 <= count <= diff.size
-  claim (wire.lines_of(diff, count) + rest).parts('\n') == line_list(diff, count) + rest.parts('\n')
+  claim (wire.lines_of(diff, hidden, count) + rest).parts('\n')
+    == line_list(diff, hidden, count) + rest.parts('\n')
 
-  if count > 0 {
+  if count > 0 and wire.is_shown(hidden, count - 1) {
     item = diff.key_at(count - 1)
     price = diff.value_at(count - 1).after
     change_reads_back(item, price)
-    splits_into_lines(diff, count - 1, wire.line_of(item, price) + ['\n'] + rest)
+    splits_into_lines(diff, hidden, count - 1, wire.line_of(item, price) + ['\n'] + rest)
+  } else if count > 0 {
+    splits_into_lines(diff, hidden, count - 1, rest)
   }
 }
 
-proof fn changes_read_back(held: Held, diff: Diff, count: Int, item: Item) {
+proof fn changes_read_back(
+  start: Held,
+  earlier: [[u8]],
+  diff: Diff,
+  hidden: BitSet?,
+  count: Int,
+  item: Item,
+) {
   require 0 <= count <= diff.size
-  claim after_changes(held, line_list(diff, count), item.bytes)
-    == if diff.get(item) is some(move) and any i in 0..count { diff.key_at(i) == item } {
-      Held { version: held.version, price: move.after }
-    } else {
-      held
-    }
+  claim if after_changes(start, earlier, item.bytes) is some(held) {
+    after_changes(start, earlier + line_list(diff, hidden, count), item.bytes)
+      == if diff.position(item) is some(at) and at < count and wire.is_shown(hidden, at) {
+        Held { version: held.version, price: diff.value_at(at).after }
+      } else {
+        held
+      }
+  }
 
   if count > 0 {
     change_reads_back(diff.key_at(count - 1), diff.value_at(count - 1).after)
-    changes_read_back(held, diff, count - 1, item)
+    changes_read_back(start, earlier, diff, hidden, count - 1, item)
   }
 }
 

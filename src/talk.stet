@@ -8,7 +8,6 @@ import server/saved_state
 import server/slots
 import ./access
 import ./feed { Feed }
-import ./pieces { Piece }
 import ./prices { Change, ChangeSet, Version }
 import ./protocol { max_line_size }
 import ./quota { Quota }
@@ -16,6 +15,7 @@ import ./refusal { Refusal }
 import ./registers { Registers }
 import ./stamps { Stamp }
 import ./state { database }
+import ./steps { Step }
 import ./wire
 
 pub const options: listener.Options = listener.Options {
@@ -137,22 +137,22 @@ fn answer_store(edit connection: Connection, store: Str, request: protocol.Store
 }
 
 // Both come from one state, so the stamp is that of the list that the route ends with.
-fn stamped_route(start: Version, given: Stamp) -> (List<Piece>, Stamp) {
+fn stamped_route(start: Version, given: Stamp) -> (List<Step>, Stamp) {
   state = database.state()
   (state.feed.route_from_stamp(start, given), state.feed.stamp())
 }
 
-// The route holds its pieces, so it stays whole whatever happens to the feed while it's being sent.
+// The route holds its steps, so it stays whole whatever happens to the feed while it's being sent.
 // Returns all that it sent.
 fn send_route(
   edit connection: Connection,
   start: Version,
-  route: [Piece],
+  route: [Step],
   stamp: Stamp?,
 ) -> Transcript {
-  spec steps = wire.text_of_steps(route)
+  spec text = wire.text_of_steps(route)
   claim if succeeds and wire.are_measured(route) {
-    result == wire.announcement_of(route.last()?.leg.to else start, steps.size, stamp) + steps
+    result == wire.announcement_of(route.last()?.leg.to else start, text.size, stamp) + text
   } by {
     wire.cost_is_size(route)
   }
@@ -161,25 +161,25 @@ fn send_route(
 
   var sent: Transcript = proof_only([])
   end = route.last()?.leg.to else start
-  size = route.sum(piece => piece.leg.bytes)
+  size = route.sum(step => step.leg.bytes)
   line = if stamp is some(word) { "ROUTE {end} {size} {word}\n" } else { "ROUTE {end} {size}\n" }
   send_and_record(edit connection, line, edit sent)
   spec announcement = sent
-  for done, piece in route {
+  for done, step in route {
     invariant sent == announcement + wire.text_of_steps(route[..done])
 
-    send_piece(edit connection, piece, edit sent)
+    send_step(edit connection, step, edit sent)
   }
 
   sent
 }
 
-fn send_piece(edit connection: Connection, piece: Piece, edit sent: Transcript) {
-  claim if succeeds { sent == old sent + wire.text_of(piece) }
+fn send_step(edit connection: Connection, step: Step, edit sent: Transcript) {
+  claim if succeeds { sent == old sent + wire.text_of(step) }
 
-  var chunks = wire.Chunks(piece)
+  var chunks = wire.Chunks(step)
   while chunks.next() is some(chunk) {
-    invariant identical(chunks.piece, piece) and sent == old sent + chunks.given()
+    invariant identical(chunks.step, step) and sent == old sent + chunks.given()
 
     send_and_record(edit connection, chunk, edit sent)
   }

@@ -1,8 +1,10 @@
 // The text that a register is sent for a route.
-import ./pieces { Diff, Piece }
+import bitset { BitSet }
+import ./pieces { Diff }
 import ./prices { Cents, Version }
 import ./routes
 import ./stamps { Stamp }
+import ./steps { Overlay, Step }
 
 const chunk_size = 16 << 10
 
@@ -13,14 +15,19 @@ pub spec fn announcement_of(present: Int, size: Int, stamp: Stamp?) -> [u8] {
   if stamp is some(word) { plain + [' '] + word.bytes + ['\n'] } else { plain + ['\n'] }
 }
 
-pub spec fn text_of_steps(steps: [Piece]) -> [u8] {
+pub spec fn text_of_steps(steps: [Step]) -> [u8] {
   last = steps.last() else return []
   text_of_steps(steps[..steps.size - 1]) + text_of(last)
 }
 
-pub spec fn text_of(piece: Piece) -> [u8] {
-  diff = piece.diff.value
-  heading_of(piece.leg.from, piece.leg.to, diff.size) + ['\n'] + lines_of(diff, diff.size)
+pub spec fn text_of(step: Step) -> [u8] { text_up_to(step, step.chain.size, step.overlay.own.size) }
+
+// The heading, and the lines for this many of the chain's entries and of the store's own.
+pub spec fn text_up_to(step: Step, chain_done: Int, own_done: Int) -> [u8] {
+  heading_of(step.leg.from, step.leg.to, count_of(step.chain.value, step.overlay.value))
+    + ['\n']
+    + lines_of(step.chain.value, step.overlay.hidden, chain_done)
+    + lines_of(step.overlay.own, none, own_done)
 }
 
 pub spec fn heading_of(from: Int, to: Int, count: Int) -> [u8] {
@@ -28,12 +35,29 @@ pub spec fn heading_of(from: Int, to: Int, count: Int) -> [u8] {
   kind + [' '] + signed_decimal(to) + [' '] + signed_decimal(count)
 }
 
-// The lines for the first `count` entries.
-pub spec fn lines_of(diff: Diff, count: Int) -> [u8] {
+pub spec fn count_of(chain: Diff, overlay: Overlay) -> Int {
+  count_shown(overlay.hidden, chain.size) + overlay.own.size
+}
+
+pub spec fn count_shown(hidden: BitSet?, count: Int) -> Int {
+  claim if count >= 0 {
+    0 <= result <= count and (hidden is not none or result == count)
+  }
+
+  if count < 1 { return 0 }
+  count_shown(hidden, count - 1) + if is_shown(hidden, count - 1) { 1 } else { 0 }
+}
+
+pub spec fn is_shown(hidden: BitSet?, at: Int) -> Bool {
+  not (hidden is some(positions) and positions.has(at))
+}
+
+// The lines for those of the first `count` entries that aren't hidden.
+pub spec fn lines_of(diff: Diff, hidden: BitSet?, count: Int) -> [u8] {
   if count < 1 or count > diff.size { return [] }
-  lines_of(diff, count - 1)
-    + line_of(diff.key_at(count - 1), diff.value_at(count - 1).after)
-    + ['\n']
+  earlier = lines_of(diff, hidden, count - 1)
+  if not is_shown(hidden, count - 1) { return earlier }
+  earlier + line_of(diff.key_at(count - 1), diff.value_at(count - 1).after) + ['\n']
 }
 
 pub spec fn line_of(item: [u8], price: Cents?) -> [u8] {
@@ -41,16 +65,16 @@ pub spec fn line_of(item: [u8], price: Cents?) -> [u8] {
 }
 
 // The size that routes are chosen by is the size of the text.
-pub spec fn is_measured(piece: Piece) -> Bool {
+pub spec fn is_measured(step: Step) -> Bool {
   opaque
-  piece.leg.bytes == text_of(piece).size
+  step.leg.bytes == text_of(step).size
 }
 
-pub spec fn are_measured(steps: [Piece]) -> Bool {
+pub spec fn are_measured(steps: [Step]) -> Bool {
   every step in steps { is_measured(step) }
 }
 
-pub proof fn cost_is_size(steps: [Piece]) {
+pub proof fn cost_is_size(steps: [Step]) {
   require are_measured(steps)
   claim steps.sum(step => step.leg.bytes) == text_of_steps(steps).size
   claim routes.cost(steps.map(step => step.leg)) == text_of_steps(steps).size
@@ -72,54 +96,113 @@ fn price_line(item: Str, price: Cents?) -> Text {
   if price is some(cents) { "{item} {cents}\n" } else { "{item} -\n" }
 }
 
-pub fn measure(from: Version, to: Version, diff: Diff) -> Size {
-  claim result == heading_of(from, to, diff.size).size + 1 + lines_of(diff, diff.size).size
+fn line_at(diff: Diff, at: Size) -> Text { price_line(diff.key_at(at), diff.value_at(at).after) }
 
-  var bytes = heading(from, to, diff.size).size
-  for i in 0..diff.size {
-    bytes += price_line(diff.key_at(i), diff.value_at(i).after).size
-  }
+pub fn measure_lines(diff: Diff) -> Size {
+  claim result == lines_of(diff, none, diff.size).size
+
+  var bytes = 0
+  for at in 0..diff.size { bytes += line_at(diff, at).size }
 
   bytes
 }
 
-// Gives a piece's text a chunk at a time, so that a slow register never holds a whole snapshot's.
-pub type Chunks { pub readonly piece: read Piece, has_begun: Bool = false, lines_done: Size = 0 }
-  claim @lines_done <= @piece.diff.size and (@has_begun or @lines_done == 0)
+// `chain_bytes` is the size of all the chain's lines, which are measured once for every store.
+pub fn measure(
+  from: Version,
+  to: Version,
+  chain: Diff,
+  chain_bytes: Size,
+  overlay: Overlay,
+) -> Size {
+  proved require chain_bytes == lines_of(chain, none, chain.size).size
+  claim result
+    == heading_of(from, to, count_of(chain, overlay)).size
+      + 1
+      + lines_of(chain, overlay.hidden, chain.size).size
+      + lines_of(overlay.own, none, overlay.own.size).size
+
+  var hidden_bytes = 0
+  for at in 0..chain.size {
+    invariant hidden_bytes
+      == lines_of(chain, none, at).size - lines_of(chain, overlay.hidden, at).size
+
+    if overlay.hidden.has(at) { hidden_bytes += line_at(chain, at).size }
+  }
+
+  heading(from, to, count_lines(chain, overlay)).size
+    + chain_bytes
+    - hidden_bytes
+    + measure_lines(overlay.own)
+}
+
+fn count_lines(chain: Diff, overlay: Overlay) -> Size {
+  claim result == count_of(chain, overlay)
+
+  var shown = 0
+  for at in 0..chain.size {
+    invariant shown == count_shown(overlay.hidden, at)
+
+    if not overlay.hidden.has(at) { shown += 1 }
+  }
+
+  shown + overlay.own.size
+}
+
+// Gives a step's text a chunk at a time, so that a slow register never holds a whole snapshot's.
+pub type Chunks {
+  pub readonly step: read Step,
+  has_begun: Bool = false,
+  chain_done: Size = 0,
+  own_done: Size = 0,
+}
+  claim @chain_done <= @step.chain.size and @own_done <= @step.overlay.own.size
+  claim @has_begun or @chain_done + @own_done == 0
+  claim @own_done == 0 or @chain_done == @step.chain.size
 
 // All the chunks so far, joined.
 pub spec fn Chunks.given(self) -> [u8] {
-  if not @has_begun { return [] }
-  diff = @piece.diff.value
-  heading_of(@piece.leg.from, @piece.leg.to, diff.size) + ['\n'] + lines_of(diff, @lines_done)
+  if @has_begun { text_up_to(@step, @chain_done, @own_done) } else { [] }
 }
 
-pub fn Chunks.new(piece: Piece) -> Chunks {
-  claim identical(result.piece, piece) and result.given() == []
+pub fn Chunks.new(step: Step) -> Chunks {
+  claim identical(result.step, step) and result.given() == []
 
-  Chunks { piece }
+  Chunks { step }
 }
 
 pub Chunks is Iterator {
   fn next(edit self) -> Text? {
-    claim identical(@piece, old @piece)
+    claim identical(@step, old @step)
     claim if result is some(chunk) {
       @given() == (old self).given() + chunk.bytes
     } else {
-      @given() == (old self).given() and @given() == text_of(@piece)
+      @given() == (old self).given() and @given() == text_of(@step)
     }
 
-    diff = @piece.diff.value
-    if @has_begun and @lines_done == diff.size { return none }
+    chain = @step.chain.value
+    overlay = @step.overlay.value
+    entries = chain.size + overlay.own.size
+    if @has_begun and @chain_done + @own_done == entries { return none }
 
-    var chunk = if @has_begun { "" } else { heading(@piece.leg.from, @piece.leg.to, diff.size) }
+    var chunk = if @has_begun {
+      ""
+    } else {
+      heading(@step.leg.from, @step.leg.to, count_lines(chain, overlay))
+    }
+
     @has_begun = true
-    while @lines_done < diff.size and chunk.size < chunk_size {
+    while @chain_done + @own_done < entries and chunk.size < chunk_size {
       // The chunk carries on from just where the one before it ended.
       invariant @given() == (old self).given() + chunk.bytes
 
-      chunk.add(price_line(diff.key_at(@lines_done), diff.value_at(@lines_done).after))
-      @lines_done += 1
+      if @chain_done < chain.size {
+        if not overlay.hidden.has(@chain_done) { chunk.add(line_at(chain, @chain_done)) }
+        @chain_done += 1
+      } else {
+        chunk.add(line_at(overlay.own, @own_done))
+        @own_done += 1
+      }
     }
 
     chunk

@@ -1,0 +1,107 @@
+// A step is one store's view of a piece, and is what that store's registers are sent.
+import bitset { BitSet }
+import ./history { price_at }
+import ./pieces { Diff, Move, records }
+import ./prices { Cents, ChangeSet, Item }
+import ./routes { Leg }
+
+// Its parts are shared with the piece, so a slow register holds no copy of them.
+pub data Step { leg: Leg, chain: Frozen<Diff>, overlay: Frozen<Overlay> }
+
+// How a store's step differs from the chain's.
+pub data Overlay {
+  // The positions of the chain's lines that the store isn't sent. Each takes just a bit, since one
+  // chain price may be hidden from every store, in every piece that changes it.
+  hidden: BitSet = BitSet.new(),
+
+  own: Diff = Map(),  // The lines that it's sent after the chain's.
+  bytes: Size = 0,    // The size of its whole step.
+}
+
+// A store's move, or lack of one, for each item where that might not be the chain's.
+pub type Exceptions = Map<Item, Move?>
+
+// It's left for the caller to measure.
+pub fn Overlay.new(chain: Diff, exceptions: Exceptions) -> Overlay {
+  claim every item: Item {
+    result.move(chain, item)
+      == if exceptions.get(item) is some(move) { move } else { chain.get(item) }
+  }
+
+  var overlay = Overlay {}
+  for item, exception in exceptions {
+    if exception == chain.get(item) { continue }
+    if chain.position(item) is some(at) { overlay.hidden.add(at) }
+    if exception is some(move) { overlay.own[item] = move }
+  }
+
+  overlay
+}
+
+pub fn Overlay.is_empty(self) -> Bool { @hidden.first_from(0) is none and @own.is_empty() }
+
+pub fn Overlay.move(self, chain: Diff, item: Item) -> Move? {
+  if @own.get(item) is some(move) { return move }
+  at = try chain.position(item)
+  if @hidden.has(at) { none } else { chain.value_at(at) }
+}
+
+// Returns the items that it affects, some of them twice.
+pub fn Overlay.items(self, chain: Diff) -> List<Item> {
+  claim every item: Item { result.has(item) or @move(chain, item) == chain.get(item) }
+
+  @own.keys() + @hidden.list().map(at => copy chain.key_at(at))
+}
+
+// ## What steps mean
+
+pub spec fn Step.move(self, item: Item) -> Move? { @overlay.move(@chain.value, item) }
+
+pub spec fn Step.follows(self, history: [ChangeSet]) -> Bool {
+  every item: Item {
+    records(@move(item), price_at(history, @leg.from, item), price_at(history, @leg.to, item))
+  }
+}
+
+// An item's price on a register that has committed these steps, as README.md tells it to.
+pub spec fn price_after_steps(start: Cents?, steps: [Step], item: Item) -> Cents? {
+  last = steps.last() else return start
+  if last.move(item) is some(move) { return move.after }
+  if last.leg.from == 0 { none } else { price_after_steps(start, steps[..steps.size - 1], item) }
+}
+
+// Each step either starts where the register is or is a snapshot, and the last one reaches `end`.
+pub spec fn leads(steps: [Step], start: Int, end: Int) -> Bool {
+  end == (if steps.size == 0 { start } else { steps[steps.size - 1].leg.to })
+    and every i, step in steps {
+      step.leg.from == 0 or step.leg.from == if i == 0 { start } else { steps[i - 1].leg.to }
+    }
+}
+
+// Any route, cheapest or not, gives the same prices as applying all the changes in order.
+pub proof fn every_route_agrees(
+  steps: [Step],
+  history: [ChangeSet],
+  start: Int,
+  end: Int,
+  item: Item,
+) {
+  require leads(steps, start, end)
+  require every step in steps { step.follows(history) }
+  claim price_after_steps(price_at(history, start, item), steps, item)
+    == price_at(history, end, item)
+
+  if steps.size > 0 {
+    before = if steps.size == 1 { start } else { steps[steps.size - 2].leg.to }
+    every_route_agrees(steps[..steps.size - 1], history, start, before, item)
+  }
+}
+
+pub proof fn a_snapshot_replaces_all(steps: [Step], price: Cents?, item: Item) {
+  require steps.size > 0 and steps[0].leg.from == 0
+  claim price_after_steps(price, steps, item) == price_after_steps(none, steps, item)
+
+  if steps.size > 1 {
+    a_snapshot_replaces_all(steps[..steps.size - 1], price, item)
+  }
+}
