@@ -3,9 +3,10 @@
 import sha256
 import server/store
 import ./cleanup
-import ./history { is_inside_promotion, price_after, price_at }
+import ./history { chain_price_after, chain_price_at, is_inside_promotion, own_price_at, price_at }
+import ./own { OwnKey, OwnPrices }
 import ./pieces { Diff, Move, Piece, records }
-import ./prices { Cents, Change, ChangeSet, Digest, Item, Version }
+import ./prices { Cents, Change, ChangeSet, Digest, Item, Store, Version }
 import ./reading { Held }
 import ./refusal { Refusal }
 import ./routes { Leg, Planner }
@@ -13,7 +14,7 @@ import ./stamps { Checksum, Stamp }
 import ./steps { Step }
 import ./wire
 
-const max_items = 250_000
+pub data Limits { items: Int = 250_000, store_prices: Int = 250_000 }
 
 // A piece's `to`, and then its `from`.
 type PieceKey = (Version, Version)
@@ -24,7 +25,7 @@ pub type Feed {
   pub readonly latest: Version = 0,   // The number of the last change set.
   pub readonly present: Version = 0,  // The newest version that registers can reach.
   latest_digest: Digest? = none,
-  prices: store.Table<Item, Cents> = store.Table(),      // The price list at `latest`.
+  prices: store.Table<Item, Cents> = store.Table(),      // The chain's list at `latest`.
   unpublished: store.Table<Item, Move> = store.Table(),  // From `present` to `latest`.
   pieces: store.Table<PieceKey, Piece> = store.Table(),
   pub readonly last_snapshot: Version = 0,
@@ -35,6 +36,8 @@ pub type Feed {
 
   // For the present, and each version that a piece starts from. Earlier releases didn't save these.
   checksums: store.Table<Version, Checksum> = store.Table(),
+
+  own: OwnPrices = OwnPrices(),
 }
 
 pub Feed is store.Tables
@@ -58,7 +61,14 @@ pub spec fn Feed.follows(self, history: [ChangeSet]) -> Bool {
     and @remembers(history.get(@latest - 1))
     and not is_inside_promotion(history, @present)
     and (every item: Item {
-      @tracks(item, price_at(history, @present, item), price_at(history, @latest, item))
+      @tracks(item, chain_price_at(history, @present, item), chain_price_at(history, @latest, item))
+    })
+    and (every key: OwnKey {
+      @own.tracks(
+        key,
+        own_price_at(history, @present, key.1, key.0),
+        own_price_at(history, @latest, key.1, key.0),
+      )
     })
     and every key: PieceKey {
       if @pieces.row(key) is some(piece) {
@@ -150,19 +160,34 @@ pub fn Feed.new() -> Feed {
 // ## Appending
 
 // An exact repeat of the last set does nothing, so head office can safely retry after a lost reply.
-pub fn Feed.append(edit self, set: ChangeSet, sender: Str, item_quota: Int = max_items) {
+// `stores` are the names that have a token.
+pub fn Feed.append(
+  edit self,
+  set: ChangeSet,
+  sender: Str,
+  stores: Set<Store> = Set(),
+  limits: Limits = Limits {},
+) {
   spec is_next = set.number == old @latest + 1
   spec is_outsider = old @promotion_owner is some(owner) and owner != sender
   spec interrupts = is_outsider or (set.link is :alone and old @present < old @latest)
+  spec names_stranger = any change in set.changes {
+    change.price is not none and change.store is some(name) and not stores.has(name)
+  }
 
-  // Sets are accepted only in order. The next one fails only if it interrupts a promotion, or for
-  // lack of room.
+  // Sets are accepted only in order. The next one fails only if it interrupts a promotion, if it
+  // gives a price to a name that has no token, or for lack of room.
   claim if succeeds {
     @latest == set.number and (is_next or identical(self, old self))
   }
 
-  claim if is_next and interrupts { fails }
-  claim if is_next and fails { interrupts or @prices.size() > item_quota }
+  claim if is_next and (interrupts or names_stranger) { fails }
+  claim if is_next and fails {
+    interrupts
+      or names_stranger
+      or @prices.size() > limits.items
+      or @own.size() > limits.store_prices
+  }
 
   // A promotion belongs to its first set's sender until it's finished, and nothing that another
   // sends meanwhile has any effect.
@@ -206,30 +231,36 @@ pub fn Feed.append(edit self, set: ChangeSet, sender: Str, item_quota: Int = max
   if set.number - 1 > @latest { fail Refusal.gap }
   if set.link is :alone and @present < @latest { fail Refusal.open }
   if @promotion_owner is some(owner) and owner != sender { fail Refusal.open }
+  if set.changes.any(change => is_for_unknown_store(change, stores)) { fail Refusal.missing }
 
   @apply_all(set.changes)
-  if @prices.size() > item_quota { fail Refusal.full }
+  @own.apply_all(set.changes)
+  if @prices.size() > limits.items or @own.size() > limits.store_prices { fail Refusal.full }
   @latest = set.number
   @latest_digest = digest
   @promotion_owner = if set.link is :linked { sender } else { none }
   if set.link is not :linked { @publish() }
 }
 
+fn is_for_unknown_store(change: Change, stores: Set<Store>) -> Bool {
+  change.price is not none and change.store is some(name) and not stores.has(name)
+}
+
 fn Feed.apply_all(edit self, changes: [Change]) {
   claim every item: Item, published: Cents?, start: Cents? {
     if (old self).tracks(item, published, start) {
-      @tracks(item, published, price_after(start, changes, item))
+      @tracks(item, published, chain_price_after(start, changes, item))
     }
   }
 
   for done, change in changes {
     invariant every item: Item, published: Cents?, start: Cents? {
       if (old self).tracks(item, published, start) {
-        @tracks(item, published, price_after(start, changes[..done], item))
+        @tracks(item, published, chain_price_after(start, changes[..done], item))
       }
     }
 
-    @apply(change)
+    if change.store is none { @apply(change) }
   }
 }
 

@@ -2,8 +2,19 @@ fn priced(item: Item, cents: Cents) -> Change { Change { item, price: cents } }
 
 fn removed(item: Item) -> Change { Change { item, price: none } }
 
-fn Feed.add(edit self, changes: List<Change>, link: prices.Link = :alone) {
-  @append(ChangeSet { number: @latest + 1, changes, link }, "pricing")
+fn priced_in(name: prices.Word, item: Item, price: Cents?) -> Change {
+  Change { item, price, store: name }
+}
+
+const with_tokens: Set<Store> = Set.of(["leeds", "york"])
+
+fn Feed.add(
+  edit self,
+  changes: List<Change>,
+  link: prices.Link = :alone,
+  limits: Limits = Limits {},
+) {
+  @append(ChangeSet { number: @latest + 1, changes, link }, "pricing", with_tokens, limits)
 }
 
 // Returns all that a register at this version would be sent.
@@ -48,13 +59,34 @@ test "the quota counts the items that are left at the end of a set" {
   feed.append(
     ChangeSet { number: 2, changes: [priced("eggs", 2), removed("milk")] },
     "pricing",
-    item_quota: 1,
+    limits: Limits { items: 1 },
   )
   expect feed.append(
     ChangeSet { number: 3, changes: [priced("tea", 3)] },
     "pricing",
-    item_quota: 1,
+    limits: Limits { items: 1 },
   ) fails :full
+}
+
+test "store prices have a limit of their own, which counts those left at the end of a set" {
+  limits = Limits { items: 1, store_prices: 2 }
+  var feed = Feed()
+  feed.add(
+    [priced("milk", 1), priced_in("leeds", "milk", 1), priced_in("york", "tea", 2)],
+    limits: limits,
+  )
+  feed.add([priced_in("york", "eggs", 3), removed("milk")], limits: limits)
+  expect feed.add([priced_in("leeds", "tea", 4)], each(:alone, :linked), limits) fails :full
+}
+
+test "an open promotion is judged before a missing store, and that before the limits" {
+  misspelled = [priced("milk", 1), priced_in("leed", "milk", 1), priced_in("leed", "milk", none)]
+  var feed = Feed()
+  feed.add([priced_in("leed", "milk", none)], link: :linked)
+  expect feed.append(ChangeSet { number: 1, changes: misspelled }, "pricing") fails :conflict
+  expect feed.append(ChangeSet { number: 3, changes: misspelled }, "pricing") fails :gap
+  expect feed.add(misspelled) fails :open
+  expect feed.add(misspelled, :last, Limits { items: 0 }) fails :missing
 }
 
 // ## Routing

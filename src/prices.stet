@@ -16,8 +16,12 @@ pub type Store = Text
 
 pub type Cents = Int where it >= 0
 
-// Sets an item's price, or with none takes it off the list.
-pub data Change { item: Item, price: Cents? }
+// A change may give any word as a store's name, since any name's price may be dropped.
+pub type Word = Text where it.size > 0 and it.bytes.all(c => not c.is_space())
+
+// Sets a store's own price for an item, or with none drops it. If it names no store, it sets the
+// chain's price, or with none recalls the item everywhere.
+pub data Change { item: Item, price: Cents?, store: Word? = none }
 
 // How a set is tied to its neighbors, for a promotion that takes several.
 pub type Link =
@@ -39,6 +43,7 @@ pub fn ChangeSet.digest(self) -> Digest {
 
     text.add("\n{change.item}")
     if change.price is some(cents) { text.add(" {cents}") }
+    if change.store is some(store) { text.add("\t{store}") }
   }
 
   sha256.sha256(text)
@@ -56,7 +61,13 @@ spec fn lines_of(changes: [Change]) -> [u8] {
   lines_of(changes[..changes.size - 1]) + ['\n'] + line_of(last)
 }
 
+// The tab keeps a dropped price in a store that's called 12 apart from a chain price of 12.
 spec fn line_of(change: Change) -> [u8] {
+  store = change.store else return priced_item_of(change)
+  priced_item_of(change) + ['\t'] + store.bytes
+}
+
+spec fn priced_item_of(change: Change) -> [u8] {
   cents = change.price else return change.item.bytes
   change.item.bytes + [' '] + signed_decimal(cents)
 }

@@ -6,3 +6,12 @@ test "a set's digest stays the same, since it's saved" {
   expect codec.hex(ChangeSet { number: 12, changes, link: :last }.digest())
     == "8b05be79e23d9900d7a24d24808a44444e52d2a8304efd55060f5d84f0286343"
 }
+
+test "the digest of a set that names stores stays the same too" {
+  changes: List<Change> = [
+    Change { item: "milk", price: 179, store: "leeds" },
+    Change { item: "tea", price: none, store: "12" },
+  ]
+  expect codec.hex(ChangeSet { number: 2, changes }.digest())
+    == "a29f758f9a150e0c62bd57420f7883645f8b8e3848d634b322a87cc0375a6770"
+}

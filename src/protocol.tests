@@ -2,7 +2,8 @@ expect parse_change("0012 199") == Change { item: "0012", price: 199 }
 expect parse_change("bag 0") == Change { item: "bag", price: 0 }
 expect parse_change("milk -") == Change { item: "milk", price: none }
 
-test "a change is read as it was written" (change: Change) {
+test "a change is read as it was written" (item: Item, given: prices.Cents?) {
+  change = Change { item, price: given }
   price = if change.price is some(cents) { "{cents}" } else { "-" }
   expect parse_change("{change.item} {price}") == change
 }

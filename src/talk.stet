@@ -107,7 +107,7 @@ fn answer(edit connection: Connection, caller: access.Caller, request: protocol.
   claim before Registers.acknowledge(_, id, _, _) { caller is :store(store) and id.0 == store }
 
   // One head office system can't append in another's name.
-  claim before Feed.append(_, _, sender, _) { caller is :office(system) and sender == system }
+  claim before Feed.append(_, _, sender, _, _) { caller is :office(system) and sender == system }
 
   match (caller, request) {
     (:office(name), :office(asked)) => answer_office(edit connection, name, asked)
@@ -225,11 +225,11 @@ fn answer_office(edit connection: Connection, sender: Str, request: protocol.Off
 fn save_and_confirm(edit connection: Connection, set: ChangeSet, sender: Str) {
   // Head office hears nothing until the feed has accepted this set, and the store has saved it.
   claim before Connection.send(_, _) {
-    Feed.append(_, set, _, _) returned _ and saved_state.Database.change returned _
+    Feed.append(_, set, _, _, _) returned _ and saved_state.Database.change returned _
   }
 
   claim if succeeds {
-    saved_state.Database.change returned _ and Feed.append(_, set, _, _) returned _
+    saved_state.Database.change returned _ and Feed.append(_, set, _, _, _) returned _
   }
 
   database.change(rules.no_caller(), (state, _) => state.feed.append(set, sender))

@@ -1,0 +1,80 @@
+// The prices that stores have in place of the chain's.
+import server/store
+import ./history { own_price_after }
+import ./pieces { Move, records }
+import ./prices { Cents, Change, Item, Store }
+
+// The item comes first, since a change to the chain has to find each store that has a price for it.
+pub type OwnKey = (Item, Store)
+
+pub type OwnPrices {
+  prices: store.Table<OwnKey, Cents> = store.Table(),      // After the latest set.
+  unpublished: store.Table<OwnKey, Move> = store.Table(),  // From the present to that set.
+}
+
+pub OwnPrices is store.Tables
+
+pub fn OwnPrices.new() -> OwnPrices { OwnPrices {} }
+
+pub spec fn OwnPrices.tracks(self, key: OwnKey, at_present: Cents?, at_latest: Cents?) -> Bool {
+  @prices.row(key) == at_latest and records(@unpublished.row(key), at_present, at_latest)
+}
+
+// ## Changing them
+
+pub fn OwnPrices.apply_all(edit self, changes: [Change]) {
+  claim every key: OwnKey, published: Cents?, start: Cents? {
+    if (old self).tracks(key, published, start) {
+      @tracks(key, published, own_price_after(start, changes, key.1, key.0))
+    }
+  }
+
+  for done, change in changes {
+    invariant every key: OwnKey, published: Cents?, start: Cents? {
+      if (old self).tracks(key, published, start) {
+        @tracks(key, published, own_price_after(start, changes[..done], key.1, key.0))
+      }
+    }
+
+    if change.store is some(name) {
+      @set((change.item, name), change.price)
+    } else if change.price is none {
+      @recall(change.item)
+    }
+  }
+}
+
+fn OwnPrices.recall(edit self, item: Item) {
+  claim every key: OwnKey, published: Cents?, start: Cents? {
+    if (old self).tracks(key, published, start) {
+      @tracks(key, published, if key.0 == item { none } else { start })
+    }
+  }
+
+  for key in @prices.all().under(item).keys() { @set(key, none) }
+}
+
+fn OwnPrices.set(edit self, key: OwnKey, price: Cents?) {
+  move = Move { before: @prices.get(key), after: price }
+  match move.since(@unpublished.get(key)) {
+    some(net) => @unpublished.put(key, net)
+    none => @unpublished.remove(key)
+  }
+
+  match price {
+    some(cents) => @prices.put(key, cents)
+    none => @prices.remove(key)
+  }
+}
+
+pub fn OwnPrices.publish(edit self) { @unpublished.clear() }
+
+// ## Reading them
+
+pub fn OwnPrices.size(self) -> Size { @prices.size() }
+
+pub fn OwnPrices.at_latest(self, key: OwnKey) -> Cents? { @prices.get(key) }
+
+pub fn OwnPrices.at_present(self, key: OwnKey) -> Cents? {
+  if @unpublished.get(key) is some(move) { move.before } else { @prices.get(key) }
+}
