@@ -1,7 +1,7 @@
 // The price feed's stored data, and every way in which it changes. A method that fails may have
 // made some of its edits, so each runs on a draft that the store then discards.
 import sha256
-import server/store
+import server/store as tables
 import ./cleanup
 import ./history { chain_price_after, chain_price_at, is_inside_promotion, own_price_at, price_at }
 import ./own { OwnKey, OwnPrices }
@@ -25,9 +25,9 @@ pub type Feed {
   pub readonly latest: Version = 0,   // The number of the last change set.
   pub readonly present: Version = 0,  // The newest version that registers can reach.
   latest_digest: Digest? = none,
-  prices: store.Table<Item, Cents> = store.Table(),      // The chain's list at `latest`.
-  unpublished: store.Table<Item, Move> = store.Table(),  // From `present` to `latest`.
-  pieces: store.Table<PieceKey, Piece> = store.Table(),
+  prices: tables.Table<Item, Cents> = tables.Table(),      // The chain's list at `latest`.
+  unpublished: tables.Table<Item, Move> = tables.Table(),  // From `present` to `latest`.
+  pieces: tables.Table<PieceKey, Piece> = tables.Table(),
   pub readonly last_snapshot: Version = 0,
   previous_snapshot: Version = 0,  // Cleanup spares every piece that ends after this.
 
@@ -35,12 +35,12 @@ pub type Feed {
   pub readonly promotion_owner: Text? = none,
 
   // For the present, and each version that a piece starts from. Earlier releases didn't save these.
-  checksums: store.Table<Version, Checksum> = store.Table(),
+  checksums: tables.Table<Version, Checksum> = tables.Table(),
 
   own: OwnPrices = OwnPrices(),
 }
 
-pub Feed is store.Tables
+pub Feed is tables.Tables
 
 // ## What always holds
 // A new feed has these properties, and each public method that edits one claims to keep them.
@@ -118,18 +118,18 @@ spec fn Feed.goes_on_from(self, version: Version) -> Bool {
 }
 
 // Each step is a retained piece, and either starts where the register is or is a snapshot.
-pub spec fn Feed.offers(self, route: [Leg], start: Version, end: Version) -> Bool {
+pub spec fn Feed.offers(self, store: Store?, route: [Leg], start: Version, end: Version) -> Bool {
   routes.reached(start, route, route.size) == end and every i, leg in route {
-    @retains(leg) and (leg.from == 0 or leg.from == routes.reached(start, route, i))
+    @retains(store, leg) and (leg.from == 0 or leg.from == routes.reached(start, route, i))
   }
 }
 
 // A register at `start` can get as far as it could in `earlier`, for no more bytes.
-pub spec fn Feed.costs_no_more_than(self, earlier: Feed, start: Version) -> Bool {
+pub spec fn Feed.costs_no_more_than(self, earlier: Feed, store: Store?, start: Version) -> Bool {
   every was: List<Leg> {
-    if earlier.offers(was, start, earlier.present) {
+    if earlier.offers(store, was, start, earlier.present) {
       any now: List<Leg> {
-        @offers(now, start, earlier.present) and routes.cost(now) <= routes.cost(was)
+        @offers(store, now, start, earlier.present) and routes.cost(now) <= routes.cost(was)
       }
     }
   }
@@ -142,8 +142,10 @@ pub spec fn Feed.keeps_checksums(self, earlier: Feed) -> Bool {
       if @checksums.row(version) is some(now) {
         now == was
       } else {
-        version != @present and every leg: Leg {
-          if @retains(leg) { leg.from != version }
+        version != @present and every key: PieceKey {
+          if @pieces.row(key) is some(piece) and key == key_of(piece.leg) {
+            piece.leg.from != version
+          }
         }
       }
     }
@@ -215,7 +217,7 @@ pub fn Feed.append(
     @present == if set.link is :linked { old @present } else { set.number }
   }
 
-  claim every start: Version { @costs_no_more_than(old self, start) }
+  claim every store: Store?, start: Version { @costs_no_more_than(old self, store, start) }
   claim if succeeds and (old self).is_connected() { @is_connected() }
   claim every history: List<ChangeSet> {
     if succeeds and (old self).follows(history) and history.get(set.number - 1) == set {
@@ -282,9 +284,26 @@ fn Feed.publish(edit self) {
   diff = @unpublished.all().to_map()
   @save_checksum()
   @checksums.put(@latest, stamps.checksum_after(@checksum(), diff))
-  @retain(Piece(@present, @latest, diff))
+  exceptions = pieces.exceptions_at(@own.affected_keys(diff.keys()), key => Move {
+    before: @published_price(key),
+    after: @latest_price(key),
+  })
+
+  @retain(Piece(@present, @latest, diff, exceptions: exceptions))
   @unpublished.clear()
+  @own.publish()
   @present = @latest
+}
+
+// What the store charges for the item after the latest set.
+fn Feed.latest_price(self, key: OwnKey) -> Cents? { @own.at_latest(key) else @prices.get(key.0) }
+
+fn Feed.published_price(self, key: OwnKey) -> Cents? {
+  @own.at_present(key) else @published_chain_price(key.0)
+}
+
+fn Feed.published_chain_price(self, item: Item) -> Cents? {
+  if @unpublished.get(item) is some(move) { move.before } else { @prices.get(item) }
 }
 
 // A piece is never replaced, since some register's cheapest route may go through it.
@@ -296,7 +315,7 @@ fn Feed.retain(edit self, take piece: Piece) {
 
 // The legs have to be those of adjacent retained pieces.
 pub fn Feed.merge(edit self, run: [Leg]) {
-  claim every start: Version { @costs_no_more_than(old self, start) }
+  claim every store: Store?, start: Version { @costs_no_more_than(old self, store, start) }
   claim if (old self).is_connected() { @is_connected() }
   claim every history: List<ChangeSet> {
     if (old self).follows(history) { @follows(history) }
@@ -306,19 +325,21 @@ pub fn Feed.merge(edit self, run: [Leg]) {
 }
 
 pub fn Feed.take_snapshot(edit self) {
-  claim every start: Version { @costs_no_more_than(old self, start) }
+  claim every store: Store?, start: Version { @costs_no_more_than(old self, store, start) }
   claim if (old self).is_connected() { @is_connected() }
   claim every history: List<ChangeSet> {
     if (old self).follows(history) { @follows(history) }
   }
 
   if @present == @last_snapshot { return }
-  @retain(Piece(0, @present, @published_prices()))
+  exceptions =
+    pieces.exceptions_at(@own.keys(), key => Move { before: none, after: @published_price(key) })
+  @retain(Piece(0, @present, @published_prices(), exceptions: exceptions))
   @previous_snapshot = @last_snapshot
   @last_snapshot = @present
 }
 
-// Returns the price list at `present`, which has no part of a promotion that's still open.
+// Returns the chain's list at `present`, which has no part of a promotion that's still open.
 fn Feed.published_prices(self) -> Diff {
   claim every item: Item {
     records(
@@ -337,72 +358,86 @@ fn Feed.published_prices(self) -> Diff {
 
 pub fn Feed.retained(self) -> List<Piece> { @pieces.all().values() }
 
-pub fn Feed.legs(self) -> List<Leg> {
+pub fn Feed.legs(self, store: Store?) -> List<Leg> {
   claim if @is_well_formed() {
-    every leg: Leg { result.has(leg) == @retains(leg) }
+    every leg: Leg { result.has(leg) == @retains(store, leg) }
   }
 
-  @retained().map(piece => piece.leg)
+  @retained().map(piece => piece.leg_for(store))
 }
 
-pub spec fn Feed.retains(self, leg: Leg) -> Bool { @pieces.row(key_of(leg))?.leg == leg }
+pub spec fn Feed.retains(self, store: Store?, leg: Leg) -> Bool {
+  @pieces.row(key_of(leg)) is some(piece) and piece.leg_for(store) == leg
+}
 
-pub spec fn Feed.has_all(self, route: [Step]) -> Bool {
+pub spec fn Feed.has_all(self, store: Store?, route: [Step]) -> Bool {
   every step in route {
-    @pieces.row(key_of(step.leg)) is some(piece) and identical(piece.step_for(none), step)
+    @pieces.row(key_of(step.leg)) is some(piece) and identical(piece.step_for(store), step)
   }
 }
 
 fn Feed.pieces_for(self, legs: [Leg]) -> List<Piece> {
   claim result.size == legs.size
-  claim if every leg in legs { @retains(leg) } { result.map(piece => piece.leg) == legs }
+  claim every store: Store? {
+    if every leg in legs { @retains(store, leg) } {
+      result.map(piece => piece.leg_for(store)) == legs
+    }
+  }
+
   claim every i, piece in result { identical(@pieces.row(key_of(legs[i])), some(piece)) }
 
   legs.map(leg => @pieces.get(key_of(leg)) else panic("a leg comes from a retained piece"))
 }
 
 // Returns the steps that bring a register at `start` to the present in the fewest bytes.
-pub fn Feed.route_from(self, start: Version) -> List<Step> {
+pub fn Feed.route_from(self, store: Store?, start: Version) -> List<Step> {
   claim fails == (start > @present)
 
   // The register ends with the prices that all the changes, applied in order, would give.
   claim every history: List<ChangeSet>, item: Item {
     if succeeds and @follows(history) {
-      steps.price_after_steps(price_at(history, start, item), result, item)
-        == price_at(history, @present, item)
+      steps.price_after_steps(price_at(history, start, store, item), result, item)
+        == price_at(history, @present, store, item)
     }
   } by {
-    steps.every_route_agrees(result, history, start, @present, item)
+    steps.every_route_agrees(result, history, store, start, @present, item)
   }
 
   // That's so of the text too, when it's read as README.md says.
   claim every history: List<ChangeSet>, item: Item {
     if succeeds and @follows(history) {
-      held = Held { version: start, price: price_at(history, start, item) }
+      held = Held { version: start, price: price_at(history, start, store, item) }
       reading.after_text(held, wire.text_of_steps(result), item.bytes)
-        == Held { version: @present, price: price_at(history, @present, item) }
+        == Held { version: @present, price: price_at(history, @present, store, item) }
     }
   } by {
-    steps.every_route_agrees(result, history, start, @present, item)
-    reading.steps_read_back(result, start, @present, price_at(history, start, item), item, [])
+    steps.every_route_agrees(result, history, store, start, @present, item)
+    reading.steps_read_back(
+      result,
+      start,
+      @present,
+      price_at(history, start, store, item),
+      item,
+      [],
+    )
   }
 
   // No step leaves it with just a part of a promotion.
   claim every history: List<ChangeSet> {
     if succeeds and @follows(history) {
       every step in result {
-        step.follows(history) and not is_inside_promotion(history, step.leg.to)
+        step.follows(history, store) and not is_inside_promotion(history, step.leg.to)
       }
     }
   }
 
   // It's a route through the retained pieces, and no other takes fewer bytes.
   claim if succeeds and @is_well_formed() {
-    routes.is_route(result.map(step => step.leg), @legs(), start, @present)
+    routes.is_route(result.map(step => step.leg), @legs(store), start, @present)
   }
 
   claim every other: List<Leg> {
-    if succeeds and @is_well_formed() and routes.is_route(other, @legs(), start, @present) {
+    if succeeds and @is_well_formed() and routes.is_route(other, @legs(store), start, @present) {
       routes.cost(result.map(step => step.leg)) <= routes.cost(other)
     }
   }
@@ -410,11 +445,14 @@ pub fn Feed.route_from(self, start: Version) -> List<Step> {
   // Those bytes are the ones in its text.
   claim if succeeds and @is_well_formed() { wire.are_measured(result) }
   claim every other: List<Step> {
-    if succeeds and @is_well_formed() and @has_all(other) and steps.leads(other, start, @present) {
+    if succeeds
+        and @is_well_formed()
+        and @has_all(store, other)
+        and steps.leads(other, start, @present) {
       wire.text_of_steps(result).size <= wire.text_of_steps(other).size
     }
   } by {
-    prove routes.is_route(other.map(step => step.leg), @legs(), start, @present)
+    prove routes.is_route(other.map(step => step.leg), @legs(store), start, @present)
     wire.cost_is_size(result)
     wire.cost_is_size(other)
   }
@@ -422,14 +460,15 @@ pub fn Feed.route_from(self, start: Version) -> List<Step> {
   if start > @present { fail Refusal.ahead }
   if start == @present { return [] }  // Most calls end here, without the cost of a plan.
 
-  @pieces_for(@plan(start) else panic("the feed is connected")).map(piece => piece.step_for(none))
+  @pieces_for(@plan(store, start) else panic("the feed is connected"))
+    .map(piece => piece.step_for(store))
 }
 
-fn Feed.plan(self, start: Version) -> List<Leg>? {
+fn Feed.plan(self, store: Store?, start: Version) -> List<Leg>? {
   // Every register has a route, whether or not it has ever acknowledged anything.
   claim if @is_connected() and start <= @present { result is not none }
 
-  Planner(@legs(), @present).route_from(start)
+  Planner(@legs(store), @present).route_from(start)
 }
 
 // ## Stamps
@@ -440,7 +479,7 @@ fn Feed.checksum(self) -> Checksum {
 }
 
 pub fn Feed.save_checksum(edit self) {
-  claim every start: Version { @costs_no_more_than(old self, start) }
+  claim every store: Store?, start: Version { @costs_no_more_than(old self, store, start) }
   claim if (old self).is_connected() { @is_connected() }
   claim every history: List<ChangeSet> {
     if (old self).follows(history) { @follows(history) }
@@ -455,24 +494,25 @@ fn Feed.stamp_at(self, version: Version) -> Stamp? {
   if version == @present { @stamp() } else { stamps.stamp_of(version, try @checksums.get(version)) }
 }
 
-pub fn Feed.route_from_stamp(self, start: Version, stamp: Stamp) -> List<Step> {
+pub fn Feed.route_from_stamp(self, store: Store?, start: Version, stamp: Stamp) -> List<Step> {
   claim fails == (start > @present)
 
   // All that's claimed of `route_from` holds of this route too.
   claim if succeeds {
-    identical(result, @route_from(if @stamp_at(start) == stamp { start } else { 0 }))
+    identical(result, @route_from(store, if @stamp_at(start) == stamp { start } else { 0 }))
   }
 
   // A register whose stamp isn't recognized ends with the right prices, whatever it had before.
   claim every history: List<ChangeSet>, item: Item, price: Cents? {
     if succeeds
         and @follows(history)
-        and (price == price_at(history, start, item) or (start > 0 and @stamp_at(start) != stamp)) {
+        and (price == price_at(history, start, store, item)
+          or (start > 0 and @stamp_at(start) != stamp)) {
       reading.after_text(Held { version: start, price }, wire.text_of_steps(result), item.bytes)
-        == Held { version: @present, price: price_at(history, @present, item) }
+        == Held { version: @present, price: price_at(history, @present, store, item) }
     }
   } by {
-    if price != price_at(history, start, item) {
+    if price != price_at(history, start, store, item) {
       steps.a_snapshot_replaces_all(result, price, item)
     }
 
@@ -480,12 +520,12 @@ pub fn Feed.route_from_stamp(self, start: Version, stamp: Stamp) -> List<Step> {
   }
 
   if start > @present { fail Refusal.ahead }
-  @route_from(if @stamp_at(start) == stamp { start } else { 0 })
+  @route_from(store, if @stamp_at(start) == stamp { start } else { 0 })
 }
 
 // From a version that no piece starts at, the route is a blank register's whatever the stamp.
 fn Feed.drop_unneeded_checksums(edit self) {
-  starts = Set.of(@legs().map(leg => leg.from))
+  starts = Set.of(@legs(none).map(leg => leg.from))
   for version in @checksums.all().keys() {
     if version != @present and not starts.has(version) { @checksums.remove(version) }
   }
@@ -497,11 +537,11 @@ fn Feed.drop_unneeded_checksums(edit self) {
 pub fn Feed.unneeded(self, positions: [Version]) -> List<Leg> {
   claim every leg in result { leg.to <= @previous_snapshot }
   claim if @is_well_formed() {
-    every leg in result { @retains(leg) }
+    every leg in result { @retains(none, leg) }
   }
 
   claim every start: Version {
-    if (start == 0 or positions.has(start)) and @plan(start) is some(route) {
+    if (start == 0 or positions.has(start)) and @plan(none, start) is some(route) {
       every leg in route { not result.has(leg) }
     }
   }
@@ -509,16 +549,16 @@ pub fn Feed.unneeded(self, positions: [Version]) -> List<Leg> {
   claim every start: Version, was: List<Leg> {
     if @is_well_formed()
         and (start == 0 or positions.has(start))
-        and @offers(was, start, @present) {
+        and @offers(none, was, start, @present) {
       any now: List<Leg> {
-        @offers(now, start, @present)
+        @offers(none, now, start, @present)
           and routes.cost(now) <= routes.cost(was)
           and every leg in now { not result.has(leg) }
       }
     }
   }
 
-  planner = Planner(@legs(), @present)
+  planner = Planner(@legs(none), @present)
   needed = cleanup.needed(planner, positions, recent: @previous_snapshot)
   planner.legs.filter(leg => not needed.has(leg))
 }
@@ -533,14 +573,14 @@ pub fn Feed.clean_up(edit self, positions: [Version]) {
   claim every start: Version {
     if (old self).is_well_formed()
         and (start == 0 or positions.has(start))
-        and (old self).plan(start) is some(route) {
-      every leg in route { @retains(leg) }
+        and (old self).plan(none, start) is some(route) {
+      every leg in route { @retains(none, leg) }
     }
   }
 
   claim every start: Version {
     if (old self).is_well_formed() and (start == 0 or positions.has(start)) {
-      @costs_no_more_than(old self, start)
+      @costs_no_more_than(old self, none, start)
     }
   }
 
@@ -552,9 +592,9 @@ pub fn Feed.clean_up(edit self, positions: [Version]) {
 
   prove every start: Version, route: List<Leg> {
     if before.is_well_formed()
-        and before.offers(route, start, before.present)
+        and before.offers(none, route, start, before.present)
         and every leg in route { not doomed.has(leg) } {
-      @offers(route, start, before.present)
+      @offers(none, route, start, before.present)
     }
   }
 }

@@ -18,8 +18,8 @@ fn Feed.add(
 }
 
 // Returns all that a register at this version would be sent.
-fn Feed.text_from(self, start: Version) -> Text {
-  @route_from(start).flat_map(step => wire.Chunks(step).list()).join("")
+fn Feed.text_from(self, start: Version, store: Store? = none) -> Text {
+  @route_from(store, start).flat_map(step => wire.Chunks(step).list()).join("")
 }
 
 // ## Appending
@@ -103,6 +103,19 @@ test "each set is a step, which leaves out what it didn't really change" {
   expect feed.text_from(3) fails :ahead
 }
 
+test "a store's step has just what differs in its own list" {
+  var feed = Feed()
+  feed.add([priced("dip", 1), priced("milk", 2), priced_in("leeds", "dip", 1)])
+  feed.add([priced("dip", 3), priced_in("york", "milk", 2), priced_in("york", "tea", 4)])
+  expect feed.text_from(0, "leeds") == "SNAPSHOT 1 2\ndip 1\nmilk 2\nCHANGES 1 2 0\n"
+  expect feed.text_from(1, "york") == "CHANGES 1 2 2\ndip 3\ntea 4\n"
+
+  feed.add([priced_in("leeds", "dip", none), priced_in("york", "milk", none), removed("tea")])
+  expect feed.text_from(2, "leeds") == "CHANGES 2 3 1\ndip 3\n"
+  expect feed.text_from(2, "york") == "CHANGES 2 3 1\ntea -\n"
+  expect feed.text_from(2) == "CHANGES 2 3 0\n"
+}
+
 // ## Promotions
 
 test "linked sets are held back, and then published as one step" {
@@ -144,7 +157,7 @@ test "a merged set has each item's last price, and nothing that cancels out" {
   feed.add([priced("chips", 150), priced("holly", 7), priced("milk", 2)])
   feed.add([priced("chips", 200), removed("holly"), removed("milk"), removed("tea")])
   feed.add([priced("milk", 3)])
-  feed.merge(feed.legs()[1..])
+  feed.merge(feed.legs(none)[1..])
   expect feed.text_from(1) == "CHANGES 1 4 2\nmilk 3\ntea -\n"
   expect feed.text_from(3) == "CHANGES 3 4 1\nmilk 3\n"
 }
@@ -156,6 +169,19 @@ test "a snapshot has no part of a promotion that's still open" {
   feed.add([priced("chips", 250), priced("dip", 0), removed("tea")], link: :linked)
   feed.take_snapshot()
   expect feed.text_from(0) == "SNAPSHOT 2 2\nchips 200\ntea 6\n"
+}
+
+test "a snapshot has each store's prices from before an open promotion" {
+  var feed = Feed()
+  feed.add([priced("milk", 1), priced_in("leeds", "milk", 2)])
+  feed.add([priced_in("leeds", "tea", 3)])
+  feed.add(
+    [removed("tea"), priced_in("leeds", "milk", none), priced_in("york", "milk", 4)],
+    link: :linked,
+  )
+  feed.take_snapshot()
+  expect feed.text_from(0, "leeds") == "SNAPSHOT 2 2\nmilk 2\ntea 3\n"
+  expect feed.text_from(0, "york") == "SNAPSHOT 2 1\nmilk 1\n"
 }
 
 // ## Cleaning up
@@ -172,7 +198,7 @@ fn feed_with_history() -> Feed {
   feed
 }
 
-fn Feed.spans(self) -> Text { @legs().map(leg => "{leg.from}-{leg.to}").join(" ") }
+fn Feed.spans(self) -> Text { @legs(none).map(leg => "{leg.from}-{leg.to}").join(" ") }
 
 test "with no registers, only the pieces since the previous snapshot are kept" {
   var feed = feed_with_history()
@@ -183,7 +209,7 @@ test "with no registers, only the pieces since the previous snapshot are kept" {
 
 test "an old position keeps its cheapest route, until the register moves on" {
   var feed = feed_with_history()
-  feed.merge(feed.legs()[2..4])
+  feed.merge(feed.legs(none)[2..4])
   feed.clean_up([7, 2])
   expect feed.spans() == "2-4 4-5 5-6 0-7 6-7"
   feed.clean_up([7, 4])
@@ -193,11 +219,11 @@ test "an old position keeps its cheapest route, until the register moves on" {
 test "a stamp gets its version's route after cleanup, and only the useful ones are kept" {
   var feed = feed_with_history()
   given = List.filled_by(8, version => feed.stamp_at(version) else panic("no stamp"))
-  feed.merge(feed.legs()[2..4])
+  feed.merge(feed.legs(none)[2..4])
   feed.clean_up([2])
   expect feed.checksums.all().keys() == [0, 2, 4, 5, 6, 7]
   for version, stamp in given {
-    expect feed.route_from_stamp(version, stamp) == feed.route_from(version)
+    expect feed.route_from_stamp(none, version, stamp) == feed.route_from(none, version)
   }
 }
 

@@ -28,8 +28,9 @@ pub spec fn own_price_at(history: [ChangeSet], version: Int, store: Store, item:
   own_price_after(earlier, history[version - 1].changes, store, item)
 }
 
-// The price that a register has to have.
-pub spec fn price_at(history: [ChangeSet], version: Int, item: Item) -> Cents? {
+// The price that a register in this store has to have. No other store's changes come into it.
+pub spec fn price_at(history: [ChangeSet], version: Int, store: Store?, item: Item) -> Cents? {
+  if store is some(name) and own_price_at(history, version, name, item) is some(own) { return own }
   chain_price_at(history, version, item)
 }
 

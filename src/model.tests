@@ -35,7 +35,7 @@ fn World.append(edit self, changes: List<Change>, is_linked: Bool) {
 }
 
 fn World.text_from(self, start: Int) -> Text {
-  @feed.route_from(start).flat_map(step => wire.Chunks(step).list()).join("")
+  @feed.route_from(none, start).flat_map(step => wire.Chunks(step).list()).join("")
 }
 
 // Tries every piece from every version that's been reached, until nothing gets cheaper.
@@ -57,7 +57,7 @@ pub fn fewest_bytes(legs: [Leg], start: Int, present: Int) -> Int? {
 // The register may lose its connection partway, and may not get to acknowledge what it committed.
 fn World.sync(edit self, index: Size, max_steps: Int, acknowledges: Bool) {
   text = @text_from(@registers[index].version)
-  expect fewest_bytes(@feed.legs(), @registers[index].version, @present) == text.size
+  expect fewest_bytes(@feed.legs(none), @registers[index].version, @present) == text.size
   @registers[index].commit(text, @published, max_steps)
   if acknowledges { @acknowledged[index] = @registers[index].version }
 }
@@ -122,7 +122,7 @@ test "a register in storage keeps few pieces, however many sets it misses" {
     }
 
     feed.clean_up([1])
-    expect feed.legs().size < 400
+    expect feed.legs(none).size < 400
   }
 
   // A round merges one level, so the last eight runs are still waiting.
@@ -130,6 +130,6 @@ test "a register in storage keeps few pieces, however many sets it misses" {
 
   // 4,999 sets are 4,096 + 512 + 6 * 64 + 7.
   levels = Map.of(feed.retained(), piece => (piece.leg, piece.level))
-  expect feed.route_from(1).map(step => levels[step.leg])
+  expect feed.route_from(none, 1).map(step => levels[step.leg])
     == [4, 3, 2, 2, 2, 2, 2, 2, 0, 0, 0, 0, 0, 0, 0]
 }

@@ -78,3 +78,21 @@ pub fn OwnPrices.at_latest(self, key: OwnKey) -> Cents? { @prices.get(key) }
 pub fn OwnPrices.at_present(self, key: OwnKey) -> Cents? {
   if @unpublished.get(key) is some(move) { move.before } else { @prices.get(key) }
 }
+
+// Returns the keys whose price has changed since the present, and all that have a price for one of
+// these items. Some come twice.
+pub fn OwnPrices.affected_keys(self, items: [Item]) -> List<OwnKey> {
+  claim every key: OwnKey {
+    result.has(key)
+      or (@at_present(key) == @at_latest(key) and (@at_latest(key) is none or not items.has(key.0)))
+  }
+
+  @unpublished.all().keys() + items.flat_map(item => @prices.all().under(item).keys())
+}
+
+// Returns the keys that have a price at the present or after the latest set. Some come twice.
+pub fn OwnPrices.keys(self) -> List<OwnKey> {
+  claim every key: OwnKey { result.has(key) or @at_present(key) is none }
+
+  @prices.all().keys() + @unpublished.all().keys()
+}

@@ -1,5 +1,6 @@
 // A piece is all that differs between two versions. It holds one step for each store.
 import ./history { price_at }
+import ./own { OwnKey }
 import ./prices { Cents, ChangeSet, Item, Store, Version }
 import ./routes { Leg }
 import ./steps { Exceptions, Overlay, Step }
@@ -49,6 +50,15 @@ pub fn Piece.new(
   Piece { leg, level, diff: Frozen.of(diff), overlays: Frozen.of(overlays) }
 }
 
+pub fn exceptions_at(keys: [OwnKey], move_at: pure fn(OwnKey) -> Move) -> StoreExceptions {
+  var exceptions = StoreExceptions()
+  for key in keys {
+    exceptions.get_or_insert(key.1, Map())[key.0] = move_at(key).since(none)
+  }
+
+  exceptions
+}
+
 fn Piece.overlay(self, store: Store?) -> read Frozen<Overlay>? { @overlays.get(try store) }
 
 pub fn Piece.leg_for(self, store: Store?) -> Leg {
@@ -88,7 +98,15 @@ pub spec fn Piece.is_measured(self) -> Bool {
   every store: Store? { wire.is_measured(@step_for(store)) }
 }
 
-pub spec fn Piece.follows(self, history: [ChangeSet]) -> Bool { @step_for(none).follows(history) }
+pub spec fn Piece.follows(self, history: [ChangeSet]) -> Bool {
+  every store: Store?, item: Item {
+    records(
+      @move(store, item),
+      price_at(history, @leg.from, store, item),
+      price_at(history, @leg.to, store, item),
+    )
+  }
+}
 
 pub spec fn all_follow(pieces: [Piece], history: [ChangeSet]) -> Bool {
   every piece in pieces { piece.follows(history) }

@@ -46,9 +46,9 @@ pub State is saved_state.Stored {
 
     // Or make the route cost more for a blank register, or from an acknowledged position.
     proved require if before.feed.is_well_formed() {
-      after.feed.costs_no_more_than(before.feed, 0) and every id: RegisterId {
+      after.feed.costs_no_more_than(before.feed, none, 0) and every id: RegisterId {
         if after.registers.acknowledged.row(id) is some(position) {
-          after.feed.costs_no_more_than(before.feed, position)
+          after.feed.costs_no_more_than(before.feed, none, position)
         }
       }
     }

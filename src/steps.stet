@@ -2,7 +2,7 @@
 import bitset { BitSet }
 import ./history { price_at }
 import ./pieces { Diff, Move, records }
-import ./prices { Cents, ChangeSet, Item }
+import ./prices { Cents, ChangeSet, Item, Store }
 import ./routes { Leg }
 
 // Its parts are shared with the piece, so a slow register holds no copy of them.
@@ -57,9 +57,13 @@ pub fn Overlay.items(self, chain: Diff) -> List<Item> {
 
 pub spec fn Step.move(self, item: Item) -> Move? { @overlay.move(@chain.value, item) }
 
-pub spec fn Step.follows(self, history: [ChangeSet]) -> Bool {
+pub spec fn Step.follows(self, history: [ChangeSet], store: Store?) -> Bool {
   every item: Item {
-    records(@move(item), price_at(history, @leg.from, item), price_at(history, @leg.to, item))
+    records(
+      @move(item),
+      price_at(history, @leg.from, store, item),
+      price_at(history, @leg.to, store, item),
+    )
   }
 }
 
@@ -82,18 +86,19 @@ pub spec fn leads(steps: [Step], start: Int, end: Int) -> Bool {
 pub proof fn every_route_agrees(
   steps: [Step],
   history: [ChangeSet],
+  store: Store?,
   start: Int,
   end: Int,
   item: Item,
 ) {
   require leads(steps, start, end)
-  require every step in steps { step.follows(history) }
-  claim price_after_steps(price_at(history, start, item), steps, item)
-    == price_at(history, end, item)
+  require every step in steps { step.follows(history, store) }
+  claim price_after_steps(price_at(history, start, store, item), steps, item)
+    == price_at(history, end, store, item)
 
   if steps.size > 0 {
     before = if steps.size == 1 { start } else { steps[steps.size - 2].leg.to }
-    every_route_agrees(steps[..steps.size - 1], history, start, before, item)
+    every_route_agrees(steps[..steps.size - 1], history, store, start, before, item)
   }
 }
 

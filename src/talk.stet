@@ -119,11 +119,11 @@ fn answer(edit connection: Connection, caller: access.Caller, request: protocol.
 fn answer_store(edit connection: Connection, store: Str, request: protocol.StoreRequest) {
   match request {
     :sync(version, none) => {
-      route = database.state().feed.route_from(version)
+      route = database.state().feed.route_from(store, version)
       _ = send_route(edit connection, version, route, none)
     }
     :sync(version, some(given)) => {
-      (route, stamp) = stamped_route(version, given)
+      (route, stamp) = stamped_route(store, version, given)
       _ = send_route(edit connection, version, route, stamp)
     }
     :acknowledge(register, version) => {
@@ -137,9 +137,9 @@ fn answer_store(edit connection: Connection, store: Str, request: protocol.Store
 }
 
 // Both come from one state, so the stamp is that of the list that the route ends with.
-fn stamped_route(start: Version, given: Stamp) -> (List<Step>, Stamp) {
+fn stamped_route(store: Str, start: Version, given: Stamp) -> (List<Step>, Stamp) {
   state = database.state()
-  (state.feed.route_from_stamp(start, given), state.feed.stamp())
+  (state.feed.route_from_stamp(store, start, given), state.feed.stamp())
 }
 
 // The route holds its steps, so it stays whole whatever happens to the feed while it's being sent.
@@ -208,7 +208,7 @@ fn answer_office(edit connection: Connection, sender: Str, request: protocol.Off
       connection.send("OK {state.feed.latest} {state.feed.present}\n")
     }
     :pieces => {
-      legs = database.state().feed.legs()
+      legs = database.state().feed.legs(none)
       send_listing(edit connection, legs.map(leg => "{leg.from} {leg.to} {leg.bytes}\n"))
     }
     :registers(store) => {
