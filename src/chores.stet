@@ -48,7 +48,7 @@ fn build_snapshot() {
 
 fn clean_up() {
   seen = database.state()
-  if seen.feed.unneeded(seen.registers.positions()).is_empty() { return }
+  if not seen.feed.is_cleanup_due(seen.registers.positions()) { return }
 
   // The change decides afresh, since a register may have acknowledged an old version meanwhile.
   database.change(rules.no_caller(), (state, tx) => {

@@ -1,22 +1,31 @@
 // Decides which pieces have to be kept.
-import ./prices { Version }
+import ./prices { Store, Version }
+import ./registers { Positions }
 import ./routes { Leg, Planner, cost, is_route }
 
-// Keeps the cheapest route from each acknowledged position, and from a blank register. It also
-// keeps every piece that ends after `recent`, for registers that are further on than they've said
-// so far.
-pub fn needed(planner: Planner, positions: [Version], recent: Version) -> Set<Leg> {
-  claim every leg in planner.legs {
-    if leg.to > recent { result.has(leg) }
+// The route from `start` is one that cleanup has to keep for this store.
+pub spec fn is_protected(positions: Positions, store: Store?, start: Version) -> Bool {
+  start == 0
+    or (store is some(name) and positions.get(name) is some(versions) and versions.has(start))
+}
+
+pub fn positions_of(positions: Positions, store: Store?) -> List<Version> {
+  claim every start: Version {
+    is_protected(positions, store, start) == (start == 0 or result.has(start))
   }
 
+  if store is some(name) and positions.get(name) is some(versions) { versions.keys() } else { [] }
+}
+
+// Keeps one store's cheapest route from each acknowledged position, and from a blank register.
+pub fn needed(planner: Planner, positions: [Version]) -> Set<Leg> {
   claim keeps_route(result, planner.route_from(0))
   claim every position in positions { keeps_route(result, planner.route_from(position)) }
   claim every start: Version {
     if start == 0 or positions.has(start) { has_cheapest_route(result, planner, start) }
   }
 
-  var kept = Set.of(planner.legs.filter(leg => leg.to > recent))
+  var kept = Set<Leg>()
   keep_route(edit kept, planner, 0)
   for position in positions { keep_route(edit kept, planner, position) }
 

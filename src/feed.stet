@@ -2,13 +2,14 @@
 // made some of its edits, so each runs on a draft that the store then discards.
 import sha256
 import server/store as tables
-import ./cleanup
+import ./cleanup { is_protected }
 import ./history { chain_price_after, chain_price_at, is_inside_promotion, own_price_at, price_at }
 import ./own { OwnKey, OwnPrices }
 import ./pieces { Diff, Move, Piece, records }
 import ./prices { Cents, Change, ChangeSet, Digest, Item, Store, Version }
 import ./reading { Held }
 import ./refusal { Refusal }
+import ./registers { Positions }
 import ./routes { Leg, Planner }
 import ./stamps { Checksum, Stamp }
 import ./steps { Step }
@@ -533,68 +534,92 @@ fn Feed.drop_unneeded_checksums(edit self) {
 
 // ## Cleaning up
 
-// Returns the pieces that can be deleted, given the versions that registers have acknowledged.
-pub fn Feed.unneeded(self, positions: [Version]) -> List<Leg> {
-  claim every leg in result { leg.to <= @previous_snapshot }
-  claim if @is_well_formed() {
-    every leg in result { @retains(none, leg) }
-  }
-
-  claim every start: Version {
-    if (start == 0 or positions.has(start)) and @plan(none, start) is some(route) {
-      every leg in route { not result.has(leg) }
-    }
-  }
-
-  claim every start: Version, was: List<Leg> {
-    if @is_well_formed()
-        and (start == 0 or positions.has(start))
-        and @offers(none, was, start, @present) {
+// Deleting these pieces would leave the store its cheapest route from `start`.
+spec fn Feed.can_spare(self, doomed: [PieceKey], store: Store?, start: Version) -> Bool {
+  every was: List<Leg> {
+    if @offers(store, was, start, @present) {
       any now: List<Leg> {
-        @offers(none, now, start, @present)
+        @offers(store, now, start, @present)
           and routes.cost(now) <= routes.cost(was)
-          and every leg in now { not result.has(leg) }
+          and every leg in now { not doomed.has(key_of(leg)) }
       }
     }
   }
-
-  planner = Planner(@legs(none), @present)
-  needed = cleanup.needed(planner, positions, recent: @previous_snapshot)
-  planner.legs.filter(leg => not needed.has(leg))
 }
 
-pub fn Feed.clean_up(edit self, positions: [Version]) {
+// Returns the pieces that can be deleted, given the versions that registers have acknowledged.
+// Recent ones are kept, for registers that are further on than they've said so far.
+fn Feed.unneeded(self, positions: Positions) -> List<PieceKey> {
+  claim every key in result { key.0 <= @previous_snapshot }
+
+  claim every store: Store?, start: Version {
+    if is_protected(positions, store, start) and @plan(store, start) is some(route) {
+      every leg in route { not result.has(key_of(leg)) }
+    }
+  }
+
+  claim every store: Store?, start: Version {
+    if @is_well_formed() and is_protected(positions, store, start) {
+      @can_spare(result, store, start)
+    }
+  }
+
+  var doomed = @pieces.all().keys().filter(key => key.0 <= @previous_snapshot)
+  @spare_routes(edit doomed, positions, none)
+  if doomed.is_empty() { return doomed }
+
+  // Any other store needs just the blank route, and has the same one as the chain.
+  var stores = pieces.stores_in(@retained())
+  stores.extend(positions.keys())
+  for store in stores { @spare_routes(edit doomed, positions, store) }
+
+  doomed
+}
+
+fn Feed.spare_routes(self, edit doomed: List<PieceKey>, positions: Positions, store: Store?) {
+  if doomed.is_empty() { return }
+  needed = cleanup.needed(Planner(@legs(store), @present), cleanup.positions_of(positions, store))
+  spared = Set.of(needed.map(leg => key_of(leg)))
+  doomed.retain(key => not spared.has(key))
+}
+
+pub fn Feed.is_cleanup_due(self, positions: Positions) -> Bool {
+  not @unneeded(positions).is_empty()
+}
+
+pub fn Feed.clean_up(edit self, positions: Positions) {
   claim if (old self).is_connected() { @is_connected() }
   claim every history: List<ChangeSet> {
     if (old self).follows(history) { @follows(history) }
   }
 
-  // The cheapest route is left whole, for a blank register and for each acknowledged position.
-  claim every start: Version {
+  // Each store's cheapest route is left whole, for a blank register and for each of its
+  // acknowledged positions.
+  claim every store: Store?, start: Version {
     if (old self).is_well_formed()
-        and (start == 0 or positions.has(start))
-        and (old self).plan(none, start) is some(route) {
-      every leg in route { @retains(none, leg) }
+        and is_protected(positions, store, start)
+        and (old self).plan(store, start) is some(route) {
+      every leg in route { @retains(store, leg) }
     }
   }
 
-  claim every start: Version {
-    if (old self).is_well_formed() and (start == 0 or positions.has(start)) {
-      @costs_no_more_than(old self, none, start)
+  claim every store: Store?, start: Version {
+    if (old self).is_well_formed() and is_protected(positions, store, start) {
+      @costs_no_more_than(old self, store, start)
     }
   }
 
   spec before = self
   doomed = @unneeded(positions)
-  for leg in doomed { @pieces.remove(key_of(leg)) }
+  for key in doomed { @pieces.remove(key) }
 
   @drop_unneeded_checksums()
 
-  prove every start: Version, route: List<Leg> {
+  prove every store: Store?, start: Version, route: List<Leg> {
     if before.is_well_formed()
-        and before.offers(none, route, start, before.present)
-        and every leg in route { not doomed.has(leg) } {
-      @offers(none, route, start, before.present)
+        and before.offers(store, route, start, before.present)
+        and every leg in route { not doomed.has(key_of(leg)) } {
+      @offers(store, route, start, before.present)
     }
   }
 }

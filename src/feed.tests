@@ -198,11 +198,15 @@ fn feed_with_history() -> Feed {
   feed
 }
 
+fn acknowledged(store: Store, versions: [Version]) -> Positions {
+  Map.of_pairs([(store, Set.of(versions))])
+}
+
 fn Feed.spans(self) -> Text { @legs(none).map(leg => "{leg.from}-{leg.to}").join(" ") }
 
 test "with no registers, only the pieces since the previous snapshot are kept" {
   var feed = feed_with_history()
-  feed.clean_up([])
+  feed.clean_up(acknowledged("leeds", []))
   expect feed.spans() == "5-6 0-7 6-7"
   expect feed.text_from(each(0..5)).starts_with("SNAPSHOT 7 21\n")
 }
@@ -210,9 +214,9 @@ test "with no registers, only the pieces since the previous snapshot are kept" {
 test "an old position keeps its cheapest route, until the register moves on" {
   var feed = feed_with_history()
   feed.merge(feed.legs(none)[2..4])
-  feed.clean_up([7, 2])
+  feed.clean_up(acknowledged("leeds", [7, 2]))
   expect feed.spans() == "2-4 4-5 5-6 0-7 6-7"
-  feed.clean_up([7, 4])
+  feed.clean_up(acknowledged("leeds", [7, 4]))
   expect feed.spans() == "4-5 5-6 0-7 6-7"
 }
 
@@ -220,7 +224,7 @@ test "a stamp gets its version's route after cleanup, and only the useful ones a
   var feed = feed_with_history()
   given = List.filled_by(8, version => feed.stamp_at(version) else panic("no stamp"))
   feed.merge(feed.legs(none)[2..4])
-  feed.clean_up([2])
+  feed.clean_up(acknowledged("leeds", [2]))
   expect feed.checksums.all().keys() == [0, 2, 4, 5, 6, 7]
   for version, stamp in given {
     expect feed.route_from_stamp(none, version, stamp) == feed.route_from(none, version)
@@ -234,6 +238,31 @@ test "a position keeps nothing once a snapshot is cheaper" {
     feed.take_snapshot()
   }
 
-  feed.clean_up([1])
+  feed.clean_up(acknowledged("leeds", [1]))
   expect feed.spans() == "0-5 4-5"
+}
+
+test "a position keeps the route that's cheapest for its own store" {
+  var feed = Feed()
+  extras = List.filled_by(100, i => priced_in("leeds", "extra-{i}", 1))
+  feed.add(List.filled_by(20, i => priced("item-{i}", 100)) + extras)
+  feed.add(extras.map(extra => Change { ..extra, price: none }))
+  for _ in 3..=4 {
+    feed.add([])
+    feed.take_snapshot()
+  }
+
+  feed.clean_up(acknowledged("york", [1]))
+  expect feed.spans() == "1-2 2-3 0-4 3-4"
+  feed.clean_up(acknowledged("leeds", [1]))
+  expect feed.spans() == "0-4 3-4"
+}
+
+test "a store with no registers keeps its cheapest blank route, though it isn't the chain's" {
+  // Real steps hardly ever make an older snapshot the cheaper, so this one is given a false size.
+  var feed = feed_with_history()
+  overlays: pieces.Overlays = Map.of_pairs([("leeds", Frozen.of(steps.Overlay { bytes: 1 }))])
+  expect feed.pieces.update((5, 0), piece => { piece.overlays = Frozen.of(overlays) })
+  feed.clean_up(Map())
+  expect feed.spans() == "0-5 5-6 0-7 6-7"
 }

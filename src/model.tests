@@ -65,7 +65,7 @@ fn World.sync(edit self, index: Size, max_steps: Int, acknowledges: Bool) {
 fn World.clean_up(edit self) {
   starts = [0, @acknowledged[0], @acknowledged[1], @acknowledged[2]]
   costs = starts.map(start => @text_from(start).size)
-  @feed.clean_up(@acknowledged)
+  @feed.clean_up(Map.of_pairs([("leeds", Set.of(@acknowledged))]))
   expect starts.map(start => @text_from(start).size) == costs
 }
 
@@ -121,7 +121,7 @@ test "a register in storage keeps few pieces, however many sets it misses" {
       feed.take_snapshot()
     }
 
-    feed.clean_up([1])
+    feed.clean_up(Map.of_pairs([("leeds", Set.of([prices.Version(1)]))]))
     expect feed.legs(none).size < 400
   }
 

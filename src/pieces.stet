@@ -74,6 +74,20 @@ pub fn Piece.move(self, store: Store?, item: Item) -> Move? {
   overlay.move(@diff.value, item)
 }
 
+// Returns the stores that have a step of their own in any of these.
+pub fn stores_in(pieces: [Piece]) -> Set<Store> {
+  claim every store: Store {
+    result.has(store) or every piece in pieces { piece.leg_for(store) == piece.leg_for(none) }
+  }
+
+  var stores = Set<Store>()
+  for piece in pieces {
+    for store, _ in piece.overlays.value { stores.add(store) }
+  }
+
+  stores
+}
+
 // ## What a piece means
 
 // This is right for an item whose price went from `before` to `after`.

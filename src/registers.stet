@@ -1,6 +1,6 @@
 // The version that each register last acknowledged.
 import server/store
-import ./prices { Version }
+import ./prices { Store, Version }
 import ./refusal { Refusal }
 
 const max_registers_per_store = 1_000
@@ -39,11 +39,20 @@ pub fn Registers.forget(edit self, id: RegisterId) {
   @acknowledged.remove(id)
 }
 
-// Returns each version that some register is at, once.
-pub fn Registers.positions(self) -> List<Version> {
+// Each version that some register is at, by store.
+pub type Positions = Map<Store, Set<Version>>
+
+pub fn Registers.positions(self) -> Positions {
   claim every id: RegisterId {
-    if @acknowledged.row(id) is some(version) { result.has(version) }
+    if @acknowledged.row(id) is some(version) {
+      result.get(id.0) is some(versions) and versions.has(version)
+    }
   }
 
-  Set.of(@acknowledged.all().values()).keys()
+  var positions = Positions()
+  for (id, version) in @acknowledged.all().to_list() {
+    positions.get_or_insert(id.0, Set()).add(version)
+  }
+
+  positions
 }

@@ -2,7 +2,7 @@
 import server/saved_state
 import server/store
 import ./feed { Feed }
-import ./prices { ChangeSet }
+import ./prices { ChangeSet, Store }
 import ./registers { RegisterId, Registers }
 
 pub data State { feed: Feed = Feed(), registers: Registers = Registers() }
@@ -44,13 +44,15 @@ pub State is saved_state.Stored {
     // Nor can it leave a register without a route.
     proved require if before.feed.is_connected() { after.feed.is_connected() }
 
-    // Or make the route cost more for a blank register, or from an acknowledged position.
+    // Or make any store's route cost more for a blank register, or from a position that it has
+    // acknowledged.
     proved require if before.feed.is_well_formed() {
-      after.feed.costs_no_more_than(before.feed, none, 0) and every id: RegisterId {
-        if after.registers.acknowledged.row(id) is some(position) {
-          after.feed.costs_no_more_than(before.feed, none, position)
+      (every name: Store? { after.feed.costs_no_more_than(before.feed, name, 0) })
+        and every id: RegisterId {
+          if after.registers.acknowledged.row(id) is some(position) {
+            after.feed.costs_no_more_than(before.feed, id.0, position)
+          }
         }
-      }
     }
   }
 }
