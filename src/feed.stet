@@ -11,7 +11,7 @@ import ./reading { Held }
 import ./refusal { Refusal }
 import ./registers { Positions }
 import ./routes { Leg, Planner }
-import ./stamps { Checksum, Stamp }
+import ./stamps { Checksum, Offsets, Stamp }
 import ./steps { Step }
 import ./wire
 
@@ -37,6 +37,9 @@ pub type Feed {
 
   // For the present, and each version that a piece starts from. Earlier releases didn't save these.
   checksums: tables.Table<Version, Checksum> = tables.Table(),
+
+  // For those of the same versions at which some store's list isn't the chain's.
+  offsets: tables.Table<Version, Frozen<Offsets>> = tables.Table(),
 
   own: OwnPrices = OwnPrices(),
 }
@@ -136,12 +139,12 @@ pub spec fn Feed.costs_no_more_than(self, earlier: Feed, store: Store?, start: V
   }
 }
 
-// A version's saved checksum never changes, and is only dropped once no route can start from it.
+// A version's saved checksums never change, and are only dropped once no route can start from it.
 pub spec fn Feed.keeps_checksums(self, earlier: Feed) -> Bool {
   every version: Version {
     if version <= earlier.present and earlier.checksums.row(version) is some(was) {
       if @checksums.row(version) is some(now) {
-        now == was
+        now == was and identical(@offsets.row(version), earlier.offsets.row(version))
       } else {
         version != @present and every key: PieceKey {
           if @pieces.row(key) is some(piece) and key == key_of(piece.leg) {
@@ -290,10 +293,18 @@ fn Feed.publish(edit self) {
     after: @latest_price(key),
   })
 
-  @retain(Piece(@present, @latest, diff, exceptions: exceptions))
+  piece = Piece(@present, @latest, diff, exceptions: exceptions)
+  @save_offsets(piece)
+  @retain(piece)
   @unpublished.clear()
   @own.publish()
   @present = @latest
+}
+
+fn Feed.save_offsets(edit self, piece: Piece) {
+  earlier: Offsets = if @offsets.get(piece.leg.from) is some(saved) { saved.value } else { Map() }
+  offsets = stamps.offsets_after(earlier, piece)
+  if not offsets.is_empty() { @offsets.put(piece.leg.to, Frozen.of(offsets)) }
 }
 
 // What the store charges for the item after the latest set.
@@ -474,7 +485,7 @@ fn Feed.plan(self, store: Store?, start: Version) -> List<Leg>? {
 
 // ## Stamps
 
-// The present's checksum has to be worked out from the whole list, until it has been saved.
+// The chain's present checksum has to be worked out from the whole list, until it has been saved.
 fn Feed.checksum(self) -> Checksum {
   @checksums.get(@present) else stamps.checksum_after(stamps.blank, @published_prices())
 }
@@ -489,10 +500,20 @@ pub fn Feed.save_checksum(edit self) {
   if not @checksums.has(@present) { @checksums.put(@present, @checksum()) }
 }
 
-pub fn Feed.stamp(self) -> Stamp { stamps.stamp_of(@present, @checksum()) }
+pub fn Feed.stamp(self, store: Store?) -> Stamp { @stamp_with(@checksum(), store, @present) }
 
-fn Feed.stamp_at(self, version: Version) -> Stamp? {
-  if version == @present { @stamp() } else { stamps.stamp_of(version, try @checksums.get(version)) }
+fn Feed.stamp_at(self, store: Store?, version: Version) -> Stamp? {
+  if version == @present { return @stamp(store) }
+  @stamp_with(try @checksums.get(version), store, version)
+}
+
+fn Feed.stamp_with(self, chain: Checksum, store: Store?, version: Version) -> Stamp {
+  stamps.stamp_of(version, stamps.with_offset(chain, @offset(store, version) else stamps.blank))
+}
+
+fn Feed.offset(self, store: Store?, version: Version) -> Checksum? {
+  offsets = try @offsets.get(version)
+  offsets.get(try store)
 }
 
 pub fn Feed.route_from_stamp(self, store: Store?, start: Version, stamp: Stamp) -> List<Step> {
@@ -500,7 +521,7 @@ pub fn Feed.route_from_stamp(self, store: Store?, start: Version, stamp: Stamp) 
 
   // All that's claimed of `route_from` holds of this route too.
   claim if succeeds {
-    identical(result, @route_from(store, if @stamp_at(start) == stamp { start } else { 0 }))
+    identical(result, @route_from(store, if @stamp_at(store, start) == stamp { start } else { 0 }))
   }
 
   // A register whose stamp isn't recognized ends with the right prices, whatever it had before.
@@ -508,7 +529,7 @@ pub fn Feed.route_from_stamp(self, store: Store?, start: Version, stamp: Stamp) 
     if succeeds
         and @follows(history)
         and (price == price_at(history, start, store, item)
-          or (start > 0 and @stamp_at(start) != stamp)) {
+          or (start > 0 and @stamp_at(store, start) != stamp)) {
       reading.after_text(Held { version: start, price }, wire.text_of_steps(result), item.bytes)
         == Held { version: @present, price: price_at(history, @present, store, item) }
     }
@@ -521,14 +542,17 @@ pub fn Feed.route_from_stamp(self, store: Store?, start: Version, stamp: Stamp) 
   }
 
   if start > @present { fail Refusal.ahead }
-  @route_from(store, if @stamp_at(start) == stamp { start } else { 0 })
+  @route_from(store, if @stamp_at(store, start) == stamp { start } else { 0 })
 }
 
 // From a version that no piece starts at, the route is a blank register's whatever the stamp.
 fn Feed.drop_unneeded_checksums(edit self) {
   starts = Set.of(@legs(none).map(leg => leg.from))
   for version in @checksums.all().keys() {
-    if version != @present and not starts.has(version) { @checksums.remove(version) }
+    if version != @present and not starts.has(version) {
+      @checksums.remove(version)
+      @offsets.remove(version)
+    }
   }
 }
 

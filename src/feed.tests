@@ -222,13 +222,37 @@ test "an old position keeps its cheapest route, until the register moves on" {
 
 test "a stamp gets its version's route after cleanup, and only the useful ones are kept" {
   var feed = feed_with_history()
-  given = List.filled_by(8, version => feed.stamp_at(version) else panic("no stamp"))
+  given = List.filled_by(8, version => feed.stamp_at(none, version) else panic("no stamp"))
   feed.merge(feed.legs(none)[2..4])
   feed.clean_up(acknowledged("leeds", [2]))
   expect feed.checksums.all().keys() == [0, 2, 4, 5, 6, 7]
   for version, stamp in given {
     expect feed.route_from_stamp(none, version, stamp) == feed.route_from(none, version)
   }
+}
+
+test "two stores have the same stamp just while they have the same list" {
+  var feed = Feed()
+  feed.add([priced("milk", 1), priced_in("leeds", "milk", 1)])
+  expect feed.stamp("leeds") == feed.stamp("york")
+  feed.add([priced("milk", 2)])
+  expect feed.stamp("leeds") != feed.stamp("york")
+  feed.add([priced_in("york", "milk", 1)])
+  expect feed.stamp("leeds") == feed.stamp("york") and feed.stamp("york") != feed.stamp(none)
+  feed.add([removed("milk")])
+  expect feed.stamp("leeds") == feed.stamp(none)
+  expect feed.stamp_at("leeds", 2) != feed.stamp_at("york", 2)
+}
+
+test "stores' stamps are cleaned up along with the chain's" {
+  var feed = Feed()
+  for number in 1..=5 {
+    feed.add([priced_in("leeds", "milk", number)])
+    feed.take_snapshot()
+  }
+
+  feed.clean_up(Map())
+  expect feed.offsets.all().keys() == [4, 5]
 }
 
 test "a position keeps nothing once a snapshot is cheaper" {

@@ -139,7 +139,7 @@ fn answer_store(edit connection: Connection, store: Str, request: protocol.Store
 // Both come from one state, so the stamp is that of the list that the route ends with.
 fn stamped_route(store: Str, start: Version, given: Stamp) -> (List<Step>, Stamp) {
   state = database.state()
-  (state.feed.route_from_stamp(store, start, given), state.feed.stamp())
+  (state.feed.route_from_stamp(store, start, given), state.feed.stamp(store))
 }
 
 // The route holds its steps, so it stays whole whatever happens to the feed while it's being sent.
