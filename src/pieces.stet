@@ -19,6 +19,7 @@ pub data Piece {
 
   // For just the stores whose step isn't the chain's.
   overlays: Frozen<Overlays> = Frozen.of(Map()),
+  own_bytes: Size = 0,  // The size of all those stores' own lines.
 }
 
 pub type Overlays = Map<Store, Frozen<Overlay>>
@@ -38,16 +39,17 @@ pub fn Piece.new(
   }
 
   chain_bytes = wire.measure_lines(diff)
-  var overlays = Overlays()
+  var overlays = Overlays(), own_bytes = 0
   for store, moves in exceptions {
     var overlay = Overlay(diff, moves)
     if overlay.is_empty() { continue }
     overlay.bytes = wire.measure(from, to, diff, chain_bytes, overlay)
+    own_bytes += wire.measure_lines(overlay.own)
     overlays[store] = Frozen.of(overlay)
   }
 
   leg = Leg { from, to, bytes: wire.measure(from, to, diff, chain_bytes, Overlay {}) }
-  Piece { leg, level, diff: Frozen.of(diff), overlays: Frozen.of(overlays) }
+  Piece { leg, level, diff: Frozen.of(diff), overlays: Frozen.of(overlays), own_bytes }
 }
 
 pub fn exceptions_at(keys: [OwnKey], move_at: pure fn(OwnKey) -> Move) -> StoreExceptions {

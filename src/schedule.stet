@@ -49,5 +49,8 @@ pub fn is_snapshot_due(retained: [Piece], last: Version, present: Version) -> Bo
   snapshot =
     retained.first_where(piece => piece.leg.is_snapshot() and piece.leg.to == last) else return true
   sets = retained.filter(piece => piece.level == 0 and piece.leg.from >= last)
-  sets.sum(piece => piece.leg.bytes) >= snapshot.leg.bytes
+  sets.sum(piece => total_bytes(piece)) >= total_bytes(snapshot)
 }
+
+// The lines that stores share with the chain count once, as they're stored once.
+fn total_bytes(piece: Piece) -> Int { piece.leg.bytes + piece.own_bytes }

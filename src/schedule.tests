@@ -1,3 +1,5 @@
+import ./steps
+
 fn empty_piece(from: Version, to: Version, level: Size = 0) -> Piece {
   Piece(from, to, Map(), level)
 }
@@ -31,6 +33,18 @@ test "a snapshot is due when the sets since the last one outweigh it" {
   expect is_snapshot_due(since + [snapshot_of(3, 28)], 3, 5)
   expect not is_snapshot_due(since + [snapshot_of(3, 29)], 3, 5)
   expect not is_snapshot_due([], 0, 0)
+}
+
+// Each store has a line of 7 bytes.
+fn with_own_lines(from: Version, to: Version, stores: Size) -> Piece {
+  milk: steps.Exceptions = Map.of_pairs([("milk", some(pieces.Move { before: none, after: 1 }))])
+  Piece(from, to, Map(), exceptions: Map.of_pairs(List.filled_by(stores, i => ("{i}", milk))))
+}
+
+test "every store's own lines count, in the sets and in the snapshot" {
+  snapshot = with_own_lines(0, 3, stores: 10)
+  expect is_snapshot_due([snapshot, with_own_lines(3, 4, stores: 10)], 3, 4)
+  expect not is_snapshot_due([snapshot, with_own_lines(3, 4, stores: 9)], 3, 4)
 }
 
 test "a snapshot is due after 1,000 sets, however small" {
