@@ -283,10 +283,18 @@ test "a position keeps the route that's cheapest for its own store" {
 }
 
 test "a store with no registers keeps its cheapest blank route, though it isn't the chain's" {
-  // Real steps hardly ever make an older snapshot the cheaper, so this one is given a false size.
-  var feed = feed_with_history()
-  overlays: pieces.Overlays = Map.of_pairs([("leeds", Frozen.of(steps.Overlay { bytes: 1 }))])
-  expect feed.pieces.update((5, 0), piece => { piece.overlays = Frozen.of(overlays) })
+  var feed = Feed()
+  stock = List.filled_by(20, i => priced("item-{i}", 100))
+  extras = List.filled_by(100, i => priced_in("leeds", "extra-{i}", 1))
+  feed.add(stock)
+  feed.add(stock.map(change => removed(change.item)) + extras)
+  feed.take_snapshot()
+  feed.add([])
+  feed.take_snapshot()
+  feed.add(extras.map(extra => removed(extra.item)))
+  feed.merge(feed.legs(none).filter(leg => not leg.is_snapshot()))
+
   feed.clean_up(Map())
-  expect feed.spans() == "0-5 5-6 0-7 6-7"
+  expect feed.text_from(0, "leeds").starts_with("SNAPSHOT 1 20\n")
+  expect feed.text_from(0, "york") == "SNAPSHOT 3 0\nCHANGES 3 4 0\n"
 }
