@@ -6,7 +6,11 @@ import ./registers
 
 pub type Caller = office(name: Text) | store(name: Text)
 
-pub type Tokens { office: config.Tokens, stores: config.Tokens }
+pub type Tokens {
+  office: config.Tokens,
+  stores: config.Tokens,
+  pub readonly store_names: Set<Text>,
+}
 
 pub fn tokens_from_env() -> Tokens {
   office = config.tokens_from_env("OFFICE_TOKENS")
@@ -20,7 +24,7 @@ pub fn tokens_from_env() -> Tokens {
     fail config.exit_error(2, "a store's name has to be 1 to 64 ASCII characters, with no spaces")
   }
 
-  Tokens { office, stores }
+  Tokens { office, stores, store_names: Set.of(stores.names()) }
 }
 
 pub fn Tokens.identify(self, socket: net.Conn, token: Str) -> auth_throttle.Outcome<Caller> {

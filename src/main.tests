@@ -13,6 +13,7 @@ const office_token = "office-token-0123456789"
 const marketing_token = "marketing-token-0123456789"
 const leeds_token = "leeds-token-0123456789"
 const york_token = "york-token-0123456789"
+const hull_token = "hull-token-0123456789"
 
 fn with_server(scene: fn()) {
   scenarios.run(
@@ -21,7 +22,7 @@ fn with_server(scene: fn()) {
       "--listen",
       "127.0.0.1:8090",
       "OFFICE_TOKENS=pricing:{office_token},marketing:{marketing_token}",
-      "STORE_TOKENS=leeds:{leeds_token},york:{york_token}",
+      "STORE_TOKENS=leeds:{leeds_token},york:{york_token},hull:{hull_token}",
     ],
     scene,
   )
@@ -45,6 +46,8 @@ fn office(text: Str) -> Text { call(office_token, text) }
 fn marketing(text: Str) -> Text { call(marketing_token, text) }
 
 fn leeds(text: Str) -> Text { call(leeds_token, text) }
+
+fn york(text: Str) -> Text { call(york_token, text) }
 
 // Sends text on a new connection, which the server has to close. Returns all that it said.
 fn last_words(text: Str) -> Text {
@@ -388,6 +391,123 @@ test "a route and its stamp agree, even while head office is appending" {
   })
 }
 
+// ## A store's own prices
+
+fn give_leeds_prices() {
+  expect office("{first_set}APPEND 2 2\nmilk 179 leeds\nparkin 250 leeds\n") == "OK\nOK\n"
+}
+
+test "a store's own prices go to that store alone" {
+  with_server(() => {
+    give_leeds_prices()
+    expect leeds("SYNC 1\n") == "ROUTE 2 34\nCHANGES 1 2 2\nmilk 179\nparkin 250\n"
+    expect york("SYNC 1\n") == "ROUTE 2 14\nCHANGES 1 2 0\n"
+  })
+}
+
+test "a store's own price hides the chain's, until it's dropped" {
+  with_server(() => {
+    give_leeds_prices()
+    expect office("APPEND 3 3\ndip 150 leeds\ndip 160\nmilk 209\n") == "OK\n"
+    expect leeds("SYNC 2\n") == "ROUTE 3 14\nCHANGES 2 3 0\n"
+    expect york("SYNC 2\n") == "ROUTE 3 31\nCHANGES 2 3 2\ndip 160\nmilk 209\n"
+
+    expect office("APPEND 4 2\nmilk - leeds\nparkin - leeds\n") == "OK\n"
+    expect leeds("SYNC 3\n") == "ROUTE 4 32\nCHANGES 3 4 2\nmilk 209\nparkin -\n"
+
+    before: PriceList = Map.of_pairs([("chips", 200), ("dip", 150), ("milk", 179), ("parkin", 250)])
+    after: PriceList = Map.of_pairs([("chips", 200), ("dip", 150), ("milk", 209)])
+    var blank = Register {}
+    catch_up(edit blank, "blank", Map.of_pairs([(2, before), (3, before), (4, after)]))
+    expect blank.prices == after
+  })
+}
+
+test "a recall takes an item off everywhere, and the stores' prices don't come back" {
+  with_server(() => {
+    give_leeds_prices()
+    expect office("APPEND 3 2\nmilk -\nparkin -\n") == "OK\n"
+    expect leeds("SYNC 2\n") == "ROUTE 3 30\nCHANGES 2 3 2\nmilk -\nparkin -\n"
+    expect york("SYNC 2\n") == "ROUTE 3 21\nCHANGES 2 3 1\nmilk -\n"
+
+    expect office("APPEND 4 1\nmilk 199\n") == "OK\n"
+    expect leeds("SYNC 3\n") == "ROUTE 4 23\nCHANGES 3 4 1\nmilk 199\n"
+  })
+}
+
+test "a promotion's store prices are held back with the rest of it" {
+  with_server(() => {
+    expect office("{first_set}APPEND 2 1 LINKED\ndip 0 york\n") == "OK\nOK\n"
+    expect york("SYNC 1\n") == "ROUTE 1 0\n"
+    expect marketing("APPEND 3 1\nmilk 179 leeds\n") == "ERR open\n"
+
+    power_loss()
+    start([])
+    expect office("APPEND 3 1 LAST\nchips 250\n") == "OK\n"
+    expect york("SYNC 1\n") == "ROUTE 3 30\nCHANGES 1 3 2\nchips 250\ndip 0\n"
+    expect leeds("SYNC 1\n") == "ROUTE 3 24\nCHANGES 1 3 1\nchips 250\n"
+  })
+}
+
+test "a register that's carried to another store starts over, if their lists differ" {
+  with_server(() => {
+    give_leeds_prices()
+    wait(2s)
+    in_leeds = present_stamp()
+    in_york = stamp_in(york("SYNC 0 -\n"))
+    expect in_york != in_leeds and stamp_in(call(hull_token, "SYNC 0 -\n")) == in_york
+    expect call(hull_token, "SYNC 2 {in_york}\n") == "ROUTE 2 0 {in_york}\n"
+
+    steps = "SNAPSHOT 2 3\nchips 200\ndip 150\nmilk 199\n"
+    expect york("SYNC 0\n") == "ROUTE 2 40\n{steps}"
+    expect york("SYNC 2 {in_leeds}\n") == "ROUTE 2 40 {in_york}\n{steps}"
+
+    power_loss()
+    start([])
+    expect leeds("SYNC 2 {in_leeds}\n") == "ROUTE 2 0 {in_leeds}\n"
+  })
+}
+
+test "only a name with a store token can be given a price" {
+  with_server(() => {
+    expect office(first_set) == "OK\n"
+    expect last_words("HELLO {office_token}\nAPPEND 2 2\nchips 210\nmilk 179 leed\nAPPEND 2 0\n")
+      == "OK\nERR missing\n"
+    expect office("STATUS\n") == "OK 1 1\n"
+    expect office("APPEND 2 1\nmilk 179 leeds york\n") == "ERR bad\n"
+
+    second_set = "APPEND 2 2\nmilk - leed\nmilk 179 hull\n"
+    expect office(second_set) == "OK\n"
+    expect office(second_set.replace("hull", "york")) == "ERR conflict\n"
+    expect york("SYNC 1\n") == "ROUTE 2 14\nCHANGES 1 2 0\n"
+
+    scenarios.send_sigterm()
+    start(["STORE_TOKENS=leeds:{leeds_token},york:{york_token}"])
+    expect office(second_set) == "OK\n"
+    expect office("APPEND 3 1\ndip 140 hull\n") == "ERR missing\n"
+    expect office("APPEND 3 1\nmilk - hull\n") == "OK\n"
+  })
+}
+
+test "a price can be dropped for a name that no store could have" {
+  with_server(() => {
+    name = each("pricing", "-", "léeds", "{Char(u8(0))}", "x".repeat(490))
+    expect office("APPEND 1 1\nmilk 1 {name}\n") == "ERR missing\n"
+    expect office("APPEND 1 1\nmilk - {name}\n") == "OK\n"
+  })
+}
+
+test "two stores may take different routes" {
+  with_server(() => {
+    extras = List.filled_by(100, i => "x{i.zero_pad(3)} 100 leeds\n").join("")
+    drops = extras.replace(" 100 ", " - ")
+    expect office("{first_set}APPEND 2 100\n{extras}APPEND 3 100\n{drops}") == "OK\nOK\nOK\n"
+    wait(2s)
+    expect leeds("SYNC 2\n") == "ROUTE 3 40\nSNAPSHOT 3 3\nchips 200\ndip 150\nmilk 199\n"
+    expect york("SYNC 2\n") == "ROUTE 3 14\nCHANGES 2 3 0\n"
+  })
+}
+
 // ## An earlier release's data
 
 // The last release with no stamps or owners saved `first_set`, then `milk 99`, and then `dip 0` as
@@ -434,6 +554,10 @@ test "data from before store prices opens, and its stamps stay right" {
     restore(Map.of(chain_only_files, ((name, bytes)) => ("data/{name}", copy bytes)))
     expect office("STATUS\n{first_set}") == "OK 1 1\nOK\n"
     expect leeds("SYNC 1 {chain_only_stamp}\n") == "ROUTE 1 0 {chain_only_stamp}\n"
+
+    expect office("APPEND 2 1\nmilk 179 leeds\n") == "OK\n"
+    expect leeds("SYNC 1 {chain_only_stamp}\n")
+      == "ROUTE 2 23 {present_stamp()}\nCHANGES 1 2 1\nmilk 179\n"
   })
 }
 

@@ -1,5 +1,5 @@
 // Parses the lines that clients send. README.md describes them.
-import ./prices { Change, Item, Link, Version }
+import ./prices { Change, Item, Link, Version, Word }
 import ./registers
 import ./stamps { Stamp }
 
@@ -44,10 +44,17 @@ fn parse_append(number: Str, count: Str, link: Link) -> Request? {
 }
 
 pub fn parse_change(line: [u8]) -> Change? {
-  [code, price] = (try line.utf8()).words().list() else return none
+  match (try line.utf8()).words().list() {
+    [code, price] => parse_price(code, price, none)
+    [code, price, store] => parse_price(code, price, try Word.of(store))
+    else => none
+  }
+}
+
+fn parse_price(code: Str, price: Str, take store: Word?) -> Change? {
   item = try Item.of(code)
-  if price == "-" { return Change { item, price: none } }
-  Change { item, price: try price.parse_digits(10) }
+  if price == "-" { return Change { item, price: none, store } }
+  Change { item, price: try price.parse_digits(10), store }
 }
 
 fn parse_version(word: Str) -> Version? { word.parse_digits(10) }

@@ -2,10 +2,9 @@ expect parse_change("0012 199") == Change { item: "0012", price: 199 }
 expect parse_change("bag 0") == Change { item: "bag", price: 0 }
 expect parse_change("milk -") == Change { item: "milk", price: none }
 
-test "a change is read as it was written" (item: Item, given: prices.Cents?) {
-  change = Change { item, price: given }
+test "a change is read as it was written" (change: Change) {
   price = if change.price is some(cents) { "{cents}" } else { "-" }
-  expect parse_change("{change.item} {price}") == change
+  expect parse_change("{change.item} {price} {change.store else ""}".trim_end()) == change
 }
 
 test "a request is read as it was written" (version: Version, name: registers.Name, count: u8) {
@@ -31,7 +30,16 @@ test "a mark that's misspelled isn't taken for no mark" {
 }
 
 test "a malformed change is refused" {
-  line = each("", "milk", "milk -1", "milk 1.99", "milk 1 2", "café 1", "a 9223372036854775808")
+  line = each(
+    "",
+    "milk",
+    "milk -1",
+    "milk 1.99",
+    "milk 1 leeds york",
+    "milk leeds",
+    "café 1",
+    "a 9223372036854775808",
+  )
   expect parse_change(line) is none
 }
 

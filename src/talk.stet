@@ -8,7 +8,7 @@ import server/saved_state
 import server/slots
 import ./access
 import ./feed { Feed }
-import ./prices { Change, ChangeSet, Version }
+import ./prices { Change, ChangeSet, Store, Version }
 import ./protocol { max_line_size }
 import ./quota { Quota }
 import ./refusal { Refusal }
@@ -33,12 +33,12 @@ type Dismissal =
   | forbidden  // The request is for the other kind of caller.
 
 pub fn handle_connection(edit connection: Connection, tokens: access.Tokens, quota: Quota) {
-  claim before answer(_, speaker, _) {
+  claim before answer(_, speaker, _, _) {
     last access.Tokens.identify returned :valid(known) and known == speaker
   }
 
   // A set may depend on those sent before it, so none is saved once one of them has failed.
-  claim before save_and_confirm(_, _, _) {
+  claim before save_and_confirm(_, _, _, _) {
     read_changes never failed _ and save_and_confirm never failed _
   }
 
@@ -48,10 +48,12 @@ pub fn handle_connection(edit connection: Connection, tokens: access.Tokens, quo
     return
   }
 
+  stores = tokens.store_names
   match caller {
-    :office(_) => converse(edit connection, caller)
+    :office(_) => converse(edit connection, caller, stores)
     :store(name) => {
-      if slots.try_run(quota.signed_in, name, () => converse(edit connection, caller)) is none {
+      if slots.try_run(quota.signed_in, name, () => converse(edit connection, caller, stores))
+          is none {
         connection.send("ERR busy\n")
       }
 
@@ -60,8 +62,8 @@ pub fn handle_connection(edit connection: Connection, tokens: access.Tokens, quo
   }
 }
 
-fn converse(edit connection: Connection, caller: access.Caller) {
-  answer_all(edit connection, caller) catch e {
+fn converse(edit connection: Connection, caller: access.Caller, stores: Set<Store>) {
+  answer_all(edit connection, caller, stores) catch e {
     match e {
       Dismissal(reason) => connection.send("ERR {reason.name}\n")
       error.Error(failure) => {
@@ -76,12 +78,12 @@ fn converse(edit connection: Connection, caller: access.Caller) {
   connection.flush()
 }
 
-fn answer_all(edit connection: Connection, caller: access.Caller) {
+fn answer_all(edit connection: Connection, caller: access.Caller, stores: Set<Store>) {
   connection.send("OK\n")
   loop {
     connection.mark_idle()
     request = protocol.parse_request(read_line(edit connection)) else fail Dismissal.bad
-    answer(edit connection, caller, request) catch Refusal(reason) {
+    answer(edit connection, caller, request, stores) catch Refusal(reason) {
       connection.send("ERR {reason.name}\n")
 
       // The rest of this set's promotion may already be on its way.
@@ -101,7 +103,12 @@ fn sign_in(edit connection: Connection, tokens: access.Tokens) -> access.Caller 
   }
 }
 
-fn answer(edit connection: Connection, caller: access.Caller, request: protocol.Request) {
+fn answer(
+  edit connection: Connection,
+  caller: access.Caller,
+  request: protocol.Request,
+  stores: Set<Store>,
+) {
   // Only head office changes prices or forgets registers, and a store speaks only for its own.
   claim if caller is not :office(_) { Feed.append never called and Registers.forget never called }
   claim before Registers.acknowledge(_, id, _, _) { caller is :store(store) and id.0 == store }
@@ -109,8 +116,11 @@ fn answer(edit connection: Connection, caller: access.Caller, request: protocol.
   // One head office system can't append in another's name.
   claim before Feed.append(_, _, sender, _, _) { caller is :office(system) and sender == system }
 
+  // A route is only ever worked out for the store that's calling.
+  claim before Feed.route_from(_, routed, _) { caller is :store(store) and routed == store }
+
   match (caller, request) {
-    (:office(name), :office(asked)) => answer_office(edit connection, name, asked)
+    (:office(name), :office(asked)) => answer_office(edit connection, name, asked, stores)
     (:store(name), :store(asked)) => answer_store(edit connection, name, asked)
     (:office(_), :store(_)) | (:store(_), :office(_)) => fail Dismissal.forbidden
   }
@@ -197,11 +207,16 @@ fn send_and_record(edit connection: Connection, text: [u8], edit sent: Transcrip
   sent = proof_only(sent + text)
 }
 
-fn answer_office(edit connection: Connection, sender: Str, request: protocol.OfficeRequest) {
+fn answer_office(
+  edit connection: Connection,
+  sender: Str,
+  request: protocol.OfficeRequest,
+  stores: Set<Store>,
+) {
   match request {
     :append(number, count, link) => {
       set = ChangeSet { number, changes: read_changes(edit connection, count), link }
-      save_and_confirm(edit connection, set, sender)
+      save_and_confirm(edit connection, set, sender, stores)
     }
     :status => {
       state = database.state()
@@ -222,7 +237,7 @@ fn answer_office(edit connection: Connection, sender: Str, request: protocol.Off
   }
 }
 
-fn save_and_confirm(edit connection: Connection, set: ChangeSet, sender: Str) {
+fn save_and_confirm(edit connection: Connection, set: ChangeSet, sender: Str, stores: Set<Store>) {
   // Head office hears nothing until the feed has accepted this set, and the store has saved it.
   claim before Connection.send(_, _) {
     Feed.append(_, set, _, _, _) returned _ and saved_state.Database.change returned _
@@ -232,7 +247,7 @@ fn save_and_confirm(edit connection: Connection, set: ChangeSet, sender: Str) {
     saved_state.Database.change returned _ and Feed.append(_, set, _, _, _) returned _
   }
 
-  database.change(rules.no_caller(), (state, _) => state.feed.append(set, sender))
+  database.change(rules.no_caller(), (state, _) => state.feed.append(set, sender, stores))
   connection.send("OK\n")
 }
 
