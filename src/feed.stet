@@ -366,6 +366,19 @@ fn Feed.published_prices(self) -> Diff {
   pieces.from_blank(list)
 }
 
+// ## A store's own prices
+
+pub data OwnPrice { item: Item, own: Cents, chain: Cents? }
+
+// Returns those at the present, in byte order of item.
+pub fn Feed.own_prices(self, store: Store) -> List<OwnPrice> {
+  @own.keys_in(store).filter_map(key => OwnPrice {
+    item: key.0,
+    own: try @own.at_present(key),
+    chain: @published_chain_price(key.0),
+  })
+}
+
 // ## Routing
 
 pub fn Feed.retained(self) -> List<Piece> { @pieces.all().values() }

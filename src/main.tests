@@ -402,6 +402,13 @@ test "a store's own prices go to that store alone" {
     give_leeds_prices()
     expect leeds("SYNC 1\n") == "ROUTE 2 34\nCHANGES 1 2 2\nmilk 179\nparkin 250\n"
     expect york("SYNC 1\n") == "ROUTE 2 14\nCHANGES 1 2 0\n"
+
+    expect office("PRICES leeds\nPRICES york\n") == "OK 2\nmilk 179 199\nparkin 250 -\nOK 0\n"
+    expect office("PIECES leeds\n").lines().has("1 2 34")
+    expect office("PIECES york\n").lines().has("1 2 14")
+    expect office("PIECES\n").lines().has("1 2 14")
+    expect leeds("PRICES leeds\n") == "ERR forbidden\n"
+    expect leeds("PIECES leeds\n") == "ERR forbidden\n"
   })
 }
 
@@ -414,6 +421,7 @@ test "a store's own price hides the chain's, until it's dropped" {
 
     expect office("APPEND 4 2\nmilk - leeds\nparkin - leeds\n") == "OK\n"
     expect leeds("SYNC 3\n") == "ROUTE 4 32\nCHANGES 3 4 2\nmilk 209\nparkin -\n"
+    expect office("PRICES leeds\n") == "OK 1\ndip 150 160\n"
 
     before: PriceList = Map.of_pairs([("chips", 200), ("dip", 150), ("milk", 179), ("parkin", 250)])
     after: PriceList = Map.of_pairs([("chips", 200), ("dip", 150), ("milk", 209)])
@@ -429,6 +437,7 @@ test "a recall takes an item off everywhere, and the stores' prices don't come b
     expect office("APPEND 3 2\nmilk -\nparkin -\n") == "OK\n"
     expect leeds("SYNC 2\n") == "ROUTE 3 30\nCHANGES 2 3 2\nmilk -\nparkin -\n"
     expect york("SYNC 2\n") == "ROUTE 3 21\nCHANGES 2 3 1\nmilk -\n"
+    expect office("PRICES leeds\n") == "OK 0\n"
 
     expect office("APPEND 4 1\nmilk 199\n") == "OK\n"
     expect leeds("SYNC 3\n") == "ROUTE 4 23\nCHANGES 3 4 1\nmilk 199\n"
@@ -439,6 +448,7 @@ test "a promotion's store prices are held back with the rest of it" {
   with_server(() => {
     expect office("{first_set}APPEND 2 1 LINKED\ndip 0 york\n") == "OK\nOK\n"
     expect york("SYNC 1\n") == "ROUTE 1 0\n"
+    expect office("PRICES york\n") == "OK 0\n"
     expect marketing("APPEND 3 1\nmilk 179 leeds\n") == "ERR open\n"
 
     power_loss()
@@ -446,6 +456,15 @@ test "a promotion's store prices are held back with the rest of it" {
     expect office("APPEND 3 1 LAST\nchips 250\n") == "OK\n"
     expect york("SYNC 1\n") == "ROUTE 3 30\nCHANGES 1 3 2\nchips 250\ndip 0\n"
     expect leeds("SYNC 1\n") == "ROUTE 3 24\nCHANGES 1 3 1\nchips 250\n"
+  })
+}
+
+test "PRICES shows nothing of an open promotion, in either column" {
+  with_server(() => {
+    give_leeds_prices()
+    expect office("APPEND 3 4 LINKED\nmilk -\nparkin 1\nparkin 2 leeds\ndip 3 leeds\n") == "OK\n"
+    expect office("PRICES leeds\n") == "OK 2\nmilk 179 199\nparkin 250 -\n"
+    expect office("APPEND 4 0 LAST\nPRICES leeds\n") == "OK\nOK 2\ndip 3 150\nparkin 2 1\n"
   })
 }
 
@@ -484,6 +503,7 @@ test "only a name with a store token can be given a price" {
     scenarios.send_sigterm()
     start(["STORE_TOKENS=leeds:{leeds_token},york:{york_token}"])
     expect office(second_set) == "OK\n"
+    expect office("PRICES hull\n") == "OK 1\nmilk 179 199\n"
     expect office("APPEND 3 1\ndip 140 hull\n") == "ERR missing\n"
     expect office("APPEND 3 1\nmilk - hull\n") == "OK\n"
   })
@@ -494,6 +514,7 @@ test "a price can be dropped for a name that no store could have" {
     name = each("pricing", "-", "léeds", "{Char(u8(0))}", "x".repeat(490))
     expect office("APPEND 1 1\nmilk 1 {name}\n") == "ERR missing\n"
     expect office("APPEND 1 1\nmilk - {name}\n") == "OK\n"
+    expect office("PRICES {name}\nPIECES {name}\n") == "OK 0\nOK 1\n0 1 13\n"
   })
 }
 
@@ -505,6 +526,7 @@ test "two stores may take different routes" {
     wait(2s)
     expect leeds("SYNC 2\n") == "ROUTE 3 40\nSNAPSHOT 3 3\nchips 200\ndip 150\nmilk 199\n"
     expect york("SYNC 2\n") == "ROUTE 3 14\nCHANGES 2 3 0\n"
+    expect office("PIECES leeds\n").lines().has("2 3 716")
   })
 }
 

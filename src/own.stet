@@ -8,11 +8,18 @@ import ./prices { Cents, Change, Item, Store }
 pub type OwnKey = (Item, Store)
 
 pub type OwnPrices {
-  prices: store.Table<OwnKey, Cents> = store.Table(),      // After the latest set.
+  // After the latest set.
+  prices: store.Table<OwnKey, Cents, store.InMemory, PriceIndexes> = store.Table(),
   unpublished: store.Table<OwnKey, Move> = store.Table(),  // From the present to that set.
 }
 
 pub OwnPrices is store.Tables
+
+data PriceIndexes { store: store.Index<Store> }
+
+PriceIndexes is store.Indexes<OwnKey, Cents> {
+  fn add_keys(edit self, key: OwnKey, _cents: Cents) { @store.add(key.1) }
+}
 
 pub fn OwnPrices.new() -> OwnPrices { OwnPrices {} }
 
@@ -95,4 +102,12 @@ pub fn OwnPrices.keys(self) -> List<OwnKey> {
   claim every key: OwnKey { result.has(key) or @at_present(key) is none }
 
   @prices.all().keys() + @unpublished.all().keys()
+}
+
+// The same for one store, in order and each just once.
+pub fn OwnPrices.keys_in(self, name: Store) -> List<OwnKey> {
+  changed = @unpublished.all().keys().filter(key => key.1 == name)
+  var keys = (@prices.all_with_key(it => it.store, name).keys() + changed).sorted()
+  keys.dedup()
+  keys
 }

@@ -15,7 +15,8 @@ pub type OfficeRequest =
   // `count` changes follow, each on a line.
   | append(number: Version, count: Size, link: Link)
   | status
-  | pieces
+  | pieces(store: Text?)
+  | prices(store: Text)
   | registers(store: Text)
   | forget(registers.RegisterId)
 
@@ -28,7 +29,9 @@ pub fn parse_request(line: [u8]) -> Request? {
     ["APPEND", number, count, "LINKED"] => parse_append(number, count, :linked)
     ["APPEND", number, count, "LAST"] => parse_append(number, count, :last)
     ["STATUS"] => :office(:status)
-    ["PIECES"] => :office(:pieces)
+    ["PIECES"] => :office(:pieces(none))
+    ["PIECES", store] => :office(:pieces(store))
+    ["PRICES", store] => :office(:prices(store))
     ["REGISTERS", store] => :office(:registers(store))
     ["FORGET", store, name] => :office(:forget((store, try registers.Name.of(name))))
     ["SYNC", version] => :store(:sync(try parse_version(version), none))

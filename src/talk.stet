@@ -7,7 +7,7 @@ import server/rules
 import server/saved_state
 import server/slots
 import ./access
-import ./feed { Feed }
+import ./feed { Feed, OwnPrice }
 import ./prices { Change, ChangeSet, Store, Version }
 import ./protocol { max_line_size }
 import ./quota { Quota }
@@ -222,9 +222,13 @@ fn answer_office(
       state = database.state()
       connection.send("OK {state.feed.latest} {state.feed.present}\n")
     }
-    :pieces => {
-      legs = database.state().feed.legs(none)
+    :pieces(store) => {
+      legs = database.state().feed.legs(store)
       send_listing(edit connection, legs.map(leg => "{leg.from} {leg.to} {leg.bytes}\n"))
+    }
+    :prices(store) => {
+      rows = database.state().feed.own_prices(store)
+      send_listing(edit connection, rows.map(row => own_price_line(row)))
     }
     :registers(store) => {
       rows = database.state().registers.acknowledged.all().under(store).to_list()
@@ -249,6 +253,11 @@ fn save_and_confirm(edit connection: Connection, set: ChangeSet, sender: Str, st
 
   database.change(rules.no_caller(), (state, _) => state.feed.append(set, sender, stores))
   connection.send("OK\n")
+}
+
+fn own_price_line(row: OwnPrice) -> Text {
+  chain = if row.chain is some(cents) { "{cents}" } else { "-" }
+  "{row.item} {row.own} {chain}\n"
 }
 
 fn send_listing(edit connection: Connection, lines: [Text]) {
