@@ -1,5 +1,6 @@
 // The server's background work. What's due is worked out from the saved state, and each chore is
 // one change, so a chore that's lost to a crash or a full disk is just done in a later round.
+import cores
 import error
 import tasks
 import server/rules
@@ -48,7 +49,9 @@ fn build_snapshot() {
 
 fn clean_up() {
   seen = database.state()
-  if not seen.feed.is_cleanup_due(seen.registers.positions()) { return }
+
+  // This may plan the routes of hundreds of stores, so requests are answered meanwhile.
+  if cores.compute(() => seen.feed.is_cleanup_due(seen.registers.positions())) != true { return }
 
   // The change decides afresh, since a register may have acknowledged an old version meanwhile.
   database.change(rules.no_caller(), (state, tx) => {

@@ -606,8 +606,7 @@ fn Feed.unneeded(self, positions: Positions) -> List<PieceKey> {
   if doomed.is_empty() { return doomed }
 
   // Any other store needs just the blank route, and has the same one as the chain.
-  var stores = pieces.stores_in(@retained())
-  stores.extend(positions.keys())
+  stores = Set.of(positions.keys()).union(pieces.stores_in(@retained()))
   for store in stores { @spare_routes(edit doomed, positions, store) }
 
   doomed

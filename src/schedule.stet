@@ -9,6 +9,9 @@ const merge_width = 8
 // This bounds the number of recent pieces, and so the time that it takes to plan a route.
 const max_sets_between_snapshots = 1_000
 
+// Even an overlay with no lines takes about as much memory as this many bytes of lines do.
+const overlay_bytes = 64
+
 // Returns the runs of adjacent pieces that are ready to be merged. No two runs overlap.
 pub fn due_merges(retained: [Piece], present: Version) -> List<List<Leg>> {
   var runs = List<List<Leg>>()
@@ -53,4 +56,6 @@ pub fn is_snapshot_due(retained: [Piece], last: Version, present: Version) -> Bo
 }
 
 // The lines that stores share with the chain count once, as they're stored once.
-fn total_bytes(piece: Piece) -> Int { piece.leg.bytes + piece.own_bytes }
+fn total_bytes(piece: Piece) -> Int {
+  piece.leg.bytes + piece.own_bytes + overlay_bytes * piece.overlays.size
+}

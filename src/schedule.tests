@@ -42,9 +42,21 @@ fn with_own_lines(from: Version, to: Version, stores: Size) -> Piece {
 }
 
 test "every store's own lines count, in the sets and in the snapshot" {
+  set = with_own_lines(3, 4, stores: 10)
+  expect is_snapshot_due([snapshot_of(3, 14 + 10 * (64 + 7)), set], 3, 4)
+  expect not is_snapshot_due([snapshot_of(3, 15 + 10 * (64 + 7)), set], 3, 4)
+
   snapshot = with_own_lines(0, 3, stores: 10)
-  expect is_snapshot_due([snapshot, with_own_lines(3, 4, stores: 10)], 3, 4)
+  expect is_snapshot_due([snapshot, set], 3, 4)
   expect not is_snapshot_due([snapshot, with_own_lines(3, 4, stores: 9)], 3, 4)
+}
+
+test "a store counts for 64 bytes, even if it only misses a chain price" {
+  chain: pieces.Diff = Map.of_pairs([("milk", pieces.Move { before: none, after: 1 })])
+  hidden: steps.Exceptions = Map.of_pairs([("milk", none)])
+  set = Piece(3, 4, chain, exceptions: Map.of_pairs([("leeds", hidden)]))
+  expect is_snapshot_due([snapshot_of(3, 21 + 64), set], 3, 4)
+  expect not is_snapshot_due([snapshot_of(3, 21 + 65), set], 3, 4)
 }
 
 test "a snapshot is due after 1,000 sets, however small" {
