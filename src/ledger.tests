@@ -1,15 +1,23 @@
 // What the server has to make of head office's sets. It's written from README.md, and shares no
 // code with the server.
+import random { Rng }
 import ./register { PriceList }
 
+// The names that have store tokens.
+pub const stores: List<Text> = ["leeds", "york", "hull"]
+
+// `store` is "" for the chain.
+pub data Line { item: Text, price: Int?, store: Text = "" }
+
 // A set as head office sends it. `mark` is "", "LINKED" or "LAST".
-pub data Append { number: Int, changes: List<(Text, Int?)>, mark: Text = "" }
+pub data Append { number: Int, changes: List<Line>, mark: Text = "" }
+
+fn spelled(price: Int?) -> Text {
+  if price is some(cents) { "{cents}" } else { "-" }
+}
 
 pub fn Append.request(self) -> Text {
-  lines = @changes.map(((item, price)) => {
-    if price is some(cents) { "{item} {cents}\n" } else { "{item} -\n" }
-  })
-
+  lines = @changes.map(line => "{line.item} {spelled(line.price)} {line.store}".trim() + "\n")
   "APPEND {@number} {lines.size} {@mark}".trim() + "\n" + lines.join("")
 }
 
@@ -18,7 +26,11 @@ pub data Ledger {
   senders: List<Text> = [],  // Who sent each of those.
   present: Int = 0,
   prices: PriceList = Map(),
-  published: Map<Int, PriceList> = Map.of_pairs([(0, PriceList())]),
+  own: Map<Text, PriceList> = Map.of(stores, store => (copy store, PriceList())),
+
+  // Each store's list at each version.
+  published: Map<Text, Map<Int, PriceList>> =
+    Map.of(stores, store => (copy store, Map.of_pairs([(0, PriceList())]))),
 }
 
 // Returns the reply that the set has to get.
@@ -30,16 +42,58 @@ pub fn Ledger.answer(edit self, set: Append, sender: Str) -> Text {
     return "ERR open\n"
   }
 
+  for line in set.changes {
+    if line.price is not none and line.store != "" and not stores.has(line.store) {
+      return "ERR missing\n"
+    }
+  }
+
   @accepted.push(set)
   @senders.push(sender)
-  for (item, price) in set.changes {
-    if price is some(cents) { @prices[item] = cents } else { _ = @prices.swap_remove(item) }
-  }
+  for line in set.changes { @apply(line) }
 
   if set.mark != "LINKED" {
     @present = set.number
-    @published[@present] = @prices
+    for store in stores {
+      var list = copy @prices
+      for item, cents in @own[store] { list[item] = cents }
+
+      @published[store][@present] = list
+    }
   }
 
   "OK\n"
+}
+
+fn Ledger.apply(edit self, line: Line) {
+  if line.price is some(cents) {
+    if line.store == "" { @prices[line.item] = cents } else { @own[line.store][line.item] = cents }
+    return
+  }
+
+  if line.store == "" { _ = @prices.swap_remove(line.item) }
+  for store in stores {
+    if line.store == "" or line.store == store { _ = @own[store].swap_remove(line.item) }
+  }
+}
+
+// Returns the reply to `PRICES store`.
+pub fn Ledger.own_prices(self, store: Str) -> Text {
+  var then = Ledger {}
+  for set in @accepted[..@present] {
+    for line in set.changes { then.apply(line) }
+  }
+
+  own = then.own[store]
+  rows = own.keys().sorted().map(item => "{item} {own[item]} {spelled(then.prices.get(item))}\n")
+  "OK {rows.size}\n{rows.join("")}"
+}
+
+// There are few items and prices, so that a store's price often meets or equals the chain's.
+pub fn random_line(edit rng: Rng) -> Line {
+  Line {
+    item: "item-{rng.below(6)}",
+    price: if rng.below(4) == 0 { none } else { rng.below(3) * 55 },
+    store: ["", "", "leeds", "york"][rng.below(4)],
+  }
 }

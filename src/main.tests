@@ -2,7 +2,7 @@
 import random { Rng }
 import tasks
 import server/scenarios { close, power_loss, start, wait, write_bytes }
-import ./ledger { Append, Ledger }
+import ./ledger { Append, Ledger, Line, random_line }
 import ./model { fewest_bytes }
 import ./register { PriceList, Register, number }
 import ./routes { Leg }
@@ -664,8 +664,9 @@ test "old pieces are kept for a register in storage, until it's back or is forgo
   })
 }
 
-fn listed_pieces() -> List<Leg> {
-  rows = office("PIECES\n").lines()[1..].map(line => line.words().map(word => number(word)))
+fn listed_pieces(store: Str = "") -> List<Leg> {
+  reply = office("PIECES {store}".trim() + "\n")
+  rows = reply.lines()[1..].map(line => line.words().map(word => number(word)))
   rows.map(row => Leg { from: row[0], to: row[1], bytes: row[2] })
 }
 
@@ -793,15 +794,15 @@ fn Lane.sync(edit self, ledger: Ledger, max_steps: Int = Int.max_value()) {
   (heading, some(steps)) = reply.cut('\n') else panic("no reply")
   expect heading == "ROUTE {ledger.present} {steps.size}"
   expect fewest_bytes(legs, from, ledger.present) == steps.size
-  @register.commit(steps, ledger.published, max_steps)
+  @register.commit(steps, ledger.published[@store], max_steps)
 }
 
 // Returns a route with the pieces that it was chosen from. It asks again if a chore came between.
 fn Lane.route_and_pieces(self) -> (Text, List<Leg>) {
   loop {
-    legs = listed_pieces()
+    legs = listed_pieces(@store)
     reply = call(@token, "SYNC {@register.version}\n")
-    if listed_pieces() == legs { return (reply, legs) }
+    if listed_pieces(@store) == legs { return (reply, legs) }
   }
 }
 
@@ -826,10 +827,8 @@ fn Lane.act(edit self, ledger: Ledger, edit rng: Rng) {
 }
 
 fn random_set(edit rng: Rng, set_number: Int) -> Append {
-  var changes = List<(Text, Int?)>()
-  for _ in 0..rng.below(4) {
-    changes.push(("item-{rng.below(6)}", if rng.below(4) == 0 { none } else { rng.below(3) * 55 }))
-  }
+  var changes = List.filled_by(rng.below(6), _ => random_line(edit rng))
+  if changes.size > 0 and rng.below(20) == 0 { changes[rng.below(changes.size)].store = "leed" }
 
   Append { number: set_number, changes, mark: ["", "", "LINKED", "LAST", "LAST"][rng.below(5)] }
 }
@@ -852,7 +851,11 @@ fn choose_set(ledger: Ledger, edit rng: Rng) -> Append {
 
 // The size of the list decides how often snapshots are taken, and when they're cheaper.
 fn send_stock(edit ledger: Ledger, edit rng: Rng) {
-  stock = Append { number: 1, changes: List.filled_by(rng.below(80), i => ("item-{i}", some(i))) }
+  stock = Append {
+    number: 1,
+    changes: List.filled_by(rng.below(80), i => Line { item: "item-{i}", price: i }),
+  }
+
   expect office(stock.request()) == ledger.answer(stock, "pricing")
 }
 
@@ -904,21 +907,21 @@ fn restart(ledger: Ledger, lanes: [Lane], edit rng: Rng) {
 
 // They mustn't make the route from an acknowledged position cost more.
 fn wait_for_chores(ledger: Ledger, lanes: [Lane]) {
-  before = listed_pieces()
+  before = lanes.map(lane => lane.acknowledged_cost(ledger))
   wait(1s)
-  after = listed_pieces()
-  for position in lanes.map(lane => lane.acknowledged else 0) {
-    was = fewest_bytes(before, position, ledger.present) else panic("no route")
-    expect fewest_bytes(after, position, ledger.present) is some(now) and now <= was
-  }
+  for i, lane in lanes { expect lane.acknowledged_cost(ledger) <= before[i] }
+}
+
+fn Lane.acknowledged_cost(self, ledger: Ledger) -> Int {
+  fewest_bytes(listed_pieces(@store), @acknowledged else 0, ledger.present) else panic("no route")
 }
 
 fn expect_saved(ledger: Ledger, lanes: [Lane]) {
   var requests = "STATUS\n", replies = "OK {ledger.accepted.size} {ledger.present}\n"
   for peers in lanes.chunks_by(lane => lane.store) {
     rows = peers.filter_map(lane => lane.acknowledged.map(version => "{lane.name} {version}\n"))
-    requests += "REGISTERS {peers[0].store}\n"
-    replies += "OK {rows.size}\n{rows.join("")}"
+    requests += "REGISTERS {peers[0].store}\nPRICES {peers[0].store}\n"
+    replies += "OK {rows.size}\n{rows.join("")}{ledger.own_prices(peers[0].store)}"
   }
 
   expect office(requests) == replies
@@ -958,7 +961,18 @@ test "the server agrees with a model through repeats, refusals and restarts" (se
 
 // ## Random histories with restores
 
-data StampedLane { name: Text, register: Register = Register {}, stamp: Text = "-" }
+table Branch | token: Str {
+  leeds      | leeds_token
+  york       | york_token
+  hull       | hull_token
+}
+
+data StampedLane {
+  name: Text,
+  register: Register = Register {},
+  stamp: Text = "-",
+  branch: Branch = :leeds,
+}
 
 // Every list that a register has committed, with its stamp.
 type Stamps = List<(Register, Text)>
@@ -967,30 +981,31 @@ fn StampedLane.sync(edit self, ledger: Ledger, edit given: Stamps) {
   from = @register.version
   request = "SYNC {from} {@stamp}\n"
   if from > ledger.present {
-    expect leeds(request) == "ERR ahead\n"
+    expect call(@branch.token, request) == "ERR ahead\n"
     return
   }
 
-  is_right = @stamp != "-" and ledger.published.get(from) == @register.prices
-  (reply, plain) = reply_beside(request, "SYNC {if is_right { from } else { 0 }}\n")
+  published = ledger.published[@branch.name]
+  is_right = @stamp != "-" and published.get(from) == @register.prices
+  (reply, plain) = reply_beside(@branch.token, request, "SYNC {if is_right { from } else { 0 }}\n")
   (_, some(steps)) = plain.cut('\n') else panic("no reply")
   @stamp = stamp_in(reply)
   expect reply == "ROUTE {ledger.present} {steps.size} {@stamp}\n{steps}"
 
-  @register.commit(steps, ledger.published)
-  expect @register == Register { version: ledger.present, prices: ledger.published[ledger.present] }
+  @register.commit(steps, published)
+  expect @register == Register { version: ledger.present, prices: published[ledger.present] }
   for (other, stamp) in given { expect (stamp == @stamp) == (other == @register) }
 
   given.push((@register, @stamp))
-  expect leeds("ACK {@name} {ledger.present}\n") == "OK\n"
+  expect call(@branch.token, "ACK {@name} {ledger.present}\n") == "OK\n"
 }
 
 // Returns the replies to both requests. It asks again if a chore came between.
-fn reply_beside(request: Str, other: Str) -> (Text, Text) {
+fn reply_beside(token: Str, request: Str, other: Str) -> (Text, Text) {
   loop {
-    before = leeds(other)
-    reply = leeds(request)
-    if leeds(other) == before { return (reply, before) }
+    before = call(token, other)
+    reply = call(token, request)
+    if call(token, other) == before { return (reply, before) }
   }
 }
 
@@ -1012,7 +1027,12 @@ test "a register with a stamp ends every route with the server's prices" (seed: 
     for _ in 0..60 {
       match rng.below(20) {
         0..=6 => send_sets(edit ledger, edit rng)
-        7..=14 => lanes[rng.below(lanes.size)].sync(ledger, edit given)
+        7..=14 => {
+          // It may have been carried to another store.
+          edit lane = lanes[rng.below(lanes.size)]
+          if rng.below(4) == 0 { lane.branch = Branch.all[rng.below(Branch.all.size)] }
+          lane.sync(ledger, edit given)
+        }
         15 => wait(1s)
         16 | 17 => backups.push((take_backup(), ledger))
         else => {

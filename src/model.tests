@@ -1,41 +1,46 @@
 // Runs random histories through a Feed, beside a model that just keeps every published price list.
 import random
 import ./feed { Feed }
+import ./ledger { Append, Ledger, Line, random_line, stores }
 import ./prices { Change, ChangeSet }
-import ./register { PriceList, Register }
+import ./register { Register }
+import ./registers { Positions }
 import ./routes { Leg }
 import ./schedule
 import ./wire
 
+// Each store has one register, in the order of `stores`.
 type World {
   feed: Feed = Feed(),
   registers: [Register; 3] = [Register {}, Register {}, Register {}],
   acknowledged: [prices.Version; 3] = [0; 3],
-  latest: Int = 0,
-  present: Int = 0,
-  prices: PriceList = Map(),
-  published: Map<Int, PriceList> = Map.of_pairs([(0, PriceList())]),
+  ledger: Ledger = Ledger {},
 }
 
-fn World.append(edit self, changes: List<Change>, is_linked: Bool) {
-  link: prices.Link = if is_linked { :linked } else if @present < @latest { :last } else { :alone }
-  @latest += 1
-  @feed.append(ChangeSet { number: @latest, changes, link }, "pricing")
-  for change in changes {
-    match change.price {
-      some(cents) => @prices[change.item] = cents
-      none => _ = @prices.swap_remove(change.item)
-    }
+fn World.append(edit self, lines: List<Line>, is_linked: Bool) {
+  number = @ledger.accepted.size + 1
+  link: prices.Link = if is_linked {
+    :linked
+  } else if @ledger.present < number - 1 {
+    :last
+  } else {
+    :alone
   }
 
-  if not is_linked {
-    @present = @latest
-    @published[@present] = @prices
-  }
+  changes = lines.map(line => Change {
+    item: line.item,
+    price: line.price.map(cents => prices.Cents(cents)),
+    store: prices.Word.of(line.store),
+  })
+
+  @feed.append(ChangeSet { number, changes, link }, "pricing", Set.of(stores))
+
+  mark = if link is :alone { "" } else { link.name.upper_ascii() }
+  expect @ledger.answer(Append { number, changes: lines, mark }, "pricing") == "OK\n"
 }
 
-fn World.text_from(self, start: Int) -> Text {
-  @feed.route_from(none, start).flat_map(step => wire.Chunks(step).list()).join("")
+fn World.text_from(self, store: Str, start: Int) -> Text {
+  @feed.route_from(store, start).flat_map(step => wire.Chunks(step).list()).join("")
 }
 
 // Tries every piece from every version that's been reached, until nothing gets cheaper.
@@ -56,32 +61,41 @@ pub fn fewest_bytes(legs: [Leg], start: Int, present: Int) -> Int? {
 
 // The register may lose its connection partway, and may not get to acknowledge what it committed.
 fn World.sync(edit self, index: Size, max_steps: Int, acknowledges: Bool) {
-  text = @text_from(@registers[index].version)
-  expect fewest_bytes(@feed.legs(none), @registers[index].version, @present) == text.size
-  @registers[index].commit(text, @published, max_steps)
+  store = stores[index]
+  text = @text_from(store, @registers[index].version)
+  expect fewest_bytes(@feed.legs(store), @registers[index].version, @ledger.present) == text.size
+  @registers[index].commit(text, @ledger.published[store], max_steps)
   if acknowledges { @acknowledged[index] = @registers[index].version }
 }
 
+// Each store's costs, from blank and from its acknowledged position.
+fn World.costs(self) -> List<(Int, Int)> {
+  List.filled_by(
+    stores.size,
+    i => (@text_from(stores[i], 0).size, @text_from(stores[i], @acknowledged[i]).size),
+  )
+}
+
 fn World.clean_up(edit self) {
-  starts = [0, @acknowledged[0], @acknowledged[1], @acknowledged[2]]
-  costs = starts.map(start => @text_from(start).size)
-  @feed.clean_up(Map.of_pairs([("leeds", Set.of(@acknowledged))]))
-  expect starts.map(start => @text_from(start).size) == costs
+  var positions = Positions()
+  for i, store in stores { positions[store] = Set.of([@acknowledged[i]]) }
+
+  costs = @costs()
+  @feed.clean_up(positions)
+  expect @costs() == costs
 }
 
 fn World.act(edit self, edit rng: random.Rng) {
   match rng.below(40) {
     0..=24 => {
-      changes = List.filled_by(rng.below(4), _ => Change {
-        item: "item-{rng.below(6)}",
-        price: if rng.below(4) == 0 { none } else { rng.below(3) * 55 },
-      })
-
-      @append(changes, is_linked: rng.below(4) == 0)
+      lines = List.filled_by(rng.below(6), _ => random_line(edit rng))
+      @append(lines, is_linked: rng.below(4) == 0)
     }
     // The first register calls often, and the last one seldom.
     25..=31 => @sync(rng.below(1 + rng.below(3)), rng.below(9), acknowledges: rng.below(3) > 0)
-    32..=35 => for run in schedule.due_merges(@feed.retained(), @present) { @feed.merge(run) }
+    32..=35 => for run in schedule.due_merges(@feed.retained(), @ledger.present) {
+      @feed.merge(run)
+    }
     36 => @feed.take_snapshot()
     else => @clean_up()
   }
@@ -90,15 +104,17 @@ fn World.act(edit self, edit rng: random.Rng) {
 test "every route gives the right prices in the fewest bytes" (seed: u32, stock: u8) {
   set_time_limit(120s)
   var world = World {}, rng = random.new(seed)
-  world.append(List.filled_by(stock, i => Change { item: "item-{i}", price: i }), is_linked: false)
+  world.append(List.filled_by(stock, i => Line { item: "item-{i}", price: i }), is_linked: false)
   for _ in 0..200 { world.act(edit rng) }
 
   // A register can come back with any version at all.
-  for version, prices in world.published {
-    if version > 0 and rng.below(10) > 0 { continue }
-    var returning = Register { version, prices }
-    returning.commit(world.text_from(version), world.published)
-    expect returning.version == world.present
+  for store, published in world.ledger.published {
+    for version, prices in published {
+      if version > 0 and rng.below(10) > 0 { continue }
+      var returning = Register { version, prices }
+      returning.commit(world.text_from(store, version), published)
+      expect returning.version == world.ledger.present
+    }
   }
 }
 

@@ -20,6 +20,7 @@ pub fn Register.commit(
     count = @begin_step(lines[at])
     for line in lines[at + 1..at + 1 + count] {
       [item, price] = line.split(' ').list() else panic("not a price")
+      expect @prices.get(item) != price.parse_digits(10)  // No line is wasted.
       if price == "-" { _ = @prices.swap_remove(item) } else { @prices[item] = number(price) }
     }
 
