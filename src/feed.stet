@@ -64,20 +64,24 @@ pub spec fn Feed.follows(self, history: [ChangeSet]) -> Bool {
   @is_well_formed()
     and @remembers(history.get(@latest - 1))
     and not is_inside_promotion(history, @present)
-    and (every item: Item {
-      @tracks(item, chain_price_at(history, @present, item), chain_price_at(history, @latest, item))
-    })
-    and (every key: OwnKey {
+    and @has_prices_of(history)
+    and every key: PieceKey {
+      if @pieces.row(key) is some(piece) {
+        piece.follows(history) and not is_inside_promotion(history, piece.leg.to)
+      }
+    }
+}
+
+spec fn Feed.has_prices_of(self, history: [ChangeSet]) -> Bool {
+  (every item: Item {
+    @tracks(item, chain_price_at(history, @present, item), chain_price_at(history, @latest, item))
+  })
+    and every key: OwnKey {
       @own.tracks(
         key,
         own_price_at(history, @present, key.1, key.0),
         own_price_at(history, @latest, key.1, key.0),
       )
-    })
-    and every key: PieceKey {
-      if @pieces.row(key) is some(piece) {
-        piece.follows(history) and not is_inside_promotion(history, piece.leg.to)
-      }
     }
 }
 
@@ -285,20 +289,53 @@ fn Feed.apply(edit self, change: Change) {
 
 // Linked sets become one piece, so there's no version inside a promotion for a step to stop at.
 fn Feed.publish(edit self) {
-  diff = @unpublished.all().to_map()
+  piece = @unpublished_piece()
   @save_checksum()
-  @checksums.put(@latest, stamps.checksum_after(@checksum(), diff))
-  exceptions = pieces.exceptions_at(@own.affected_keys(diff.keys()), key => Move {
-    before: @published_price(key),
-    after: @latest_price(key),
-  })
-
-  piece = Piece(@present, @latest, diff, exceptions: exceptions)
+  @checksums.put(@latest, stamps.checksum_after(@checksum(), piece.diff.value))
   @save_offsets(piece)
   @retain(piece)
   @unpublished.clear()
   @own.publish()
   @present = @latest
+}
+
+fn Feed.unpublished_piece(self) -> Piece {
+  claim result.leg.from == @present and result.leg.to == @latest and result.is_measured()
+  claim every history: List<ChangeSet> {
+    if @has_prices_of(history) { result.follows(history) }
+  }
+
+  diff = @unpublished.all().to_map()
+  keys = @own.affected_keys(diff.keys())
+  var exceptions = pieces.StoreExceptions()
+  for done, key in keys {
+    invariant every store: Store, item: Item {
+      pieces.move_given(diff, exceptions, store, item)
+        == if keys[..done].has((item, store)) {
+          @unpublished_move((item, store))
+        } else {
+          diff.get(item)
+        }
+    }
+
+    pieces.add_exception(edit exceptions, key, @unpublished_move(key))
+  }
+
+  prove every history: List<ChangeSet>, store: Store, item: Item {
+    if @has_prices_of(history) {
+      records(
+        pieces.move_given(diff, exceptions, store, item),
+        price_at(history, @present, store, item),
+        price_at(history, @latest, store, item),
+      )
+    }
+  }
+
+  Piece(@present, @latest, diff, exceptions: exceptions)
+}
+
+fn Feed.unpublished_move(self, key: OwnKey) -> Move? {
+  Move { before: @published_price(key), after: @latest_price(key) }.since(none)
 }
 
 fn Feed.save_offsets(edit self, piece: Piece) {
@@ -344,11 +381,48 @@ pub fn Feed.take_snapshot(edit self) {
   }
 
   if @present == @last_snapshot { return }
-  exceptions =
-    pieces.exceptions_at(@own.keys(), key => Move { before: none, after: @published_price(key) })
-  @retain(Piece(0, @present, @published_prices(), exceptions: exceptions))
+  @retain(@snapshot())
   @previous_snapshot = @last_snapshot
   @last_snapshot = @present
+}
+
+fn Feed.snapshot(self) -> Piece {
+  claim result.leg.from == 0 and result.leg.to == @present and result.is_measured()
+  claim every history: List<ChangeSet> {
+    if @has_prices_of(history) { result.follows(history) }
+  }
+
+  list = @published_prices()
+  keys = @own.keys()
+  var exceptions = pieces.StoreExceptions()
+  for done, key in keys {
+    invariant every store: Store, item: Item {
+      pieces.move_given(list, exceptions, store, item)
+        == if keys[..done].has((item, store)) {
+          @move_from_blank((item, store))
+        } else {
+          list.get(item)
+        }
+    }
+
+    pieces.add_exception(edit exceptions, key, @move_from_blank(key))
+  }
+
+  prove every history: List<ChangeSet>, store: Store, item: Item {
+    if @has_prices_of(history) {
+      records(
+        pieces.move_given(list, exceptions, store, item),
+        none,
+        price_at(history, @present, store, item),
+      )
+    }
+  }
+
+  Piece(0, @present, list, exceptions: exceptions)
+}
+
+fn Feed.move_from_blank(self, key: OwnKey) -> Move? {
+  Move { before: none, after: try @published_price(key) }
 }
 
 // Returns the chain's list at `present`, which has no part of a promotion that's still open.
@@ -485,15 +559,29 @@ pub fn Feed.route_from(self, store: Store?, start: Version) -> List<Step> {
   if start > @present { fail Refusal.ahead }
   if start == @present { return [] }  // Most calls end here, without the cost of a plan.
 
-  @pieces_for(@plan(store, start) else panic("the feed is connected"))
+  route = @pieces_for(@plan(store, start) else panic("the feed is connected"))
     .map(piece => piece.step_for(store))
+  prove if @is_well_formed() { steps.leads(route, start, @present) }
+  prove every history: List<ChangeSet> {
+    if @follows(history) {
+      every step in route { step.follows(history, store) }
+    }
+  }
+
+  route
 }
 
 fn Feed.plan(self, store: Store?, start: Version) -> List<Leg>? {
   // Every register has a route, whether or not it has ever acknowledged anything.
   claim if @is_connected() and start <= @present { result is not none }
 
-  Planner(@legs(store), @present).route_from(start)
+  legs = @legs(store)
+  prove every key: PieceKey {
+    if @is_well_formed() and @pieces.row(key) is some(piece) { legs.has(piece.leg_for(store)) }
+  }
+
+  prove if @is_connected() { routes.are_connected(legs, @present, @previous_snapshot) }
+  Planner(legs, @present).route_from(start)
 }
 
 // ## Stamps
@@ -571,10 +659,21 @@ fn Feed.drop_unneeded_checksums(edit self) {
 
 // ## Cleaning up
 
-// Deleting these pieces would leave the store its cheapest route from `start`.
-spec fn Feed.can_spare(self, doomed: [PieceKey], store: Store?, start: Version) -> Bool {
-  every was: List<Leg> {
-    if @offers(store, was, start, @present) {
+// Deleting these pieces would leave the store the routes that cleanup has to keep.
+spec fn Feed.spares_routes(self, doomed: [PieceKey], positions: Positions, store: Store?) -> Bool {
+  every start: Version {
+    if is_protected(positions, store, start) and @plan(store, start) is some(route) {
+      every leg in route { not doomed.has(key_of(leg)) }
+    }
+  }
+}
+
+// Nor would it make them cost more.
+spec fn Feed.spares_costs(self, doomed: [PieceKey], positions: Positions, store: Store?) -> Bool {
+  every start: Version, was: List<Leg> {
+    if @is_well_formed()
+        and is_protected(positions, store, start)
+        and @offers(store, was, start, @present) {
       any now: List<Leg> {
         @offers(store, now, start, @present)
           and routes.cost(now) <= routes.cost(was)
@@ -588,18 +687,8 @@ spec fn Feed.can_spare(self, doomed: [PieceKey], store: Store?, start: Version) 
 // Recent ones are kept, for registers that are further on than they've said so far.
 fn Feed.unneeded(self, positions: Positions) -> List<PieceKey> {
   claim every key in result { key.0 <= @previous_snapshot }
-
-  claim every store: Store?, start: Version {
-    if is_protected(positions, store, start) and @plan(store, start) is some(route) {
-      every leg in route { not result.has(key_of(leg)) }
-    }
-  }
-
-  claim every store: Store?, start: Version {
-    if @is_well_formed() and is_protected(positions, store, start) {
-      @can_spare(result, store, start)
-    }
-  }
+  claim every store: Store? { @spares_routes(result, positions, store) }
+  claim every store: Store? { @spares_costs(result, positions, store) }
 
   var doomed = @pieces.all().keys().filter(key => key.0 <= @previous_snapshot)
   @spare_routes(edit doomed, positions, none)
@@ -607,15 +696,70 @@ fn Feed.unneeded(self, positions: Positions) -> List<PieceKey> {
 
   // Any other store needs just the blank route, and has the same one as the chain.
   stores = Set.of(positions.keys()).union(pieces.stores_in(@retained()))
-  for store in stores { @spare_routes(edit doomed, positions, store) }
+  for name in stores {
+    invariant every key in doomed { key.0 <= @previous_snapshot }
+    invariant @spares_routes(doomed, positions, none) and @spares_costs(doomed, positions, none)
+    invariant every store: Store {
+      if stores.has(store) and not _rest.has(store) {
+        @spares_routes(doomed, positions, store) and @spares_costs(doomed, positions, store)
+      }
+    }
+
+    @spare_routes(edit doomed, positions, name)
+  }
+
+  prove every store: Store { stores.has(store) or @legs(store) == @legs(none) }
+  prove every store: Store { @spares_routes(doomed, positions, store) }
+  prove every store: Store, leg: Leg {
+    stores.has(store) or @retains(store, leg) == @retains(none, leg)
+  }
+
+  prove every store: Store, route: List<Leg> {
+    stores.has(store) or @offers(store, route, 0, @present) == @offers(none, route, 0, @present)
+  }
+
+  prove every store: Store { @spares_costs(doomed, positions, store) }
 
   doomed
 }
 
 fn Feed.spare_routes(self, edit doomed: List<PieceKey>, positions: Positions, store: Store?) {
+  claim every key in doomed { (old doomed).has(key) }
+  claim @spares_routes(doomed, positions, store)
+  claim @spares_costs(doomed, positions, store)
+
   if doomed.is_empty() { return }
-  needed = cleanup.needed(Planner(@legs(store), @present), cleanup.positions_of(positions, store))
-  spared = Set.of(needed.map(leg => key_of(leg)))
+  planner = Planner(@legs(store), @present)
+  needed = cleanup.needed(planner, cleanup.positions_of(positions, store))
+  prove every start: Version {
+    if is_protected(positions, store, start) {
+      cleanup.keeps_route(needed, planner.route_from(start))
+    }
+  }
+
+  prove every start: Version {
+    if is_protected(positions, store, start) { cleanup.has_cheapest_route(needed, planner, start) }
+  }
+
+  prove every start: Version, route: List<Leg> {
+    if @is_well_formed() {
+      @offers(store, route, start, @present)
+        == routes.is_route(route, planner.legs, start, @present)
+    }
+  }
+
+  spare_legs(edit doomed, needed)
+}
+
+fn spare_legs(edit doomed: List<PieceKey>, legs: Set<Leg>) {
+  claim every key in doomed { (old doomed).has(key) }
+  claim every leg: Leg {
+    if legs.has(leg) { not doomed.has(key_of(leg)) }
+  }
+
+  var spared = Set<PieceKey>()
+  for leg in legs { spared.add(key_of(leg)) }
+
   doomed.retain(key => not spared.has(key))
 }
 

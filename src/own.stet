@@ -58,7 +58,16 @@ fn OwnPrices.recall(edit self, item: Item) {
     }
   }
 
-  for key in @prices.all().under(item).keys() { @set(key, none) }
+  keys = @prices.all().under(item).keys()
+  for done, recalled in keys {
+    invariant every key: OwnKey, published: Cents?, start: Cents? {
+      if (old self).tracks(key, published, start) {
+        @tracks(key, published, if keys[..done].has(key) { none } else { start })
+      }
+    }
+
+    @set(recalled, none)
+  }
 }
 
 fn OwnPrices.set(edit self, key: OwnKey, price: Cents?) {

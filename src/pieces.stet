@@ -34,31 +34,69 @@ pub fn Piece.new(
   exceptions: StoreExceptions = Map(),
 ) -> Piece {
   claim result.leg.from == from and result.leg.to == to and result.is_measured()
-  claim every store: Store?, item: Item {
+  claim identical(result.diff.value, old diff)
+  claim every store: Store, item: Item {
     result.move(store, item) == move_given(old diff, exceptions, store, item)
   }
 
   chain_bytes = wire.measure_lines(diff)
-  var overlays = Overlays(), own_bytes = 0
-  for store, moves in exceptions {
-    var overlay = Overlay(diff, moves)
-    if overlay.is_empty() { continue }
-    overlay.bytes = wire.measure(from, to, diff, chain_bytes, overlay)
-    own_bytes += wire.measure_lines(overlay.own)
-    overlays[store] = Frozen.of(overlay)
-  }
-
+  overlays = overlays_for(from, to, diff, chain_bytes, exceptions)
+  own_bytes = overlays.values().sum(overlay => wire.measure_lines(overlay.own))
   leg = Leg { from, to, bytes: wire.measure(from, to, diff, chain_bytes, Overlay {}) }
   Piece { leg, level, diff: Frozen.of(diff), overlays: Frozen.of(overlays), own_bytes }
 }
 
-pub fn exceptions_at(keys: [OwnKey], move_at: pure fn(OwnKey) -> Move) -> StoreExceptions {
-  var exceptions = StoreExceptions()
-  for key in keys {
-    exceptions.get_or_insert(key.1, Map())[key.0] = move_at(key).since(none)
+fn overlays_for(
+  from: Version,
+  to: Version,
+  chain: Diff,
+  chain_bytes: Size,
+  exceptions: StoreExceptions,
+) -> Overlays {
+  proved require chain_bytes == wire.lines_of(chain, none, chain.size).size
+  claim every store: Store {
+    if result.get(store) is some(overlay) {
+      overlay.bytes == wire.size_of(from, to, chain, overlay.hidden, overlay.own)
+    }
   }
 
-  exceptions
+  claim every store: Store, item: Item {
+    move_in(chain, result, store, item) == move_given(chain, exceptions, store, item)
+  }
+
+  var overlays = Overlays()
+  for name, moves in exceptions {
+    invariant every store: Store {
+      if overlays.get(store) is some(made) {
+        made.bytes == wire.size_of(from, to, chain, made.hidden, made.own)
+      }
+    }
+
+    invariant every store: Store {
+      if _rest.has(store) { not overlays.has(store) }
+    }
+
+    invariant every store: Store, item: Item {
+      _rest.has(store)
+        or move_in(chain, overlays, store, item) == move_given(chain, exceptions, store, item)
+    }
+
+    var overlay = Overlay(chain, moves)
+    if overlay.is_empty() { continue }
+    overlay.bytes = wire.measure(from, to, chain, chain_bytes, overlay)
+    overlays[name] = Frozen.of(overlay)
+  }
+
+  overlays
+}
+
+pub fn add_exception(edit exceptions: StoreExceptions, key: OwnKey, move: Move?) {
+  claim every chain: Diff, store: Store, item: Item {
+    move_given(chain, exceptions, store, item)
+      == if key == (item, store) { move } else { move_given(chain, old exceptions, store, item) }
+  }
+
+  exceptions.get_or_insert(key.1, Map())[key.0] = move
 }
 
 fn Piece.overlay(self, store: Store?) -> read Frozen<Overlay>? { @overlays.get(try store) }
@@ -72,14 +110,19 @@ pub fn Piece.step_for(self, store: Store?) -> Step {
 }
 
 pub fn Piece.move(self, store: Store?, item: Item) -> Move? {
-  overlay = @overlay(store) else return @diff.get(item)
-  overlay.move(@diff.value, item)
+  name = store else return @diff.get(item)
+  move_in(@diff.value, @overlays.value, name, item)
+}
+
+fn move_in(chain: Diff, overlays: Overlays, store: Store, item: Item) -> Move? {
+  overlay = overlays.get(store) else return chain.get(item)
+  overlay.move(chain, item)
 }
 
 // Returns the stores that have a step of their own in any of these.
 pub fn stores_in(pieces: [Piece]) -> Set<Store> {
   claim every store: Store {
-    result.has(store) or every piece in pieces { piece.leg_for(store) == piece.leg_for(none) }
+    result.has(store) or every piece in pieces { not piece.overlays.has(store) }
   }
 
   var stores = Set<Store>()
@@ -100,14 +143,11 @@ pub spec fn records(entry: Move?, before: Cents?, after: Cents?) -> Bool {
 pub spec fn move_given(
   chain: Diff,
   exceptions: StoreExceptions,
-  store: Store?,
+  store: Store,
   item: Item,
 ) -> Move? {
-  if store is some(name) and exceptions.get(name) is some(moves) and moves.get(item) is some(move) {
-    move
-  } else {
-    chain.get(item)
-  }
+  if exceptions.get(store) is some(moves) and moves.get(item) is some(move) { return move }
+  chain.get(item)
 }
 
 pub spec fn Piece.is_measured(self) -> Bool {
@@ -141,27 +181,133 @@ pub fn merge(parts: [Piece]) -> Piece {
     if all_follow(parts, history) { result.follows(history) }
   }
 
-  var diff = Diff(), exceptions = StoreExceptions()
-  for part in parts {
+  diff = chain_net_moves(parts)
+  exceptions = store_net_moves(parts)
+  prove every store: Store, item: Item {
+    move_given(diff, exceptions, store, item) == net_of(parts, store, item)
+  } by {
+    same_moves_have_same_net(parts, store, item)
+  }
+
+  merged =
+    Piece(parts[0].leg.from, parts[parts.size - 1].leg.to, diff, parts[0].level + 1, exceptions)
+  prove every store: Store?, item: Item { merged.move(store, item) == net_of(parts, store, item) }
+  prove every history: List<ChangeSet>, store: Store?, item: Item {
+    if all_follow(parts, history) {
+      records(
+        merged.move(store, item),
+        price_at(history, merged.leg.from, store, item),
+        price_at(history, merged.leg.to, store, item),
+      )
+    }
+  } by {
+    net_follows(parts, history, store, item)
+  }
+
+  merged
+}
+
+spec fn net_of(parts: [Piece], store: Store?, item: Item) -> Move? {
+  last = parts.last() else return none
+  earlier = net_of(parts[..parts.size - 1], store, item)
+  if last.move(store, item) is some(move) { move.since(earlier) } else { earlier }
+}
+
+proof fn net_follows(parts: [Piece], history: [ChangeSet], store: Store?, item: Item) {
+  require parts.size > 0 and all_follow(parts, history)
+  require every i in 1..parts.size { parts[i - 1].leg.to == parts[i].leg.from }
+  claim records(
+    net_of(parts, store, item),
+    price_at(history, parts[0].leg.from, store, item),
+    price_at(history, parts[parts.size - 1].leg.to, store, item),
+  )
+
+  if parts.size > 1 { net_follows(parts[..parts.size - 1], history, store, item) }
+}
+
+proof fn same_moves_have_same_net(parts: [Piece], store: Store, item: Item) {
+  claim if every part in parts { part.move(store, item) == part.move(none, item) } {
+    net_of(parts, store, item) == net_of(parts, none, item)
+  }
+
+  if parts.size > 0 {
+    same_moves_have_same_net(parts[..parts.size - 1], store, item)
+  }
+}
+
+fn chain_net_moves(parts: [Piece]) -> Diff {
+  claim every item: Item { result.get(item) == net_of(parts, none, item) }
+
+  var diff = Diff()
+  for done, part in parts {
+    invariant every item: Item { diff.get(item) == net_of(parts[..done], none, item) }
+
     follow_with(edit diff, part.diff.value)
-    for store, overlay in part.overlays.value {
-      edit moves = exceptions.get_or_insert(store, Map())
-      add_net_moves(edit moves, parts, store, overlay.items(part.diff.value))
+  }
+
+  diff
+}
+
+// Covers each item whose move in a store isn't the chain's in some part.
+fn store_net_moves(parts: [Piece]) -> StoreExceptions {
+  claim every store: Store {
+    if result.get(store) is some(moves) {
+      are_net_moves(moves, parts, store) and covers(moves, parts, store)
+    } else {
+      every part in parts { not part.overlays.has(store) }
     }
   }
 
-  Piece(parts[0].leg.from, parts[parts.size - 1].leg.to, diff, parts[0].level + 1, exceptions)
+  var exceptions = StoreExceptions()
+  for store in stores_in(parts) { exceptions[store] = net_moves(parts, store) }
+
+  exceptions
+}
+
+spec fn are_net_moves(moves: Exceptions, parts: [Piece], store: Store?) -> Bool {
+  every item: Item {
+    if moves.get(item) is some(net) { net == net_of(parts, store, item) }
+  }
+}
+
+spec fn covers(moves: Exceptions, parts: [Piece], store: Store?) -> Bool {
+  every item: Item {
+    moves.has(item) or every part in parts { part.move(store, item) == part.move(none, item) }
+  }
+}
+
+fn net_moves(parts: [Piece], store: Store?) -> Exceptions {
+  claim are_net_moves(result, parts, store) and covers(result, parts, store)
+
+  var moves = Exceptions()
+  for done, part in parts {
+    invariant are_net_moves(moves, parts, store) and covers(moves, parts[..done], store)
+
+    overlay = part.overlay(store) else continue
+    add_net_moves(edit moves, parts, store, overlay.items(part.diff.value))
+  }
+
+  moves
 }
 
 fn add_net_moves(edit moves: Exceptions, parts: [Piece], store: Store?, items: [Item]) {
+  claim if are_net_moves(old moves, parts, store) { are_net_moves(moves, parts, store) }
+  claim every item: Item {
+    if (old moves).has(item) or items.has(item) { moves.has(item) }
+  }
+
   for item in items {
     if not moves.has(item) { moves[item] = net_move(parts, store, item) }
   }
 }
 
 fn net_move(parts: [Piece], store: Store?, item: Item) -> Move? {
+  claim result == net_of(parts, store, item)
+
   var net: Move? = none
-  for part in parts {
+  for done, part in parts {
+    invariant net == net_of(parts[..done], store, item)
+
     if part.move(store, item) is some(move) { net = move.since(net) }
   }
 

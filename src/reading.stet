@@ -100,7 +100,7 @@ proof fn step_reads_back(step: Step, version: Int, price: Cents?, item: Item, re
   chain = step.chain.value
   hidden = step.overlay.hidden
   own = step.overlay.own
-  count = wire.count_of(chain, step.overlay.value)
+  count = wire.count_of(chain, hidden, own)
   after_chain = wire.lines_of(own, none, own.size) + rest
   heading_reads_back(step.leg.from, step.leg.to, count)
   parts_join(

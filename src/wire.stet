@@ -24,7 +24,11 @@ pub spec fn text_of(step: Step) -> [u8] { text_up_to(step, step.chain.size, step
 
 // The heading, and the lines for this many of the chain's entries and of the store's own.
 pub spec fn text_up_to(step: Step, chain_done: Int, own_done: Int) -> [u8] {
-  heading_of(step.leg.from, step.leg.to, count_of(step.chain.value, step.overlay.value))
+  heading_of(
+    step.leg.from,
+    step.leg.to,
+    count_of(step.chain.value, step.overlay.hidden, step.overlay.own),
+  )
     + ['\n']
     + lines_of(step.chain.value, step.overlay.hidden, chain_done)
     + lines_of(step.overlay.own, none, own_done)
@@ -35,8 +39,15 @@ pub spec fn heading_of(from: Int, to: Int, count: Int) -> [u8] {
   kind + [' '] + signed_decimal(to) + [' '] + signed_decimal(count)
 }
 
-pub spec fn count_of(chain: Diff, overlay: Overlay) -> Int {
-  count_shown(overlay.hidden, chain.size) + overlay.own.size
+pub spec fn size_of(from: Int, to: Int, chain: Diff, hidden: BitSet, own: Diff) -> Int {
+  heading_of(from, to, count_of(chain, hidden, own)).size
+    + 1
+    + lines_of(chain, hidden, chain.size).size
+    + lines_of(own, none, own.size).size
+}
+
+pub spec fn count_of(chain: Diff, hidden: BitSet, own: Diff) -> Int {
+  count_shown(hidden, chain.size) + own.size
 }
 
 pub spec fn count_shown(hidden: BitSet?, count: Int) -> Int {
@@ -116,11 +127,7 @@ pub fn measure(
   overlay: Overlay,
 ) -> Size {
   proved require chain_bytes == lines_of(chain, none, chain.size).size
-  claim result
-    == heading_of(from, to, count_of(chain, overlay)).size
-      + 1
-      + lines_of(chain, overlay.hidden, chain.size).size
-      + lines_of(overlay.own, none, overlay.own.size).size
+  claim result == size_of(from, to, chain, overlay.hidden, overlay.own)
 
   var hidden_bytes = 0
   for at in 0..chain.size {
@@ -137,7 +144,7 @@ pub fn measure(
 }
 
 fn count_lines(chain: Diff, overlay: Overlay) -> Size {
-  claim result == count_of(chain, overlay)
+  claim result == count_of(chain, overlay.hidden, overlay.own)
 
   var shown = 0
   for at in 0..chain.size {
