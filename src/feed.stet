@@ -446,6 +446,15 @@ pub data OwnPrice { item: Item, own: Cents, chain: Cents? }
 
 // Returns those at the present, in byte order of item.
 pub fn Feed.own_prices(self, store: Store) -> List<OwnPrice> {
+  claim every history: List<ChangeSet> {
+    if @follows(history) {
+      every row in result {
+        own_price_at(history, @present, store, row.item) == row.own
+          and chain_price_at(history, @present, row.item) == row.chain
+      }
+    }
+  }
+
   @own.keys_in(store).filter_map(key => OwnPrice {
     item: key.0,
     own: try @own.at_present(key),
@@ -521,7 +530,8 @@ pub fn Feed.route_from(self, store: Store?, start: Version) -> List<Step> {
     )
   }
 
-  // No step leaves it with just a part of a promotion.
+  // Each step has just the items that differ for this store, and none leaves it with just a part
+  // of a promotion.
   claim every history: List<ChangeSet> {
     if succeeds and @follows(history) {
       every step in result {

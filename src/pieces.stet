@@ -135,9 +135,11 @@ pub fn stores_in(pieces: [Piece]) -> Set<Store> {
 
 // ## What a piece means
 
-// This is right for an item whose price went from `before` to `after`.
+// This is right for an item whose price went from `before` to `after`. It has an entry just if
+// those differ.
 pub spec fn records(entry: Move?, before: Cents?, after: Cents?) -> Bool {
-  if entry is some(move) { move.before == before and move.after == after } else { before == after }
+  move = entry else return before == after
+  move.before == before and move.after == after and before != after
 }
 
 pub spec fn move_given(
