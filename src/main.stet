@@ -47,7 +47,10 @@ fn main() {
   system.private_file_modes()
   options = cli.read<Options>("price-feed")
   tokens = access.tokens_from_env()
-  with saved_state.Store = database.open() {
+
+  // A promotion is published in one change, and the largest is over the default limit.
+  with saved_state.Store =
+      database.open(saved_state.Options { max_change_bytes: system.no_limit }) {
     database.upkeep().run(() => serve(options.listen, tokens))
   }
 }

@@ -10,6 +10,7 @@ from hashlib import sha256
 
 PORT = int(os.environ["PORT"])
 OFFICE, STORE = "office-token-0123456789", "store-token-0123456789"
+LONG_NAME, LONG_NAME_TOKEN = "x" * 64, "other-token-0123456789"
 MAX_ITEMS, MAX_SET_SIZE, MAX_PRICE = 250_000, 10_000, 2**63 - 1
 
 
@@ -34,7 +35,7 @@ class Office(Client):
         for at in range(0, len(changes), MAX_SET_SIZE):
             part = changes[at : at + MAX_SET_SIZE]
             link = "LINKED" if at + MAX_SET_SIZE < len(changes) else "LAST"
-            body = "".join(f"\n{item} {price}" for item, price in part)
+            body = "".join("\n" + " ".join(map(str, change)) for change in part)
             self.latest += 1
             assert self.ask(f"APPEND {self.latest} {len(part)} {link}{body}") == ["OK"]
 
@@ -48,8 +49,8 @@ class Office(Client):
 
 
 class Register(Client):
-    def __init__(self):
-        super().__init__(STORE)
+    def __init__(self, token=STORE):
+        super().__init__(token)
         self.version, self.stamp, self.prices = 0, "-", {}
 
     def request_route(self):
@@ -89,7 +90,8 @@ def stamp_of(version, prices):
 
 
 def start():
-    tokens = {"OFFICE_TOKENS": f"pricing:{OFFICE}", "STORE_TOKENS": f"leeds:{STORE}"}
+    stores = f"leeds:{STORE},{LONG_NAME}:{LONG_NAME_TOKEN}"
+    tokens = {"OFFICE_TOKENS": f"pricing:{OFFICE}", "STORE_TOKENS": stores}
     command = [os.environ["PROGRAM"], "--listen", f"127.0.0.1:{PORT}"]
     process = subprocess.Popen(command, env=os.environ | tokens, stdout=subprocess.PIPE)
     assert process.stdout.readline().startswith(b"listening")
@@ -98,6 +100,10 @@ def start():
 
 def full_list(letter):
     return {f"{letter}{i:031}": MAX_PRICE - i for i in range(MAX_ITEMS)}
+
+
+def own_changes(prices):
+    return [(item, price, LONG_NAME) for item, price in prices.items()]
 
 
 def download_and_acknowledge(lane):
@@ -160,6 +166,29 @@ try:
     present, stamp = str(stamped.version), stamped.stamp
     assert blank.ask(f"SYNC {present} {stamp}") == ["ROUTE", present, "0", stamp]
     assert Office().ask("REGISTERS leeds") == ["OK", "51"]
+
+    # One store has all the store prices that there can be, for items that the chain doesn't list.
+    office, local = Office(), Register(LONG_NAME_TOKEN)
+    office.publish(own_changes(old_list))
+    assert Office().ask(f"APPEND {office.latest + 1} 1\nmilk 1 leeds") == ["ERR", "full"]
+    local.catch_up_by_stamp()
+    assert local.prices == new_list | old_list
+
+    # The largest promotion recalls everything, and fills both limits again.
+    chain_list, own_list = full_list("c"), full_list("d")
+    recalls = [(item, "-") for item in local.prices]
+    office.publish(recalls + list(chain_list.items()) + own_changes(own_list))
+    office.wait_for_pieces(lambda pieces: (0, office.latest) in pieces)
+
+    server.kill()
+    server.wait()
+    server = start()
+    office, local, other = Office(), Register(LONG_NAME_TOKEN), Register()
+    local.catch_up_by_stamp()
+    other.catch_up_by_stamp()
+    assert local.prices == chain_list | own_list and other.prices == chain_list
+    assert office.ask(f"PRICES {LONG_NAME}") == ["OK", str(len(own_list))]
+    assert all(office.lines.readline() == f"{item} {price} -\n" for item, price in own_list.items())
 
     server.terminate()
     assert server.wait(30) == 0
