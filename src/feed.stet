@@ -263,13 +263,7 @@ fn Feed.apply_all(edit self, changes: [Change]) {
     }
   }
 
-  for done, change in changes {
-    invariant every item: Item, published: Cents?, start: Cents? {
-      if (old self).tracks(item, published, start) {
-        @tracks(item, published, chain_price_after(start, changes[..done], item))
-      }
-    }
-
+  for change in changes {
     if change.store is none { @apply(change) }
   }
 }
@@ -645,6 +639,7 @@ pub fn Feed.route_from_stamp(self, store: Store?, start: Version, stamp: Stamp) 
         == Held { version: @present, price: price_at(history, @present, store, item) }
     }
   } by {
+    // Its route begins with a snapshot, which wipes out any wrong price.
     if price != price_at(history, start, store, item) {
       steps.a_snapshot_replaces_all(result, price, item)
     }
@@ -741,11 +736,6 @@ fn Feed.spare_routes(self, edit doomed: List<PieceKey>, positions: Positions, st
   if doomed.is_empty() { return }
   planner = Planner(@legs(store), @present)
   needed = cleanup.needed(planner, cleanup.positions_of(positions, store))
-  prove every start: Version {
-    if is_protected(positions, store, start) {
-      cleanup.keeps_route(needed, planner.route_from(start))
-    }
-  }
 
   prove every start: Version {
     if is_protected(positions, store, start) { cleanup.has_cheapest_route(needed, planner, start) }

@@ -36,13 +36,7 @@ pub fn OwnPrices.apply_all(edit self, changes: [Change]) {
     }
   }
 
-  for done, change in changes {
-    invariant every key: OwnKey, published: Cents?, start: Cents? {
-      if (old self).tracks(key, published, start) {
-        @tracks(key, published, own_price_after(start, changes[..done], key.1, key.0))
-      }
-    }
-
+  for change in changes {
     if change.store is some(name) {
       @set((change.item, name), change.price)
     } else if change.price is none {

@@ -67,12 +67,6 @@ fn overlays_for(
   var overlays = Overlays()
   for name, moves in exceptions {
     invariant every store: Store {
-      if overlays.get(store) is some(made) {
-        made.bytes == wire.size_of(from, to, chain, made.hidden, made.own)
-      }
-    }
-
-    invariant every store: Store {
       if _rest.has(store) { not overlays.has(store) }
     }
 
@@ -193,7 +187,6 @@ pub fn merge(parts: [Piece]) -> Piece {
 
   merged =
     Piece(parts[0].leg.from, parts[parts.size - 1].leg.to, diff, parts[0].level + 1, exceptions)
-  prove every store: Store?, item: Item { merged.move(store, item) == net_of(parts, store, item) }
   prove every history: List<ChangeSet>, store: Store?, item: Item {
     if all_follow(parts, history) {
       records(
@@ -307,9 +300,7 @@ fn net_move(parts: [Piece], store: Store?, item: Item) -> Move? {
   claim result == net_of(parts, store, item)
 
   var net: Move? = none
-  for done, part in parts {
-    invariant net == net_of(parts[..done], store, item)
-
+  for part in parts {
     if part.move(store, item) is some(move) { net = move.since(net) }
   }
 

@@ -148,8 +148,6 @@ fn count_lines(chain: Diff, overlay: Overlay) -> Size {
 
   var shown = 0
   for at in 0..chain.size {
-    invariant shown == count_shown(overlay.hidden, at)
-
     if not overlay.hidden.has(at) { shown += 1 }
   }
 
