@@ -487,6 +487,29 @@ test "a register that's carried to another store starts over, if their lists dif
   })
 }
 
+test "stores that call at once, during an append, each get their own route and stamp" {
+  set_time_limit(120s)
+  with_server(() => {
+    stock_shelves()
+    first = present_stamp()
+    tokens = [leeds_token, york_token, hull_token]
+    (replies, confirmation) = simulate(
+      only: [],
+      () => tasks.all(
+        () => tasks.map(tokens, token => call(token, "SYNC 1 {first}\n", token)),
+        () => office("APPEND 2 3\nmilk 0 leeds\nmilk 1 york\nmilk 2\n"),
+      ),
+    )
+
+    expect confirmation == "OK\n"
+    for i, reply in replies {
+      stamp = stamp_in(call(tokens[i], "SYNC 0 -\n"))
+      expect reply == "ROUTE 1 0 {first}\n"
+        or reply == "ROUTE 2 21 {stamp}\nCHANGES 1 2 1\nmilk {i}\n"
+    }
+  })
+}
+
 test "only a name with a store token can be given a price" {
   with_server(() => {
     expect office(first_set) == "OK\n"
