@@ -1,7 +1,7 @@
 # Notes
 
 ## Open questions
-None.
+- Which should give way when registers in storage keep more than 500 MB of pieces: the memory target, or their cheapest routes? Today their routes are kept, by rule 5. README.md says when this happens.
 
 ## Rules that must always hold
 1. Whichever route my register takes, it ends with exactly the prices that all the changes, applied in order, would give: my store's own price where there is one, and otherwise the chain's. Another store's prices never reach it.

@@ -1,5 +1,5 @@
 # Register Price Catch Up
-A TCP price feed for store registers. Head office appends numbered change sets, and the server builds merged sets and occasional snapshots from them. A register calls with its last committed version, and is sent the chain of those pieces that reaches the present in the fewest bytes.
+A TCP price feed for store registers. Head office appends numbered change sets, and the server builds merged sets and occasional snapshots from them. A register calls with its last committed version, and is sent the chain of those pieces that reaches the present in the fewest bytes. A store may have prices of its own, which only its registers are sent.
 
 ## Running it
     stet build
@@ -28,7 +28,16 @@ Sets 2 and 3 are one promotion, so the register gets them as one step:
 ## The protocol
 Requests and replies are lines of words. A connection begins with `HELLO token`, and is closed after a minute's silence, or if one request takes over a minute to arrive. A request gets `OK` unless another reply is given below, and a write gets it only once it's on disk.
 
-A *change* is a line `item cents`, or `item -` to take the item off the list. An item is 1 to 32 printable ASCII characters, without spaces. *Version* n is the price list after sets 1 to n, so version 0 is empty.
+Head office sends *changes*, which apply in order. One set may mix the chain's with many stores'.
+
+| Change | Meaning |
+|-|-|
+| `item cents` | Sets the chain's price. A store's own price stays, even if it equalled the chain's |
+| `item -` | Recalls the item: takes it off everywhere, and drops every store's own price for it |
+| `item cents store` | Gives the store its own price, even for an item that the chain doesn't list. The name needs a store token |
+| `item - store` | Drops that price, if there is one, for any name. The store goes back to the chain's price, or loses the item if there's none |
+
+An item is 1 to 32 printable ASCII characters, without spaces. A store's *list* is the chain's, with its own prices laid over it, which it keeps even if it loses its token. *Version* n is the list after sets 1 to n, so version 0 is empty, and all stores share the same numbers.
 
 ### For a register, with its store's token
 | Request | Meaning |
@@ -37,13 +46,13 @@ A *change* is a line `item cents`, or `item -` to take the item off the list. An
 | `SYNC version` | The same, but takes the register's prices on trust. The reply is `ROUTE present bytes`, and then the steps |
 | `ACK register version` | Says that this register has committed this version |
 
-A step is one of these headings, followed by `count` changes:
-- `CHANGES from to count`: apply them to version `from`. This may be one set, or many that were merged.
+A register is sent its own store's list, by the route that's cheapest for that store. A step is one of these headings, followed by `count` lines in no particular order, each `item cents`, or `item -` to take the item off the list:
+- `CHANGES from to count`: apply them to version `from`. This may be one set, or many that were merged. It has just the items whose price in this store differs between the two versions, so it may be empty.
 - `SNAPSHOT to count`: replace the whole list with them. This can be older than the register's own version, if that makes the route cheaper.
 
-**Use stamps.** A *stamp* is one word of at most 64 printable ASCII characters, which identifies a version's price list. Commit the whole route together with its stamp, and give that next time. A register that has none sends `-`. The right stamp gets the same steps as `SYNC version`, and any other gets a blank register's route, which replaces the whole list.
+**Use stamps.** A *stamp* is one word of at most 64 printable ASCII characters, which identifies a version and the store's list at it. Commit the whole route together with its stamp, and give that next time. A register that has none sends `-`. The right stamp gets the same steps as `SYNC version`, and any other gets a blank register's route, which replaces the whole list. So a register that's carried to another store starts over if their lists differ at its version.
 
-Without stamps, a register may also commit a step at a time, each whole and together with its `to`. But if the server is restored from a backup, and a lost set's number is used for other changes, a register that had the lost set goes on charging wrong prices, and nobody is told.
+Without stamps, a register may also commit a step at a time, each whole and together with its `to`. But if the server is restored from a backup, and a lost set's number is used for other changes, a register that had the lost set goes on charging wrong prices, and nobody is told. So does one that's carried to another store without being wiped.
 
 If the connection drops, discard what isn't committed and call again. Send `ACK` after committing.
 
@@ -54,7 +63,9 @@ If the connection drops, discard what isn't committed and call again. Send `ACK`
 | `APPEND number count LINKED` | Appends part of a promotion, and holds it back |
 | `APPEND number count LAST` | Appends the last part, and publishes all the parts as one step |
 | `STATUS` | Gets `OK latest present`: the last set appended, and the last one published |
-| `PIECES` | Gets `OK n`, and a line `from to bytes` for each retained piece. A snapshot's `from` is 0 |
+| `PIECES` | Gets `OK n`, and a line `from to bytes` for each retained piece. A snapshot's `from` is 0. The bytes are those for a store that never had its own prices |
+| `PIECES store` | The same, with the bytes that this store would be sent |
+| `PRICES store` | Gets `OK n`, and a line `item own chain` for each of the store's own prices at the present, in byte order of item. `chain` is the chain's price, or `-` |
 | `REGISTERS store` | Gets `OK n`, and a line `register version` for each of the store's registers |
 | `FORGET store register` | Drops a retired register's acknowledgement |
 
@@ -70,44 +81,61 @@ Several sets may be sent without waiting for their replies. A refused set closes
 | `conflict`, `gap` | The set's number is already used, or skips one | yes |
 | `open` | A promotion is unfinished, and this set is from another name, or is neither `LINKED` nor `LAST` | yes |
 | `ahead` | The version is later than the present | no |
-| `missing` | There's no such register | no |
-| `full` | There would be over 250,000 items, or over 1,000 registers in the store | only for a set |
+| `missing` | There's no such register, or the set gives a price to a name with no store token | only for a set |
+| `full` | There would be over 250,000 items in the chain's list, over 250,000 store prices in all, or over 1,000 registers in the store | only for a set |
 | `bad` | A line is malformed or over 512 bytes, or a set has over 10,000 changes | yes |
 | `token`, `forbidden` | The token is wrong, or is for the other kind of caller | yes |
 | `busy` | The server or this store has too many connections, or there have been too many wrong tokens, so try later | yes |
 | `down` | The write may or may not have been saved, so send it again later | yes |
+
+A set is judged first as a repeat, or for `conflict`, `gap` and `open`, then for `missing`, and then for `full`.
 
 A store may have 1,000 connections signed in at once, or half of what the server can take if that's fewer, which depends on its limits on open files and memory. Its next `HELLO` gets `ERR busy`, which isn't counted as a wrong token, and its other connections carry on. However a connection ends, its place is free again. Head office has no quota.
 
 ## Restoring and upgrading
 After a restore, a register that's past the present gets `ERR ahead` until head office has caught up. Lost sets that are resent unchanged get their old stamps again, so registers carry on as they were. If the prices differ, those with stamps start over, and those without have to be wiped.
 
-Data from the release before stamps opens as it is, and its present gets a stamp. That release can't open it afterward, so take a backup first.
+Data from earlier releases opens as it is, and the stamps that registers hold stay right. If it's from before stamps, its present gets one. An earlier release can't open it afterward, so take a backup first.
 
 ## What's retained
-Every 8 published steps are merged, then every 8 of those, and so on. A price that ends where it began drops out of a merged set. A snapshot is taken when the sets since the last one take as many bytes as it does, or after 1,000 sets.
+Every 8 published steps are merged, then every 8 of those, and so on. A price that ends where it began drops out of a merged set. A snapshot is taken when the sets since the last one take as many bytes as it does, or after 1,000 sets. For that rule, the bytes of a set or a snapshot are those of the chain's step, plus, for each store whose step is different, 64 and the bytes of its lines that aren't the chain's.
 
-Cleanup keeps the cheapest route from each acknowledged position and from a blank register, and every piece that ends after the last snapshot but one. It deletes the rest. A register whose pieces are gone starts over from a snapshot.
+Cleanup keeps each store's cheapest route from each of its acknowledged positions and from a blank register, and every piece that ends after the last snapshot but one. It deletes the rest. A register whose pieces are gone starts over from a snapshot.
+
+## Size and speed
+slow/stores.py runs the built server with 30,000 items and 200 stores of 1,000 prices each, once with the stores pricing different items and once the same ones. These are its results over loopback on a 4-core machine. The rows follow one another on one server, and leave 270 registers at old positions along the way. A sync is from five versions back, and includes connecting.
+
+| Work | Set: median, 99th percentile | Sync: median, 99th percentile | Peak memory |
+|-|-|-|-|
+| Loading, which takes under 2 s, and then 200 blank registers at once | | | 90 to 100 MB |
+| 3,000 sets of 5 chain and 5 store prices | 1 to 2 ms, 4 to 18 ms | 1 ms, 4 to 6 ms | 200 to 235 MB |
+| 3,000 sets of a price for every store | 3 ms, 24 to 28 ms | 2 ms, 6 to 7 ms | 380 to 395 MB |
+| 70 sets of 1,000 chain prices, and then every price three times | | | 410 to 440 MB |
+
+A request that arrives while a snapshot is being built can wait about 250 ms. A single set that recalls all 250,000 store prices holds up the server for about 6 s.
+
+**Registers in storage can take it past 500 MB,** since a piece that's kept for one store holds every store's lines. In separate runs that changed all 200,000 store prices 30 times over, it reached 430 MB with one register in storage. With another put in storage each time, it passed 500 MB after 15 and ended at 860 MB. `FORGET` releases such a register's pieces, and it then starts over from a snapshot.
 
 ## What's proved
-These hold for any history of sets.
+These hold for any history of sets, and for every store.
 
 **What a register is sent**
-- A register that reads its route as described above ends at the present, with exactly the prices that all the changes, applied in order, would give. That supposes that it had the right prices for the version that it called with.
+- A register that reads its route as described above ends at the present, with exactly the prices that all the changes, applied in order, would give: its store's own where there is one, and otherwise the chain's, whatever other stores have. That supposes that it had its store's right prices for the version that it called with.
 - If the server doesn't recognize its stamp, it ends with those prices whatever it had before, supposing only that a register at version 0 is blank. If it does, the route is that of `SYNC version`.
+- A step has just the items whose price in that store differs between its two versions.
 - No step ends inside a promotion, that is, at a set marked `LINKED`.
-- No other chain of the retained pieces takes fewer bytes to send, counting a register whose stamp isn't recognized as blank.
+- No other chain of the retained pieces takes fewer bytes to send to that store, counting a register whose stamp isn't recognized as blank.
 - A reply that's sent to its end is the `ROUTE` line, with the true number of bytes, and then just the route's steps.
 
 **What's saved.** These are rules of the store (src/state.stet), so they're proved for every request and chore, including any that's added later.
 - The prices and the pieces stay true to the sets, and no piece ends inside a promotion.
 - Every register that isn't ahead of the server has a route to the present, even a blank one.
-- Cleanup never makes the route cost more from an acknowledged position, or for a blank register.
-- What's saved for a version's stamp never changes, and is kept while that version is the present or a piece starts from it.
+- Cleanup never makes a store's route cost more from a position that it has acknowledged, or for a blank register.
+- What's saved for a version's stamps never changes, and is kept while that version is the present or a piece starts from it.
 - The present never moves back, and a set's number is never used again or skipped. These two are also checked at each save.
 
 **Appending**
-- Sets are accepted only in order, and none is applied twice. The feed refuses the next set only if it interrupts a promotion or makes too many items.
+- Sets are accepted only in order, and none is applied twice. The feed refuses the next set if it interrupts a promotion or gives a price to a name that isn't among the stores, and otherwise only if it makes too many items or store prices.
 - A promotion belongs to the name whose token sent its first set. Until it's finished, no other name's set changes anything, and no request or chore changes its owner.
 - A set with the latest set's number is confirmed if it's the same set, and otherwise only if the two collide in SHA-256.
 - A set gets `OK` only after the feed has accepted it and the store has reported it saved.
@@ -115,6 +143,7 @@ These hold for any history of sets.
 
 **Who may do what**
 - A caller counts as head office, or as a store, only if the library's check found its token in that list.
+- A route is only ever worked out for the store whose token the caller gave.
 - Only head office's requests append a set or forget a register. A store's acknowledgement changes one of its own registers and no other, and is refused only as `ahead` or `full`, unless it can't be saved.
 
 ### Where the proofs stop
@@ -125,14 +154,15 @@ These hold for any history of sets.
 - Who may do what is proved of every call of today's methods for appending, acknowledging and forgetting. A new method that did one of those jobs would need a claim of its own.
 
 ### What's only tested
-- Parsing requests, handing their values and the saved feed to the proved code, and the text of the replies other than routes.
-- That a version's stamp is the same just when its price list is, so that the server recognizes the right stamps and no others. It's a hash of the version and of the sum of the entries' SHA-256 hashes. Such sums don't collide by accident, though head office could make two collide on purpose.
+- Parsing requests, handing their values, the stores' names and the saved feed to the proved code, and the text of the replies other than routes.
+- That `PRICES` leaves out none of a store's prices, and has each once and in order. Those that the feed finds for it are proved right.
+- That a version's stamp is the same just when the store's list is, so that the server recognizes the right stamps and no others. It's a hash of the version and of the sum of the entries' SHA-256 hashes. Such sums don't collide by accident, though head office could make two collide on purpose.
 - That an earlier release's data opens.
 - Reading the tokens from the settings, and that a right token is let in.
-- That a store can't use `STATUS`, `PIECES` or `REGISTERS`.
+- That a store can't use `STATUS`, `PIECES`, `PRICES` or `REGISTERS`.
 - That a store is held to its quota of connections, that their places are freed, and that other callers get in meanwhile.
-- The limits on a line, on a set and on the number of items.
+- The limits on a line, on a set and on the numbers of items and store prices.
 - When pieces are built, and that unneeded ones are deleted.
 - That a refused or unfinished set leaves nothing behind, and that a confirmed write survives a crash or a power failure whole.
 
-The tests include random histories that go through the protocol beside a model, with repeated, refused and unfinished sets, several senders, several stores, restarts and restores. test/largest.py runs the built server at its largest sizes, and test/crowded.py has one store try to fill a small one.
+The tests include random histories that go through the protocol beside a model, with repeated, refused and unfinished sets, several senders, several stores with their own prices, recalls, registers that move, restarts and restores. test/largest.py runs the built server at its largest sizes, and test/crowded.py has one store try to fill a small one.

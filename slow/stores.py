@@ -94,7 +94,7 @@ def measure(server, own):
 
     contested = [(item, "") for item in own[STORES[0]]]
     small_sets = {
-        "5 chain and 5 store prices": lambda: rng.sample(contested, 5) + rng.sample(store_prices, 5),
+        "5 chain, 5 store prices": lambda: rng.sample(contested, 5) + rng.sample(store_prices, 5),
         "a price for every store": lambda: [(rng.choice(own[store]), store) for store in STORES],
     }
     for name, draw in small_sets.items():
@@ -110,7 +110,7 @@ def measure(server, own):
         report("sync", syncs)
         report_memory(server)
 
-    print("  the chain reprices a store's 1,000 items 70 times, and then every price changes 3 times")
+    print("  70 sets of 1,000 chain prices, and then every price three times")
     for _ in range(70):
         office.reprice(contested)
         put_register_in_storage()
@@ -121,7 +121,8 @@ def measure(server, own):
 
 
 popular = rng.sample(ITEMS, 1_000)
-for title, choose in [("different", lambda: rng.sample(ITEMS, 1_000)), ("the same", lambda: popular)]:
+choices = {"different": lambda: rng.sample(ITEMS, 1_000), "the same": lambda: popular}
+for title, choose in choices.items():
     print(f"The stores price {title} items")
     with tempfile.TemporaryDirectory() as folder:
         settings = {
