@@ -107,10 +107,10 @@ slow/stores.py runs the built server with 30,000 items and 200 stores of 1,000 p
 
 | Work | Set: median, 99th percentile | Sync: median, 99th percentile | Peak memory |
 |-|-|-|-|
-| Loading, which takes under 2 s, and then 200 blank registers at once | | | 90 to 100 MB |
+| Loading, which takes under 2 s, and then 200 blank registers at once | | | 90 to 110 MB |
 | 3,000 sets of 5 chain and 5 store prices | 1 to 2 ms, 4 to 18 ms | 1 ms, 4 to 6 ms | 200 to 235 MB |
-| 3,000 sets of a price for every store | 3 ms, 24 to 28 ms | 2 ms, 6 to 7 ms | 380 to 395 MB |
-| 70 sets of 1,000 chain prices, and then every price three times | | | 410 to 440 MB |
+| 3,000 sets of a price for every store | 3 ms, 24 to 28 ms | 2 ms, 6 to 7 ms | 360 to 395 MB |
+| 70 sets of 1,000 chain prices, and then every price three times | | | 405 to 445 MB |
 
 A request that arrives while a snapshot is being built can wait about 250 ms. A single set that recalls all 250,000 store prices holds up the server for about 6 s.
 
