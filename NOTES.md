@@ -1,14 +1,14 @@
 # Notes
 
 ## Open questions
-- Which should give way when registers in storage keep more than 500 MB of pieces: the memory target, or their cheapest routes? Today their routes are kept, by rule 5. README.md says when this happens.
+- What should `UNDO` do with a promotion? The ticket says that it takes back "the set before it", but taking back just a promotion's last set would leave registers with the rest, against rule 2. Today it takes back the whole of a finished promotion. While one is unfinished it gets `ERR open`, even from the owner, since publishing then could break rule 2 or 11. So a mistake can't be undone once a promotion has been begun after it.
 
 ## Rules that must always hold
 1. Whichever route my register takes, it ends with exactly the prices that all the changes, applied in order, would give: my store's own price where there is one, and otherwise the chain's. Another store's prices never reach it.
 2. My register never has just a part of a promotion.
 3. My register can always reach the present, whatever has been cleaned up, and even if it's blank.
 4. No other chain of the retained pieces would have taken fewer bytes for my store.
-5. Cleanup never makes my store's route cost more, from my acknowledged position or from blank.
+5. Cleanup never makes my store's route cost more, from my acknowledged position or from blank, even if keeping it takes the server past 500 MB.
 6. A change set that was confirmed is never lost, and none is applied twice, in part or out of order.
 7. Only head office changes prices, and a store speaks only for its own registers.
 8. Head office is never told `OK` for a set when a different one was saved under that number.
@@ -17,6 +17,8 @@
 11. Only the system that began a promotion can add to it or publish it.
 12. A register that calls with its stamp ends every route with its store's prices, even after a restore or a move to another store.
 13. No one store's connections keep head office or another store out.
+14. After an undo, my register ends with the prices that it would have had without the mistake, whether or not it had fetched it.
+15. An undo that's sent again because its reply was lost takes effect just once.
 
 ## Other rules
 - The latest `ACK` wins, even if it's for an older version, since a register can be wiped or restored. `SYNC` acknowledges nothing.
@@ -27,6 +29,8 @@
 - A set may be empty, name an item twice (the last one wins), or remove an item that isn't listed. A price may be 0, but not negative.
 - To abandon an open promotion, its owner sends sets that restore the old prices, and marks the final one `LAST`. Registers then get an empty step. If the owner has been retired, its name has to be given a token again for that.
 - An open promotion that an earlier release saved has no owner, and goes to the sender of the next set that's accepted.
+- A promotion that an earlier release began, and this one finished, can be undone whole. While it's open, `UNDO` gets `ERR open`, and not `ERR missing`.
+- A set that changed nothing can be undone, which changes nothing either. Undoing set 1 leaves an empty list.
 - Any head office name may repeat the latest set, which doesn't make a promotion its own.
 - The limits on items and on store prices apply after each set, even inside a promotion. The prices of a store that has lost its token still count.
 - Any word may name a store in a change, `PRICES` or `PIECES`, even one that no store could be called. Giving it a price gets `ERR missing`, and not `ERR bad`, even if the same set drops that price again.
