@@ -4,7 +4,7 @@ import sha256
 import server/store as tables
 import ./cleanup { is_protected }
 import ./history { chain_price_after, chain_price_at, is_inside_promotion, own_price_at, price_at }
-import ./own { OwnKey, OwnPrices }
+import ./own { OwnDiff, OwnKey, OwnPrices }
 import ./pieces { Diff, Move, Piece, records }
 import ./prices { Cents, Change, ChangeSet, Digest, Item, Store, Version }
 import ./reading { Held }
@@ -21,6 +21,10 @@ pub data Limits { items: Int = 250_000, store_prices: Int = 250_000 }
 type PieceKey = (Version, Version)
 
 fn key_of(leg: Leg) -> PieceKey { (leg.to, leg.from) }
+
+// All that one published set or promotion changed. Its piece isn't enough to undo it, since that
+// doesn't say which of a store's prices were its own.
+data Publication { chain: Frozen<Diff>, own: Frozen<OwnDiff> }
 
 pub type Feed {
   pub readonly latest: Version = 0,   // The number of the last change set.
@@ -42,6 +46,9 @@ pub type Feed {
   offsets: tables.Table<Version, Frozen<Offsets>> = tables.Table(),
 
   own: OwnPrices = OwnPrices(),
+
+  // Has one row, for the present, unless that's 0 or an earlier release published it.
+  undoable: tables.Table<Version, Publication> = tables.Table(),
 }
 
 pub Feed is tables.Tables
@@ -239,13 +246,18 @@ pub fn Feed.append(
   if set.number == @latest and @latest_digest == digest { return }
   if set.number <= @latest { fail Refusal.conflict }
   if set.number - 1 > @latest { fail Refusal.gap }
-  if set.link is :alone and @present < @latest { fail Refusal.open }
+  if set.link is :alone | :undo and @present < @latest { fail Refusal.open }
   if @promotion_owner is some(owner) and owner != sender { fail Refusal.open }
   if set.changes.any(change => is_for_unknown_store(change, stores)) { fail Refusal.missing }
 
-  @apply_all(set.changes)
-  @own.apply_all(set.changes)
-  if @prices.size() > limits.items or @own.size() > limits.store_prices { fail Refusal.full }
+  if set.link is :undo {
+    @take_back(@undoable.get(@present) else fail Refusal.missing)
+  } else {
+    @apply_all(set.changes)
+    @own.apply_all(set.changes)
+    if @prices.size() > limits.items or @own.size() > limits.store_prices { fail Refusal.full }
+  }
+
   @latest = set.number
   @latest_digest = digest
   @promotion_owner = if set.link is :linked { sender } else { none }
@@ -268,6 +280,13 @@ fn Feed.apply_all(edit self, changes: [Change]) {
   }
 }
 
+// An item that goes from the chain isn't recalled, since a store may have had its own price for it.
+fn Feed.take_back(edit self, mistake: Publication) {
+  for item, move in mistake.chain.value { @apply(Change { item, price: move.before }) }
+
+  @own.take_back(mistake.own.value)
+}
+
 fn Feed.apply(edit self, change: Change) {
   move = Move { before: @prices.get(change.item), after: change.price }
   match move.since(@unpublished.get(change.item)) {
@@ -287,6 +306,8 @@ fn Feed.publish(edit self) {
   @save_checksum()
   @checksums.put(@latest, stamps.checksum_after(@checksum(), piece.diff.value))
   @save_offsets(piece)
+  @undoable.remove(@present)
+  @undoable.put(@latest, Publication { chain: piece.diff, own: Frozen.of(@own.unpublished_diff()) })
   @retain(piece)
   @unpublished.clear()
   @own.publish()

@@ -149,6 +149,54 @@ test "a promotion that was saved with no owner goes to whoever adds its next set
   expect feed.add([], link: :last) fails :open
 }
 
+// ## Undoing
+
+fn Feed.undo(edit self) { @add([], link: :undo) }
+
+test "an undo puts back the prices from before the latest set, and can be undone itself" {
+  var feed = Feed()
+  expect feed.undo() fails :missing
+  feed.add([priced("milk", 1), priced("tea", 2)])
+  feed.add([priced("eggs", 3), priced("milk", 4), priced("milk", 5), removed("tea")])
+  feed.undo()
+  expect feed.text_from(2) == "CHANGES 2 3 3\neggs -\nmilk 1\ntea 2\n"
+  feed.undo()
+  expect feed.text_from(3) == "CHANGES 3 4 3\neggs 3\nmilk 5\ntea -\n"
+  expect feed.undoable.all().keys() == [4]
+}
+
+test "undoing a new chain item leaves the price that a store already had for it" {
+  var feed = Feed()
+  feed.add([priced_in("leeds", "parkin", 250)])
+  feed.add([priced("parkin", 25)])
+  feed.undo()
+  expect feed.own_prices("leeds") == [OwnPrice { item: "parkin", own: 250, chain: none }]
+  expect feed.text_from(2, "leeds") == "CHANGES 2 3 0\n"
+  expect feed.text_from(2, "york") == "CHANGES 2 3 1\nparkin -\n"
+}
+
+test "an undo restores which prices are a store's own, even where they equal the chain's" {
+  var feed = Feed()
+  feed.add([priced("milk", 1), priced_in("leeds", "milk", 1)])
+  feed.add([priced_in("leeds", "milk", none), priced_in("york", "milk", 1)])
+  feed.undo()
+  feed.add([priced("milk", 2)])
+  expect feed.text_from(3, "leeds") == "CHANGES 3 4 0\n"
+  expect feed.text_from(3, "york") == "CHANGES 3 4 1\nmilk 2\n"
+}
+
+test "a promotion is undone whole, and only once it's finished" {
+  var feed = Feed()
+  feed.add([priced("chips", 200), priced("dip", 150)])
+  feed.add([priced_in("york", "dip", 0)], link: :linked)
+  expect feed.undo() fails :open
+  feed.add([priced("chips", 250)], link: :last)
+  feed.undo()
+  expect feed.text_from(3, "york") == "CHANGES 3 4 2\nchips 200\ndip 150\n"
+  feed.undo()
+  expect feed.text_from(4, "york") == "CHANGES 4 5 2\nchips 250\ndip 0\n"
+}
+
 // ## Building pieces
 
 test "a merged set has each item's last price, and nothing that cancels out" {

@@ -7,6 +7,9 @@ import ./prices { Cents, Change, Item, Store }
 // The item comes first, since a change to the chain has to find each store that has a price for it.
 pub type OwnKey = (Item, Store)
 
+// A price that's the same at both ends is left out.
+pub type OwnDiff = Map<OwnKey, Move>
+
 pub type OwnPrices {
   // After the latest set.
   prices: store.Table<OwnKey, Cents, store.InMemory, PriceIndexes> = store.Table(),
@@ -77,6 +80,10 @@ fn OwnPrices.set(edit self, key: OwnKey, price: Cents?) {
   }
 }
 
+pub fn OwnPrices.take_back(edit self, diff: OwnDiff) {
+  for key, move in diff { @set(key, move.before) }
+}
+
 pub fn OwnPrices.publish(edit self) { @unpublished.clear() }
 
 // ## Reading them
@@ -88,6 +95,8 @@ pub fn OwnPrices.at_latest(self, key: OwnKey) -> Cents? { @prices.get(key) }
 pub fn OwnPrices.at_present(self, key: OwnKey) -> Cents? {
   if @unpublished.get(key) is some(move) { move.before } else { @prices.get(key) }
 }
+
+pub fn OwnPrices.unpublished_diff(self) -> OwnDiff { @unpublished.all().to_map() }
 
 // Returns the keys whose price has changed since the present, and all that have a price for one of
 // these items. Some come twice.

@@ -23,13 +23,15 @@ pub type Word = Text where it.size > 0 and it.bytes.all(c => not c.is_space())
 // chain's price, or with none recalls the item everywhere.
 pub data Change { item: Item, price: Cents?, store: Word? = none }
 
-// How a set is tied to its neighbors, for a promotion that takes several.
+// How a set is tied to its neighbors.
 pub type Link =
   | alone
   | linked  // The next set continues this one's promotion.
   | last    // It completes a promotion.
+  | undo    // It takes back the set before it, along with the rest of that set's promotion.
 
 pub data ChangeSet { number: Version, changes: List<Change>, link: Link = :alone }
+  where link is not :undo or changes.is_empty()
 
 pub type Digest = [u8; 32]
 

@@ -15,3 +15,8 @@ test "the digest of a set that names stores stays the same too" {
   expect codec.hex(ChangeSet { number: 2, changes }.digest())
     == "a29f758f9a150e0c62bd57420f7883645f8b8e3848d634b322a87cc0375a6770"
 }
+
+test "an undo's digest stays the same too" {
+  expect codec.hex(ChangeSet { number: 3, changes: [], link: :undo }.digest())
+    == "28c73c173c61f4dda657acdc815198ad6ff2d6e8b6befa39af4097fd00bf0930"
+}
