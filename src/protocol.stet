@@ -28,6 +28,7 @@ pub fn parse_request(line: [u8]) -> Request? {
     ["APPEND", number, count] => parse_append(number, count, :alone)
     ["APPEND", number, count, "LINKED"] => parse_append(number, count, :linked)
     ["APPEND", number, count, "LAST"] => parse_append(number, count, :last)
+    ["UNDO", number] => :office(:append(try parse_version(number), 0, :undo))
     ["STATUS"] => :office(:status)
     ["PIECES"] => :office(:pieces(none))
     ["PIECES", store] => :office(:pieces(store))

@@ -12,6 +12,7 @@ test "a request is read as it was written" (version: Version, name: registers.Na
   expect parse_request("ACK {name} {version}") == some(:store(:acknowledge(name, version)))
   expect parse_request("FORGET york {name}") == some(:office(:forget(("york", name))))
   expect parse_request("APPEND {version} {count}") == some(:office(:append(version, count, :alone)))
+  expect parse_request("UNDO {version}") == some(:office(:append(version, 0, :undo)))
 }
 
 test "a stamp is read as it was written" (version: Version, stamp: Stamp) {
@@ -26,7 +27,7 @@ test "a malformed stamp isn't taken for no stamp" {
 
 // Otherwise part of a promotion would be published.
 test "a mark that's misspelled isn't taken for no mark" {
-  expect parse_request("APPEND 1 1 {each("linked", "LINK", "LINKED LAST", "1")}") is none
+  expect parse_request("APPEND 1 1 {each("linked", "LINK", "LINKED LAST", "UNDO", "1")}") is none
 }
 
 test "a malformed change is refused" {
