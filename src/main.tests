@@ -760,6 +760,33 @@ test "data from before store prices opens, and its stamps stay right" {
   })
 }
 
+// The last release with no undo saved `first_set`, and then `milk 19`.
+const no_undo_files = embed "../test/before-undo/"
+
+test "an earlier release's latest set can't be undone, but the next one can" {
+  with_server(() => {
+    restore(Map.of(no_undo_files, ((name, bytes)) => ("data/{name}", copy bytes)))
+    expect refusal_of("UNDO 3\n") == "ERR missing\n"
+    expect office("APPEND 2 1\nmilk 19\nAPPEND 3 1\ndip 15\nUNDO 4\n") == "OK\nOK\nOK\n"
+
+    second = first_list_with([("milk", 19)])
+    third = first_list_with([("milk", 19), ("dip", 15)])
+    published = Map.of_pairs([(1, first_list), (2, second), (3, third), (4, second)])
+    var blank = Register {}
+    catch_up(edit blank, "blank", published)
+    expect blank == Register { version: 4, prices: second }
+  })
+}
+
+test "a promotion that an earlier release began is undone whole" {
+  with_server(() => {
+    restore_earlier_data()
+    expect refusal_of("UNDO 4\n") == "ERR open\n"
+    expect office("APPEND 4 1 LAST\nchips 250\nUNDO 5\n") == "OK\nOK\n"
+    expect leeds("SYNC 4\n") == "ROUTE 5 32\nCHANGES 4 5 2\nchips 200\ndip 150\n"
+  })
+}
+
 // ## Acknowledging
 
 test "each store's acknowledgements are its own, and are saved" {
