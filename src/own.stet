@@ -1,14 +1,14 @@
 // The prices that stores have in place of the chain's.
 import server/store
 import ./history { own_price_after }
-import ./pieces { Move, records }
+import ./pieces { Diff, Move, records }
 import ./prices { Cents, Change, Item, Store }
 
 // The item comes first, since a change to the chain has to find each store that has a price for it.
 pub type OwnKey = (Item, Store)
 
-// A price that's the same at both ends is left out.
-pub type OwnDiff = Map<OwnKey, Move>
+// It's saved in one row, which would pass the limit of 64 MiB if each move had its store's name.
+pub type OwnDiff = Map<Store, Diff>
 
 pub type OwnPrices {
   // After the latest set.
@@ -81,7 +81,9 @@ fn OwnPrices.set(edit self, key: OwnKey, price: Cents?) {
 }
 
 pub fn OwnPrices.take_back(edit self, diff: OwnDiff) {
-  for key, move in diff { @set(key, move.before) }
+  for name, moves in diff {
+    for item, move in moves { @set((item, name), move.before) }
+  }
 }
 
 pub fn OwnPrices.publish(edit self) { @unpublished.clear() }
@@ -96,7 +98,15 @@ pub fn OwnPrices.at_present(self, key: OwnKey) -> Cents? {
   if @unpublished.get(key) is some(move) { move.before } else { @prices.get(key) }
 }
 
-pub fn OwnPrices.unpublished_diff(self) -> OwnDiff { @unpublished.all().to_map() }
+pub fn OwnPrices.unpublished_diff(self) -> OwnDiff {
+  var diff = OwnDiff()
+  for row in @unpublished.all() {
+    (item, name) = row.key()
+    diff.get_or_insert(name, Map())[item] = row.value()
+  }
+
+  diff
+}
 
 // Returns the keys whose price has changed since the present, and all that have a price for one of
 // these items. Some come twice.
