@@ -4,7 +4,7 @@ import sha256
 import server/store as tables
 import ./cleanup { is_protected }
 import ./history { chain_price_after, chain_price_at, is_inside_promotion, own_price_at, price_at }
-import ./own { OwnDiff, OwnKey, OwnPrices }
+import ./own { OwnDiff, OwnKey, OwnPrices, clear_moves }
 import ./pieces { Diff, Move, Piece, records }
 import ./prices { Cents, Change, ChangeSet, Digest, Item, Store, Version }
 import ./reading { Held }
@@ -309,7 +309,7 @@ fn Feed.publish(edit self) {
   @undoable.remove(@present)
   @undoable.put(@latest, Publication { chain: piece.diff, own: Frozen.of(@own.unpublished_diff()) })
   @retain(piece)
-  @unpublished.clear()
+  clear_moves(edit @unpublished)
   @own.publish()
   @present = @latest
 }

@@ -86,7 +86,12 @@ pub fn OwnPrices.take_back(edit self, diff: OwnDiff) {
   }
 }
 
-pub fn OwnPrices.publish(edit self) { @unpublished.clear() }
+pub fn OwnPrices.publish(edit self) { clear_moves(edit @unpublished) }
+
+// `Table.clear` takes quadratic time over rows that the same change added, as an undo's all are.
+pub fn clear_moves<K: store.SavedKey>(edit moves: store.Table<K, Move>) {
+  for key in reverse moves.all().keys() { moves.remove(key) }
+}
 
 // ## Reading them
 

@@ -4,6 +4,7 @@ import os
 import socket
 import struct
 import subprocess
+import sys
 import time
 from concurrent.futures import ThreadPoolExecutor
 from hashlib import sha256
@@ -16,6 +17,9 @@ MAX_ITEMS, MAX_SET_SIZE, MAX_PRICE = 250_000, 10_000, 2**63 - 1
 
 class Client:
     def __init__(self, token):
+        self.connect(token)
+
+    def connect(self, token):
         self.socket = socket.create_connection(("127.0.0.1", PORT), timeout=60)
         self.lines = self.socket.makefile("r")
         assert self.ask(f"HELLO {token}") == ["OK"]
@@ -189,6 +193,21 @@ try:
     assert local.prices == chain_list | own_list and other.prices == chain_list
     assert office.ask(f"PRICES {LONG_NAME}") == ["OK", str(len(own_list))]
     assert all(office.lines.readline() == f"{item} {price} -\n" for item, price in own_list.items())
+
+    # This takes too long for the gate, so slow/undo.sh runs it.
+    if "--undo" in sys.argv:
+        for chain, own in (new_list, old_list), (chain_list, own_list):
+            office, began = Office(), time.monotonic()
+            assert office.ask(f"UNDO {office.latest + 1}") == ["OK"]
+            print(f"the largest undo took {time.monotonic() - began:.0f} s")
+
+            server.kill()
+            server.wait()
+            server = start()
+            for register, token in (local, LONG_NAME_TOKEN), (other, STORE):
+                register.connect(token)
+                register.catch_up_by_stamp()
+            assert local.prices == chain | own and other.prices == chain
 
     server.terminate()
     assert server.wait(30) == 0
