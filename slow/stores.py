@@ -10,7 +10,9 @@ import subprocess
 import sys
 import tempfile
 import time
+from collections import Counter
 from concurrent.futures import ThreadPoolExecutor
+from itertools import product
 
 PROGRAM, PORT = sys.argv[1], int(os.environ.get("PORT", 9100))
 ITEMS = [f"{i:013}" for i in range(30_000)]
@@ -43,6 +45,15 @@ class Office(Client):
             body = "".join(f"\n{item} {rng.randrange(10_000)} {store}" for item, store in part)
             self.latest += 1
             assert self.ask(f"APPEND {self.latest} {len(part)}{body}") == ["OK"]
+
+    def recall(self, items):
+        self.latest += 1
+        body = "".join(f"\n{item} -" for item in items)
+        assert self.ask(f"APPEND {self.latest} {len(items)}{body}") == ["OK"]
+
+    def undo(self):
+        self.latest += 1
+        assert self.ask(f"UNDO {self.latest}") == ["OK"]
 
 
 class Register:
@@ -120,9 +131,31 @@ def measure(server, own):
     report_memory(server)
 
 
+def measure_undo(server, own):
+    office = Office("pricing")
+    store_prices = [(item, store) for store in STORES for item in own[store]]
+    office.reprice([(item, "") for item in ITEMS] + store_prices)
+
+    print("  on a new server, 200 undos of a price for every store")
+    undos = []
+    for _ in range(200):
+        office.reprice([(rng.choice(own[store]), store) for store in STORES])
+        undos.append(milliseconds(office.undo))
+    report("undo", undos)
+
+    print("  a recall of the 10,000 items that have the most store prices, and its undo")
+    counts = Counter(item for item, _ in store_prices)
+    recalled = sorted(ITEMS, key=lambda item: -counts[item])[:10_000]
+    print(f"    recall: {milliseconds(lambda: office.recall(recalled)):.0f} ms")
+    time.sleep(2)
+    print(f"    undo: {milliseconds(office.undo):.0f} ms")
+    time.sleep(3)
+    report_memory(server)
+
+
 popular = rng.sample(ITEMS, 1_000)
 choices = {"different": lambda: rng.sample(ITEMS, 1_000), "the same": lambda: popular}
-for title, choose in choices.items():
+for run, (title, choose) in product([measure_undo, measure], choices.items()):
     print(f"The stores price {title} items")
     with tempfile.TemporaryDirectory() as folder:
         settings = {
@@ -134,6 +167,6 @@ for title, choose in choices.items():
         with subprocess.Popen(command, env=os.environ | settings, stdout=subprocess.PIPE) as server:
             try:
                 assert server.stdout.readline().startswith(b"listening")
-                measure(server, {store: choose() for store in STORES})
+                run(server, {store: choose() for store in STORES})
             finally:
                 server.kill()
