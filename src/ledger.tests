@@ -9,14 +9,17 @@ pub const stores: List<Text> = ["leeds", "york", "hull"]
 // `store` is "" for the chain.
 pub data Line { item: Text, price: Int?, store: Text = "" }
 
-// A set as head office sends it. `mark` is "", "LINKED" or "LAST".
+// A set as head office sends it. `mark` is "", "LINKED" or "LAST", or "UNDO" with no changes.
 pub data Append { number: Int, changes: List<Line>, mark: Text = "" }
+
+pub fn undo(number: Int) -> Append { Append { number, changes: [], mark: "UNDO" } }
 
 fn spelled(price: Int?) -> Text {
   if price is some(cents) { "{cents}" } else { "-" }
 }
 
 pub fn Append.request(self) -> Text {
+  if @mark == "UNDO" { return "UNDO {@number}\n" }
   lines = @changes.map(line => "{line.item} {spelled(line.price)} {line.store}".trim() + "\n")
   "APPEND {@number} {lines.size} {@mark}".trim() + "\n" + lines.join("")
 }
@@ -38,10 +41,11 @@ pub fn Ledger.answer(edit self, set: Append, sender: Str) -> Text {
   if @accepted.last() == set { return "OK\n" }
   if set.number <= @accepted.size { return "ERR conflict\n" }
   if set.number > @accepted.size + 1 { return "ERR gap\n" }
-  if @senders.get(@present) is some(starter) and (set.mark == "" or sender != starter) {
+  if @senders.get(@present) is some(starter) and (set.mark is "" | "UNDO" or sender != starter) {
     return "ERR open\n"
   }
 
+  if set.mark == "UNDO" and @accepted.is_empty() { return "ERR missing\n" }
   for line in set.changes {
     if line.price is not none and line.store != "" and not stores.has(line.store) {
       return "ERR missing\n"
@@ -51,6 +55,12 @@ pub fn Ledger.answer(edit self, set: Append, sender: Str) -> Text {
   @accepted.push(set)
   @senders.push(sender)
   for line in set.changes { @apply(line) }
+
+  if set.mark == "UNDO" {
+    without = replayed(@accepted)
+    @prices = without.prices
+    @own = without.own
+  }
 
   if set.mark != "LINKED" {
     @present = set.number
@@ -77,13 +87,29 @@ fn Ledger.apply(edit self, line: Line) {
   }
 }
 
-// Returns the reply to `PRICES store`.
-pub fn Ledger.own_prices(self, store: Str) -> Text {
-  var then = Ledger {}
-  for set in @accepted[..@present] {
-    for line in set.changes { then.apply(line) }
+// Applies the sets in order, as if each undo, and what it took back, had never been sent.
+fn replayed(sets: [Append]) -> Ledger {
+  var left = copy sets, in_force = List<Append>()
+  while left.pop() is some(set) {
+    if set.mark == "UNDO" {
+      _ = left.pop()
+      while left.last()?.mark == "LINKED" { _ = left.pop() }
+    } else {
+      in_force.push(set)
+    }
   }
 
+  var ledger = Ledger {}
+  for set in reverse in_force {
+    for line in set.changes { ledger.apply(line) }
+  }
+
+  ledger
+}
+
+// Returns the reply to `PRICES store`.
+pub fn Ledger.own_prices(self, store: Str) -> Text {
+  then = replayed(@accepted[..@present])
   own = then.own[store]
   rows = own.keys().sorted().map(item => "{item} {own[item]} {spelled(then.prices.get(item))}\n")
   "OK {rows.size}\n{rows.join("")}"

@@ -2,7 +2,7 @@
 import random { Rng }
 import tasks
 import server/scenarios { close, power_loss, start, wait, write_bytes }
-import ./ledger { Append, Ledger, Line, random_line }
+import ./ledger { Append, Ledger, Line, random_line, undo }
 import ./model { fewest_bytes }
 import ./register { PriceList, Register, number }
 import ./routes { Leg }
@@ -1037,18 +1037,21 @@ fn random_set(edit rng: Rng, set_number: Int) -> Append {
   Append { number: set_number, changes, mark: ["", "", "LINKED", "LAST", "LAST"][rng.below(5)] }
 }
 
-// It's usually the next set, but may repeat one, nearly repeat one or be out of order.
+// It's usually the next set or an undo, but may repeat one, nearly repeat one or be out of order.
 fn choose_set(ledger: Ledger, edit rng: Rng) -> Append {
   latest = ledger.accepted[ledger.accepted.size - 1]
   other = random_set(edit rng, latest.number)
-  match rng.below(20) {
+  match rng.below(24) {
     0 | 1 => latest
     2 => Append { ..latest, mark: other.mark }
+    3 if latest.mark == "UNDO" => other
     3 => Append { ..latest, changes: other.changes }
     4 => Append { ..latest, changes: latest.changes.reversed() }
     5 => ledger.accepted[rng.below(ledger.accepted.size)]
     6 => Append { ..other, number: latest.number + 2 }
     7 => Append { ..latest, number: latest.number + 1 }
+    8..=10 => undo(latest.number + 1)
+    11 => undo(latest.number - 1 + rng.below(4))
     else => Append { ..other, number: latest.number + 1 }
   }
 }

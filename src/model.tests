@@ -1,7 +1,7 @@
 // Runs random histories through a Feed, beside a model that just keeps every published price list.
 import random
 import ./feed { Feed }
-import ./ledger { Append, Ledger, Line, random_line, stores }
+import ./ledger { Append, Ledger, Line, random_line, stores, undo }
 import ./prices { Change, ChangeSet }
 import ./register { Register }
 import ./registers { Positions }
@@ -37,6 +37,16 @@ fn World.append(edit self, lines: List<Line>, is_linked: Bool) {
 
   mark = if link is :alone { "" } else { link.name.upper_ascii() }
   expect @ledger.answer(Append { number, changes: lines, mark }, "pricing") == "OK\n"
+}
+
+fn World.undo(edit self) {
+  number = @ledger.accepted.size + 1
+  set = ChangeSet { number, changes: [], link: :undo }
+  if @ledger.answer(undo(number), "pricing") == "OK\n" {
+    @feed.append(set, "pricing")
+  } else {
+    expect @feed.append(set, "pricing") fails :open
+  }
 }
 
 fn World.text_from(self, store: Str, start: Int) -> Text {
@@ -86,7 +96,7 @@ fn World.clean_up(edit self) {
 }
 
 fn World.act(edit self, edit rng: random.Rng) {
-  match rng.below(40) {
+  match rng.below(45) {
     0..=24 => {
       lines = List.filled_by(rng.below(6), _ => random_line(edit rng))
       @append(lines, is_linked: rng.below(4) == 0)
@@ -97,7 +107,8 @@ fn World.act(edit self, edit rng: random.Rng) {
       @feed.merge(run)
     }
     36 => @feed.take_snapshot()
-    else => @clean_up()
+    37..=39 => @clean_up()
+    else => @undo()
   }
 }
 
