@@ -3,9 +3,11 @@
 import sha256
 import server/store as tables
 import ./cleanup { is_protected }
-import ./history { chain_price_after, chain_price_at, is_inside_promotion, own_price_at, price_at }
-import ./own { OwnDiff, OwnKey, OwnPrices, clear_moves }
-import ./pieces { Diff, Move, Piece, records }
+import ./history {
+  chain_price_after, chain_price_at, is_inside_promotion, own_price_at, price_at, published_before,
+}
+import ./own { OwnDiff, OwnKey, OwnPrices, clear_moves, own_move }
+import ./pieces { Diff, Move, Piece, price_before, records }
 import ./prices { Cents, Change, ChangeSet, Digest, Item, Store, Version }
 import ./reading { Held }
 import ./refusal { Refusal }
@@ -25,6 +27,23 @@ fn key_of(leg: Leg) -> PieceKey { (leg.to, leg.from) }
 // All that one published set or promotion changed. Its piece isn't enough to undo it, since that
 // doesn't say which of a store's prices were its own.
 data Publication { chain: Frozen<Diff>, own: Frozen<OwnDiff> }
+
+spec fn Publication.follows(self, history: [ChangeSet], from: Int, to: Int) -> Bool {
+  (every item: Item {
+    records(
+      @chain.get(item),
+      chain_price_at(history, from, item),
+      chain_price_at(history, to, item),
+    )
+  })
+    and every key: OwnKey {
+      records(
+        own_move(@own.value, key),
+        own_price_at(history, from, key.1, key.0),
+        own_price_at(history, to, key.1, key.0),
+      )
+    }
+}
 
 pub type Feed {
   pub readonly latest: Version = 0,   // The number of the last change set.
@@ -71,7 +90,11 @@ pub spec fn Feed.follows(self, history: [ChangeSet]) -> Bool {
   @is_well_formed()
     and @remembers(history.get(@latest - 1))
     and not is_inside_promotion(history, @present)
+    and @present == published_before(history, @latest + 1)
     and @has_prices_of(history)
+    and (if @undoable.row(@present) is some(last) {
+      last.follows(history, published_before(history, @present), @present)
+    })
     and every key: PieceKey {
       if @pieces.row(key) is some(piece) {
         piece.follows(history) and not is_inside_promotion(history, piece.leg.to)
@@ -97,6 +120,8 @@ pub spec fn Feed.remembers(self, set: ChangeSet?) -> Bool {
   latest = set else return @latest == 0 and @latest_digest is none
   latest.number == @latest and @latest_digest == sha256.sha256_of(latest.spelling())
 }
+
+pub spec fn Feed.has_undo(self) -> Bool { @undoable.row(@present) is not none }
 
 spec fn Feed.tracks(self, item: Item, at_present: Cents?, at_latest: Cents?) -> Bool {
   @prices.row(item) == at_latest and records(@unpublished.row(item), at_present, at_latest)
@@ -187,23 +212,27 @@ pub fn Feed.append(
 ) {
   spec is_next = set.number == old @latest + 1
   spec is_outsider = old @promotion_owner is some(owner) and owner != sender
-  spec interrupts = is_outsider or (set.link is :alone and old @present < old @latest)
+  spec interrupts = is_outsider or (set.link is :alone | :undo and old @present < old @latest)
   spec names_stranger = any change in set.changes {
     change.price is not none and change.store is some(name) and not stores.has(name)
   }
 
+  spec has_nothing_to_undo = set.link is :undo and not (old self).has_undo()
+
   // Sets are accepted only in order. The next one fails only if it interrupts a promotion, if it
-  // gives a price to a name that has no token, or for lack of room.
+  // gives a price to a name that has no token, if it has nothing to undo, or for lack of room,
+  // which never stops an undo.
   claim if succeeds {
     @latest == set.number and (is_next or identical(self, old self))
   }
 
-  claim if is_next and (interrupts or names_stranger) { fails }
+  claim if is_next and (interrupts or names_stranger or has_nothing_to_undo) { fails }
   claim if is_next and fails {
     interrupts
       or names_stranger
-      or @prices.size() > limits.items
-      or @own.size() > limits.store_prices
+      or has_nothing_to_undo
+      or (set.link is not :undo
+        and (@prices.size() > limits.items or @own.size() > limits.store_prices))
   }
 
   // A promotion belongs to its first set's sender until it's finished, and nothing that another
@@ -232,6 +261,8 @@ pub fn Feed.append(
     @present == if set.link is :linked { old @present } else { set.number }
   }
 
+  claim if succeeds and (@present != old @present or (old self).has_undo()) { @has_undo() }
+
   claim every store: Store?, start: Version { @costs_no_more_than(old self, store, start) }
   claim if succeeds and (old self).is_connected() { @is_connected() }
   claim every history: List<ChangeSet> {
@@ -251,7 +282,9 @@ pub fn Feed.append(
   if set.changes.any(change => is_for_unknown_store(change, stores)) { fail Refusal.missing }
 
   if set.link is :undo {
-    @take_back(@undoable.get(@present) else fail Refusal.missing)
+    mistake = @undoable.get(@present) else fail Refusal.missing
+    @take_back(mistake.chain.value)
+    @own.take_back(mistake.own.value)
   } else {
     @apply_all(set.changes)
     @own.apply_all(set.changes)
@@ -261,6 +294,12 @@ pub fn Feed.append(
   @latest = set.number
   @latest_digest = digest
   @promotion_owner = if set.link is :linked { sender } else { none }
+  prove every history: List<ChangeSet> {
+    if (old self).follows(history) and history.get(set.number - 1) == set {
+      @has_prices_of(history)
+    }
+  }
+
   if set.link is not :linked { @publish() }
 }
 
@@ -281,10 +320,26 @@ fn Feed.apply_all(edit self, changes: [Change]) {
 }
 
 // An item that goes from the chain isn't recalled, since a store may have had its own price for it.
-fn Feed.take_back(edit self, mistake: Publication) {
-  for item, move in mistake.chain.value { @apply(Change { item, price: move.before }) }
+fn Feed.take_back(edit self, mistake: Diff) {
+  claim every item: Item, published: Cents?, start: Cents? {
+    if (old self).tracks(item, published, start) {
+      @tracks(item, published, price_before(mistake.get(item), start))
+    }
+  }
 
-  @own.take_back(mistake.own.value)
+  for moved, move in mistake {
+    invariant every item: Item, published: Cents?, start: Cents? {
+      if (old self).tracks(item, published, start) {
+        @tracks(
+          item,
+          published,
+          if _rest.has(item) { start } else { price_before(mistake.get(item), start) },
+        )
+      }
+    }
+
+    @apply(Change { item: moved, price: move.before })
+  }
 }
 
 fn Feed.apply(edit self, change: Change) {
@@ -307,7 +362,7 @@ fn Feed.publish(edit self) {
   @checksums.put(@latest, stamps.checksum_after(@checksum(), piece.diff.value))
   @save_offsets(piece)
   @undoable.remove(@present)
-  @undoable.put(@latest, Publication { chain: piece.diff, own: Frozen.of(@own.unpublished_diff()) })
+  @undoable.put(@latest, @publication(piece))
   @retain(piece)
   clear_moves(edit @unpublished)
   @own.publish()
@@ -347,6 +402,19 @@ fn Feed.unpublished_piece(self) -> Piece {
   }
 
   Piece(@present, @latest, diff, exceptions: exceptions)
+}
+
+fn Feed.publication(self, piece: Piece) -> Publication {
+  claim every history: List<ChangeSet> {
+    if @has_prices_of(history)
+        and piece.follows(history)
+        and key_of(piece.leg) == (@latest, @present) {
+      result.follows(history, @present, @latest)
+    }
+  }
+
+  prove every item: Item { piece.diff.get(item) == piece.move(none, item) }
+  Publication { chain: piece.diff, own: Frozen.of(@own.unpublished_diff()) }
 }
 
 fn Feed.unpublished_move(self, key: OwnKey) -> Move? {
@@ -789,6 +857,7 @@ pub fn Feed.is_cleanup_due(self, positions: Positions) -> Bool {
 }
 
 pub fn Feed.clean_up(edit self, positions: Positions) {
+  claim if (old self).is_well_formed() { @keeps_checksums(old self) }
   claim if (old self).is_connected() { @is_connected() }
   claim every history: List<ChangeSet> {
     if (old self).follows(history) { @follows(history) }

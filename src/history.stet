@@ -18,12 +18,24 @@ pub spec fn own_price_after(start: Cents?, changes: [Change], store: Store, item
 
 // The chain's price once the sets up to `version` have been applied, in order, to an empty list.
 pub spec fn chain_price_at(history: [ChangeSet], version: Int, item: Item) -> Cents? {
+  decreases max(version, 0)
+
   if version < 1 or version > history.size { return none }
+  if history[version - 1].link is :undo {
+    return chain_price_at(history, published_before(history, version - 1), item)
+  }
+
   chain_price_after(chain_price_at(history, version - 1, item), history[version - 1].changes, item)
 }
 
 pub spec fn own_price_at(history: [ChangeSet], version: Int, store: Store, item: Item) -> Cents? {
+  decreases max(version, 0)
+
   if version < 1 or version > history.size { return none }
+  if history[version - 1].link is :undo {
+    return own_price_at(history, published_before(history, version - 1), store, item)
+  }
+
   earlier = own_price_at(history, version - 1, store, item)
   own_price_after(earlier, history[version - 1].changes, store, item)
 }
@@ -36,4 +48,30 @@ pub spec fn price_at(history: [ChangeSet], version: Int, store: Store?, item: It
 
 pub spec fn is_inside_promotion(history: [ChangeSet], version: Int) -> Bool {
   1 <= version <= history.size and history[version - 1].link is :linked
+}
+
+// The last version before this one that isn't inside a promotion.
+pub spec fn published_before(history: [ChangeSet], version: Int) -> Int {
+  claim 0 <= result <= max(version - 1, 0) and not is_inside_promotion(history, result)
+  claim every skipped in result + 1..version { is_inside_promotion(history, skipped) }
+
+  if version <= 1 { return 0 }
+  if not is_inside_promotion(history, version - 1) { return version - 1 }
+  published_before(history, version - 1)
+}
+
+// The mistake is the one set or promotion that comes after version `start`, and before set `undo`.
+pub proof fn an_undo_restores_every_price(
+  history: [ChangeSet],
+  start: Int,
+  undo: Int,
+  store: Store,
+  item: Item,
+) {
+  require 0 <= start < undo - 1 and undo <= history.size and history[undo - 1].link is :undo
+  require not is_inside_promotion(history, start)
+  require every version in start + 1..undo - 1 { is_inside_promotion(history, version) }
+  claim price_at(history, undo, store, item) == price_at(history, start, store, item)
+  claim own_price_at(history, undo, store, item) == own_price_at(history, start, store, item)
+  claim chain_price_at(history, undo, item) == chain_price_at(history, start, item)
 }

@@ -1,7 +1,7 @@
 // The prices that stores have in place of the chain's.
 import server/store
 import ./history { own_price_after }
-import ./pieces { Diff, Move, records }
+import ./pieces { Diff, Move, price_before, records }
 import ./prices { Cents, Change, Item, Store }
 
 // The item comes first, since a change to the chain has to find each store that has a price for it.
@@ -9,6 +9,8 @@ pub type OwnKey = (Item, Store)
 
 // It's saved in one row, which would pass the limit of 64 MiB if each move had its store's name.
 pub type OwnDiff = Map<Store, Diff>
+
+pub spec fn own_move(diff: OwnDiff, key: OwnKey) -> Move? { (try diff.get(key.1)).get(key.0) }
 
 pub type OwnPrices {
   // After the latest set.
@@ -81,8 +83,54 @@ fn OwnPrices.set(edit self, key: OwnKey, price: Cents?) {
 }
 
 pub fn OwnPrices.take_back(edit self, diff: OwnDiff) {
+  claim every key: OwnKey, published: Cents?, start: Cents? {
+    if (old self).tracks(key, published, start) {
+      @tracks(key, published, price_before(own_move(diff, key), start))
+    }
+  }
+
   for name, moves in diff {
-    for item, move in moves { @set((item, name), move.before) }
+    invariant every key: OwnKey, published: Cents?, start: Cents? {
+      if (old self).tracks(key, published, start) {
+        @tracks(
+          key,
+          published,
+          if _rest.has(key.1) { start } else { price_before(own_move(diff, key), start) },
+        )
+      }
+    }
+
+    @take_back_in(name, moves)
+  }
+}
+
+fn OwnPrices.take_back_in(edit self, name: Store, moves: Diff) {
+  claim every key: OwnKey, published: Cents?, start: Cents? {
+    if (old self).tracks(key, published, start) {
+      @tracks(
+        key,
+        published,
+        if key.1 != name { start } else { price_before(moves.get(key.0), start) },
+      )
+    }
+  }
+
+  for item, move in moves {
+    invariant every key: OwnKey, published: Cents?, start: Cents? {
+      if (old self).tracks(key, published, start) {
+        @tracks(
+          key,
+          published,
+          if key.1 != name or _rest.has(key.0) {
+            start
+          } else {
+            price_before(moves.get(key.0), start)
+          },
+        )
+      }
+    }
+
+    @set((item, name), move.before)
   }
 }
 
@@ -90,6 +138,8 @@ pub fn OwnPrices.publish(edit self) { clear_moves(edit @unpublished) }
 
 // `Table.clear` takes quadratic time over rows that the same change added, as an undo's all are.
 pub fn clear_moves<K: store.SavedKey>(edit moves: store.Table<K, Move>) {
+  claim every key: K { moves.row(key) is none }
+
   for key in reverse moves.all().keys() { moves.remove(key) }
 }
 
@@ -104,6 +154,10 @@ pub fn OwnPrices.at_present(self, key: OwnKey) -> Cents? {
 }
 
 pub fn OwnPrices.unpublished_diff(self) -> OwnDiff {
+  claim every key: OwnKey, at_present: Cents?, at_latest: Cents? {
+    if @tracks(key, at_present, at_latest) { records(own_move(result, key), at_present, at_latest) }
+  }
+
   var diff = OwnDiff()
   for row in @unpublished.all() {
     (item, name) = row.key()

@@ -136,6 +136,10 @@ pub spec fn records(entry: Move?, before: Cents?, after: Cents?) -> Bool {
   move.before == before and move.after == after and before != after
 }
 
+pub spec fn price_before(entry: Move?, after: Cents?) -> Cents? {
+  if entry is some(move) { move.before } else { after }
+}
+
 pub spec fn move_given(
   chain: Diff,
   exceptions: StoreExceptions,

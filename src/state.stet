@@ -38,6 +38,11 @@ pub State is saved_state.Stored {
       after.feed.promotion_owner == owner or after.feed.present == after.feed.latest
     }
 
+    // Nor publish a version without what's needed to undo it, or lose that before the next.
+    proved require if before.feed.has_undo() or after.feed.present != before.feed.present {
+      after.feed.has_undo()
+    }
+
     // Nor change a version's stamp.
     proved require if before.feed.is_well_formed() { after.feed.keeps_checksums(before.feed) }
 
