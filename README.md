@@ -62,6 +62,7 @@ If the connection drops, discard what isn't committed and call again. Send `ACK`
 | `APPEND number count` | Appends the `count` changes that follow as the next set, and publishes it |
 | `APPEND number count LINKED` | Appends part of a promotion, and holds it back |
 | `APPEND number count LAST` | Appends the last part, and publishes all the parts as one step |
+| `UNDO number` | Appends and publishes set `number`, which takes back the set or the whole promotion before it |
 | `STATUS` | Gets `OK latest present`: the last set appended, and the last one published |
 | `PIECES` | Gets `OK n`, and a line `from to bytes` for each retained piece. A snapshot's `from` is 0. The bytes are those for a store that never had its own prices |
 | `PIECES store` | The same, with the bytes that this store would be sent |
@@ -75,13 +76,20 @@ A promotion belongs to the name in `OFFICE_TOKENS` that sent its first set, thro
 
 Several sets may be sent without waiting for their replies. A refused set closes the connection, and those behind it aren't saved. If several replies are lost, ask `STATUS` and resend from set `latest` on, since a repeat of an older one gets `ERR conflict`.
 
+### Taking back a mistake
+If set 7 was a mistake, send `UNDO 8`, from any head office name. Each price that the mistake changed goes back to what it was, whether it's the chain's or a store's own. Items that it added go, and those that it recalled return with their store prices, however many there are, and even for a store that has lost its token. To a register it's just the next version.
+
+An undo is numbered, repeated and refused as any set is, though an `UNDO` and an `APPEND` are never repeats of each other. Undoing an undo brings the mistake back, so older sets are out of reach.
+
+**A promotion is taken back whole,** so that no register is left with a part of it. While one is unfinished, `UNDO` gets `ERR open`, even from its owner.
+
 ### Errors and limits
 | `ERR` | Meaning | Closes the connection |
 |-|-|-|
 | `conflict`, `gap` | The set's number is already used, or skips one | yes |
-| `open` | A promotion is unfinished, and this set is from another name, or is neither `LINKED` nor `LAST` | yes |
+| `open` | A promotion is unfinished, and this set is from another name, is an `UNDO`, or is neither `LINKED` nor `LAST` | yes |
 | `ahead` | The version is later than the present | no |
-| `missing` | There's no such register, or the set gives a price to a name with no store token | only for a set |
+| `missing` | There's no such register, the set gives a price to a name with no store token, or there's nothing to undo | only for a set or an undo |
 | `full` | There would be over 250,000 items in the chain's list, over 250,000 store prices in all, or over 1,000 registers in the store | only for a set |
 | `bad` | A line is malformed or over 512 bytes, or a set has over 10,000 changes | yes |
 | `token`, `forbidden` | The token is wrong, or is for the other kind of caller | yes |
@@ -95,7 +103,7 @@ A store may have 1,000 connections signed in at once, or half of what the server
 ## Restoring and upgrading
 After a restore, a register that's past the present gets `ERR ahead` until head office has caught up. Lost sets that are resent unchanged get their old stamps again, so registers carry on as they were. If the prices differ, those with stamps start over, and those without have to be wiped.
 
-Data from earlier releases opens as it is, and the stamps that registers hold stay right. If it's from before stamps, its present gets one. An earlier release can't open it afterward, so take a backup first.
+Data from earlier releases opens as it is, and the stamps that registers hold stay right. If it's from before stamps, its present gets one. Its latest set can't be undone, and `UNDO` gets `ERR missing`. An earlier release can't open the data afterward, so take a backup first.
 
 ## What's retained
 Every 8 published steps are merged, then every 8 of those, and so on. A price that ends where it began drops out of a merged set. A snapshot is taken when the sets since the last one take as many bytes as it does, or after 1,000 sets. For that rule, the bytes of a set or a snapshot are those of the chain's step, plus, for each store whose step is different, 64 and the bytes of its lines that aren't the chain's.
@@ -114,10 +122,12 @@ slow/stores.py runs the built server with 30,000 items and 200 stores of 1,000 p
 
 A request that arrives while a snapshot is being built can wait about 250 ms. A single set that recalls all 250,000 store prices holds up the server for about 6 s.
 
-**Registers in storage can take it past 500 MB,** since a piece that's kept for one store holds every store's lines. In separate runs that changed all 200,000 store prices 30 times over, it reached 430 MB with one register in storage. With another put in storage each time, it passed 500 MB after 15 and ended at 860 MB. `FORGET` releases such a register's pieces, and it then starts over from a snapshot.
+An undo takes about as long as the mistake did. With 200 stores, that's a median of 2 ms for a price in every store, and about 3 s after a recall of all 200,000 store prices. It's one change even for a promotion, so undoing the largest that the limits allow, a million prices, holds up the server for 11 to 18 s and takes it to 1.4 GB.
+
+**Registers in storage can take it past 500 MB,** since their cheapest routes are always kept, and a piece that's kept for one store holds every store's lines. In separate runs that changed all 200,000 store prices 30 times over, it reached 430 MB with one register in storage. With another put in storage each time, it passed 500 MB after 15 and ended at 860 MB. `FORGET` releases such a register's pieces, and it then starts over from a snapshot.
 
 ## What's proved
-These hold for any history of sets, and for every store.
+These hold for any history of sets, including undos, and for every store.
 
 **What a register is sent**
 - A register that reads its route as described above ends at the present, with exactly the prices that all the changes, applied in order, would give: its store's own where there is one, and otherwise the chain's, whatever other stores have. That supposes that it had its store's right prices for the version that it called with.
@@ -132,10 +142,12 @@ These hold for any history of sets, and for every store.
 - Every register that isn't ahead of the server has a route to the present, even a blank one.
 - Cleanup never makes a store's route cost more from a position that it has acknowledged, or for a blank register.
 - What's saved for a version's stamps never changes, and is kept while that version is the present or a piece starts from it.
+- Whenever a version is published, what's needed to undo it is saved, and is kept while it's the present.
 - The present never moves back, and a set's number is never used again or skipped. These two are also checked at each save.
 
 **Appending**
-- Sets are accepted only in order, and none is applied twice. The feed refuses the next set if it interrupts a promotion or gives a price to a name that isn't among the stores, and otherwise only if it makes too many items or store prices.
+- Sets are accepted only in order, and none is applied twice. The feed refuses the next set if it interrupts a promotion, gives a price to a name that isn't among the stores, or is an undo with nothing to take back. Otherwise it refuses only an `APPEND` that makes too many items or store prices.
+- After an undo, the chain's prices and each store's own are exactly those from before the set or promotion that it took back. So a register's route ends with those, whether or not it had fetched the mistake.
 - A promotion belongs to the name whose token sent its first set. Until it's finished, no other name's set changes anything, and no request or chore changes its owner.
 - A set with the latest set's number is confirmed if it's the same set, and otherwise only if the two collide in SHA-256.
 - A set gets `OK` only after the feed has accepted it and the store has reported it saved.
@@ -157,7 +169,7 @@ These hold for any history of sets, and for every store.
 - Parsing requests, handing their values, the stores' names and the saved feed to the proved code, and the text of the replies other than routes.
 - That `PRICES` leaves out none of a store's prices, and has each once and in order. Those that the feed finds for it are proved right.
 - That a version's stamp is the same just when the store's list is, so that the server recognizes the right stamps and no others. It's a hash of the version and of the sum of the entries' SHA-256 hashes. Such sums don't collide by accident, though head office could make two collide on purpose.
-- That an earlier release's data opens.
+- That an earlier release's data opens, and has nothing to undo.
 - Reading the tokens from the settings, and that a right token is let in.
 - That a store can't use `STATUS`, `PIECES`, `PRICES` or `REGISTERS`.
 - That a store is held to its quota of connections, that their places are freed, and that other callers get in meanwhile.
@@ -165,4 +177,4 @@ These hold for any history of sets, and for every store.
 - When pieces are built, and that unneeded ones are deleted.
 - That a refused or unfinished set leaves nothing behind, and that a confirmed write survives a crash or a power failure whole.
 
-The tests include random histories that go through the protocol beside a model, with repeated, refused and unfinished sets, several senders, several stores with their own prices, recalls, registers that move, restarts and restores. test/largest.py runs the built server at its largest sizes, and test/crowded.py has one store try to fill a small one.
+The tests include random histories that go through the protocol beside a model, with repeated, refused and unfinished sets, several senders, several stores with their own prices, recalls, undos, registers that move, restarts and restores. test/largest.py runs the built server at its largest sizes, and test/crowded.py has one store try to fill a small one. slow/undo.sh runs the largest undo.
