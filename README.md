@@ -137,37 +137,40 @@ These hold for any history of sets, including undos, and for every store.
 - No other chain of the retained pieces takes fewer bytes to send to that store, counting a register whose stamp isn't recognized as blank.
 - A reply that's sent to its end is the `ROUTE` line, with the true number of bytes, and then just the route's steps.
 
-**What's saved.** These are rules of the store (src/state.stet), so they're proved for every request and chore, including any that's added later.
+**What's saved.** These rules (src/state.stet) are proved for every request and all background work, including any that's added later.
 - The prices and the pieces stay true to the sets, and no piece ends inside a promotion.
 - Every register that isn't ahead of the server has a route to the present, even a blank one.
 - Cleanup never makes a store's route cost more from a position that it has acknowledged, or for a blank register.
 - What's saved for a version's stamps never changes, and is kept while that version is the present or a piece starts from it.
 - Whenever a version is published, what's needed to undo it is saved, and is kept while it's the present.
-- The present never moves back, and a set's number is never used again or skipped. These two are also checked at each save.
+- Short of a restore from a backup, the present never moves back, and a set's number is never used again or skipped. These two are also checked at each save.
 
 **Appending**
-- Sets are accepted only in order, and none is applied twice. The feed refuses the next set if it interrupts a promotion, gives a price to a name that isn't among the stores, or is an undo with nothing to take back. Otherwise it refuses only an `APPEND` that makes too many items or store prices.
+- Sets are accepted only in order, and none is applied twice.
+- The next set is refused if it interrupts a promotion, gives a price to a name that isn't among the stores, or is an undo with nothing to take back. Any other is accepted, unless it's an `APPEND` that makes too many items or store prices. Saving it can still fail, as described below.
 - After an undo, the chain's prices and each store's own are exactly those from before the set or promotion that it took back. So a register's route ends with those, whether or not it had fetched the mistake.
-- A promotion belongs to the name whose token sent its first set. Until it's finished, no other name's set changes anything, and no request or chore changes its owner.
+- A promotion belongs to the name whose token sent its first set. Until it's finished, no other name's set changes anything, and its owner stays the same.
 - A set with the latest set's number is confirmed if it's the same set, and otherwise only if the two collide in SHA-256.
-- A set gets `OK` only after the feed has accepted it and the store has reported it saved.
-- Once a set is refused or can't be saved, no later set on that connection is saved.
+- A set gets `OK` only after it has been accepted and saved.
+- Once a set is refused or can't be saved, no later set on that connection is saved. If it's the `APPEND` or `UNDO` line itself that gets `ERR bad`, closing the connection is only tested.
 
 **Who may do what**
 - A caller counts as head office, or as a store, only if the library's check found its token in that list.
 - A route is only ever worked out for the store whose token the caller gave.
-- Only head office's requests append a set or forget a register. A store's acknowledgement changes one of its own registers and no other, and is refused only as `ahead` or `full`, unless it can't be saved.
+- Only head office's requests append a set or forget a register. A store's acknowledgement changes one of its own registers and no other, and is refused only as `ahead` or `full`.
 
 ### Where the proofs stop
-- They assume that the library's store, connections, token check and SHA-256 work as documented.
+- They don't say that a change can be saved. An accepted set, undo or acknowledgement may still get `ERR down`, and sending it again doesn't always help. A piece that takes over 64 MiB on disk is never saved, even within the limits above. With 250,000 items and about 2,000 stores, that can stop a promotion from being published, and stop snapshots and cleanup (see REVIEWS.md).
+- They assume that the library's database, connections, token check and SHA-256 work as documented.
 - They know a promotion only by its marks and its sender's name, so a system has to finish one before it starts another.
 - They're about calls that return, so they don't rule out a panic or running out of memory.
 - The rules on what's saved hold of a new server, and each change keeps them. They aren't checked on data that's loaded from the disk.
 - Who may do what is proved of every call of today's methods for appending, acknowledging and forgetting. A new method that did one of those jobs would need a claim of its own.
 
 ### What's only tested
-- Parsing requests, handing their values, the stores' names and the saved feed to the proved code, and the text of the replies other than routes.
-- That `PRICES` leaves out none of a store's prices, and has each once and in order. Those that the feed finds for it are proved right.
+- Parsing requests, and the text of the replies other than routes.
+- That the proved code is given the request's values, the stores' names and the saved data, and that `SYNC` sends the route and stamp that were worked out for it.
+- That `PRICES` leaves out none of a store's prices, and has each once and in order. Those that are found for it are proved right.
 - That a version's stamp is the same just when the store's list is, so that the server recognizes the right stamps and no others. It's a hash of the version and of the sum of the entries' SHA-256 hashes. Such sums don't collide by accident, though head office could make two collide on purpose.
 - That an earlier release's data opens, and has nothing to undo.
 - Reading the tokens from the settings, and that a right token is let in.
