@@ -541,6 +541,35 @@ test "a price can be dropped for a name that no store could have" {
   })
 }
 
+test "a recall with a stray third word is refused, with the rest of its set" {
+  with_server(() => {
+    expect office(first_set) == "OK\n"
+    expect refusal_of("APPEND 2 2\ndip 140\nmilk - #listeria\n") == "ERR missing\n"
+    expect office("STATUS\n") == "OK 1 1\n"
+    expect leeds("SYNC 0\n") == "ROUTE 1 40\nSNAPSHOT 1 3\nchips 200\ndip 150\nmilk 199\n"
+
+    expect refusal_of("APPEND 2 1\nmilk - \u{a0}\n") == "ERR missing\n"
+    expect refusal_of("APPEND 2 1\nmilk - leed\n") == "ERR missing\n"
+    expect refusal_of("APPEND 2 1 LINKED\nmilk - leed\n") == "ERR missing\n"
+    expect office("APPEND 2 1\nmilk - york\n") == "OK\n"
+    expect york("SYNC 1\n") == "ROUTE 2 14\nCHANGES 1 2 0\n"
+  })
+}
+
+test "a store that has lost its token can be cleared out, until it has no prices left" {
+  with_server(() => {
+    expect office("{first_set}APPEND 2 1 LINKED\nmilk 179 hull\n") == "OK\nOK\n"
+    scenarios.send_sigterm()
+    start(["STORE_TOKENS=leeds:{leeds_token},york:{york_token}"])
+    expect office("APPEND 3 1 LAST\nchips - hull\n") == "OK\n"
+
+    clearance = "APPEND 4 2\nmilk - hull\nmilk - hull\n"
+    expect office("{clearance}{clearance}PRICES hull\n") == "OK\nOK\nOK 0\n"
+    expect refusal_of("APPEND 5 1\nmilk - hull\n") == "ERR missing\n"
+    expect office("UNDO 5\nPRICES hull\n") == "OK\nOK 1\nmilk 179 199\n"
+  })
+}
+
 test "two stores may take different routes" {
   with_server(() => {
     extras = List.filled_by(100, i => "x{i.zero_pad(3)} 100 leeds\n").join("")
