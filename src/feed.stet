@@ -235,6 +235,18 @@ pub fn Feed.append(
         and (@prices.size() > limits.items or @own.size() > limits.store_prices))
   }
 
+  // No line of a new set is confirmed for a store that doesn't exist, whatever the line does.
+  claim every history: List<ChangeSet> {
+    if is_next and succeeds and (old self).follows(history) {
+      every change in set.changes {
+        if change.store is some(name) {
+          stores.has(name)
+            or any item: Item { own_price_at(history, old @latest, name, item) is not none }
+        }
+      }
+    }
+  }
+
   // A promotion belongs to its first set's sender until it's finished, and nothing that another
   // sends meanwhile has any effect.
   claim if is_next and succeeds {
