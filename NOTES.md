@@ -19,6 +19,7 @@
 13. No one store's connections keep head office or another store out.
 14. After an undo, my register ends with the prices that it would have had without the mistake, whether or not it had fetched it.
 15. An undo that's sent again because its reply was lost takes effect just once.
+16. A new set that drops a price for a name with no token or prices never gets `OK`.
 
 ## Other rules
 - The latest `ACK` wins, even if it's for an older version, since a register can be wiped or restored. `SYNC` acknowledges nothing.
@@ -33,7 +34,7 @@
 - A set that changed nothing can be undone, which changes nothing either. Undoing set 1 leaves an empty list.
 - Any head office name may repeat the latest set, which doesn't make a promotion its own.
 - The limits on items and on store prices apply after each set, even inside a promotion. The prices of a store that has lost its token still count.
-- Any word may name a store in a change, `PRICES` or `PIECES`, even one that no store could be called. Giving it a price gets `ERR missing`, and not `ERR bad`, even if the same set drops that price again.
+- Any word may name a store in a change, `PRICES` or `PIECES`, even one that no store could be called. A change for such a name gets `ERR missing`, and not `ERR bad`.
 - Tokens are checked as each set arrives. So a promotion can be finished after a store that an earlier part named has lost its token.
 - A stamp depends only on the version and the store's list. So a register isn't made to start over if different sets led to the same prices, and a store's own price that equals the chain's makes no difference.
 - A stamp that's over 64 characters, or isn't printable ASCII, gets `ERR bad`.

@@ -35,7 +35,7 @@ Head office sends *changes*, which apply in order. One set may mix the chain's w
 | `item cents` | Sets the chain's price. A store's own price stays, even if it equalled the chain's |
 | `item -` | Recalls the item: takes it off everywhere, and drops every store's own price for it |
 | `item cents store` | Gives the store its own price, even for an item that the chain doesn't list. The name needs a store token |
-| `item - store` | Drops that price, if there is one, for any name. The store goes back to the chain's price, or loses the item if there's none |
+| `item - store` | Drops that price, if there is one. The store goes back to the chain's price, or loses the item if there's none. The name needs a store token, or else some price of its own just before the set, counting an open promotion's earlier sets |
 
 An item is 1 to 32 printable ASCII characters, without spaces. A store's *list* is the chain's, with its own prices laid over it, which it keeps even if it loses its token. *Version* n is the list after sets 1 to n, so version 0 is empty, and all stores share the same numbers.
 
@@ -89,7 +89,7 @@ An undo is numbered, repeated and refused as any set is, though an `UNDO` and an
 | `conflict`, `gap` | The set's number is already used, or skips one | yes |
 | `open` | A promotion is unfinished, and this set is from another name, is an `UNDO`, or is neither `LINKED` nor `LAST` | yes |
 | `ahead` | The version is later than the present | no |
-| `missing` | There's no such register, the set gives a price to a name with no store token, or there's nothing to undo | only for a set or an undo |
+| `missing` | There's no such register, the set gives a price to a name with no store token, it drops one for a name with neither a token nor any prices, or there's nothing to undo | only for a set or an undo |
 | `full` | There would be over 250,000 items in the chain's list, over 250,000 store prices in all, or over 1,000 registers in the store | only for a set |
 | `bad` | A line is malformed or over 512 bytes, or a set has over 10,000 changes | yes |
 | `token`, `forbidden` | The token is wrong, or is for the other kind of caller | yes |
@@ -147,7 +147,7 @@ These hold for any history of sets, including undos, and for every store.
 
 **Appending**
 - Sets are accepted only in order, and none is applied twice.
-- The next set is refused if it interrupts a promotion, gives a price to a name that isn't among the stores, or is an undo with nothing to take back. Any other is accepted, unless it's an `APPEND` that makes too many items or store prices. Saving it can still fail, as described below.
+- The next set is refused if it interrupts a promotion, gives a price to a name that isn't among the stores, drops one for such a name that has no prices of its own, or is an undo with nothing to take back. Any other is accepted, unless it's an `APPEND` that makes too many items or store prices. Saving it can still fail, as described below.
 - After an undo, the chain's prices and each store's own are exactly those from before the set or promotion that it took back. So a register's route ends with those, whether or not it had fetched the mistake.
 - A promotion belongs to the name whose token sent its first set. Until it's finished, no other name's set changes anything, and its owner stays the same.
 - A set with the latest set's number is confirmed if it's the same set, and otherwise only if the two collide in SHA-256.

@@ -214,14 +214,16 @@ pub fn Feed.append(
   spec is_outsider = old @promotion_owner is some(owner) and owner != sender
   spec interrupts = is_outsider or (set.link is :alone | :undo and old @present < old @latest)
   spec names_stranger = any change in set.changes {
-    change.price is not none and change.store is some(name) and not stores.has(name)
+    change.store is some(name)
+      and not stores.has(name)
+      and (change.price is not none or not (old @own).lists(name))
   }
 
   spec has_nothing_to_undo = set.link is :undo and not (old self).has_undo()
 
   // Sets are accepted only in order. The next one fails only if it interrupts a promotion, if it
-  // gives a price to a name that has no token, if it has nothing to undo, or for lack of room,
-  // which never stops an undo.
+  // gives a price to a name that has no token or drops one for a name that has no prices either, if
+  // it has nothing to undo, or for lack of room, which never stops an undo.
   claim if succeeds {
     @latest == set.number and (is_next or identical(self, old self))
   }
@@ -291,7 +293,7 @@ pub fn Feed.append(
   if set.number - 1 > @latest { fail Refusal.gap }
   if set.link is :alone | :undo and @present < @latest { fail Refusal.open }
   if @promotion_owner is some(owner) and owner != sender { fail Refusal.open }
-  if set.changes.any(change => is_for_unknown_store(change, stores)) { fail Refusal.missing }
+  if set.changes.any(change => @is_for_unknown_store(change, stores)) { fail Refusal.missing }
 
   if set.link is :undo {
     mistake = @undoable.get(@present) else fail Refusal.missing
@@ -315,8 +317,10 @@ pub fn Feed.append(
   if set.link is not :linked { @publish() }
 }
 
-fn is_for_unknown_store(change: Change, stores: Set<Store>) -> Bool {
-  change.price is not none and change.store is some(name) and not stores.has(name)
+// A store that has lost its token can still have its prices dropped.
+fn Feed.is_for_unknown_store(self, change: Change, stores: Set<Store>) -> Bool {
+  name = change.store else return false
+  not stores.has(name) and (change.price is not none or not @own.has_prices_in(name))
 }
 
 fn Feed.apply_all(edit self, changes: [Change]) {

@@ -82,11 +82,23 @@ test "store prices have a limit of their own, which counts those left at the end
 test "an open promotion is judged before a missing store, and that before the limits" {
   misspelled = [priced("milk", 1), priced_in("leed", "milk", 1), priced_in("leed", "milk", none)]
   var feed = Feed()
-  feed.add([priced_in("leed", "milk", none)], link: :linked)
+  feed.add([priced_in("leeds", "milk", none)], link: :linked)
   expect feed.append(ChangeSet { number: 1, changes: misspelled }, "pricing") fails :conflict
   expect feed.append(ChangeSet { number: 3, changes: misspelled }, "pricing") fails :gap
   expect feed.add(misspelled) fails :open
   expect feed.add(misspelled, :last, Limits { items: 0 }) fails :missing
+}
+
+test "a name with no token has no prices to drop once an open promotion has taken the last" {
+  var feed = Feed()
+  feed.add([priced_in("leeds", "milk", 1)])
+  drop = priced_in("leeds", "milk", none)
+  last_one = each(drop, removed("milk"))
+  feed.append(ChangeSet { number: 2, changes: [last_one, drop], link: :linked }, "pricing")
+  expect feed.append(
+    ChangeSet { number: 3, changes: [drop], link: :last },
+    "pricing",
+  ) fails :missing
 }
 
 // ## Routing

@@ -518,7 +518,7 @@ test "only a name with a store token can be given a price" {
     expect office("STATUS\n") == "OK 1 1\n"
     expect office("APPEND 2 1\nmilk 179 leeds york\n") == "ERR bad\n"
 
-    second_set = "APPEND 2 2\nmilk - leed\nmilk 179 hull\n"
+    second_set = "APPEND 2 2\nmilk - leeds\nmilk 179 hull\n"
     expect office(second_set) == "OK\n"
     expect office(second_set.replace("hull", "york")) == "ERR conflict\n"
     expect york("SYNC 1\n") == "ROUTE 2 14\nCHANGES 1 2 0\n"
@@ -532,11 +532,12 @@ test "only a name with a store token can be given a price" {
   })
 }
 
-test "a price can be dropped for a name that no store could have" {
+test "a name that no store could have is missing, and not malformed" {
   with_server(() => {
     name = each("pricing", "-", "léeds", "{Char(u8(0))}", "x".repeat(490))
     expect office("APPEND 1 1\nmilk 1 {name}\n") == "ERR missing\n"
-    expect office("APPEND 1 1\nmilk - {name}\n") == "OK\n"
+    expect office("APPEND 1 1\nmilk - {name}\n") == "ERR missing\n"
+    expect office("APPEND 1 0\n") == "OK\n"
     expect office("PRICES {name}\nPIECES {name}\n") == "OK 0\nOK 1\n0 1 13\n"
   })
 }

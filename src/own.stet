@@ -32,6 +32,10 @@ pub spec fn OwnPrices.tracks(self, key: OwnKey, at_present: Cents?, at_latest: C
   @prices.row(key) == at_latest and records(@unpublished.row(key), at_present, at_latest)
 }
 
+pub spec fn OwnPrices.lists(self, name: Store) -> Bool {
+  any item: Item { @prices.row((item, name)) is not none }
+}
+
 // ## Changing them
 
 pub fn OwnPrices.apply_all(edit self, changes: [Change]) {
@@ -146,6 +150,13 @@ pub fn clear_moves<K: store.SavedKey>(edit moves: store.Table<K, Move>) {
 // ## Reading them
 
 pub fn OwnPrices.size(self) -> Size { @prices.size() }
+
+// After the latest set.
+pub fn OwnPrices.has_prices_in(self, name: Store) -> Bool {
+  claim result == @lists(name)
+
+  @prices.count_by(it => it.store, name) > 0
+}
 
 pub fn OwnPrices.at_latest(self, key: OwnKey) -> Cents? { @prices.get(key) }
 

@@ -16,7 +16,7 @@ pub type Store = Text
 
 pub type Cents = Int where it >= 0
 
-// A change may give any word as a store's name, since any name's price may be dropped.
+// A change may give any word as a store's name. One that isn't a store is missing, not malformed.
 pub type Word = Text where it.size > 0 and it.bytes.all(c => not c.is_space())
 
 // Sets a store's own price for an item, or with none drops it. If it names no store, it sets the
