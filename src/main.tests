@@ -196,6 +196,24 @@ test "the end of a promotion isn't published when its start was refused" {
   })
 }
 
+test "a LAST set needs an open promotion, unless it's a repeat" {
+  with_server(() => {
+    expect office(first_set) == "OK\n"
+    expect refusal_of("APPEND 2 0 LAST\n") == "ERR missing\n"
+    expect refusal_of("APPEND 3 0 LAST\n") == "ERR gap\n"
+    expect office("APPEND 2 1 LINKED\nchips 250\n") == "OK\n"
+
+    ending = "APPEND 3 1 LAST\ndip 0\n"
+    expect refusal_of(ending, marketing_token) == "ERR open\n"
+    expect office(ending) == "OK\n"
+    power_loss()
+    start([])
+    expect office(ending) == "OK\n"
+    expect leeds("SYNC 1\n") == "ROUTE 3 30\nCHANGES 1 3 2\nchips 250\ndip 0\n"
+    expect refusal_of("APPEND 4 0 LAST\n") == "ERR missing\n"
+  })
+}
+
 test "the sets behind a refused one don't publish a promotion that was left open" {
   with_server(() => {
     expect office("APPEND 1 1\nchips 200\nAPPEND 2 1 LINKED\ndip 0\n") == "OK\nOK\n"
@@ -370,6 +388,23 @@ test "a lost set that's resent unchanged gets its old stamp" {
     (_, lost) = lose_second_set()
     expect office("APPEND 2 1\nmilk 99\n") == "OK\n"
     expect leeds("SYNC 2 {lost}\n") == "ROUTE 2 0 {lost}\n"
+  })
+}
+
+test "the end of a promotion isn't published when a restore has lost its start" {
+  with_server(() => {
+    expect office(first_set) == "OK\n"
+    backup = take_backup()
+    expect office("APPEND 2 1 LINKED\nchips 250\n") == "OK\n"
+    restore(backup)
+    expect marketing("APPEND 2 1\nmilk 189\n") == "OK\n"
+    expect refusal_of("APPEND 3 1 LAST\ndip 0\n") == "ERR missing\n"
+    expect office("STATUS\n") == "OK 2 2\n"
+
+    second = first_list_with([("milk", 189)])
+    var blank = Register {}
+    catch_up(edit blank, "blank", Map.of_pairs([(1, first_list), (2, second)]))
+    expect blank == Register { version: 2, prices: second }
   })
 }
 
