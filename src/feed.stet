@@ -270,6 +270,16 @@ pub fn Feed.append(
 
   claim if (old self).remembers(set) { succeeds and identical(self, old self) }
 
+  // A promotion's last set is only published in one step with the sets before it, which no other
+  // name owns.
+  claim every history: List<ChangeSet> {
+    if is_next and succeeds and set.link is :last and (old self).follows(history) {
+      is_inside_promotion(history, set.number - 1)
+        and old @present == published_before(history, set.number)
+        and not is_outsider
+    }
+  }
+
   // A set is published at once, unless it's linked to the next.
   claim if is_next and succeeds {
     @present == if set.link is :linked { old @present } else { set.number }
