@@ -20,6 +20,7 @@
 14. After an undo, my register ends with the prices that it would have had without the mistake, whether or not it had fetched it.
 15. An undo that's sent again because its reply was lost takes effect just once.
 16. A new set that drops a price for a name with no token or prices never gets `OK`.
+17. A `LAST` set is only ever published together with the earlier sets of its sender's promotion.
 
 ## Other rules
 - The latest `ACK` wins, even if it's for an older version, since a register can be wiped or restored. `SYNC` acknowledges nothing.

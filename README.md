@@ -61,7 +61,7 @@ If the connection drops, discard what isn't committed and call again. Send `ACK`
 |-|-|
 | `APPEND number count` | Appends the `count` changes that follow as the next set, and publishes it |
 | `APPEND number count LINKED` | Appends part of a promotion, and holds it back |
-| `APPEND number count LAST` | Appends the last part, and publishes all the parts as one step |
+| `APPEND number count LAST` | Appends the last part, and publishes all the parts as one step. A promotion has to be open |
 | `UNDO number` | Appends and publishes set `number`, which takes back the set or the whole promotion before it |
 | `STATUS` | Gets `OK latest present`: the last set appended, and the last one published |
 | `PIECES` | Gets `OK n`, and a line `from to bytes` for each retained piece. A snapshot's `from` is 0. The bytes are those for a store that never had its own prices |
@@ -70,7 +70,7 @@ If the connection drops, discard what isn't committed and call again. Send `ACK`
 | `REGISTERS store` | Gets `OK n`, and a line `register version` for each of the store's registers |
 | `FORGET store register` | Drops a retired register's acknowledgement |
 
-A set is never divided, so a promotion that fits in one needs no mark. If a reply is lost, send the same set again: an exact repeat of the latest set gets `OK`, and changes nothing.
+A set is never divided, so a promotion that fits in one is sent with no mark. If a reply is lost, send the same set again: an exact repeat of the latest set gets `OK`, and changes nothing.
 
 A promotion belongs to the name in `OFFICE_TOKENS` that sent its first set, through reconnections, restarts and a change of that name's token. Until it's finished, the next set from any other name gets `ERR open`, whatever its mark. So give each system a name of its own.
 
@@ -89,7 +89,7 @@ An undo is numbered, repeated and refused as any set is, though an `UNDO` and an
 | `conflict`, `gap` | The set's number is already used, or skips one | yes |
 | `open` | A promotion is unfinished, and this set is from another name, is an `UNDO`, or is neither `LINKED` nor `LAST` | yes |
 | `ahead` | The version is later than the present | no |
-| `missing` | There's no such register, the set gives a price to a name with no store token, it drops one for a name with neither a token nor any prices, or there's nothing to undo | only for a set or an undo |
+| `missing` | There's no such register, the set gives a price to a name with no store token, it drops one for a name with neither a token nor any prices, it's marked `LAST` when no promotion is open, or there's nothing to undo | only for a set or an undo |
 | `full` | There would be over 250,000 items in the chain's list, over 250,000 store prices in all, or over 1,000 registers in the store | only for a set |
 | `bad` | A line is malformed or over 512 bytes, or a set has over 10,000 changes | yes |
 | `token`, `forbidden` | The token is wrong, or is for the other kind of caller | yes |
@@ -102,6 +102,10 @@ A store may have 1,000 connections signed in at once, or half of what the server
 
 ## Restoring and upgrading
 After a restore, a register that's past the present gets `ERR ahead` until head office has caught up. Lost sets that are resent unchanged get their old stamps again, so registers carry on as they were. If the prices differ, those with stamps start over, and those without have to be wiped.
+
+**After a restore, never just carry on with an unfinished promotion.** If its earlier sets were lost, its `LAST` set gets `ERR missing`. But the server can't tell a middle set from a first one, so a `LINKED` set begins a new promotion, and that's then published without the lost part. So stop head office's systems before restoring, and have each ask `STATUS` before it sends anything:
+- If `latest` is past `present`, the backup has a promotion's sets up to `latest`. Its owner sends the rest of that same promotion from `latest` + 1, or abandons it, before any other is sent.
+- Any promotion that the backup has no part of is sent again whole, from its first set, under the next free numbers.
 
 Data from earlier releases opens as it is, and the stamps that registers hold stay right. If it's from before stamps, its present gets one. Its latest set can't be undone, and `UNDO` gets `ERR missing`. An earlier release can't open the data afterward, so take a backup first.
 
@@ -147,8 +151,9 @@ These hold for any history of sets, including undos, and for every store.
 
 **Appending**
 - Sets are accepted only in order, and none is applied twice.
-- The next set is refused if it interrupts a promotion, gives a price to a name that isn't among the stores, drops one for such a name that has no prices of its own, or is an undo with nothing to take back. Any other is accepted, unless it's an `APPEND` that makes too many items or store prices. Saving it can still fail, as described below.
+- The next set is refused if it interrupts a promotion, gives a price to a name that isn't among the stores, drops one for such a name that has no prices of its own, is marked `LAST` when no promotion is open, or is an undo with nothing to take back. Any other is accepted, unless it's an `APPEND` that makes too many items or store prices. Saving it can still fail, as described below.
 - After an undo, the chain's prices and each store's own are exactly those from before the set or promotion that it took back. So a register's route ends with those, whether or not it had fetched the mistake.
+- A `LAST` set is only published in one step with the `LINKED` sets just before it, and never with those that belong to another name.
 - A promotion belongs to the name whose token sent its first set. Until it's finished, no other name's set changes anything, and its owner stays the same.
 - A set with the latest set's number is confirmed if it's the same set, and otherwise only if the two collide in SHA-256.
 - A set gets `OK` only after it has been accepted and saved.
@@ -162,7 +167,7 @@ These hold for any history of sets, including undos, and for every store.
 ### Where the proofs stop
 - They don't say that a change can be saved. An accepted set, undo or acknowledgement may still get `ERR down`, and sending it again doesn't always help. A piece that takes over 64 MiB on disk is never saved, even within the limits above. With 250,000 items and about 2,000 stores, that can stop a promotion from being published, and stop snapshots and cleanup (see REVIEWS.md).
 - They assume that the library's database, connections, token check and SHA-256 work as documented.
-- They know a promotion only by its marks and its sender's name, so a system has to finish one before it starts another.
+- They know a promotion only by its marks and its sender's name, so a system has to finish one before it starts another, and can't carry on with one whose start a restore has lost.
 - They're about calls that return, so they don't rule out a panic or running out of memory.
 - The rules on what's saved hold of a new server, and each change keeps them. They aren't checked on data that's loaded from the disk.
 - Who may do what is proved of every call of today's methods for appending, acknowledging and forgetting. A new method that did one of those jobs would need a claim of its own.

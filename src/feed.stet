@@ -220,19 +220,20 @@ pub fn Feed.append(
   }
 
   spec has_nothing_to_undo = set.link is :undo and not (old self).has_undo()
+  spec has_nothing_to_finish = set.link is :last and old @present == old @latest
+  spec is_missing = names_stranger or has_nothing_to_undo or has_nothing_to_finish
 
   // Sets are accepted only in order. The next one fails only if it interrupts a promotion, if it
   // gives a price to a name that has no token or drops one for a name that has no prices either, if
-  // it has nothing to undo, or for lack of room, which never stops an undo.
+  // it has nothing to undo or to finish, or for lack of room, which never stops an undo.
   claim if succeeds {
     @latest == set.number and (is_next or identical(self, old self))
   }
 
-  claim if is_next and (interrupts or names_stranger or has_nothing_to_undo) { fails }
+  claim if is_next and (interrupts or is_missing) { fails }
   claim if is_next and fails {
     interrupts
-      or names_stranger
-      or has_nothing_to_undo
+      or is_missing
       or (set.link is not :undo
         and (@prices.size() > limits.items or @own.size() > limits.store_prices))
   }
@@ -303,6 +304,7 @@ pub fn Feed.append(
   if set.number - 1 > @latest { fail Refusal.gap }
   if set.link is :alone | :undo and @present < @latest { fail Refusal.open }
   if @promotion_owner is some(owner) and owner != sender { fail Refusal.open }
+  if set.link is :last and @present == @latest { fail Refusal.missing }
   if set.changes.any(change => @is_for_unknown_store(change, stores)) { fail Refusal.missing }
 
   if set.link is :undo {

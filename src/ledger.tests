@@ -46,6 +46,7 @@ pub fn Ledger.answer(edit self, set: Append, sender: Str) -> Text {
   }
 
   if set.mark == "UNDO" and @accepted.is_empty() { return "ERR missing\n" }
+  if set.mark == "LAST" and @accepted.last()?.mark != "LINKED" { return "ERR missing\n" }
 
   // No store loses its token here, so a name that has none has no prices to drop either.
   if set.changes.any(line => line.store != "" and not stores.has(line.store)) {

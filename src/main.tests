@@ -1095,17 +1095,19 @@ fn Lane.act(edit self, ledger: Ledger, edit rng: Rng) {
   }
 }
 
-fn random_set(edit rng: Rng, set_number: Int) -> Append {
+fn random_set(ledger: Ledger, edit rng: Rng, set_number: Int) -> Append {
   var changes = List.filled_by(rng.below(6), _ => random_line(edit rng))
   if changes.size > 0 and rng.below(20) == 0 { changes[rng.below(changes.size)].store = "leed" }
 
-  Append { number: set_number, changes, mark: ["", "", "LINKED", "LAST", "LAST"][rng.below(5)] }
+  is_open = ledger.present < ledger.accepted.size
+  marks = ["", "", "LINKED", "LAST", if is_open { "LAST" } else { "" }]
+  Append { number: set_number, changes, mark: marks[rng.below(marks.size)] }
 }
 
 // It's usually the next set or an undo, but may repeat one, nearly repeat one or be out of order.
 fn choose_set(ledger: Ledger, edit rng: Rng) -> Append {
   latest = ledger.accepted[ledger.accepted.size - 1]
-  other = random_set(edit rng, latest.number)
+  other = random_set(ledger, edit rng, latest.number)
   match rng.below(24) {
     0 | 1 => latest
     2 => Append { ..latest, mark: other.mark }
@@ -1157,7 +1159,7 @@ fn send_sets(edit ledger: Ledger, edit rng: Rng) {
   }
 
   // Head office then hangs up, at any point before the end of one more.
-  unfinished = random_set(edit rng, ledger.accepted.size + 1).request()
+  unfinished = random_set(ledger, edit rng, ledger.accepted.size + 1).request()
   expect call(sender.token, requests + unfinished.first_bytes(rng.below(unfinished.size)))
     == replies
 }

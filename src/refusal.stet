@@ -4,5 +4,5 @@ pub type Refusal =
   | gap       // An earlier change set hasn't arrived.
   | open      // A promotion is unfinished, and this set isn't part of it.
   | ahead     // The register has a version that this server hasn't published.
-  | missing   // There's no such register, no such store, or nothing to undo.
+  | missing   // There's no such register or store, or nothing to undo or to finish.
   | full      // It would go over a quota.

@@ -38,10 +38,10 @@ class Office(Client):
         """Sends any number of changes, as linked sets."""
         for at in range(0, len(changes), MAX_SET_SIZE):
             part = changes[at : at + MAX_SET_SIZE]
-            link = "LINKED" if at + MAX_SET_SIZE < len(changes) else "LAST"
+            link = " LINKED" if at + MAX_SET_SIZE < len(changes) else " LAST" if at > 0 else ""
             body = "".join("\n" + " ".join(map(str, change)) for change in part)
             self.latest += 1
-            assert self.ask(f"APPEND {self.latest} {len(part)} {link}{body}") == ["OK"]
+            assert self.ask(f"APPEND {self.latest} {len(part)}{link}{body}") == ["OK"]
 
     def wait_for_pieces(self, condition):
         for _ in range(600):
