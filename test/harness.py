@@ -65,19 +65,35 @@ class Office(Client):
         super().__init__("pricing")
         self.latest = int(self.ask("STATUS")[1])
 
+    def append(self, changes, link=""):
+        body = "".join("\n" + " ".join(map(str, change)) for change in changes)
+        self.latest += 1
+        reply = self.ask(f"APPEND {self.latest} {len(changes)}{link}{body}")
+        assert reply == ["OK"], f"set {self.latest} got {reply}"
+
+    def load(self, changes):
+        """Sends any number of changes, as separate sets."""
+        for at in range(0, len(changes), MAX_SET_SIZE):
+            self.append(changes[at : at + MAX_SET_SIZE])
+
     def publish(self, changes):
         """Sends any number of changes, as linked sets."""
         for at in range(0, len(changes), MAX_SET_SIZE):
-            part = changes[at : at + MAX_SET_SIZE]
             link = " LINKED" if at + MAX_SET_SIZE < len(changes) else " LAST" if at > 0 else ""
-            body = "".join("\n" + " ".join(map(str, change)) for change in part)
-            self.latest += 1
-            assert self.ask(f"APPEND {self.latest} {len(part)}{link}{body}") == ["OK"]
+            self.append(changes[at : at + MAX_SET_SIZE], link)
+
+    def undo(self):
+        self.latest += 1
+        reply = self.ask(f"UNDO {self.latest}")
+        assert reply == ["OK"], f"undo {self.latest} got {reply}"
+
+    def pieces(self):
+        count = int(self.ask("PIECES")[1])
+        return {tuple(map(int, self.lines.readline().split()[:2])) for _ in range(count)}
 
     def wait_for_pieces(self, condition):
         for _ in range(600):
-            count = int(self.ask("PIECES")[1])
-            if condition({tuple(map(int, self.lines.readline().split()[:2])) for _ in range(count)}):
+            if condition(self.pieces()):
                 return
             time.sleep(0.1)
         raise AssertionError("the background work wasn't done")
@@ -116,6 +132,13 @@ class Register(Client):
             self.version = int(end)
             size -= len(heading) + sum(map(len, lines))
         assert size == 0
+
+
+def list_of(store):
+    """Returns the list that a blank register of this store ends with."""
+    register = Register(store)
+    register.follow(*register.request_route())
+    return register.prices
 
 
 def stamp_of(version, prices):
