@@ -1,3 +1,6 @@
+import bytes { Bytes }
+import random { Rng }
+
 fn priced(item: Item, cents: Cents) -> Change { Change { item, price: cents } }
 
 fn removed(item: Item) -> Change { Change { item, price: none } }
@@ -242,6 +245,71 @@ test "a snapshot has each store's prices from before an open promotion" {
   feed.take_snapshot()
   expect feed.text_from(0, "leeds") == "SNAPSHOT 2 2\nmilk 2\ntea 3\n"
   expect feed.text_from(0, "york") == "SNAPSHOT 2 1\nmilk 1\n"
+}
+
+// ## Fitting in a row
+
+// The most that any row may take on disk, given the prices at each end of its span.
+fn row_budget(items: Int, store_prices: Int, stores: Int) -> Int {
+  100 + 2 * (50 * items + 70 * store_prices) + 128 * stores
+}
+
+// The store can't save a larger row, whatever its settings. Each end may have different stores.
+expect row_budget(Limits {}.items, Limits {}.store_prices, 2 * 3_000) <= 64 << 20
+
+data Saved is Bytes {
+  piece: Piece? = none,
+  publication: Publication? = none,
+  offsets: Frozen<Offsets>? = none,
+}
+
+fn Feed.largest_row(self) -> Size {
+  rows = @retained().map(piece => Saved { piece })
+    + @undoable.all().values().map(publication => Saved { publication })
+    + @offsets.all().values().map(offsets => Saved { offsets })
+  rows.map(row => bytes.encode(row).size).max() else 0
+}
+
+// Every item and price is as long as it can be. The chain's items are numbered from `first`, and
+// the stores' from `own_first`.
+fn random_catalog(
+  edit rng: Rng,
+  stores: [Store],
+  first: Int,
+  own_first: Int,
+  items: Size,
+  store_prices: Size,
+) -> List<Change> {
+  chain = List.filled_by(items, i => priced((first + i).zero_pad(32), (1 << 62) + rng.below(2)))
+  chain + List.filled_by(
+    store_prices,
+    _ => priced_in(
+      stores[rng.below(stores.size)],
+      (own_first + rng.below(items)).zero_pad(32),
+      (1 << 62) + 2 + rng.below(9),
+    ),
+  )
+}
+
+test "no row grows faster than the list does, however the stores share its items" (seed: u32) {
+  set_time_limit(120s)
+  var feed = Feed(), rng = random.new(seed)
+  items = 1 + rng.below(3_000)
+  store_prices = rng.below(300)
+  stores = List.filled_by(1 + rng.below(300), i => i.zero_pad(64))
+
+  // Each catalog replaces the last, with the same items or with others.
+  recalls = List.filled_by(2 * items, i => removed(i.zero_pad(32)))
+  for link in [prices.Link.alone, :alone, :undo, :alone] {
+    (first, own_first) = (items * rng.below(2), items * rng.below(2))
+    catalog = random_catalog(edit rng, stores, first, own_first, items, store_prices)
+    changes = if link is :undo { [] } else { recalls + catalog }
+    feed.append(ChangeSet { number: feed.latest + 1, changes, link }, "pricing", Set.of(stores))
+  }
+
+  feed.merge(feed.legs(none)[1..])
+  feed.take_snapshot()
+  expect feed.largest_row() <= row_budget(items, store_prices, stores.size)
 }
 
 // ## Cleaning up
