@@ -852,6 +852,27 @@ test "a promotion that an earlier release began is undone whole" {
   })
 }
 
+// The last release with a bit for each of the chain's lines saved `first_set`, then
+// `milk 179 leeds` and `dip 150 york`, and then a promotion of chips 210, dip 160, milk 209 and
+// `parkin 250 leeds`.
+const bitset_files = embed "../test/before-sparse/"
+const leeds_stamp_2 = "565c87cc16299872a5dff1b1f4aa957fc8a164aedbfa389e4943c3c6c22d51b4"
+const leeds_stamp_4 = "3bedf69c1e9137c99f71367d12764460b84bdca446541799c73491034a22878a"
+
+test "earlier data keeps each store's steps and stamps, and its latest set can be undone" {
+  with_server(() => {
+    restore(Map.of(bitset_files, ((name, bytes)) => ("data/{name}", copy bytes)))
+    expect leeds("SYNC 2 {leeds_stamp_2}\n")
+      == "ROUTE 4 43 {leeds_stamp_4}\nCHANGES 2 4 3\nchips 210\ndip 160\nparkin 250\n"
+    expect york("SYNC 2\n") == "ROUTE 4 33\nCHANGES 2 4 2\nchips 210\nmilk 209\n"
+
+    expect office("APPEND 4 1 LAST\nparkin 250 leeds\nUNDO 5\n") == "OK\nOK\n"
+    expect leeds("SYNC 4 {leeds_stamp_4}\n")
+      == "ROUTE 5 41 {present_stamp()}\nCHANGES 4 5 3\nchips 200\ndip 150\nparkin -\n"
+    expect york("SYNC 4\n") == "ROUTE 5 33\nCHANGES 4 5 2\nchips 200\nmilk 199\n"
+  })
+}
+
 // ## Acknowledging
 
 test "each store's acknowledgements are its own, and are saved" {

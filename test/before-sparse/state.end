@@ -1,0 +1,2 @@
+
+547983746 5156 9 2 3334
