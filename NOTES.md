@@ -21,6 +21,7 @@
 15. An undo that's sent again because its reply was lost takes effect just once.
 16. A new set that drops a price for a name with no token or prices never gets `OK`.
 17. A `LAST` set is only ever published together with the earlier sets of its sender's promotion.
+18. With up to 3,000 stores, the size of a list or promotion that's within the limits never stops it from being published, undone or snapshotted, given the memory and disk.
 
 ## Other rules
 - The latest `ACK` wins, even if it's for an older version, since a register can be wiped or restored. `SYNC` acknowledges nothing.

@@ -98,6 +98,8 @@ An undo is numbered, repeated and refused as any set is, though an `UNDO` and an
 
 A set is judged first as a repeat, or for `conflict`, `gap` and `open`, then for `missing`, and then for `full`.
 
+**A chain may have up to 3,000 stores,** counting any that has lost its token but still has prices. Up to that number, any list or promotion within the limits can be published, undone and snapshotted, given the memory and disk. More stores aren't refused, but nothing is promised for them. Linux allows a setting 128 KiB, so with 3,000 in `STORE_TOKENS`, a name and its token can average 41 characters together.
+
 A store may have 1,000 connections signed in at once, or half of what the server can take if that's fewer, which depends on its limits on open files and memory. Its next `HELLO` gets `ERR busy`, which isn't counted as a wrong token, and its other connections carry on. However a connection ends, its place is free again. Head office has no quota.
 
 ## Restoring and upgrading
@@ -165,7 +167,7 @@ These hold for any history of sets, including undos, and for every store.
 - Only head office's requests append a set or forget a register. A store's acknowledgement changes one of its own registers and no other, and is refused only as `ahead` or `full`.
 
 ### Where the proofs stop
-- They don't say that a change can be saved. An accepted set, undo or acknowledgement may still get `ERR down`, and sending it again doesn't always help. A piece that takes over 64 MiB on disk is never saved, even within the limits above. With 250,000 items and about 2,000 stores, that can stop a promotion from being published, and stop snapshots and cleanup (see REVIEWS.md).
+- They don't say that a change can be saved. An accepted set, undo or acknowledgement may still get `ERR down` if memory or the disk is short.
 - They assume that the library's database, connections, token check and SHA-256 work as documented.
 - They know a promotion only by its marks and its sender's name, so a system has to finish one before it starts another, and can't carry on with one whose start a restore has lost.
 - They're about calls that return, so they don't rule out a panic or running out of memory.
@@ -182,6 +184,7 @@ These hold for any history of sets, including undos, and for every store.
 - That a store can't use `STATUS`, `PIECES`, `PRICES` or `REGISTERS`.
 - That a store is held to its quota of connections, that their places are freed, and that other callers get in meanwhile.
 - The limits on a line, on a set and on the numbers of items and store prices.
+- That with up to 3,000 stores, every piece and undo fits in the 64 MiB that the database allows a row.
 - When pieces are built, and that unneeded ones are deleted.
 - That a refused or unfinished set leaves nothing behind, and that a confirmed write survives a crash or a power failure whole.
 

@@ -1,8 +1,8 @@
 // How README.md tells a register to read a route, and the proof that it then has the prices that
 // the steps hold. Only claims use this, and the reader shares nothing with the writer.
-import bitset { BitSet }
 import ./pieces { Diff }
 import ./prices { Cents, Item, Version }
+import ./sparse { SparseSet }
 import ./steps { Step, leads, price_after_steps }
 import ./wire
 
@@ -130,7 +130,7 @@ proof fn heading_reads_back(from: Version, to: Version, count: Size) {
   int_reads_back(count, 0)
 }
 
-spec fn line_list(diff: Diff, hidden: BitSet?, count: Int) -> [[u8]] {
+spec fn line_list(diff: Diff, hidden: SparseSet?, count: Int) -> [[u8]] {
   claim if 0 <= count <= diff.size { result.size == wire.count_shown(hidden, count) }
 
   if count < 1 or count > diff.size { return [] }
@@ -139,7 +139,7 @@ spec fn line_list(diff: Diff, hidden: BitSet?, count: Int) -> [[u8]] {
   earlier + [wire.line_of(diff.key_at(count - 1), diff.value_at(count - 1).after)]
 }
 
-proof fn splits_into_lines(diff: Diff, hidden: BitSet?, count: Int, rest: [u8]) {
+proof fn splits_into_lines(diff: Diff, hidden: SparseSet?, count: Int, rest: [u8]) {
   require 0 <= count <= diff.size
   claim (wire.lines_of(diff, hidden, count) + rest).parts('\n')
     == line_list(diff, hidden, count) + rest.parts('\n')
@@ -158,7 +158,7 @@ proof fn changes_read_back(
   start: Held,
   earlier: [[u8]],
   diff: Diff,
-  hidden: BitSet?,
+  hidden: SparseSet?,
   count: Int,
   item: Item,
 ) {

@@ -28,7 +28,7 @@ pub fn offsets_after(take offsets: Offsets, piece: Piece) -> Offsets {
     var offset = checksum_after(offsets.get(store) else blank, overlay.own)
 
     // The chain's checksum takes in these moves, which the store doesn't make.
-    for at in overlay.hidden.iter() {
+    for at in overlay.hidden.list() {
       move = piece.diff.value_at(at)
       offset = repriced(offset, piece.diff.key_at(at), move.after, move.before)
     }

@@ -1,22 +1,41 @@
 // A step is one store's view of a piece, and is what that store's registers are sent.
 import bitset { BitSet }
+import bytes { Bytes }
 import ./history { price_at }
 import ./pieces { Diff, Move, records }
 import ./prices { Cents, ChangeSet, Item, Store }
 import ./routes { Leg }
+import ./sparse { SparseSet }
 
 // Its parts are shared with the piece, so a slow register holds no copy of them.
 pub data Step { leg: Leg, chain: Frozen<Diff>, overlay: Frozen<Overlay> }
 
 // How a store's step differs from the chain's.
 pub data Overlay {
-  // The positions of the chain's lines that the store isn't sent. Each takes just a bit, since one
-  // chain price may be hidden from every store, in every piece that changes it.
-  hidden: BitSet = BitSet.new(),
+  // The positions of the chain's lines that the store isn't sent. One chain price may be hidden
+  // from every store, in every piece that changes it, and a snapshot may hide a few from each of
+  // thousands.
+  hidden: SparseSet = SparseSet(),
 
   own: Diff = Map(),  // The lines that it's sent after the chain's.
   bytes: Size = 0,    // The size of its whole step.
 }
+
+pub Overlay is Bytes {
+  version = 2
+
+  fn upgrade(take old: OverlayV1) -> Overlay {
+    var hidden = SparseSet()
+    for at in old.hidden.iter() { hidden.add(at) }
+
+    Overlay { hidden, own: old.own, bytes: old.bytes }
+  }
+}
+
+// As earlier releases saved it.
+data OverlayV1 { hidden: BitSet = BitSet.new(), own: Diff = Map(), bytes: Size = 0 }
+
+pub OverlayV1 is Bytes
 
 // A store's move, or lack of one, for each item where that might not be the chain's.
 pub type Exceptions = Map<Item, Move?>
@@ -38,7 +57,7 @@ pub fn Overlay.new(chain: Diff, exceptions: Exceptions) -> Overlay {
   overlay
 }
 
-pub fn Overlay.is_empty(self) -> Bool { @hidden.first_from(0) is none and @own.is_empty() }
+pub fn Overlay.is_empty(self) -> Bool { @hidden.is_empty() and @own.is_empty() }
 
 pub fn Overlay.move(self, chain: Diff, item: Item) -> Move? {
   if @own.get(item) is some(move) { return move }

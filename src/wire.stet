@@ -1,8 +1,8 @@
 // The text that a register is sent for a route.
-import bitset { BitSet }
 import ./pieces { Diff }
 import ./prices { Cents, Version }
 import ./routes
+import ./sparse { SparseSet }
 import ./stamps { Stamp }
 import ./steps { Overlay, Step }
 
@@ -39,18 +39,18 @@ pub spec fn heading_of(from: Int, to: Int, count: Int) -> [u8] {
   kind + [' '] + signed_decimal(to) + [' '] + signed_decimal(count)
 }
 
-pub spec fn size_of(from: Int, to: Int, chain: Diff, hidden: BitSet, own: Diff) -> Int {
+pub spec fn size_of(from: Int, to: Int, chain: Diff, hidden: SparseSet, own: Diff) -> Int {
   heading_of(from, to, count_of(chain, hidden, own)).size
     + 1
     + lines_of(chain, hidden, chain.size).size
     + lines_of(own, none, own.size).size
 }
 
-pub spec fn count_of(chain: Diff, hidden: BitSet, own: Diff) -> Int {
+pub spec fn count_of(chain: Diff, hidden: SparseSet, own: Diff) -> Int {
   count_shown(hidden, chain.size) + own.size
 }
 
-pub spec fn count_shown(hidden: BitSet?, count: Int) -> Int {
+pub spec fn count_shown(hidden: SparseSet?, count: Int) -> Int {
   claim if count >= 0 {
     0 <= result <= count and (hidden is not none or result == count)
   }
@@ -59,12 +59,12 @@ pub spec fn count_shown(hidden: BitSet?, count: Int) -> Int {
   count_shown(hidden, count - 1) + if is_shown(hidden, count - 1) { 1 } else { 0 }
 }
 
-pub spec fn is_shown(hidden: BitSet?, at: Int) -> Bool {
+pub spec fn is_shown(hidden: SparseSet?, at: Int) -> Bool {
   not (hidden is some(positions) and positions.has(at))
 }
 
 // The lines for those of the first `count` entries that aren't hidden.
-pub spec fn lines_of(diff: Diff, hidden: BitSet?, count: Int) -> [u8] {
+pub spec fn lines_of(diff: Diff, hidden: SparseSet?, count: Int) -> [u8] {
   if count < 1 or count > diff.size { return [] }
   earlier = lines_of(diff, hidden, count - 1)
   if not is_shown(hidden, count - 1) { return earlier }
@@ -129,14 +129,9 @@ pub fn measure(
   proved require chain_bytes == lines_of(chain, none, chain.size).size
   claim result == size_of(from, to, chain, overlay.hidden, overlay.own)
 
-  var hidden_bytes = 0
-  for at in 0..chain.size {
-    invariant hidden_bytes
-      == lines_of(chain, none, at).size - lines_of(chain, overlay.hidden, at).size
-
-    if overlay.hidden.has(at) { hidden_bytes += line_at(chain, at).size }
-  }
-
+  hidden = hidden_lines(chain, overlay.hidden)
+  proof hiding_subtracts(chain, overlay.hidden, chain.size, hidden)
+  hidden_bytes = hidden.sum(at => line_at(chain, at).size)
   heading(from, to, count_lines(chain, overlay)).size
     + chain_bytes
     - hidden_bytes
@@ -146,12 +141,39 @@ pub fn measure(
 fn count_lines(chain: Diff, overlay: Overlay) -> Size {
   claim result == count_of(chain, overlay.hidden, overlay.own)
 
-  var shown = 0
-  for at in 0..chain.size {
-    if not overlay.hidden.has(at) { shown += 1 }
-  }
+  hidden = hidden_lines(chain, overlay.hidden)
+  proof hiding_subtracts(chain, overlay.hidden, chain.size, hidden)
+  chain.size - hidden.size + overlay.own.size
+}
 
-  shown + overlay.own.size
+// This mustn't visit each of the chain's lines, since it's called for every store.
+fn hidden_lines(chain: Diff, hidden: SparseSet) -> List<Size> {
+  claim are_hidden_lines(result, hidden, chain.size)
+
+  hidden.list().filter(at => at < chain.size)
+}
+
+// They're the hidden ones among the first `count`, in order.
+spec fn are_hidden_lines(positions: [Size], hidden: SparseSet, count: Int) -> Bool {
+  (every at: Size { positions.has(at) == (at < count and hidden.has(at)) })
+    and every i in 1..positions.size { positions[i - 1] < positions[i] }
+}
+
+spec fn line_size(diff: Diff, at: Int) -> Int {
+  if at < 0 or at >= diff.size { return 0 }
+  line_of(diff.key_at(at), diff.value_at(at).after).size + 1
+}
+
+proof fn hiding_subtracts(diff: Diff, hidden: SparseSet, count: Int, positions: [Size]) {
+  require 0 <= count <= diff.size and are_hidden_lines(positions, hidden, count)
+  claim count_shown(hidden, count) == count - positions.size
+  claim lines_of(diff, hidden, count).size
+    == lines_of(diff, none, count).size - positions.sum(at => line_size(diff, at))
+
+  if count > 0 {
+    earlier = if hidden.has(count - 1) { positions[..positions.size - 1] } else { positions }
+    hiding_subtracts(diff, hidden, count - 1, earlier)
+  }
 }
 
 // Gives a step's text a chunk at a time, so that a slow register never holds a whole snapshot's.
