@@ -6,9 +6,10 @@ import ./cleanup { is_protected }
 import ./history {
   chain_price_after, chain_price_at, is_inside_promotion, own_price_at, price_at, published_before,
 }
-import ./own { OwnDiff, OwnKey, OwnPrices, clear_moves, own_move }
-import ./pieces { Diff, Move, Piece, price_before, records }
+import ./own { OwnKey, OwnPrices, clear_moves, own_move, set_price }
+import ./pieces { Diff, Move, Piece, price_after, price_before, records }
 import ./prices { Cents, Change, ChangeSet, Digest, Item, Store, Version }
+import ./publications { Packed, Publication }
 import ./reading { Held }
 import ./refusal { Refusal }
 import ./registers { Positions }
@@ -23,27 +24,6 @@ pub data Limits { items: Int = 250_000, store_prices: Int = 250_000 }
 type PieceKey = (Version, Version)
 
 fn key_of(leg: Leg) -> PieceKey { (leg.to, leg.from) }
-
-// All that one published set or promotion changed. Its piece isn't enough to undo it, since that
-// doesn't say which of a store's prices were its own.
-data Publication { chain: Frozen<Diff>, own: Frozen<OwnDiff> }
-
-spec fn Publication.follows(self, history: [ChangeSet], from: Int, to: Int) -> Bool {
-  (every item: Item {
-    records(
-      @chain.get(item),
-      chain_price_at(history, from, item),
-      chain_price_at(history, to, item),
-    )
-  })
-    and every key: OwnKey {
-      records(
-        own_move(@own.value, key),
-        own_price_at(history, from, key.1, key.0),
-        own_price_at(history, to, key.1, key.0),
-      )
-    }
-}
 
 pub type Feed {
   pub readonly latest: Version = 0,   // The number of the last change set.
@@ -67,7 +47,7 @@ pub type Feed {
   own: OwnPrices = OwnPrices(),
 
   // Has one row, for the present, unless that's 0 or an earlier release published it.
-  undoable: tables.Table<Version, Publication> = tables.Table(),
+  undoable: tables.Table<Version, Packed> = tables.Table(),
 }
 
 pub Feed is tables.Tables
@@ -91,7 +71,7 @@ pub spec fn Feed.follows(self, history: [ChangeSet]) -> Bool {
     and @remembers(history.get(@latest - 1))
     and not is_inside_promotion(history, @present)
     and @present == published_before(history, @latest + 1)
-    and @has_prices_of(history)
+    and @has_prices_of(history, @present, @latest)
     and (if @undoable.row(@present) is some(last) {
       last.follows(history, published_before(history, @present), @present)
     })
@@ -102,15 +82,15 @@ pub spec fn Feed.follows(self, history: [ChangeSet]) -> Bool {
     }
 }
 
-spec fn Feed.has_prices_of(self, history: [ChangeSet]) -> Bool {
+spec fn Feed.has_prices_of(self, history: [ChangeSet], present: Int, latest: Int) -> Bool {
   (every item: Item {
-    @tracks(item, chain_price_at(history, @present, item), chain_price_at(history, @latest, item))
+    @tracks(item, chain_price_at(history, present, item), chain_price_at(history, latest, item))
   })
     and every key: OwnKey {
       @own.tracks(
         key,
-        own_price_at(history, @present, key.1, key.0),
-        own_price_at(history, @latest, key.1, key.0),
+        own_price_at(history, present, key.1, key.0),
+        own_price_at(history, latest, key.1, key.0),
       )
     }
 }
@@ -308,9 +288,7 @@ pub fn Feed.append(
   if set.changes.any(change => @is_for_unknown_store(change, stores)) { fail Refusal.missing }
 
   if set.link is :undo {
-    mistake = @undoable.get(@present) else fail Refusal.missing
-    @take_back(mistake.chain.value)
-    @own.take_back(mistake.own.value)
+    if not @undoable.has(@present) { fail Refusal.missing }
   } else {
     @apply_all(set.changes)
     @own.apply_all(set.changes)
@@ -320,13 +298,11 @@ pub fn Feed.append(
   @latest = set.number
   @latest_digest = digest
   @promotion_owner = if set.link is :linked { sender } else { none }
-  prove every history: List<ChangeSet> {
-    if (old self).follows(history) and history.get(set.number - 1) == set {
-      @has_prices_of(history)
-    }
-  }
+  if set.link is :linked { return }
 
-  if set.link is not :linked { @publish() }
+  @save_checksum()
+  publication = if set.link is :undo { @take_back() } else { @take_unpublished() }
+  @publish(publication)
 }
 
 // A store that has lost its token can still have its prices dropped.
@@ -347,29 +323,6 @@ fn Feed.apply_all(edit self, changes: [Change]) {
   }
 }
 
-// An item that goes from the chain isn't recalled, since a store may have had its own price for it.
-fn Feed.take_back(edit self, mistake: Diff) {
-  claim every item: Item, published: Cents?, start: Cents? {
-    if (old self).tracks(item, published, start) {
-      @tracks(item, published, price_before(mistake.get(item), start))
-    }
-  }
-
-  for moved, move in mistake {
-    invariant every item: Item, published: Cents?, start: Cents? {
-      if (old self).tracks(item, published, start) {
-        @tracks(
-          item,
-          published,
-          if _rest.has(item) { start } else { price_before(mistake.get(item), start) },
-        )
-      }
-    }
-
-    @apply(Change { item: moved, price: move.before })
-  }
-}
-
 fn Feed.apply(edit self, change: Change) {
   move = Move { before: @prices.get(change.item), after: change.price }
   match move.since(@unpublished.get(change.item)) {
@@ -377,76 +330,142 @@ fn Feed.apply(edit self, change: Change) {
     none => @unpublished.remove(change.item)
   }
 
-  match change.price {
-    some(cents) => @prices.put(change.item, cents)
-    none => @prices.remove(change.item)
+  set_price(edit @prices, change.item, change.price)
+}
+
+// Returns all that the sets since the present have changed, which is then no longer held back.
+fn Feed.take_unpublished(edit self) -> Publication {
+  claim every history: List<ChangeSet> {
+    if (old self).has_prices_of(history, @present, @latest) {
+      @has_prices_of(history, @latest, @latest) and result.follows(history, @present, @latest)
+    }
   }
+
+  publication = Publication { chain: @unpublished.all().to_map(), own: @own.unpublished_diff() }
+  clear_moves(edit @unpublished)
+  @own.publish()
+  publication
+}
+
+// Puts back the prices from before the present, and returns what that changed. They aren't held
+// back first, which would triple the rows that this edits.
+fn Feed.take_back(edit self) -> Publication {
+  claim every history: List<ChangeSet>, earlier: Int {
+    if (old self).has_prices_of(history, @present, @present)
+        and @undoable.row(@present) is some(mistake)
+        and mistake.follows(history, earlier, @present) {
+      @has_prices_of(history, earlier, earlier) and result.follows(history, @present, earlier)
+    }
+  }
+
+  var undo = (@undoable.get(@present) else panic("there's a set to undo")).unpack()
+  undo.reverse()
+  @overwrite(undo.chain)
+  @own.overwrite(undo.own)
+  undo
+}
+
+// An item that goes from the chain isn't recalled, since a store may have had its own price for it.
+fn Feed.overwrite(edit self, diff: Diff) {
+  claim every item: Item {
+    @prices.row(item) == price_after(diff.get(item), (old @prices).row(item))
+  }
+
+  for item, move in diff { set_price(edit @prices, item, move.after) }
 }
 
 // Linked sets become one piece, so there's no version inside a promotion for a step to stop at.
-fn Feed.publish(edit self) {
-  piece = @unpublished_piece()
-  @save_checksum()
+fn Feed.publish(edit self, publication: Publication) {
+  piece = @piece_for(publication)
   @checksums.put(@latest, stamps.checksum_after(@checksum(), piece.diff.value))
   @save_offsets(piece)
   @undoable.remove(@present)
-  @undoable.put(@latest, @publication(piece))
+  @undoable.put(@latest, Packed(publication))
   @retain(piece)
-  clear_moves(edit @unpublished)
-  @own.publish()
   @present = @latest
 }
 
-fn Feed.unpublished_piece(self) -> Piece {
+fn Feed.piece_for(self, publication: Publication) -> Piece {
   claim result.leg.from == @present and result.leg.to == @latest and result.is_measured()
   claim every history: List<ChangeSet> {
-    if @has_prices_of(history) { result.follows(history) }
+    if @has_prices_of(history, @latest, @latest)
+        and publication.follows(history, @present, @latest) {
+      result.follows(history)
+    }
   }
 
-  diff = @unpublished.all().to_map()
-  keys = @own.affected_keys(diff.keys())
+  // A list of all these keys at once would take as much memory as the piece.
   var exceptions = pieces.StoreExceptions()
-  for done, key in keys {
+  for name, moves in publication.own {
     invariant every store: Store, item: Item {
-      pieces.move_given(diff, exceptions, store, item)
-        == if keys[..done].has((item, store)) {
-          @unpublished_move((item, store))
+      pieces.move_given(publication.chain, exceptions, store, item)
+        == if not _rest.has(store) and own_move(publication.own, (item, store)) is not none {
+          @store_move(publication, (item, store))
         } else {
-          diff.get(item)
+          publication.chain.get(item)
         }
     }
 
-    pieces.add_exception(edit exceptions, key, @unpublished_move(key))
+    @add_exceptions(edit exceptions, publication, moves.keys().map(item => (item, name)))
+  }
+
+  for moved, _ in publication.chain {
+    invariant every store: Store, item: Item {
+      is_done = publication.chain.has(item) and not _rest.has(item)
+      pieces.move_given(publication.chain, exceptions, store, item)
+        == if own_move(publication.own, (item, store)) is not none
+            or (is_done and @own.at_latest((item, store)) is not none) {
+              @store_move(publication, (item, store))
+            } else {
+              publication.chain.get(item)
+            }
+    }
+
+    @add_exceptions(edit exceptions, publication, @own.keys_for(moved))
   }
 
   prove every history: List<ChangeSet>, store: Store, item: Item {
-    if @has_prices_of(history) {
+    if @has_prices_of(history, @latest, @latest)
+        and publication.follows(history, @present, @latest) {
       records(
-        pieces.move_given(diff, exceptions, store, item),
+        pieces.move_given(publication.chain, exceptions, store, item),
         price_at(history, @present, store, item),
         price_at(history, @latest, store, item),
       )
     }
   }
 
-  Piece(@present, @latest, diff, exceptions: exceptions)
+  Piece(@present, @latest, copy publication.chain, exceptions: exceptions)
 }
 
-fn Feed.publication(self, piece: Piece) -> Publication {
-  claim every history: List<ChangeSet> {
-    if @has_prices_of(history)
-        and piece.follows(history)
-        and key_of(piece.leg) == (@latest, @present) {
-      result.follows(history, @present, @latest)
-    }
+fn Feed.add_exceptions(
+  self,
+  edit exceptions: pieces.StoreExceptions,
+  publication: Publication,
+  keys: [OwnKey],
+) {
+  claim every chain: Diff, store: Store, item: Item {
+    pieces.move_given(chain, exceptions, store, item)
+      == if keys.has((item, store)) {
+        @store_move(publication, (item, store))
+      } else {
+        pieces.move_given(chain, old exceptions, store, item)
+      }
   }
 
-  prove every item: Item { piece.diff.get(item) == piece.move(none, item) }
-  Publication { chain: piece.diff, own: Frozen.of(@own.unpublished_diff()) }
+  for key in keys {
+    pieces.add_exception(edit exceptions, key, @store_move(publication, key))
+  }
 }
 
-fn Feed.unpublished_move(self, key: OwnKey) -> Move? {
-  Move { before: @published_price(key), after: @latest_price(key) }.since(none)
+// How the price that the store charges for the item has moved, now that the tables have the new
+// one.
+fn Feed.store_move(self, publication: Publication, key: OwnKey) -> Move? {
+  own = @own.at_latest(key)
+  chain = @prices.get(key.0)
+  before = price_before(own_move(publication.own, key), own)
+    else price_before(publication.chain.get(key.0), chain)
+  Move { before, after: own else chain }.since(none)
 }
 
 fn Feed.save_offsets(edit self, piece: Piece) {
@@ -454,9 +473,6 @@ fn Feed.save_offsets(edit self, piece: Piece) {
   offsets = stamps.offsets_after(earlier, piece)
   if not offsets.is_empty() { @offsets.put(piece.leg.to, Frozen.of(offsets)) }
 }
-
-// What the store charges for the item after the latest set.
-fn Feed.latest_price(self, key: OwnKey) -> Cents? { @own.at_latest(key) else @prices.get(key.0) }
 
 fn Feed.published_price(self, key: OwnKey) -> Cents? {
   @own.at_present(key) else @published_chain_price(key.0)
@@ -500,7 +516,7 @@ pub fn Feed.take_snapshot(edit self) {
 fn Feed.snapshot(self) -> Piece {
   claim result.leg.from == 0 and result.leg.to == @present and result.is_measured()
   claim every history: List<ChangeSet> {
-    if @has_prices_of(history) { result.follows(history) }
+    if @has_prices_of(history, @present, @latest) { result.follows(history) }
   }
 
   list = @published_prices()
@@ -520,7 +536,7 @@ fn Feed.snapshot(self) -> Piece {
   }
 
   prove every history: List<ChangeSet>, store: Store, item: Item {
-    if @has_prices_of(history) {
+    if @has_prices_of(history, @present, @latest) {
       records(
         pieces.move_given(list, exceptions, store, item),
         none,

@@ -259,7 +259,7 @@ expect row_budget(Limits {}.items, Limits {}.store_prices, 2 * 3_000) <= 64 << 2
 
 data Saved is Bytes {
   piece: Piece? = none,
-  publication: Publication? = none,
+  publication: Packed? = none,
   offsets: Frozen<Offsets>? = none,
 }
 

@@ -1,7 +1,7 @@
 // The prices that stores have in place of the chain's.
 import server/store
 import ./history { own_price_after }
-import ./pieces { Diff, Move, price_before, records }
+import ./pieces { Diff, Move, price_after, records }
 import ./prices { Cents, Change, Item, Store }
 
 // The item comes first, since a change to the chain has to find each store that has a price for it.
@@ -10,7 +10,7 @@ pub type OwnKey = (Item, Store)
 // It's saved in one row, which would pass the limit of 64 MiB if each move had its store's name.
 pub type OwnDiff = Map<Store, Diff>
 
-pub spec fn own_move(diff: OwnDiff, key: OwnKey) -> Move? { (try diff.get(key.1)).get(key.0) }
+pub fn own_move(diff: OwnDiff, key: OwnKey) -> Move? { (try diff.get(key.1)).get(key.0) }
 
 pub type OwnPrices {
   // After the latest set.
@@ -61,7 +61,7 @@ fn OwnPrices.recall(edit self, item: Item) {
     }
   }
 
-  keys = @prices.all().under(item).keys()
+  keys = @keys_for(item)
   for done, recalled in keys {
     invariant every key: OwnKey, published: Cents?, start: Cents? {
       if (old self).tracks(key, published, start) {
@@ -80,61 +80,52 @@ fn OwnPrices.set(edit self, key: OwnKey, price: Cents?) {
     none => @unpublished.remove(key)
   }
 
+  set_price(edit @prices, key, price)
+}
+
+pub fn set_price<K: store.SavedKey, By: store.Indexes<K, Cents>>(
+  edit list: store.Table<K, Cents, store.InMemory, By>,
+  key: K,
+  price: Cents?,
+) {
   match price {
-    some(cents) => @prices.put(key, cents)
-    none => @prices.remove(key)
+    some(cents) => list.put(key, cents)
+    none => list.remove(key)
   }
 }
 
-pub fn OwnPrices.take_back(edit self, diff: OwnDiff) {
-  claim every key: OwnKey, published: Cents?, start: Cents? {
-    if (old self).tracks(key, published, start) {
-      @tracks(key, published, price_before(own_move(diff, key), start))
+// Changes the prices at the present, and not just after the latest set.
+pub fn OwnPrices.overwrite(edit self, diff: OwnDiff) {
+  claim every key: OwnKey, start: Cents? {
+    if (old self).tracks(key, start, start) {
+      end = price_after(own_move(diff, key), start)
+      @tracks(key, end, end)
     }
   }
 
   for name, moves in diff {
-    invariant every key: OwnKey, published: Cents?, start: Cents? {
-      if (old self).tracks(key, published, start) {
-        @tracks(
-          key,
-          published,
-          if _rest.has(key.1) { start } else { price_before(own_move(diff, key), start) },
-        )
-      }
+    invariant every key: OwnKey {
+      move = if _rest.has(key.1) { none } else { own_move(diff, key) }
+      @prices.row(key) == price_after(move, (old @prices).row(key))
     }
 
-    @take_back_in(name, moves)
+    @overwrite_in(name, moves)
   }
 }
 
-fn OwnPrices.take_back_in(edit self, name: Store, moves: Diff) {
-  claim every key: OwnKey, published: Cents?, start: Cents? {
-    if (old self).tracks(key, published, start) {
-      @tracks(
-        key,
-        published,
-        if key.1 != name { start } else { price_before(moves.get(key.0), start) },
-      )
-    }
+fn OwnPrices.overwrite_in(edit self, name: Store, moves: Diff) {
+  claim every key: OwnKey {
+    @prices.row(key)
+      == price_after(if key.1 == name { moves.get(key.0) } else { none }, (old @prices).row(key))
   }
 
   for item, move in moves {
-    invariant every key: OwnKey, published: Cents?, start: Cents? {
-      if (old self).tracks(key, published, start) {
-        @tracks(
-          key,
-          published,
-          if key.1 != name or _rest.has(key.0) {
-            start
-          } else {
-            price_before(moves.get(key.0), start)
-          },
-        )
-      }
+    invariant every key: OwnKey {
+      done = if key.1 != name or _rest.has(key.0) { none } else { moves.get(key.0) }
+      @prices.row(key) == price_after(done, (old @prices).row(key))
     }
 
-    @set((item, name), move.before)
+    set_price(edit @prices, (item, name), move.after)
   }
 }
 
@@ -178,15 +169,13 @@ pub fn OwnPrices.unpublished_diff(self) -> OwnDiff {
   diff
 }
 
-// Returns the keys whose price has changed since the present, and all that have a price for one of
-// these items. Some come twice.
-pub fn OwnPrices.affected_keys(self, items: [Item]) -> List<OwnKey> {
+// Returns the keys that have a price for this item after the latest set.
+pub fn OwnPrices.keys_for(self, item: Item) -> List<OwnKey> {
   claim every key: OwnKey {
-    result.has(key)
-      or (@at_present(key) == @at_latest(key) and (@at_latest(key) is none or not items.has(key.0)))
+    result.has(key) == (key.0 == item and @at_latest(key) is not none)
   }
 
-  @unpublished.all().keys() + items.flat_map(item => @prices.all().under(item).keys())
+  @prices.all().under(item).keys()
 }
 
 // Returns the keys that have a price at the present or after the latest set. Some come twice.

@@ -1,4 +1,5 @@
 // A piece is all that differs between two versions. It holds one step for each store.
+import bytes { Bytes }
 import ./history { price_at }
 import ./own { OwnKey }
 import ./prices { Cents, ChangeSet, Item, Store, Version }
@@ -8,6 +9,8 @@ import ./wire
 
 // An item's price at each end of a piece, or none where it isn't on the list.
 pub data Move { before: Cents?, after: Cents? }
+
+pub Move is Bytes
 
 // An item whose price is the same at both ends is left out.
 pub type Diff = Map<Item, Move>
@@ -136,8 +139,12 @@ pub spec fn records(entry: Move?, before: Cents?, after: Cents?) -> Bool {
   move.before == before and move.after == after and before != after
 }
 
-pub spec fn price_before(entry: Move?, after: Cents?) -> Cents? {
+pub fn price_before(entry: Move?, after: Cents?) -> Cents? {
   if entry is some(move) { move.before } else { after }
+}
+
+pub spec fn price_after(entry: Move?, before: Cents?) -> Cents? {
+  if entry is some(move) { move.after } else { before }
 }
 
 pub spec fn move_given(
