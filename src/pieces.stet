@@ -4,7 +4,7 @@ import ./history { price_at }
 import ./own { OwnKey }
 import ./prices { Cents, ChangeSet, Item, Store, Version }
 import ./routes { Leg }
-import ./steps { Exceptions, Overlay, Step }
+import ./steps { Exceptions, Overlay, Step, move_with }
 import ./wire
 
 // An item's price at each end of a piece, or none where it isn't on the list.
@@ -44,7 +44,7 @@ pub fn Piece.new(
 
   chain_bytes = wire.measure_lines(diff)
   overlays = overlays_for(from, to, diff, chain_bytes, exceptions)
-  own_bytes = overlays.values().sum(overlay => wire.measure_lines(overlay.own))
+  own_bytes = overlays.values().sum(overlay => wire.measure_own_lines(overlay.own))
   leg = Leg { from, to, bytes: wire.measure(from, to, diff, chain_bytes, Overlay {}) }
   Piece { leg, level, diff: Frozen.of(diff), overlays: Frozen.of(overlays), own_bytes }
 }
@@ -106,14 +106,20 @@ pub fn Piece.step_for(self, store: Store?) -> Step {
   Step { leg: @leg_for(store), chain: @diff, overlay: @overlay(store) else Frozen.of(Overlay {}) }
 }
 
-pub fn Piece.move(self, store: Store?, item: Item) -> Move? {
+pub spec fn Piece.move(self, store: Store?, item: Item) -> Move? {
   name = store else return @diff.get(item)
   move_in(@diff.value, @overlays.value, name, item)
 }
 
-fn move_in(chain: Diff, overlays: Overlays, store: Store, item: Item) -> Move? {
+spec fn move_in(chain: Diff, overlays: Overlays, store: Store, item: Item) -> Move? {
   overlay = overlays.get(store) else return chain.get(item)
   overlay.move(chain, item)
+}
+
+fn Piece.exceptions(self, store: Store?) -> Exceptions {
+  claim every item: Item { move_with(@diff.value, result, item) == @move(store, item) }
+
+  if @overlay(store) is some(overlay) { overlay.exceptions(@diff.value) } else { Map() }
 }
 
 // Returns the stores that have a step of their own in any of these.
@@ -285,34 +291,50 @@ spec fn covers(moves: Exceptions, parts: [Piece], store: Store?) -> Bool {
 fn net_moves(parts: [Piece], store: Store?) -> Exceptions {
   claim are_net_moves(result, parts, store) and covers(result, parts, store)
 
+  by_part = parts.map(part => part.exceptions(store))
   var moves = Exceptions()
-  for done, part in parts {
+  for done, exceptions in by_part {
     invariant are_net_moves(moves, parts, store) and covers(moves, parts[..done], store)
 
-    overlay = part.overlay(store) else continue
-    add_net_moves(edit moves, parts, store, overlay.items(part.diff.value))
+    add_net_moves(edit moves, parts, by_part, exceptions.keys())
   }
 
   moves
 }
 
-fn add_net_moves(edit moves: Exceptions, parts: [Piece], store: Store?, items: [Item]) {
-  claim if are_net_moves(old moves, parts, store) { are_net_moves(moves, parts, store) }
+// `by_part` has the store's exceptions in each of the parts.
+spec fn are_exceptions(by_part: [Exceptions], parts: [Piece], store: Store?) -> Bool {
+  by_part.size == parts.size and every i, part in parts {
+    every item: Item {
+      move_with(part.diff.value, by_part[i], item) == part.move(store, item)
+    }
+  }
+}
+
+fn add_net_moves(edit moves: Exceptions, parts: [Piece], by_part: [Exceptions], items: [Item]) {
+  claim every store: Store? {
+    if are_exceptions(by_part, parts, store) and are_net_moves(old moves, parts, store) {
+      are_net_moves(moves, parts, store)
+    }
+  }
+
   claim every item: Item {
     if (old moves).has(item) or items.has(item) { moves.has(item) }
   }
 
   for item in items {
-    if not moves.has(item) { moves[item] = net_move(parts, store, item) }
+    if not moves.has(item) { moves[item] = net_move(parts, by_part, item) }
   }
 }
 
-fn net_move(parts: [Piece], store: Store?, item: Item) -> Move? {
-  claim result == net_of(parts, store, item)
+fn net_move(parts: [Piece], by_part: [Exceptions], item: Item) -> Move? {
+  claim every store: Store? {
+    if are_exceptions(by_part, parts, store) { result == net_of(parts, store, item) }
+  }
 
   var net: Move? = none
-  for part in parts {
-    if part.move(store, item) is some(move) { net = move.since(net) }
+  for i, part in parts {
+    if move_with(part.diff.value, by_part[i], item) is some(move) { net = move.since(net) }
   }
 
   net

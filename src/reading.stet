@@ -1,5 +1,6 @@
 // How README.md tells a register to read a route, and the proof that it then has the prices that
 // the steps hold. Only claims use this, and the reader shares nothing with the writer.
+import ./lines { Lines }
 import ./pieces { Diff }
 import ./prices { Cents, Item, Version }
 import ./sparse { SparseSet }
@@ -101,7 +102,7 @@ proof fn step_reads_back(step: Step, version: Int, price: Cents?, item: Item, re
   hidden = step.overlay.hidden
   own = step.overlay.own
   count = wire.count_of(chain, hidden, own)
-  after_chain = wire.lines_of(own, none, own.size) + rest
+  after_chain = wire.own_lines_of(own, own.size()) + rest
   heading_reads_back(step.leg.from, step.leg.to, count)
   parts_join(
     wire.heading_of(step.leg.from, step.leg.to, count),
@@ -109,11 +110,11 @@ proof fn step_reads_back(step: Step, version: Int, price: Cents?, item: Item, re
     wire.lines_of(chain, hidden, chain.size) + after_chain,
   )
   splits_into_lines(chain, hidden, chain.size, after_chain)
-  splits_into_lines(own, none, own.size, rest)
+  own_splits_into_lines(own, own.size(), rest)
 
   start = Held { version: step.leg.to, price: if step.leg.from == 0 { none } else { price } }
   changes_read_back(start, [], chain, hidden, chain.size, item)
-  changes_read_back(start, line_list(chain, hidden, chain.size), own, none, own.size, item)
+  own_changes_read_back(start, line_list(chain, hidden, chain.size), own, own.size(), item)
 }
 
 proof fn heading_reads_back(from: Version, to: Version, count: Size) {
@@ -147,7 +148,7 @@ proof fn splits_into_lines(diff: Diff, hidden: SparseSet?, count: Int, rest: [u8
   if count > 0 and wire.is_shown(hidden, count - 1) {
     item = diff.key_at(count - 1)
     price = diff.value_at(count - 1).after
-    change_reads_back(item, price)
+    change_reads_back(item.bytes, price)
     splits_into_lines(diff, hidden, count - 1, wire.line_of(item, price) + ['\n'] + rest)
   } else if count > 0 {
     splits_into_lines(diff, hidden, count - 1, rest)
@@ -173,12 +174,51 @@ proof fn changes_read_back(
   }
 
   if count > 0 {
-    change_reads_back(diff.key_at(count - 1), diff.value_at(count - 1).after)
+    change_reads_back(diff.key_at(count - 1).bytes, diff.value_at(count - 1).after)
     changes_read_back(start, earlier, diff, hidden, count - 1, item)
   }
 }
 
-proof fn change_reads_back(item: Item, price: Cents?) {
+spec fn own_line_list(own: Lines, count: Int) -> [[u8]] {
+  claim if 0 <= count <= own.size() { result.size == count }
+
+  if count < 1 or count > own.size() { return [] }
+  own_line_list(own, count - 1)
+    + [wire.line_of(own.item_bytes(count - 1), own.move_at(count - 1).after)]
+}
+
+proof fn own_splits_into_lines(own: Lines, count: Int, rest: [u8]) {
+  require 0 <= count <= own.size()
+  claim (wire.own_lines_of(own, count) + rest).parts('\n')
+    == own_line_list(own, count) + rest.parts('\n')
+
+  if count > 0 {
+    item = own.item_bytes(count - 1)
+    price = own.move_at(count - 1).after
+    change_reads_back(item, price)
+    own_splits_into_lines(own, count - 1, wire.line_of(item, price) + ['\n'] + rest)
+  }
+}
+
+proof fn own_changes_read_back(start: Held, earlier: [[u8]], own: Lines, count: Int, item: Item) {
+  require 0 <= count <= own.size()
+  claim if after_changes(start, earlier, item.bytes) is some(held) {
+    after_changes(start, earlier + own_line_list(own, count), item.bytes)
+      == if own.last_move(count, item) is some(move) {
+        Held { version: held.version, price: move.after }
+      } else {
+        held
+      }
+  }
+
+  if count > 0 {
+    change_reads_back(own.item_bytes(count - 1), own.move_at(count - 1).after)
+    own_changes_read_back(start, earlier, own, count - 1, item)
+  }
+}
+
+proof fn change_reads_back(item: [u8], price: Cents?) {
+  require every c in item { c is '!'..='~' }
   claim not wire.line_of(item, price).has('\n')
-  claim read_change(wire.line_of(item, price)) == ChangeLine { item: item.bytes, price }
+  claim read_change(wire.line_of(item, price)) == ChangeLine { item, price }
 }

@@ -25,7 +25,7 @@ pub type Offsets = Map<Store, Checksum>
 
 pub fn offsets_after(take offsets: Offsets, piece: Piece) -> Offsets {
   for store, overlay in piece.overlays.value {
-    var offset = checksum_after(offsets.get(store) else blank, overlay.own)
+    var offset = checksum_after(offsets.get(store) else blank, overlay.own.unpack())
 
     // The chain's checksum takes in these moves, which the store doesn't make.
     for at in overlay.hidden.list() {

@@ -2,6 +2,7 @@
 import bitset { BitSet }
 import bytes { Bytes }
 import ./history { price_at }
+import ./lines { Lines }
 import ./pieces { Diff, Move, records }
 import ./prices { Cents, ChangeSet, Item, Store }
 import ./routes { Leg }
@@ -17,8 +18,8 @@ pub data Overlay {
   // thousands.
   hidden: SparseSet = SparseSet(),
 
-  own: Diff = Map(),  // The lines that it's sent after the chain's.
-  bytes: Size = 0,    // The size of its whole step.
+  own: Lines = Lines.empty(),  // The lines that it's sent after the chain's.
+  bytes: Size = 0,             // The size of its whole step.
 }
 
 pub Overlay is Bytes {
@@ -28,7 +29,7 @@ pub Overlay is Bytes {
     var hidden = SparseSet()
     for at in old.hidden.iter() { hidden.add(at) }
 
-    Overlay { hidden, own: old.own, bytes: old.bytes }
+    Overlay { hidden, own: Lines(old.own), bytes: old.bytes }
   }
 }
 
@@ -40,36 +41,61 @@ pub OverlayV1 is Bytes
 // A store's move, or lack of one, for each item where that might not be the chain's.
 pub type Exceptions = Map<Item, Move?>
 
+pub fn move_with(chain: Diff, exceptions: Exceptions, item: Item) -> Move? {
+  if exceptions.get(item) is some(move) { move } else { chain.get(item) }
+}
+
 // It's left for the caller to measure.
 pub fn Overlay.new(chain: Diff, exceptions: Exceptions) -> Overlay {
   claim every item: Item {
-    result.move(chain, item)
-      == if exceptions.get(item) is some(move) { move } else { chain.get(item) }
+    result.move(chain, item) == move_with(chain, exceptions, item)
   }
 
-  var overlay = Overlay {}
+  var hidden = SparseSet(), own = Diff()
   for item, exception in exceptions {
+    invariant every other: Item {
+      differs = not _rest.has(other) and move_with(chain, exceptions, other) != chain.get(other)
+      own.get(other) == (if differs { move_with(chain, exceptions, other) } else { none })
+        and if chain.position(other) is some(at) { hidden.has(at) == differs }
+    }
+
     if exception == chain.get(item) { continue }
-    if chain.position(item) is some(at) { overlay.hidden.add(at) }
-    if exception is some(move) { overlay.own[item] = move }
+    if chain.position(item) is some(at) { hidden.add(at) }
+    if exception is some(move) { own[item] = move }
   }
 
-  overlay
+  Overlay { hidden, own: Lines(own) }
 }
 
-pub fn Overlay.is_empty(self) -> Bool { @hidden.is_empty() and @own.is_empty() }
+pub fn Overlay.is_empty(self) -> Bool { @hidden.is_empty() and @own.size() == 0 }
 
-pub fn Overlay.move(self, chain: Diff, item: Item) -> Move? {
+pub spec fn Overlay.move(self, chain: Diff, item: Item) -> Move? {
   if @own.get(item) is some(move) { return move }
   at = try chain.position(item)
   if @hidden.has(at) { none } else { chain.value_at(at) }
 }
 
-// Returns the items that it affects, some of them twice.
-pub fn Overlay.items(self, chain: Diff) -> List<Item> {
-  claim every item: Item { result.has(item) or @move(chain, item) == chain.get(item) }
+pub fn Overlay.exceptions(self, chain: Diff) -> Exceptions {
+  claim every item: Item { move_with(chain, result, item) == @move(chain, item) }
 
-  @own.keys() + @hidden.list().map(at => copy chain.key_at(at))
+  var exceptions = Exceptions()
+  for item, move in @own.unpack() { exceptions[item] = some(move) }
+
+  hidden = @hidden.list()
+  for done, at in hidden {
+    invariant every item: Item {
+      if exceptions.get(item) is some(move) {
+        move == @move(chain, item)
+      } else {
+        @own.get(item) is none
+          and not (chain.position(item) is some(own_at) and hidden[..done].has(own_at))
+      }
+    }
+
+    if not exceptions.has(chain.key_at(at)) { exceptions[chain.key_at(at)] = none }
+  }
+
+  exceptions
 }
 
 // ## What steps mean

@@ -1,4 +1,5 @@
 // The text that a register is sent for a route.
+import ./lines { Lines }
 import ./pieces { Diff }
 import ./prices { Cents, Version }
 import ./routes
@@ -20,7 +21,9 @@ pub spec fn text_of_steps(steps: [Step]) -> [u8] {
   text_of_steps(steps[..steps.size - 1]) + text_of(last)
 }
 
-pub spec fn text_of(step: Step) -> [u8] { text_up_to(step, step.chain.size, step.overlay.own.size) }
+pub spec fn text_of(step: Step) -> [u8] {
+  text_up_to(step, step.chain.size, step.overlay.own.size())
+}
 
 // The heading, and the lines for this many of the chain's entries and of the store's own.
 pub spec fn text_up_to(step: Step, chain_done: Int, own_done: Int) -> [u8] {
@@ -31,7 +34,7 @@ pub spec fn text_up_to(step: Step, chain_done: Int, own_done: Int) -> [u8] {
   )
     + ['\n']
     + lines_of(step.chain.value, step.overlay.hidden, chain_done)
-    + lines_of(step.overlay.own, none, own_done)
+    + own_lines_of(step.overlay.own, own_done)
 }
 
 pub spec fn heading_of(from: Int, to: Int, count: Int) -> [u8] {
@@ -39,15 +42,15 @@ pub spec fn heading_of(from: Int, to: Int, count: Int) -> [u8] {
   kind + [' '] + signed_decimal(to) + [' '] + signed_decimal(count)
 }
 
-pub spec fn size_of(from: Int, to: Int, chain: Diff, hidden: SparseSet, own: Diff) -> Int {
+pub spec fn size_of(from: Int, to: Int, chain: Diff, hidden: SparseSet, own: Lines) -> Int {
   heading_of(from, to, count_of(chain, hidden, own)).size
     + 1
     + lines_of(chain, hidden, chain.size).size
-    + lines_of(own, none, own.size).size
+    + own_lines_of(own, own.size()).size
 }
 
-pub spec fn count_of(chain: Diff, hidden: SparseSet, own: Diff) -> Int {
-  count_shown(hidden, chain.size) + own.size
+pub spec fn count_of(chain: Diff, hidden: SparseSet, own: Lines) -> Int {
+  count_shown(hidden, chain.size) + own.size()
 }
 
 pub spec fn count_shown(hidden: SparseSet?, count: Int) -> Int {
@@ -69,6 +72,13 @@ pub spec fn lines_of(diff: Diff, hidden: SparseSet?, count: Int) -> [u8] {
   earlier = lines_of(diff, hidden, count - 1)
   if not is_shown(hidden, count - 1) { return earlier }
   earlier + line_of(diff.key_at(count - 1), diff.value_at(count - 1).after) + ['\n']
+}
+
+pub spec fn own_lines_of(own: Lines, count: Int) -> [u8] {
+  if count < 1 or count > own.size() { return [] }
+  own_lines_of(own, count - 1)
+    + line_of(own.item_bytes(count - 1), own.move_at(count - 1).after)
+    + ['\n']
 }
 
 pub spec fn line_of(item: [u8], price: Cents?) -> [u8] {
@@ -109,11 +119,22 @@ fn price_line(item: Str, price: Cents?) -> Text {
 
 fn line_at(diff: Diff, at: Size) -> Text { price_line(diff.key_at(at), diff.value_at(at).after) }
 
+fn own_line_at(own: Lines, at: Size) -> Text { price_line(own.item_at(at), own.move_at(at).after) }
+
 pub fn measure_lines(diff: Diff) -> Size {
   claim result == lines_of(diff, none, diff.size).size
 
   var bytes = 0
   for at in 0..diff.size { bytes += line_at(diff, at).size }
+
+  bytes
+}
+
+pub fn measure_own_lines(own: Lines) -> Size {
+  claim result == own_lines_of(own, own.size()).size
+
+  var bytes = 0
+  for at in 0..own.size() { bytes += own_line_at(own, at).size }
 
   bytes
 }
@@ -135,7 +156,7 @@ pub fn measure(
   heading(from, to, count_lines(chain, overlay)).size
     + chain_bytes
     - hidden_bytes
-    + measure_lines(overlay.own)
+    + measure_own_lines(overlay.own)
 }
 
 fn count_lines(chain: Diff, overlay: Overlay) -> Size {
@@ -143,7 +164,7 @@ fn count_lines(chain: Diff, overlay: Overlay) -> Size {
 
   hidden = hidden_lines(chain, overlay.hidden)
   proof hiding_subtracts(chain, overlay.hidden, chain.size, hidden)
-  chain.size - hidden.size + overlay.own.size
+  chain.size - hidden.size + overlay.own.size()
 }
 
 // This mustn't visit each of the chain's lines, since it's called for every store.
@@ -183,7 +204,7 @@ pub type Chunks {
   chain_done: Size = 0,
   own_done: Size = 0,
 }
-  claim @chain_done <= @step.chain.size and @own_done <= @step.overlay.own.size
+  claim @chain_done <= @step.chain.size and @own_done <= @step.overlay.own.size()
   claim @has_begun or @chain_done + @own_done == 0
   claim @own_done == 0 or @chain_done == @step.chain.size
 
@@ -209,7 +230,7 @@ pub Chunks is Iterator {
 
     chain = @step.chain.value
     overlay = @step.overlay.value
-    entries = chain.size + overlay.own.size
+    entries = chain.size + overlay.own.size()
     if @has_begun and @chain_done + @own_done == entries { return none }
 
     var chunk = if @has_begun {
@@ -227,7 +248,7 @@ pub Chunks is Iterator {
         if not overlay.hidden.has(@chain_done) { chunk.add(line_at(chain, @chain_done)) }
         @chain_done += 1
       } else {
-        chunk.add(line_at(overlay.own, @own_done))
+        chunk.add(own_line_at(overlay.own, @own_done))
         @own_done += 1
       }
     }
