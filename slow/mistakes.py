@@ -1,7 +1,8 @@
-#!/usr/bin/env python3
 """Checks that any mistake can be put right, with 30,000 items, 200 stores and 500 MB of memory.
 
 It draws the mistakes, and the ways of mending them. Give it a seed to draw others.
+
+    stet build && slow/run.sh tmp/main slow/mistakes.py [SEED]
 """
 import random
 import sys
@@ -18,7 +19,8 @@ def draw_catalog():
     items = [f"{first + i:013}" for i in range(30_000)]
     chain = [(item, rng.randrange(10_000)) for item in items]
     priced = rng.choice([items, items[:1_000]])
-    own = [(item, rng.randrange(10_000), store) for store in STORES for item in rng.sample(priced, 1_000)]
+    keys = [(item, store) for store in STORES for item in rng.sample(priced, 1_000)]
+    own = [(item, rng.randrange(10_000), store) for item, store in keys]
     if rng.randrange(2):
         rng.shuffle(own)
     return chain + own
