@@ -21,13 +21,7 @@ pub fn Lines.new(diff: Diff) -> Lines {
   claim every item: Item { result.get(item) == diff.get(item) }
 
   var lines = Lines.empty()
-  for item, move in diff {
-    invariant every other: Item {
-      lines.get(other) == if _rest.has(other) { none } else { diff.get(other) }
-    }
-
-    lines.push(item, move)
-  }
+  for item, move in diff { lines.push(item, move) }
 
   lines
 }
@@ -35,8 +29,6 @@ pub fn Lines.new(diff: Diff) -> Lines {
 fn Lines.push(edit self, item: Item, move: Move) {
   claim every other: Item {
     @get(other) == if other == item { move } else { (old self).get(other) }
-  } by {
-    same_lines_agree(self, old self, (old self).size(), other)
   }
 
   @items.add(item)
@@ -93,15 +85,4 @@ pub spec fn Lines.last_move(self, count: Int, item: Item) -> Move? {
   } else {
     @last_move(count - 1, item)
   }
-}
-
-proof fn same_lines_agree(a: Lines, b: Lines, count: Size, item: Item) {
-  require count <= a.size() and count <= b.size()
-  require every at in 0..count {
-    a.item_bytes(at) == b.item_bytes(at) and a.move_at(at) == b.move_at(at)
-  }
-
-  claim a.last_move(count, item) == b.last_move(count, item)
-
-  if count > 0 { same_lines_agree(a, b, count - 1, item) }
 }

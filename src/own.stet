@@ -131,7 +131,7 @@ fn OwnPrices.overwrite_in(edit self, name: Store, moves: Diff) {
 
 pub fn OwnPrices.publish(edit self) { clear_moves(edit @unpublished) }
 
-// `Table.clear` takes quadratic time over rows that the same change added, as an undo's all are.
+// `Table.clear` takes quadratic time over rows that the same change added, as a lone set's all are.
 pub fn clear_moves<K: store.SavedKey>(edit moves: store.Table<K, Move>) {
   claim every key: K { moves.row(key) is none }
 

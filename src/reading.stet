@@ -195,7 +195,6 @@ proof fn own_splits_into_lines(own: Lines, count: Int, rest: [u8]) {
   if count > 0 {
     item = own.item_bytes(count - 1)
     price = own.move_at(count - 1).after
-    change_reads_back(item, price)
     own_splits_into_lines(own, count - 1, wire.line_of(item, price) + ['\n'] + rest)
   }
 }
@@ -211,10 +210,7 @@ proof fn own_changes_read_back(start: Held, earlier: [[u8]], own: Lines, count: 
       }
   }
 
-  if count > 0 {
-    change_reads_back(own.item_bytes(count - 1), own.move_at(count - 1).after)
-    own_changes_read_back(start, earlier, own, count - 1, item)
-  }
+  if count > 0 { own_changes_read_back(start, earlier, own, count - 1, item) }
 }
 
 proof fn change_reads_back(item: [u8], price: Cents?) {
