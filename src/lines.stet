@@ -59,6 +59,7 @@ pub fn Lines.unpack(self) -> Diff {
   for at in 0..@size() {
     invariant every item: Item { diff.get(item) == @last_move(at, item) }
 
+    // allow(slow-guard): it reads just this item, which is being copied anyway.
     diff[Item(@item_at(at))] = @move_at(at)
   }
 
