@@ -1,7 +1,7 @@
 # Notes
 
 ## Open questions
-- What should `UNDO` do with a promotion? The ticket says that it takes back "the set before it", but taking back just a promotion's last set would leave registers with the rest, against rule 2. Today it takes back the whole of a finished promotion. While one is unfinished it gets `ERR open`, even from the owner, since publishing then could break rule 2 or 11. So a mistake can't be undone once a promotion has been begun after it.
+None.
 
 ## Rules that must always hold
 1. Whichever route my register takes, it ends with exactly the prices that all the changes, applied in order, would give: my store's own price where there is one, and otherwise the chain's. Another store's prices never reach it.
@@ -33,6 +33,8 @@
 - To abandon an open promotion, its owner sends sets that restore the old prices, and marks the final one `LAST`. Registers then get an empty step. If the owner has been retired, its name has to be given a token again for that.
 - An open promotion that an earlier release saved has no owner, and goes to the sender of the next set that's accepted.
 - A promotion that an earlier release began, and this one finished, can be undone whole. While it's open, `UNDO` gets `ERR open`, and not `ERR missing`.
+- A mistake can't be undone or corrected while a promotion is open, and is out of `UNDO`'s reach once that's finished or abandoned.
+- A mistake and its undo are merged no sooner than other sets, so a register that commits a step at a time may hold the mistake between them.
 - A set that changed nothing can be undone, which changes nothing either. Undoing set 1 leaves an empty list.
 - Any head office name may repeat the latest set, which doesn't make a promotion its own.
 - The limits on items and on store prices apply after each set, even inside a promotion. The prices of a store that has lost its token still count.

@@ -109,7 +109,7 @@ After a restore, a register that's past the present gets `ERR ahead` until head 
 - If `latest` is past `present`, the backup has a promotion's sets up to `latest`. Its owner sends the rest of that same promotion from `latest` + 1, or abandons it, before any other is sent.
 - Any promotion that the backup has no part of is sent again whole, from its first set, under the next free numbers.
 
-Data from earlier releases opens as it is, and the stamps that registers hold stay right. If it's from before stamps, its present gets one. Its latest set can't be undone, and `UNDO` gets `ERR missing`. An earlier release can't open the data afterward, so take a backup first.
+Data from earlier releases opens as it is, and the stamps that registers hold stay right. If it's from before stamps, its present gets one. Its latest set can be undone, unless it's from before `UNDO`, which then gets `ERR missing`. An earlier release can't open the data afterward, so take a backup first.
 
 ## What's retained
 Every 8 published steps are merged, then every 8 of those, and so on. A price that ends where it began drops out of a merged set. A snapshot is taken when the sets since the last one take as many bytes as it does, or after 1,000 sets. For that rule, the bytes of a set or a snapshot are those of the chain's step, plus, for each store whose step is different, 64 and the bytes of its lines that aren't the chain's.
@@ -121,16 +121,28 @@ slow/stores.py runs the built server with 30,000 items and 200 stores of 1,000 p
 
 | Work | Set: median, 99th percentile | Sync: median, 99th percentile | Peak memory |
 |-|-|-|-|
-| Loading, which takes under 2 s, and then 200 blank registers at once | | | 90 to 110 MB |
-| 3,000 sets of 5 chain and 5 store prices | 1 to 2 ms, 4 to 18 ms | 1 ms, 4 to 6 ms | 200 to 235 MB |
-| 3,000 sets of a price for every store | 3 ms, 24 to 28 ms | 2 ms, 6 to 7 ms | 360 to 395 MB |
-| 70 sets of 1,000 chain prices, and then every price three times | | | 405 to 445 MB |
+| Loading, which takes 2 to 3 s, and then 200 blank registers at once | | | 65 to 80 MB |
+| 3,000 sets of 5 chain and 5 store prices | 1 to 3 ms, 6 to 30 ms | 1 to 2 ms, 3 to 7 ms | 170 to 195 MB |
+| 3,000 sets of a price for every store | 3 to 4 ms, 35 to 50 ms | 2 ms, 5 to 6 ms | 265 to 300 MB |
+| 70 sets of 1,000 chain prices, and then every price three times | | | 295 to 330 MB |
 
-A request that arrives while a snapshot is being built can wait about 250 ms. A single set that recalls all 250,000 store prices holds up the server for about 6 s.
+A write that arrives while a snapshot is being built can wait up to 500 ms. A single set that recalls all 250,000 store prices holds up other writes for about 4 s.
 
-An undo takes about as long as the mistake did. With 200 stores, that's a median of 2 ms for a price in every store, and about 3 s after a recall of all 200,000 store prices. It's one change even for a promotion, so undoing the largest that the limits allow, a million prices, holds up the server for 11 to 18 s and takes it to 1.4 GB.
+An undo takes about as long as the mistake did. With 200 stores, that's a median of 2 ms for a price in every store, and 1 to 2 s after a recall of all 200,000 store prices.
 
-**Registers in storage can take it past 500 MB,** since their cheapest routes are always kept, and a piece that's kept for one store holds every store's lines. In separate runs that changed all 200,000 store prices 30 times over, it reached 430 MB with one register in storage. With another put in storage each time, it passed 500 MB after 15 and ended at 860 MB. `FORGET` releases such a register's pieces, and it then starts over from a snapshot.
+**At that size, a wrong catalog can be undone within 500 MB** (`STET_MEMORY=500000000`), or the old one sent again. With codes of 13 digits, the undo takes 3 to 6 s and peaks at 300 to 345 MB. Changes may use only three quarters of the limit. So if many changes of that size come faster than cleanup, one may get `ERR down` or have its connection reset, and can be sent again a few seconds later.
+
+**Registers in storage can take it past 500 MB,** since their cheapest routes are always kept, and a piece that's kept for one store holds every store's lines. In separate runs that changed all 200,000 store prices 30 times over, it reached 230 MB with one register in storage. With another put in storage each time, it grew by about 11 MB for each, and ended at 425 MB. Under a memory limit, sets then get `ERR down`. `FORGET` releases such a register's pieces, and it then starts over from a snapshot.
+
+**The largest chain needs about 1.6 GB,** so give it a limit of 3 GB or none. slow/largest_chain.py runs 3,000 stores, 250,000 items and 250,000 store prices, with the longest codes and prices, in random order.
+
+| Work | Time | Peak memory |
+|-|-|-|
+| Loading | 7 to 8 s | 220 to 260 MB |
+| 5,000 sets of one line | A median of 3 ms, but up to 2 s during a snapshot or cleanup, which come every 1,000 sets | 1 GB, mostly for each store's stamps at up to 2,000 recent versions |
+| The largest promotion, which changes a million prices | 16 to 20 s for its `LINKED` sets, and 5 to 8 s for its `LAST` | 1.4 GB |
+| Its undo, which is one change and holds up other writes | 15 to 21 s, or 8 s with 2 stores and the items in order | 1.6 GB |
+| A restart after that | 5 to 7 s | 1 GB |
 
 ## What's proved
 These hold for any history of sets, including undos, and for every store.
@@ -155,7 +167,7 @@ These hold for any history of sets, including undos, and for every store.
 - Sets are accepted only in order, and none is applied twice.
 - The next set is refused if it interrupts a promotion, gives a price to a name that isn't among the stores, drops one for such a name that has no prices of its own, is marked `LAST` when no promotion is open, or is an undo with nothing to take back. Any other is accepted, unless it's an `APPEND` that makes too many items or store prices. Saving it can still fail, as described below.
 - After an undo, the chain's prices and each store's own are exactly those from before the set or promotion that it took back. So a register's route ends with those, whether or not it had fetched the mistake.
-- A `LAST` set is only published in one step with the `LINKED` sets just before it, and never with those that belong to another name.
+- A `LAST` set is only published in one step with the `LINKED` sets just before it, and never with those that belong to another name. An open promotion that a release from before owners saved belongs to no name yet.
 - A promotion belongs to the name whose token sent its first set. Until it's finished, no other name's set changes anything, and its owner stays the same.
 - A set with the latest set's number is confirmed if it's the same set, and otherwise only if the two collide in SHA-256.
 - A set gets `OK` only after it has been accepted and saved.
@@ -179,13 +191,14 @@ These hold for any history of sets, including undos, and for every store.
 - That the proved code is given the request's values, the stores' names and the saved data, and that `SYNC` sends the route and stamp that were worked out for it.
 - That `PRICES` leaves out none of a store's prices, and has each once and in order. Those that are found for it are proved right.
 - That a version's stamp is the same just when the store's list is, so that the server recognizes the right stamps and no others. It's a hash of the version and of the sum of the entries' SHA-256 hashes. Such sums don't collide by accident, though head office could make two collide on purpose.
-- That an earlier release's data opens, and has nothing to undo.
+- That an earlier release's data opens with the same steps and stamps, and that its latest set can be undone just if that release had `UNDO`.
 - Reading the tokens from the settings, and that a right token is let in.
 - That a store can't use `STATUS`, `PIECES`, `PRICES` or `REGISTERS`.
 - That a store is held to its quota of connections, that their places are freed, and that other callers get in meanwhile.
 - The limits on a line, on a set and on the numbers of items and store prices.
+- How much memory and time anything takes.
 - That with up to 3,000 stores, every piece and undo fits in the 64 MiB that the database allows a row.
 - When pieces are built, and that unneeded ones are deleted.
 - That a refused or unfinished set leaves nothing behind, and that a confirmed write survives a crash or a power failure whole.
 
-The tests include random histories that go through the protocol beside a model, with repeated, refused and unfinished sets, several senders, several stores with their own prices, recalls, undos, registers that move, restarts and restores. test/largest.py runs the built server at its largest sizes, and test/crowded.py has one store try to fill a small one. slow/undo.sh runs the largest undo.
+The tests include random histories that go through the protocol beside a model, with repeated, refused and unfinished sets, several senders, several stores with their own prices, recalls, undos, registers that move, restarts and restores. test/largest.py runs the built server at its largest sizes, and test/crowded.py has one store try to fill a small one. Other scripts in test/ publish large promotions and run the background work with up to 2,200 stores, and undo a wrong catalog within 500 MB. In slow/, undo.sh runs the largest undo, and mistakes.py draws wrong catalogs and puts them right within 500 MB.

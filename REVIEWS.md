@@ -1,4 +1,5 @@
 # Reviews
+The bugs below have since been fixed, and the owner has settled the questions. README.md and NOTES.md say what holds today.
 
 ## 2027-01-08, after `UNDO` (f150b2d)
 There are two bugs, and both need a chain of about 2,000 stores. No register that called with its stamp ended with a wrong price.
