@@ -1,27 +1,18 @@
 # Notes
 
-## Open questions
-None.
-
 ## Rules that must always hold
-1. Whichever route my register takes, it ends with exactly the prices that all the changes, applied in order, would give: my store's own price where there is one, and otherwise the chain's. Another store's prices never reach it.
-2. My register never has just a part of a promotion.
+1. Whichever route my register takes, it ends with exactly the prices that all the changes, applied in order, would give: my store's own price where there is one, and otherwise the chain's. Another store's prices never reach it. After an undo, those are the prices that it would have had without the mistake, whether or not it had fetched it. If it calls with its stamp, all this holds even after a restore or a move to another store.
+2. My register never has just a part of a promotion. Only the system that began one can add to it or publish it, and a `LAST` set is only ever published together with the earlier sets of its sender's promotion.
 3. My register can always reach the present, whatever has been cleaned up, and even if it's blank.
 4. No other chain of the retained pieces would have taken fewer bytes for my store.
 5. Cleanup never makes my store's route cost more, from my acknowledged position or from blank, even if keeping it takes the server past 500 MB.
-6. A change set that was confirmed is never lost, and none is applied twice, in part or out of order.
-7. Only head office changes prices, and a store speaks only for its own registers.
-8. Head office is never told `OK` for a set when a different one was saved under that number.
+6. A set or an undo that got `OK` is the one that was saved under its number, and is never lost. None is applied in part, out of order or twice, even if it's sent again because its reply was lost.
+7. Once a set has failed, no set that head office sent behind it on that connection is saved.
+8. A new set that drops a price for a name with no token or prices never gets `OK`.
 9. The present never moves back, unless the server is restored from a backup.
-10. Once a set has failed, no set that head office sent behind it on that connection is saved.
-11. Only the system that began a promotion can add to it or publish it.
-12. A register that calls with its stamp ends every route with its store's prices, even after a restore or a move to another store.
-13. No one store's connections keep head office or another store out.
-14. After an undo, my register ends with the prices that it would have had without the mistake, whether or not it had fetched it.
-15. An undo that's sent again because its reply was lost takes effect just once.
-16. A new set that drops a price for a name with no token or prices never gets `OK`.
-17. A `LAST` set is only ever published together with the earlier sets of its sender's promotion.
-18. With up to 3,000 stores, the size of a list or promotion that's within the limits never stops it from being published, undone or snapshotted, given the memory and disk.
+10. Only head office changes prices, and a store speaks only for its own registers.
+11. No one store's connections keep head office or another store out.
+12. With up to 3,000 stores, the size of a list or promotion that's within the limits never stops it from being published, undone or snapshotted, given the memory and disk.
 
 ## Other rules
 - The latest `ACK` wins, even if it's for an older version, since a register can be wiped or restored. `SYNC` acknowledges nothing.
@@ -33,8 +24,6 @@ None.
 - To abandon an open promotion, its owner sends sets that restore the old prices, and marks the final one `LAST`. Registers then get an empty step. If the owner has been retired, its name has to be given a token again for that.
 - An open promotion that an earlier release saved has no owner, and goes to the sender of the next set that's accepted.
 - A promotion that an earlier release began, and this one finished, can be undone whole. While it's open, `UNDO` gets `ERR open`, and not `ERR missing`.
-- A mistake can't be undone or corrected while a promotion is open, and is out of `UNDO`'s reach once that's finished or abandoned.
-- A mistake and its undo are merged no sooner than other sets, so a register that commits a step at a time may hold the mistake between them.
 - A set that changed nothing can be undone, which changes nothing either. Undoing set 1 leaves an empty list.
 - Any head office name may repeat the latest set, which doesn't make a promotion its own.
 - The limits on items and on store prices apply after each set, even inside a promotion. The prices of a store that has lost its token still count.

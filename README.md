@@ -81,7 +81,9 @@ If set 7 was a mistake, send `UNDO 8`, from any head office name. Each price tha
 
 An undo is numbered, repeated and refused as any set is, though an `UNDO` and an `APPEND` are never repeats of each other. Undoing an undo brings the mistake back, so older sets are out of reach.
 
-**A promotion is taken back whole,** so that no register is left with a part of it. While one is unfinished, `UNDO` gets `ERR open`, even from its owner.
+**A promotion is taken back whole,** so that no register is left with a part of it. While one is unfinished, `UNDO` gets `ERR open`, even from its owner. So a mistake can't be undone or corrected while a promotion is open, and is out of `UNDO`'s reach once that's finished or abandoned.
+
+A mistake and its undo are merged no sooner than other sets, so a register that commits a step at a time may hold the mistake between them.
 
 ### Errors and limits
 | `ERR` | Meaning | Closes the connection |
