@@ -92,6 +92,20 @@ test "a line that's too long ends the connection" {
   })
 }
 
+test "a line may have 512 bytes before its line feed, and no more" {
+  with_server(() => {
+    expect office("{first_set}PRICES {"x".repeat(505)}\n") == "OK\nOK 0\n"
+    expect refusal_of("PRICES {"x".repeat(506)}\n") == "ERR bad\n"
+  })
+}
+
+test "an empty line ends the connection, and so does a request in small letters" {
+  with_server(() => {
+    expect refusal_of("\n") == "ERR bad\n"
+    expect refusal_of("status\n") == "ERR bad\n"
+  })
+}
+
 // ## A store's share of the connections
 
 const leeds_hello = "HELLO {leeds_token}\n"
@@ -180,6 +194,14 @@ test "a set that's malformed or cut off isn't saved" {
       == "OK\nERR bad\n"
     expect office("APPEND 1 2\nmilk 199\neggs 3") == ""
     expect office("APPEND 2 0\n") == "ERR gap\n"
+  })
+}
+
+test "tabs, carriage returns and leading zeros don't make a set a different one" {
+  with_server(() => {
+    expect office("{first_set}APPEND 2 1\r\nmilk\t0189\r\n") == "OK\nOK\n"
+    expect leeds("SYNC 1\n") == "ROUTE 2 23\nCHANGES 1 2 1\nmilk 189\n"
+    expect office("APPEND 2 1\nmilk 189\nSTATUS\n") == "OK\nOK 2 2\n"
   })
 }
 
@@ -277,6 +299,25 @@ test "a promotion belongs to a name, and not to its token" {
     start(["OFFICE_TOKENS=marketing:{office_token},pricing:new-{office_token}"])
     expect call(office_token, "APPEND 2 0 LAST\n") == "ERR open\n"
     expect call("new-{office_token}", "APPEND 2 0 LAST\n") == "OK\n"
+  })
+}
+
+test "a repeat doesn't take over a promotion, and a register that claims its middle starts over" {
+  with_server(() => {
+    (opening, ending) = ("APPEND 2 1 LINKED\nchips 250\n", "APPEND 3 1 LAST\ndip 0\n")
+    expect office(first_set) == "OK\n"
+    expect marketing(opening) == "OK\n"
+    expect office(opening) == "OK\n"
+    expect refusal_of(ending) == "ERR open\n"
+    expect leeds("ACK lane-1 2\n") == "ERR ahead\n"
+    expect marketing(ending) == "OK\n"
+    expect leeds("ACK lane-1 2\n") == "OK\n"
+    expect leeds("SYNC 2\n").lines()[1].starts_with("SNAPSHOT ")
+
+    third = first_list_with([("chips", 250), ("dip", 0)])
+    var lane = Register { version: 2, prices: first_list_with([("milk", 1), ("tea", 2)]) }
+    catch_up(edit lane, "lane-1", Map.of_pairs([(1, first_list), (3, third)]))
+    expect lane == Register { version: 3, prices: third }
   })
 }
 
@@ -405,6 +446,23 @@ test "the end of a promotion isn't published when a restore has lost its start" 
     var blank = Register {}
     catch_up(edit blank, "blank", Map.of_pairs([(1, first_list), (2, second)]))
     expect blank == Register { version: 2, prices: second }
+  })
+}
+
+test "a backup keeps an open promotion for its owner, whose resent sets get their old stamp" {
+  with_server(() => {
+    rest = "APPEND 3 1 LINKED\ndip 0\nAPPEND 4 1 LAST\nmilk 189\n"
+    expect office("{first_set}APPEND 2 1 LINKED\nchips 250\n") == "OK\nOK\n"
+    backup = take_backup()
+    expect office(rest) == "OK\nOK\n"
+    stamp = present_stamp()
+
+    restore(backup)
+    expect office("STATUS\n") == "OK 2 1\n"
+    expect leeds("SYNC 4 {stamp}\n") == "ERR ahead\n"
+    expect refusal_of("APPEND 3 1 LINKED\ndip 0\n", marketing_token) == "ERR open\n"
+    expect office(rest) == "OK\nOK\n"
+    expect leeds("SYNC 4 {stamp}\n") == "ROUTE 4 0 {stamp}\n"
   })
 }
 
@@ -746,6 +804,37 @@ test "an undo never leaves a register with just a part of a promotion" {
   })
 }
 
+test "an undo after an abandoned promotion takes back that, and not the mistake before it" {
+  with_server(() => {
+    expect office("{first_set}APPEND 2 1\nmilk 19\n") == "OK\nOK\n"
+    expect marketing("APPEND 3 1 LINKED\nchips 250\nAPPEND 4 1 LAST\nchips 200\n") == "OK\nOK\n"
+    expect leeds("SYNC 2\n") == "ROUTE 4 14\nCHANGES 2 4 0\n"
+    expect office("UNDO 5\n") == "OK\n"
+    expect leeds("SYNC 4\n") == "ROUTE 5 14\nCHANGES 4 5 0\n"
+
+    mistaken = first_list_with([("milk", 19)])
+    published = Map.of_pairs([(1, first_list), (2, mistaken), (4, mistaken), (5, mistaken)])
+    var blank = Register {}
+    catch_up(edit blank, "blank", published)
+    expect blank == Register { version: 5, prices: mistaken }
+  })
+}
+
+test "undoing the first set empties the list, and undoing that brings it back" {
+  with_server(() => {
+    published = Map.of_pairs([(1, first_list), (2, PriceList()), (3, first_list)])
+    expect office(first_set) == "OK\n"
+    for version in 2..=3 {
+      expect office("UNDO {version}\n") == "OK\n"
+      var lanes = [Register { version: version - 1, prices: published[version - 1] }, Register {}]
+      for edit lane in lanes {
+        catch_up(edit lane, "lane", published)
+        expect lane == Register { version, prices: published[version] }
+      }
+    }
+  })
+}
+
 test "when several systems undo one mistake at once, it's taken back just once" {
   with_server(() => {
     expect office("{first_set}APPEND 2 1\nmilk 19\n") == "OK\nOK\n"
@@ -873,6 +962,26 @@ test "earlier data keeps each store's steps and stamps, and its latest set can b
   })
 }
 
+// The last release with the chain's prices as loose fields saved `first_set`, then Leeds's milk 179
+// and parkin 250, and then `chips 250`, `milk 169 leeds` and `dip 0 york` as a LINKED set.
+const before_price_tables = embed "../test/before-price-tables/"
+
+test "data from before price tables keeps the chain's and the stores' held-back prices" {
+  with_server(() => {
+    stamp = "ee8de60bb2765b9511c049f6b35012e2d9816f33dce426253de5a7e20188898d"
+    restore(Map.of(before_price_tables, ((name, bytes)) => ("data/{name}", copy bytes)))
+    expect office("STATUS\nPRICES leeds\n") == "OK 3 2\nOK 2\nmilk 179 199\nparkin 250 -\n"
+    expect office("APPEND 3 3 LINKED\nchips 250\nmilk 169 leeds\ndip 0 york\n") == "OK\n"
+    expect refusal_of("APPEND 4 0 LAST\n", marketing_token) == "ERR open\n"
+
+    expect office("APPEND 4 0 LAST\n") == "OK\n"
+    expect leeds("SYNC 2 {stamp}\n")
+      == "ROUTE 4 33 {present_stamp()}\nCHANGES 2 4 2\nchips 250\nmilk 169\n"
+    expect office("UNDO 5\n") == "OK\n"
+    expect york("SYNC 4\n") == "ROUTE 5 32\nCHANGES 4 5 2\nchips 200\ndip 150\n"
+  })
+}
+
 // ## Acknowledging
 
 test "each store's acknowledgements are its own, and are saved" {
@@ -884,6 +993,28 @@ test "each store's acknowledgements are its own, and are saved" {
     start([])
     expect office("REGISTERS leeds\n") == "OK 2\nlane-1 2\nlane-2 0\n"
     expect office("REGISTERS york\n") == "OK 1\nlane-1 1\n"
+  })
+}
+
+test "a store with 1,000 registers is refused only a new one, until one is forgotten" {
+  set_time_limit(120s)
+  with_server(() => {
+    expect office(first_set) == "OK\n"
+    expect send("leeds", leeds_hello) == "OK\n"
+    for i in 0..1_000 { expect send("leeds", "ACK lane-{i} 1\n") == "OK\n" }
+
+    expect send("leeds", "ACK spare 1\n") == "ERR full\n"
+    expect send("leeds", "SYNC 1\nACK lane-0 0\n") == "ROUTE 1 0\nOK\n"
+    expect office("FORGET leeds lane-0\nREGISTERS nowhere\n") == "OK\nOK 0\n"
+    expect send("leeds", "ACK spare 1\n") == "OK\n"
+  })
+}
+
+test "a register's name may have 64 characters, and no more" {
+  with_server(() => {
+    expect office(first_set) == "OK\n"
+    expect york("ACK {"x".repeat(64)} 1\n") == "OK\n"
+    expect refusal_of("ACK {"x".repeat(65)} 1\n", york_token) == "ERR bad\n"
   })
 }
 

@@ -1,0 +1,2 @@
+
+2875524230 4788 8 2 3494
