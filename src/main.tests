@@ -2,9 +2,9 @@
 import random { Rng }
 import tasks
 import server/scenarios { close, power_loss, start, wait, write_bytes }
-import ./ledger { Append, Ledger, Line, random_line, undo }
-import ./model { fewest_bytes }
-import ./register { PriceList, Register, number }
+import ./model {
+  Append, Ledger, Line, PriceList, Register, fewest_bytes, number, random_line, undo,
+}
 import ./routes { Leg }
 
 with scenarios

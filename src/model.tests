@@ -1,57 +1,182 @@
-// Runs random histories through a Feed, beside a model that just keeps every published price list.
-import random
-import ./feed { Feed }
-import ./ledger { Append, Ledger, Line, random_line, stores, undo }
-import ./prices { Change, ChangeSet }
-import ./register { Register }
-import ./registers { Positions }
+// The model that the tests compare the server with. It's written from README.md, and shares no code
+// with the server. It takes only the Leg type, to hold a line of `PIECES`.
+import random { Rng }
 import ./routes { Leg }
-import ./schedule
-import ./wire
 
-// Each store has one register, in the order of `stores`.
-type World {
-  feed: Feed = Feed(),
-  registers: [Register; 3] = [Register {}, Register {}, Register {}],
-  acknowledged: [prices.Version; 3] = [0; 3],
-  ledger: Ledger = Ledger {},
+pub type PriceList = Map<Text, Int>
+
+// ## What the server has to make of head office's sets
+
+// The names that have store tokens.
+pub const stores: List<Text> = ["leeds", "york", "hull"]
+
+// `store` is "" for the chain.
+pub data Line { item: Text, price: Int?, store: Text = "" }
+
+// A set as head office sends it. `mark` is "", "LINKED" or "LAST", or "UNDO" with no changes.
+pub data Append { number: Int, changes: List<Line>, mark: Text = "" }
+
+pub fn undo(number: Int) -> Append { Append { number, changes: [], mark: "UNDO" } }
+
+fn spelled(price: Int?) -> Text {
+  if price is some(cents) { "{cents}" } else { "-" }
 }
 
-fn World.append(edit self, lines: List<Line>, is_linked: Bool) {
-  number = @ledger.accepted.size + 1
-  link: prices.Link = if is_linked {
-    :linked
-  } else if @ledger.present < number - 1 {
-    :last
-  } else {
-    :alone
+pub fn Append.request(self) -> Text {
+  if @mark == "UNDO" { return "UNDO {@number}\n" }
+  lines = @changes.map(line => "{line.item} {spelled(line.price)} {line.store}".trim() + "\n")
+  "APPEND {@number} {lines.size} {@mark}".trim() + "\n" + lines.join("")
+}
+
+pub data Ledger {
+  accepted: List<Append> = [],
+  senders: List<Text> = [],  // Who sent each of those.
+  present: Int = 0,
+  prices: PriceList = Map(),
+  own: Map<Text, PriceList> = Map.of(stores, store => (copy store, PriceList())),
+
+  // Each store's list at each version.
+  published: Map<Text, Map<Int, PriceList>> =
+    Map.of(stores, store => (copy store, Map.of_pairs([(0, PriceList())]))),
+}
+
+// Returns the reply that the set has to get.
+pub fn Ledger.answer(edit self, set: Append, sender: Str) -> Text {
+  if @accepted.last() == set { return "OK\n" }
+  if set.number <= @accepted.size { return "ERR conflict\n" }
+  if set.number > @accepted.size + 1 { return "ERR gap\n" }
+  if @senders.get(@present) is some(starter) and (set.mark is "" | "UNDO" or sender != starter) {
+    return "ERR open\n"
   }
 
-  changes = lines.map(line => Change {
-    item: line.item,
-    price: line.price.map(cents => prices.Cents(cents)),
-    store: prices.Word.of(line.store),
-  })
+  if set.mark == "UNDO" and @accepted.is_empty() { return "ERR missing\n" }
+  if set.mark == "LAST" and @accepted.last()?.mark != "LINKED" { return "ERR missing\n" }
 
-  @feed.append(ChangeSet { number, changes, link }, "pricing", Set.of(stores))
+  // No store loses its token here, so a name that has none has no prices to drop either.
+  if set.changes.any(line => line.store != "" and not stores.has(line.store)) {
+    return "ERR missing\n"
+  }
 
-  mark = if link is :alone { "" } else { link.name.upper_ascii() }
-  expect @ledger.answer(Append { number, changes: lines, mark }, "pricing") == "OK\n"
+  @accepted.push(set)
+  @senders.push(sender)
+  for line in set.changes { @apply(line) }
+
+  if set.mark == "UNDO" {
+    without = replayed(@accepted)
+    @prices = without.prices
+    @own = without.own
+  }
+
+  if set.mark != "LINKED" {
+    @present = set.number
+    for store in stores {
+      var list = copy @prices
+      for item, cents in @own[store] { list[item] = cents }
+
+      @published[store][@present] = list
+    }
+  }
+
+  "OK\n"
 }
 
-fn World.undo(edit self) {
-  number = @ledger.accepted.size + 1
-  set = ChangeSet { number, changes: [], link: :undo }
-  if @ledger.answer(undo(number), "pricing") == "OK\n" {
-    @feed.append(set, "pricing")
-  } else {
-    expect @feed.append(set, "pricing") fails :open
+fn Ledger.apply(edit self, line: Line) {
+  if line.price is some(cents) {
+    if line.store == "" { @prices[line.item] = cents } else { @own[line.store][line.item] = cents }
+    return
+  }
+
+  if line.store == "" { _ = @prices.swap_remove(line.item) }
+  for store in stores {
+    if line.store == "" or line.store == store { _ = @own[store].swap_remove(line.item) }
   }
 }
 
-fn World.text_from(self, store: Str, start: Int) -> Text {
-  @feed.route_from(store, start).flat_map(step => wire.Chunks(step).list()).join("")
+// Applies the sets in order, as if each undo, and what it took back, had never been sent.
+fn replayed(sets: [Append]) -> Ledger {
+  var left = copy sets, in_force = List<Append>()
+  while left.pop() is some(set) {
+    if set.mark == "UNDO" {
+      _ = left.pop()
+      while left.last()?.mark == "LINKED" { _ = left.pop() }
+    } else {
+      in_force.push(set)
+    }
+  }
+
+  var ledger = Ledger {}
+  for set in reverse in_force {
+    for line in set.changes { ledger.apply(line) }
+  }
+
+  ledger
 }
+
+// Returns the reply to `PRICES store`.
+pub fn Ledger.own_prices(self, store: Str) -> Text {
+  then = replayed(@accepted[..@present])
+  own = then.own[store]
+  rows = own.keys().sorted().map(item => "{item} {own[item]} {spelled(then.prices.get(item))}\n")
+  "OK {rows.size}\n{rows.join("")}"
+}
+
+// There are few items and prices, so that a store's price often meets or equals the chain's.
+pub fn random_line(edit rng: Rng) -> Line {
+  Line {
+    item: "item-{rng.below(6)}",
+    price: if rng.below(4) == 0 { none } else { rng.below(3) * 55 },
+    store: ["", "", "leeds", "york"][rng.below(4)],
+  }
+}
+
+// ## A register
+
+pub data Register { version: Int = 0, prices: PriceList = Map() }
+
+pub fn number(word: Str) -> Int { word.parse_digits(10) else panic("not a number") }
+
+// Commits up to `max_steps` of the steps in `text`. After each, it has to hold exactly one of the
+// `published` lists, which leave out the versions inside a promotion.
+pub fn Register.commit(
+  edit self,
+  text: Str,
+  published: Map<Int, PriceList>,
+  max_steps: Int = Int.max_value(),
+) {
+  lines = text.lines()
+  var at = 0, steps = 0
+  while at < lines.size and steps < max_steps {
+    count = @begin_step(lines[at])
+    for line in lines[at + 1..at + 1 + count] {
+      [item, price] = line.split(' ').list() else panic("not a price")
+      expect @prices.get(item) != price.parse_digits(10)  // No line is wasted.
+      if price == "-" { _ = @prices.swap_remove(item) } else { @prices[item] = number(price) }
+    }
+
+    expect published.get(@version) == @prices
+    at += 1 + count
+    steps += 1
+  }
+}
+
+// Returns the number of lines that follow the heading.
+fn Register.begin_step(edit self, heading: Str) -> Int {
+  match heading.split(' ').list() {
+    ["SNAPSHOT", to, count] => {
+      @prices.clear()
+      @version = number(to)
+      number(count)
+    }
+    ["CHANGES", from, to, count] => {
+      expect number(from) == @version
+      @version = number(to)
+      number(count)
+    }
+    else => panic("not a heading")
+  }
+}
+
+// ## The cheapest route
 
 // Tries every piece from every version that's been reached, until nothing gets cheaper.
 pub fn fewest_bytes(legs: [Leg], start: Int, present: Int) -> Int? {
@@ -67,96 +192,4 @@ pub fn fewest_bytes(legs: [Leg], start: Int, present: Int) -> Int? {
 
     if costs == before { return costs.get(present) }
   }
-}
-
-// The register may lose its connection partway, and may not get to acknowledge what it committed.
-fn World.sync(edit self, index: Size, max_steps: Int, acknowledges: Bool) {
-  store = stores[index]
-  text = @text_from(store, @registers[index].version)
-  expect fewest_bytes(@feed.legs(store), @registers[index].version, @ledger.present) == text.size
-  @registers[index].commit(text, @ledger.published[store], max_steps)
-  if acknowledges { @acknowledged[index] = @registers[index].version }
-}
-
-// Each store's costs, from blank and from its acknowledged position.
-fn World.costs(self) -> List<(Int, Int)> {
-  List.filled_by(
-    stores.size,
-    i => (@text_from(stores[i], 0).size, @text_from(stores[i], @acknowledged[i]).size),
-  )
-}
-
-fn World.clean_up(edit self) {
-  var positions = Positions()
-  for i, store in stores { positions[store] = Set.of([@acknowledged[i]]) }
-
-  costs = @costs()
-  @feed.clean_up(positions)
-  expect @costs() == costs
-}
-
-fn World.act(edit self, edit rng: random.Rng) {
-  match rng.below(45) {
-    0..=24 => {
-      lines = List.filled_by(rng.below(6), _ => random_line(edit rng))
-      @append(lines, is_linked: rng.below(4) == 0)
-    }
-    // The first register calls often, and the last one seldom.
-    25..=31 => @sync(rng.below(1 + rng.below(3)), rng.below(9), acknowledges: rng.below(3) > 0)
-    32..=35 => for run in schedule.due_merges(@feed.retained(), @ledger.present) {
-      @feed.merge(run)
-    }
-    36 => @feed.take_snapshot()
-    37..=39 => @clean_up()
-    else => @undo()
-  }
-}
-
-test "every route gives the right prices in the fewest bytes" (seed: u32, stock: u8) {
-  set_time_limit(120s)
-  var world = World {}, rng = random.new(seed)
-  world.append(List.filled_by(stock, i => Line { item: "item-{i}", price: i }), is_linked: false)
-  for _ in 0..200 { world.act(edit rng) }
-
-  // A register can come back with any version at all.
-  for store, published in world.ledger.published {
-    for version, prices in published {
-      if version > 0 and rng.below(10) > 0 { continue }
-      var returning = Register { version, prices }
-      returning.commit(world.text_from(store, version), published)
-      expect returning.version == world.ledger.present
-    }
-  }
-}
-
-test "a register in storage keeps few pieces, however many sets it misses" {
-  var feed = Feed()
-  feed.append(
-    ChangeSet { number: 1, changes: List.filled_by(500, i => Change { item: "{i}", price: i }) },
-    "pricing",
-  )
-
-  for number in 2..=5_000 {
-    feed.append(
-      ChangeSet { number, changes: [Change { item: "{number % 5}", price: number }] },
-      "pricing",
-    )
-    if number % 10 != 0 { continue }
-
-    for run in schedule.due_merges(feed.retained(), number) { feed.merge(run) }
-    if schedule.is_snapshot_due(feed.retained(), feed.last_snapshot, number) {
-      feed.take_snapshot()
-    }
-
-    feed.clean_up(Map.of_pairs([("leeds", Set.of([prices.Version(1)]))]))
-    expect feed.legs(none).size < 400
-  }
-
-  // A round merges one level, so the last eight runs are still waiting.
-  for run in schedule.due_merges(feed.retained(), 5_000) { feed.merge(run) }
-
-  // 4,999 sets are 4,096 + 512 + 6 * 64 + 7.
-  levels = Map.of(feed.retained(), piece => (piece.leg, piece.level))
-  expect feed.route_from(none, 1).map(step => levels[step.leg])
-    == [4, 3, 2, 2, 2, 2, 2, 2, 0, 0, 0, 0, 0, 0, 0]
 }
