@@ -5,57 +5,14 @@ import server/scenarios { close, power_loss, start, wait, write_bytes }
 import ./model {
   Append, Ledger, Line, PriceList, Register, fewest_bytes, number, random_line, undo,
 }
-import ./routes { Leg }
+import ./scenes/helpers {
+  Backup, Branch, call, catch_up, first_list, first_list_with, first_set, give_leeds_prices, hull,
+  hull_token, last_words, leeds, leeds_hello, leeds_token, listed_pieces, marketing,
+  marketing_token, office, office_token, present_stamp, refusal_of, reprice_milk, restore, send,
+  stamp_in, stock_shelves, take_backup, with_server, york, york_token,
+}
 
 with scenarios
-
-const office_token = "office-token-0123456789"
-const marketing_token = "marketing-token-0123456789"
-const leeds_token = "leeds-token-0123456789"
-const york_token = "york-token-0123456789"
-const hull_token = "hull-token-0123456789"
-
-fn with_server(scene: fn()) {
-  scenarios.run(
-    main,
-    settings: [
-      "--listen",
-      "127.0.0.1:8090",
-      "OFFICE_TOKENS=pricing:{office_token},marketing:{marketing_token}",
-      "STORE_TOKENS=leeds:{leeds_token},york:{york_token},hull:{hull_token}",
-    ],
-    scene,
-  )
-}
-
-// Sends text on the named connection, which stays open, and returns the reply.
-fn send(connection: Str, text: Str) -> Text {
-  write_bytes(connection, text, 10s).bytes().utf8_lossy()
-}
-
-// Signs in on a new connection, sends text, and hangs up. Returns the reply to that text.
-fn call(token: Str, text: Str, connection: Str = "caller") -> Text {
-  reply = send(connection, "HELLO {token}\n")
-  answer = if reply == "OK\n" { send(connection, text) } else { reply }
-  close(connection)
-  answer
-}
-
-fn office(text: Str) -> Text { call(office_token, text) }
-
-fn marketing(text: Str) -> Text { call(marketing_token, text) }
-
-fn leeds(text: Str) -> Text { call(leeds_token, text) }
-
-fn york(text: Str) -> Text { call(york_token, text) }
-
-// Sends text on a new connection, which the server has to close. Returns all that it said.
-fn last_words(text: Str) -> Text {
-  reply = write_bytes("dismissed", text, 1s)
-  expect reply.is_closed()
-  close("dismissed")
-  reply.bytes().utf8_lossy()
-}
 
 // ## Signing in
 
@@ -64,7 +21,7 @@ test "only head office can append" {
     expect last_words("APPEND 1 0\n") == "ERR bad\n"
     expect last_words("HELLO guess\nAPPEND 1 0\n") == "ERR token\n"
     expect last_words("HELLO \nAPPEND 1 0\n") == "ERR token\n"
-    expect last_words("HELLO {leeds_token}\nAPPEND 1 0\n") == "OK\nERR forbidden\n"
+    expect refusal_of("APPEND 1 0\n", leeds_token) == "ERR forbidden\n"
     expect office("APPEND 2 0\n") == "ERR gap\n"
     expect office("APPEND 1 0\n") == "OK\n"
   })
@@ -108,8 +65,6 @@ test "an empty line ends the connection, and so does a request in small letters"
 
 // ## A store's share of the connections
 
-const leeds_hello = "HELLO {leeds_token}\n"
-
 // Signs in on all of these at once, and leaves them open. Returns the replies.
 fn sign_in_many(token: Str, name: Str, count: Size) -> List<Text> {
   tasks.map_index(count, i => send("{name}-{i}", "HELLO {token}\n"))
@@ -121,7 +76,7 @@ test "a store gets 1,000 connections, and the others can still sign in" {
     expect office(first_set) == "OK\n"
     expect sign_in_many(leeds_token, "leeds", 1_000).all(reply => reply == "OK\n")
     expect last_words(leeds_hello) == "ERR busy\n"
-    expect call(york_token, "SYNC 1\n") == "ROUTE 1 0\n"
+    expect york("SYNC 1\n") == "ROUTE 1 0\n"
     expect office("STATUS\n") == "OK 1 1\n"
     expect send("leeds-0", "SYNC 1\n") == "ROUTE 1 0\n"
 
@@ -190,8 +145,7 @@ test "a confirmed change set survives a power failure" {
 
 test "a set that's malformed or cut off isn't saved" {
   with_server(() => {
-    expect last_words("HELLO {office_token}\nAPPEND 1 2\nmilk 199\neggs free\nAPPEND 1 0\n")
-      == "OK\nERR bad\n"
+    expect refusal_of("APPEND 1 2\nmilk 199\neggs free\nAPPEND 1 0\n") == "ERR bad\n"
     expect office("APPEND 1 2\nmilk 199\neggs 3") == ""
     expect office("APPEND 2 0\n") == "ERR gap\n"
   })
@@ -270,13 +224,11 @@ test "whatever fails, a set is saved whole or not at all, and it's safe to send 
 
 // ## Several senders
 
-const first_set = "APPEND 1 3\nchips 200\ndip 150\nmilk 199\n"
-
 test "another system can't add to a promotion or publish it, even after a restart" {
   with_server(() => {
     expect office("{first_set}APPEND 2 1 LINKED\ndip 0\n") == "OK\nOK\n"
     for mark in [" LAST", " LINKED", ""] {
-      expect last_words("HELLO {marketing_token}\nAPPEND 3 1{mark}\nmilk 189\n") == "OK\nERR open\n"
+      expect refusal_of("APPEND 3 1{mark}\nmilk 189\n", marketing_token) == "ERR open\n"
     }
 
     expect office("STATUS\n") == "OK 2 1\n"
@@ -363,29 +315,6 @@ test "a promotion that's half sent stays hidden through a power failure" {
 }
 
 // ## Stamps
-
-type Backup = Map<Text, List<u8>>
-
-fn take_backup() -> Backup {
-  scenarios.send_sigterm()
-  files = scenarios.main_host().edit_disk(disk => copy disk.files)
-  start([])
-  files
-}
-
-fn restore(backup: Backup) {
-  scenarios.kill()
-  scenarios.main_host().edit_disk(disk => { disk.files = backup })
-  start([])
-}
-
-fn stamp_in(reply: Str) -> Text {
-  ["ROUTE", _, _, stamp] = reply.cut('\n').0.split(' ').list() else panic("no stamp")
-  expect 1 <= stamp.size <= 64 and stamp != "-" and stamp.bytes.all(c => c is '!'..='~')
-  stamp
-}
-
-fn present_stamp() -> Text { stamp_in(leeds("SYNC 0 -\n")) }
 
 // Takes a register to version 2, and then restores version 1. Returns the two versions' stamps.
 fn lose_second_set() -> (Text, Text) {
@@ -486,10 +415,6 @@ test "a route and its stamp agree, even while head office is appending" {
 
 // ## A store's own prices
 
-fn give_leeds_prices() {
-  expect office("{first_set}APPEND 2 2\nmilk 179 leeds\nparkin 250 leeds\n") == "OK\nOK\n"
-}
-
 test "a store's own prices go to that store alone" {
   with_server(() => {
     give_leeds_prices()
@@ -567,8 +492,8 @@ test "a register that's carried to another store starts over, if their lists dif
     wait(2s)
     in_leeds = present_stamp()
     in_york = stamp_in(york("SYNC 0 -\n"))
-    expect in_york != in_leeds and stamp_in(call(hull_token, "SYNC 0 -\n")) == in_york
-    expect call(hull_token, "SYNC 2 {in_york}\n") == "ROUTE 2 0 {in_york}\n"
+    expect in_york != in_leeds and stamp_in(hull("SYNC 0 -\n")) == in_york
+    expect hull("SYNC 2 {in_york}\n") == "ROUTE 2 0 {in_york}\n"
 
     steps = "SNAPSHOT 2 3\nchips 200\ndip 150\nmilk 199\n"
     expect york("SYNC 0\n") == "ROUTE 2 40\n{steps}"
@@ -606,8 +531,7 @@ test "stores that call at once, during an append, each get their own route and s
 test "only a name with a store token can be given a price" {
   with_server(() => {
     expect office(first_set) == "OK\n"
-    expect last_words("HELLO {office_token}\nAPPEND 2 2\nchips 210\nmilk 179 leed\nAPPEND 2 0\n")
-      == "OK\nERR missing\n"
+    expect refusal_of("APPEND 2 2\nchips 210\nmilk 179 leed\nAPPEND 2 0\n") == "ERR missing\n"
     expect office("STATUS\n") == "OK 1 1\n"
     expect office("APPEND 2 1\nmilk 179 leeds york\n") == "ERR bad\n"
 
@@ -678,20 +602,6 @@ test "two stores may take different routes" {
 
 // ## Undoing
 
-const first_list: PriceList = Map.of_pairs([("chips", 200), ("dip", 150), ("milk", 199)])
-
-fn first_list_with(changes: [(Text, Int)]) -> PriceList {
-  var list = copy first_list
-  for (item, cents) in changes { list[item] = cents }
-
-  list
-}
-
-// The server has to close the connection. Returns its reply to this text.
-fn refusal_of(text: Str, token: Str = office_token) -> Text {
-  last_words("HELLO {token}\n{text}").strip_prefix("OK\n") else panic("not signed in")
-}
-
 fn undo_cheap_milk() {
   expect office("{first_set}APPEND 2 2\nmilk 19\nsalsa 120\n") == "OK\nOK\n"
   expect office("UNDO 3\nSTATUS\n") == "OK\nOK 3 3\n"
@@ -736,9 +646,9 @@ test "another system can undo a recall and store prices, after a restart" {
     expect leeds("SYNC 3\n") == "ROUTE 4 23\nCHANGES 3 4 1\nmilk 179\n"
 
     // A step's lines come in no particular order.
-    hull = call(hull_token, "SYNC 3\n")
-    expect hull.starts_with("ROUTE 4 33\nCHANGES 3 4 2\n")
-    expect hull.lines()[2..].sorted() == ["chips 200", "milk 199"]
+    route = hull("SYNC 3\n")
+    expect route.starts_with("ROUTE 4 33\nCHANGES 3 4 2\n")
+    expect route.lines()[2..].sorted() == ["chips 200", "milk 199"]
   })
 }
 
@@ -863,17 +773,17 @@ test "whatever fails, an undo is saved whole or not at all, and it's safe to sen
 
 // ## An earlier release's data
 
+fn restore_folder(files: [(Str, [u8])]) {
+  restore(Map.of(files, ((name, bytes)) => ("data/{name}", copy bytes)))
+}
+
 // The last release with no stamps or owners saved `first_set`, then `milk 99`, and then `dip 0` as
 // a LINKED set. Most of the padding has been cut off.
-const earlier_files = embed "../test/before-stamps/"
-
-fn restore_earlier_data() {
-  restore(Map.of(earlier_files, ((name, bytes)) => ("data/{name}", copy bytes)))
-}
+const before_stamps = embed "../test/before-stamps/"
 
 test "in earlier data, an open promotion belongs to whoever sends its next set" {
   with_server(() => {
-    restore_earlier_data()
+    restore_folder(before_stamps)
     expect office("STATUS\nAPPEND 3 1 LINKED\ndip 0\n") == "OK 3 2\nOK\n"
     expect marketing("APPEND 4 1 LINKED\nchips 250\n") == "OK\n"
     expect office("APPEND 5 0 LAST\n") == "ERR open\n"
@@ -890,7 +800,7 @@ test "earlier data gets the stamps that its sets would get today" {
     expect office(ending) == "OK\nOK\n"
     fourth = present_stamp()
 
-    restore_earlier_data()
+    restore_folder(before_stamps)
     expect scenarios.stored_rows("feed.checksums").size == 1
     expect leeds("SYNC 2 {second}\n") == "ROUTE 2 0 {second}\n"
     expect office(ending) == "OK\nOK\n"
@@ -899,12 +809,12 @@ test "earlier data gets the stamps that its sets would get today" {
 }
 
 // The last release with no store prices saved `first_set`, and gave a Leeds register this stamp.
-const chain_only_files = embed "../test/before-stores/"
+const before_stores = embed "../test/before-stores/"
 const chain_only_stamp = "e7521ac2fbf82fbf40fc4d557e0b885aad748a95705962a7777fba00843868da"
 
 test "data from before store prices opens, and its stamps stay right" {
   with_server(() => {
-    restore(Map.of(chain_only_files, ((name, bytes)) => ("data/{name}", copy bytes)))
+    restore_folder(before_stores)
     expect office("STATUS\n{first_set}") == "OK 1 1\nOK\n"
     expect leeds("SYNC 1 {chain_only_stamp}\n") == "ROUTE 1 0 {chain_only_stamp}\n"
 
@@ -915,11 +825,11 @@ test "data from before store prices opens, and its stamps stay right" {
 }
 
 // The last release with no undo saved `first_set`, and then `milk 19`.
-const no_undo_files = embed "../test/before-undo/"
+const before_undo = embed "../test/before-undo/"
 
 test "an earlier release's latest set can't be undone, but the next one can" {
   with_server(() => {
-    restore(Map.of(no_undo_files, ((name, bytes)) => ("data/{name}", copy bytes)))
+    restore_folder(before_undo)
     expect refusal_of("UNDO 3\n") == "ERR missing\n"
     expect office("APPEND 2 1\nmilk 19\nAPPEND 3 1\ndip 15\nUNDO 4\n") == "OK\nOK\nOK\n"
 
@@ -934,7 +844,7 @@ test "an earlier release's latest set can't be undone, but the next one can" {
 
 test "a promotion that an earlier release began is undone whole" {
   with_server(() => {
-    restore_earlier_data()
+    restore_folder(before_stamps)
     expect refusal_of("UNDO 4\n") == "ERR open\n"
     expect office("APPEND 4 1 LAST\nchips 250\nUNDO 5\n") == "OK\nOK\n"
     expect leeds("SYNC 4\n") == "ROUTE 5 32\nCHANGES 4 5 2\nchips 200\ndip 150\n"
@@ -944,13 +854,13 @@ test "a promotion that an earlier release began is undone whole" {
 // The last release with a bit for each of the chain's lines saved `first_set`, then
 // `milk 179 leeds` and `dip 150 york`, and then a promotion of chips 210, dip 160, milk 209 and
 // `parkin 250 leeds`.
-const bitset_files = embed "../test/before-sparse/"
+const before_sparse = embed "../test/before-sparse/"
 const leeds_stamp_2 = "565c87cc16299872a5dff1b1f4aa957fc8a164aedbfa389e4943c3c6c22d51b4"
 const leeds_stamp_4 = "3bedf69c1e9137c99f71367d12764460b84bdca446541799c73491034a22878a"
 
 test "earlier data keeps each store's steps and stamps, and its latest set can be undone" {
   with_server(() => {
-    restore(Map.of(bitset_files, ((name, bytes)) => ("data/{name}", copy bytes)))
+    restore_folder(before_sparse)
     expect leeds("SYNC 2 {leeds_stamp_2}\n")
       == "ROUTE 4 43 {leeds_stamp_4}\nCHANGES 2 4 3\nchips 210\ndip 160\nparkin 250\n"
     expect york("SYNC 2\n") == "ROUTE 4 33\nCHANGES 2 4 2\nchips 210\nmilk 209\n"
@@ -969,7 +879,7 @@ const before_price_tables = embed "../test/before-price-tables/"
 test "data from before price tables keeps the chain's and the stores' held-back prices" {
   with_server(() => {
     stamp = "ee8de60bb2765b9511c049f6b35012e2d9816f33dce426253de5a7e20188898d"
-    restore(Map.of(before_price_tables, ((name, bytes)) => ("data/{name}", copy bytes)))
+    restore_folder(before_price_tables)
     expect office("STATUS\nPRICES leeds\n") == "OK 3 2\nOK 2\nmilk 179 199\nparkin 250 -\n"
     expect office("APPEND 3 3 LINKED\nchips 250\nmilk 169 leeds\ndip 0 york\n") == "OK\n"
     expect refusal_of("APPEND 4 0 LAST\n", marketing_token) == "ERR open\n"
@@ -988,7 +898,7 @@ test "each store's acknowledgements are its own, and are saved" {
   with_server(() => {
     expect office("APPEND 1 0\nAPPEND 2 0\n") == "OK\nOK\n"
     expect leeds("ACK lane-1 2\nACK lane-2 2\nACK lane-2 0\n") == "OK\nOK\nOK\n"
-    expect call(york_token, "ACK lane-1 1\nACK lane-1 3\n") == "OK\nERR ahead\n"
+    expect york("ACK lane-1 1\nACK lane-1 3\n") == "OK\nERR ahead\n"
     power_loss()
     start([])
     expect office("REGISTERS leeds\n") == "OK 2\nlane-1 2\nlane-2 0\n"
@@ -1022,7 +932,7 @@ test "only head office can list or forget registers, and it can't speak for one"
   with_server(() => {
     expect leeds("ACK lane-1 0\n") == "OK\n"
     for request in ["FORGET leeds lane-1", "REGISTERS leeds", "PIECES", "STATUS"] {
-      expect last_words("HELLO {york_token}\n{request}\n") == "OK\nERR forbidden\n"
+      expect refusal_of("{request}\n", york_token) == "ERR forbidden\n"
     }
 
     expect office("ACK lane-1 0\n") == "ERR forbidden\n"
@@ -1031,21 +941,6 @@ test "only head office can list or forget registers, and it can't speak for one"
 }
 
 // ## Background work
-
-// Appends set 1, which is so large that changes are cheaper than a snapshot for a long while.
-fn stock_shelves() {
-  lines = List.filled_by(100, i => "item-{i} 100\n").join("")
-  expect office("APPEND 1 100\n{lines}") == "OK\n"
-  wait(2s)
-}
-
-// Appends these sets, each of which prices milk at its own number, and waits for the chores.
-fn reprice_milk(first: Int, last: Int) {
-  count = last - first + 1
-  sets = List.filled_by(count, i => "APPEND {first + i} 1\nmilk {first + i}\n")
-  expect office(sets.join("")) == "OK\n".repeat(count)
-  wait(3s)
-}
 
 test "sets are merged in the background" {
   with_server(() => {
@@ -1085,12 +980,6 @@ test "old pieces are kept for a register in storage, until it's back or is forgo
   })
 }
 
-fn listed_pieces(store: Str = "") -> List<Leg> {
-  reply = office("PIECES {store}".trim() + "\n")
-  rows = reply.lines()[1..].map(line => line.words().map(word => number(word)))
-  rows.map(row => Leg { from: row[0], to: row[1], bytes: row[2] })
-}
-
 // Lists the retained pieces that end at or before this version, each as "from-to".
 fn spans_up_to(version: Int) -> Text {
   listed_pieces().filter(leg => leg.to <= version).map(leg => "{leg.from}-{leg.to}").join(" ")
@@ -1101,7 +990,7 @@ test "each register in each store keeps its own cheapest route, and no more is k
     stock_shelves()
     reprice_milk(2, 33)
     expect leeds("ACK lane-1 1\nACK lane-2 30\nACK lane-3 30\nACK blank 0\n") == "OK\n".repeat(4)
-    expect call(york_token, "ACK lane-1 15\nACK lane-2 24\n") == "OK\nOK\n"
+    expect york("ACK lane-1 15\nACK lane-2 24\n") == "OK\nOK\n"
     power_loss()
     start([])
     reprice_milk(34, 65)
@@ -1111,7 +1000,7 @@ test "each register in each store keeps its own cheapest route, and no more is k
     // A position keeps the single sets up to the next merged one, and then the merged ones.
     expect spans_up_to(129)
       == "15-16 16-17 17-25 24-25 30-31 31-32 25-33 32-33 33-41 41-49 49-57 1-65 57-65 65-129"
-    expect call(york_token, "SYNC 15\n").starts_with("ROUTE 193 245\nCHANGES 15 16 1\n")
+    expect york("SYNC 15\n").starts_with("ROUTE 193 245\nCHANGES 15 16 1\n")
 
     // Leeds still has a register at 30, and a lane-1 of its own.
     expect office("FORGET york lane-1\n") == "OK\n"
@@ -1120,7 +1009,7 @@ test "each register in each store keeps its own cheapest route, and no more is k
     expect spans_up_to(129) == "24-25 30-31 31-32 25-33 32-33 33-41 41-49 49-57 1-65 57-65 65-129"
 
     expect leeds("ACK lane-1 193\nACK lane-3 57\n") == "OK\nOK\n"
-    expect call(york_token, "ACK lane-2 49\n") == "OK\n"
+    expect york("ACK lane-2 49\n") == "OK\n"
     wait(2s)
     expect spans_up_to(129) == "49-57 57-65 65-129"
   })
@@ -1137,14 +1026,6 @@ fn milk_history(last: Int) -> Map<Int, PriceList> {
   }
 
   published
-}
-
-fn catch_up(edit lane: Register, name: Str, published: Map<Int, PriceList>) {
-  reply = call(leeds_token, "SYNC {lane.version}\n", name)
-  (heading, some(steps)) = reply.cut('\n') else panic("no reply")
-  lane.commit(steps, published)
-  expect heading == "ROUTE {lane.version} {steps.size}"
-  expect call(leeds_token, "ACK {name} {lane.version}\n", name) == "OK\n"
 }
 
 test "registers get the right prices while head office and the chores are at work" {
@@ -1200,6 +1081,16 @@ test "whatever fails during the chores, every register can still catch up" {
 
 // ## Random histories
 
+// Returns the reply, along with what `observe` saw of the same state. It asks again if a chore came
+// between.
+fn reply_beside<T: Equal + Owned>(token: Str, request: Str, observe: fn() -> T) -> (Text, T) {
+  loop {
+    seen = observe()
+    reply = call(token, request)
+    if observe() == seen { return (reply, seen) }
+  }
+}
+
 data Lane {
   store: Text,
   token: Text,
@@ -1211,20 +1102,11 @@ data Lane {
 // The register may lose its connection partway, and commit just `max_steps` of its route.
 fn Lane.sync(edit self, ledger: Ledger, max_steps: Int = Int.max_value()) {
   from = @register.version
-  (reply, legs) = @route_and_pieces()
+  (reply, legs) = reply_beside(@token, "SYNC {from}\n", () => listed_pieces(@store))
   (heading, some(steps)) = reply.cut('\n') else panic("no reply")
   expect heading == "ROUTE {ledger.present} {steps.size}"
   expect fewest_bytes(legs, from, ledger.present) == steps.size
   @register.commit(steps, ledger.published[@store], max_steps)
-}
-
-// Returns a route with the pieces that it was chosen from. It asks again if a chore came between.
-fn Lane.route_and_pieces(self) -> (Text, List<Leg>) {
-  loop {
-    legs = listed_pieces(@store)
-    reply = call(@token, "SYNC {@register.version}\n")
-    if listed_pieces(@store) == legs { return (reply, legs) }
-  }
 }
 
 fn Lane.act(edit self, ledger: Ledger, edit rng: Rng) {
@@ -1304,7 +1186,7 @@ fn send_sets(edit ledger: Ledger, edit rng: Rng) {
     // More sets are on their way before head office hears of the refusal. It then calls again.
     for _ in 0..rng.below(3) { requests += choose_set(ledger, edit rng).request() }
 
-    expect last_words("HELLO {sender.token}\n{requests}") == "OK\n{replies}"
+    expect refusal_of(requests, sender.token) == replies
     requests.clear()
     replies.clear()
     sender = choose_sender(edit rng)
@@ -1387,12 +1269,6 @@ test "the server agrees with a model through repeats, refusals and restarts" (se
 
 // ## Random histories with restores
 
-table Branch | token: Str {
-  leeds      | leeds_token
-  york       | york_token
-  hull       | hull_token
-}
-
 data StampedLane {
   name: Text,
   register: Register = Register {},
@@ -1413,7 +1289,8 @@ fn StampedLane.sync(edit self, ledger: Ledger, edit given: Stamps) {
 
   published = ledger.published[@branch.name]
   is_right = @stamp != "-" and published.get(from) == @register.prices
-  (reply, plain) = reply_beside(@branch.token, request, "SYNC {if is_right { from } else { 0 }}\n")
+  unstamped = "SYNC {if is_right { from } else { 0 }}\n"
+  (reply, plain) = reply_beside(@branch.token, request, () => call(@branch.token, unstamped))
   (_, some(steps)) = plain.cut('\n') else panic("no reply")
   @stamp = stamp_in(reply)
   expect reply == "ROUTE {ledger.present} {steps.size} {@stamp}\n{steps}"
@@ -1424,15 +1301,6 @@ fn StampedLane.sync(edit self, ledger: Ledger, edit given: Stamps) {
 
   given.push((@register, @stamp))
   expect call(@branch.token, "ACK {@name} {ledger.present}\n") == "OK\n"
-}
-
-// Returns the replies to both requests. It asks again if a chore came between.
-fn reply_beside(token: Str, request: Str, other: Str) -> (Text, Text) {
-  loop {
-    before = call(token, other)
-    reply = call(token, request)
-    if call(token, other) == before { return (reply, before) }
-  }
 }
 
 // Head office resends any number of the lost sets. The rest of their numbers get used again.
