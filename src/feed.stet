@@ -3,11 +3,12 @@
 import sha256
 import server/store as tables
 import ./cleanup { is_protected }
+import ./diffs { Diff, Move, price_after, price_before, records }
 import ./history {
   chain_price_after, chain_price_at, is_inside_promotion, own_price_at, price_at, published_before,
 }
 import ./own { OwnKey, OwnPrices, clear_moves, own_move, set_price }
-import ./pieces { Diff, Move, Piece, price_after, price_before, records }
+import ./pieces { Piece }
 import ./prices { Cents, Change, ChangeSet, Digest, Item, Store, Version }
 import ./publications { Packed, Publication }
 import ./reading { Held }
@@ -563,8 +564,8 @@ fn Feed.published_prices(self) -> Diff {
   }
 
   var list = @prices.all().to_map()
-  pieces.undo(edit list, @unpublished.all().to_map())
-  pieces.from_blank(list)
+  diffs.rewind(edit list, @unpublished.all().to_map())
+  diffs.from_blank(list)
 }
 
 // ## A store's own prices

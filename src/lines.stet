@@ -1,7 +1,7 @@
 // The lines that a step has for one store alone. They're most of what the server holds, so they're
 // kept in under half the memory of a Diff, and have to be unpacked to be looked up by item.
 import bytes { Bytes }
-import ./pieces { Diff, Move }
+import ./diffs { Diff, Move }
 import ./prices { Cents, Item }
 
 // `end` is where its item ends in `items`. A price of -1 stands for none.

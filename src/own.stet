@@ -1,7 +1,7 @@
 // The prices that stores have in place of the chain's.
 import server/store
+import ./diffs { Diff, Move, price_after, records }
 import ./history { own_price_after }
-import ./pieces { Diff, Move, price_after, records }
 import ./prices { Cents, Change, Item, Store }
 
 // The item comes first, since a change to the chain has to find each store that has a price for it.

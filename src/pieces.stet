@@ -1,19 +1,11 @@
 // A piece is all that differs between two versions. It holds one step for each store.
-import bytes { Bytes }
+import ./diffs { Diff, Move, follow_with, records }
 import ./history { price_at }
 import ./own { OwnKey }
 import ./prices { Cents, ChangeSet, Item, Store, Version }
 import ./routes { Leg }
 import ./steps { Exceptions, Overlay, Step, move_with }
 import ./wire
-
-// An item's price at each end of a piece, or none where it isn't on the list.
-pub data Move { before: Cents?, after: Cents? }
-
-pub Move is Bytes
-
-// An item whose price is the same at both ends is left out.
-pub type Diff = Map<Item, Move>
 
 pub data Piece {
   leg: Leg,            // Its bytes are those of the chain's step.
@@ -137,21 +129,6 @@ pub fn stores_in(pieces: [Piece]) -> Set<Store> {
 }
 
 // ## What a piece means
-
-// This is right for an item whose price went from `before` to `after`. It has an entry just if
-// those differ.
-pub spec fn records(entry: Move?, before: Cents?, after: Cents?) -> Bool {
-  move = entry else return before == after
-  move.before == before and move.after == after and before != after
-}
-
-pub fn price_before(entry: Move?, after: Cents?) -> Cents? {
-  if entry is some(move) { move.before } else { after }
-}
-
-pub spec fn price_after(entry: Move?, before: Cents?) -> Cents? {
-  if entry is some(move) { move.after } else { before }
-}
 
 pub spec fn move_given(
   chain: Diff,
@@ -338,54 +315,4 @@ fn net_move(parts: [Piece], by_part: [Exceptions], item: Item) -> Move? {
   }
 
   net
-}
-
-fn follow_with(edit diff: Diff, later: Diff) {
-  claim every item: Item {
-    diff.get(item)
-      == if later.get(item) is some(move) {
-        move.since((old diff).get(item))
-      } else {
-        (old diff).get(item)
-      }
-  }
-
-  for item, move in later {
-    match move.since(diff.get(item)) {
-      some(net) => diff[item] = net
-      none => _ = diff.swap_remove(item)
-    }
-  }
-}
-
-// Returns the net effect of an earlier move, if there was one, and then this one. A price that ends
-// where it began drops out, so a promotion that has come and gone costs nothing.
-pub fn Move.since(self, earlier: Move?) -> Move? {
-  before = (earlier else self).before
-  if before == @after { none } else { Move { before, after: @after } }
-}
-
-// ## Snapshots
-
-// Takes a price list back to how it was before `diff`.
-pub fn undo(edit list: Map<Item, Cents>, diff: Diff) {
-  claim every item: Item {
-    list.get(item) == if diff.get(item) is some(move) { move.before } else { (old list).get(item) }
-  }
-
-  for item, move in diff {
-    match move.before {
-      some(cents) => list[item] = cents
-      none => _ = list.swap_remove(item)
-    }
-  }
-}
-
-pub fn from_blank(list: Map<Item, Cents>) -> Diff {
-  claim every item: Item { records(result.get(item), none, list.get(item)) }
-
-  var diff = Diff()
-  for item, cents in list { diff[item] = Move { before: none, after: cents } }
-
-  diff
 }

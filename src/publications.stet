@@ -1,9 +1,9 @@
 // All that one published set or promotion changed. Its piece isn't enough to undo it, since that
 // doesn't say which of a store's prices were its own.
 import bytes { Bytes }
+import ./diffs { Diff, records, reverse_moves, reversed }
 import ./history { chain_price_at, own_price_at }
 import ./own { OwnDiff, OwnKey, own_move }
-import ./pieces { Diff, Move, records }
 import ./prices { ChangeSet, Item }
 
 pub data Publication { chain: Diff, own: OwnDiff }
@@ -35,17 +35,6 @@ pub fn Publication.reverse(edit self) {
 
   reverse_moves(edit @chain)
   reverse_own_moves(edit @own)
-}
-
-spec fn reversed(entry: Move?) -> Move? {
-  move = entry else return none
-  Move { before: move.after, after: move.before }
-}
-
-fn reverse_moves(edit diff: Diff) {
-  claim every item: Item { diff.get(item) == reversed((old diff).get(item)) }
-
-  for _, edit move in diff { swap(edit move.before, edit move.after) }
 }
 
 fn reverse_own_moves(edit diff: OwnDiff) {

@@ -1,7 +1,7 @@
 // How README.md tells a register to read a route, and the proof that it then has the prices that
 // the steps hold. Only claims use this, and the reader shares nothing with the writer.
+import ./diffs { Diff }
 import ./lines { Lines }
-import ./pieces { Diff }
 import ./prices { Cents, Item, Version }
 import ./sparse { SparseSet }
 import ./steps { Step, leads, price_after_steps }

@@ -1,3 +1,4 @@
+import ./diffs
 import ./steps
 
 fn empty_piece(from: Version, to: Version, level: Size = 0) -> Piece {
@@ -37,7 +38,7 @@ test "a snapshot is due when the sets since the last one outweigh it" {
 
 // Each store has a line of 7 bytes.
 fn with_own_lines(from: Version, to: Version, stores: Size) -> Piece {
-  milk: steps.Exceptions = Map.of_pairs([("milk", some(pieces.Move { before: none, after: 1 }))])
+  milk: steps.Exceptions = Map.of_pairs([("milk", some(diffs.Move { before: none, after: 1 }))])
   Piece(from, to, Map(), exceptions: Map.of_pairs(List.filled_by(stores, i => ("{i}", milk))))
 }
 
@@ -52,7 +53,7 @@ test "every store's own lines count, in the sets and in the snapshot" {
 }
 
 test "a store counts for 64 bytes, even if it only misses a chain price" {
-  chain: pieces.Diff = Map.of_pairs([("milk", pieces.Move { before: none, after: 1 })])
+  chain: diffs.Diff = Map.of_pairs([("milk", diffs.Move { before: none, after: 1 })])
   hidden: steps.Exceptions = Map.of_pairs([("milk", none)])
   set = Piece(3, 4, chain, exceptions: Map.of_pairs([("leeds", hidden)]))
   expect is_snapshot_due([snapshot_of(3, 21 + 64), set], 3, 4)

@@ -3,7 +3,8 @@
 // saved, and registers keep stamps, so both have to stay the same from one release to the next.
 import codec
 import sha256
-import ./pieces { Diff, Piece }
+import ./diffs { Diff }
+import ./pieces { Piece }
 import ./prices { Cents, Item, Store, Version }
 
 pub type Stamp = Text where 1 <= it.size <= 64 and it.bytes.all(c => c is '!'..='~')

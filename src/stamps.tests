@@ -1,5 +1,5 @@
 fn stamp_of_list(list: [(Item, Cents)]) -> Stamp {
-  stamp_of(1, checksum_after(blank, pieces.from_blank(Map.of_pairs(list))))
+  stamp_of(1, checksum_after(blank, diffs.from_blank(Map.of_pairs(list))))
 }
 
 // This value was worked out separately, in Python.

@@ -1,9 +1,9 @@
 // A step is one store's view of a piece, and is what that store's registers are sent.
 import bitset { BitSet }
 import bytes { Bytes }
+import ./diffs { Diff, Move, records }
 import ./history { price_at }
 import ./lines { Lines }
-import ./pieces { Diff, Move, records }
 import ./prices { Cents, ChangeSet, Item, Store }
 import ./routes { Leg }
 import ./sparse { SparseSet }

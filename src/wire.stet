@@ -1,6 +1,6 @@
 // The text that a register is sent for a route.
+import ./diffs { Diff }
 import ./lines { Lines }
-import ./pieces { Diff }
 import ./prices { Cents, Version }
 import ./routes
 import ./sparse { SparseSet }

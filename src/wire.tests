@@ -1,4 +1,5 @@
-import ./pieces { Move, Piece }
+import ./diffs { Move }
+import ./pieces { Piece }
 import ./prices { Item, Store }
 
 fn Piece.chunks(self, store: Store? = none) -> List<Text> { Chunks(@step_for(store)).list() }
