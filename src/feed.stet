@@ -193,15 +193,15 @@ pub fn Feed.append(
 ) {
   spec is_next = set.number == old @latest + 1
   spec is_outsider = old @promotion_owner is some(owner) and owner != sender
-  spec interrupts = is_outsider or (set.link is :alone | :undo and old @present < old @latest)
+  spec interrupts = is_outsider or (set.kind is :alone | :undo and old @present < old @latest)
   spec names_stranger = any change in set.changes {
     change.store is some(name)
       and not stores.has(name)
       and (change.price is not none or not (old @own).lists(name))
   }
 
-  spec has_nothing_to_undo = set.link is :undo and not (old self).has_undo()
-  spec has_nothing_to_finish = set.link is :last and old @present == old @latest
+  spec has_nothing_to_undo = set.kind is :undo and not (old self).has_undo()
+  spec has_nothing_to_finish = set.kind is :last and old @present == old @latest
   spec is_missing = names_stranger or has_nothing_to_undo or has_nothing_to_finish
 
   // Sets are accepted only in order. The next one fails only if it interrupts a promotion, if it
@@ -215,7 +215,7 @@ pub fn Feed.append(
   claim if is_next and fails {
     interrupts
       or is_missing
-      or (set.link is not :undo
+      or (set.kind is not :undo
         and (@prices.size() > limits.items or @own.size() > limits.store_prices))
   }
 
@@ -234,7 +234,7 @@ pub fn Feed.append(
   // A promotion belongs to its first set's sender until it's finished, and nothing that another
   // sends meanwhile has any effect.
   claim if is_next and succeeds {
-    if set.link is :linked { @promotion_owner == sender } else { @promotion_owner is none }
+    if set.kind is :linked { @promotion_owner == sender } else { @promotion_owner is none }
   }
 
   claim if is_outsider { identical(self, old self) }
@@ -255,7 +255,7 @@ pub fn Feed.append(
   // A promotion's last set is only published in one step with the sets before it, which no other
   // name owns.
   claim every history: List<ChangeSet> {
-    if is_next and succeeds and set.link is :last and (old self).follows(history) {
+    if is_next and succeeds and set.kind is :last and (old self).follows(history) {
       is_inside_promotion(history, set.number - 1)
         and old @present == published_before(history, set.number)
         and not is_outsider
@@ -264,7 +264,7 @@ pub fn Feed.append(
 
   // A set is published at once, unless it's linked to the next.
   claim if is_next and succeeds {
-    @present == if set.link is :linked { old @present } else { set.number }
+    @present == if set.kind is :linked { old @present } else { set.number }
   }
 
   claim if succeeds and (@present != old @present or (old self).has_undo()) { @has_undo() }
@@ -283,12 +283,12 @@ pub fn Feed.append(
   if set.number == @latest and @latest_digest == digest { return }
   if set.number <= @latest { fail Refusal.conflict }
   if set.number - 1 > @latest { fail Refusal.gap }
-  if set.link is :alone | :undo and @present < @latest { fail Refusal.open }
+  if set.kind is :alone | :undo and @present < @latest { fail Refusal.open }
   if @promotion_owner is some(owner) and owner != sender { fail Refusal.open }
-  if set.link is :last and @present == @latest { fail Refusal.missing }
+  if set.kind is :last and @present == @latest { fail Refusal.missing }
   if set.changes.any(change => @is_for_unknown_store(change, stores)) { fail Refusal.missing }
 
-  if set.link is :undo {
+  if set.kind is :undo {
     if not @undoable.has(@present) { fail Refusal.missing }
   } else {
     @apply_all(set.changes)
@@ -298,11 +298,11 @@ pub fn Feed.append(
 
   @latest = set.number
   @latest_digest = digest
-  @promotion_owner = if set.link is :linked { sender } else { none }
-  if set.link is :linked { return }
+  @promotion_owner = if set.kind is :linked { sender } else { none }
+  if set.kind is :linked { return }
 
   @save_checksum()
-  publication = if set.link is :undo { @take_back() } else { @take_unpublished() }
+  publication = if set.kind is :undo { @take_back() } else { @take_unpublished() }
   @publish(publication)
 }
 

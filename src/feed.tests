@@ -14,10 +14,10 @@ const with_tokens: Set<Store> = Set.of(["leeds", "york"])
 fn Feed.add(
   edit self,
   changes: List<Change>,
-  link: prices.Link = :alone,
+  kind: prices.SetKind = :alone,
   limits: Limits = Limits {},
 ) {
-  @append(ChangeSet { number: @latest + 1, changes, link }, "pricing", with_tokens, limits)
+  @append(ChangeSet { number: @latest + 1, changes, kind }, "pricing", with_tokens, limits)
 }
 
 // Returns all that a register at this version would be sent.
@@ -51,7 +51,7 @@ test "the last set can be repeated, but only exactly" {
   feed.append(set, "pricing")
   expect feed.latest == 1 and feed.text_from(0) == "SNAPSHOT 1 1\nmilk 0\n"
 
-  expect feed.append(ChangeSet { ..set, link: :linked }, "pricing") fails :conflict
+  expect feed.append(ChangeSet { ..set, kind: :linked }, "pricing") fails :conflict
   other = each(priced("milk", 1), priced("eggs", 0), removed("milk"))
   expect feed.append(ChangeSet { ..set, changes: [other] }, "pricing") fails :conflict
 }
@@ -85,7 +85,7 @@ test "store prices have a limit of their own, which counts those left at the end
 test "an open promotion is judged before a missing store, and that before the limits" {
   misspelled = [priced("milk", 1), priced_in("leed", "milk", 1), priced_in("leed", "milk", none)]
   var feed = Feed()
-  feed.add([priced_in("leeds", "milk", none)], link: :linked)
+  feed.add([priced_in("leeds", "milk", none)], kind: :linked)
   expect feed.append(ChangeSet { number: 1, changes: misspelled }, "pricing") fails :conflict
   expect feed.append(ChangeSet { number: 3, changes: misspelled }, "pricing") fails :gap
   expect feed.add(misspelled) fails :open
@@ -97,9 +97,9 @@ test "a name with no token has no prices to drop once an open promotion has take
   feed.add([priced_in("leeds", "milk", 1)])
   drop = priced_in("leeds", "milk", none)
   last_one = each(drop, removed("milk"))
-  feed.append(ChangeSet { number: 2, changes: [last_one, drop], link: :linked }, "pricing")
+  feed.append(ChangeSet { number: 2, changes: [last_one, drop], kind: :linked }, "pricing")
   expect feed.append(
-    ChangeSet { number: 3, changes: [drop], link: :last },
+    ChangeSet { number: 3, changes: [drop], kind: :last },
     "pricing",
   ) fails :missing
 }
@@ -136,15 +136,15 @@ test "a store's step has just what differs in its own list" {
 test "linked sets are held back, and then published as one step" {
   var feed = Feed()
   feed.add([priced("chips", 200), priced("dip", 150), priced("tea", 90)])
-  feed.add([priced("chips", 250), priced("tea", 1)], link: :linked)
-  feed.add([priced("tea", 90)], link: :linked)
+  feed.add([priced("chips", 250), priced("tea", 1)], kind: :linked)
+  feed.add([priced("tea", 90)], kind: :linked)
   expect feed.text_from(1) == ""
   expect feed.text_from(2) fails :ahead
 
   // An ordinary set mustn't publish the half that has arrived.
   expect feed.add([priced("milk", 1)]) fails :open
 
-  feed.add([priced("dip", 0)], link: :last)
+  feed.add([priced("dip", 0)], kind: :last)
   expect feed.text_from(1) == "CHANGES 1 4 2\nchips 250\ndip 0\n"
 
   // No register was ever given this version, so one that claims it starts over.
@@ -153,7 +153,7 @@ test "linked sets are held back, and then published as one step" {
 
 test "a promotion that was saved with no owner goes to whoever adds its next set" {
   var feed = Feed()
-  first = ChangeSet { number: 1, changes: [], link: :linked }
+  first = ChangeSet { number: 1, changes: [], kind: :linked }
   feed.append(first, "pricing")
   feed.promotion_owner = none
 
@@ -161,12 +161,12 @@ test "a promotion that was saved with no owner goes to whoever adds its next set
   feed.append(first, "pricing")
   expect feed.add([]) fails :open
   feed.append(ChangeSet { ..first, number: 2 }, "marketing")
-  expect feed.add([], link: :last) fails :open
+  expect feed.add([], kind: :last) fails :open
 }
 
 // ## Undoing
 
-fn Feed.undo(edit self) { @add([], link: :undo) }
+fn Feed.undo(edit self) { @add([], kind: :undo) }
 
 test "an undo puts back the prices from before the latest set, and can be undone itself" {
   var feed = Feed()
@@ -203,9 +203,9 @@ test "an undo restores which prices are a store's own, even where they equal the
 test "a promotion is undone whole, and only once it's finished" {
   var feed = Feed()
   feed.add([priced("chips", 200), priced("dip", 150)])
-  feed.add([priced_in("york", "dip", 0)], link: :linked)
+  feed.add([priced_in("york", "dip", 0)], kind: :linked)
   expect feed.undo() fails :open
-  feed.add([priced("chips", 250)], link: :last)
+  feed.add([priced("chips", 250)], kind: :last)
   feed.undo()
   expect feed.text_from(3, "york") == "CHANGES 3 4 2\nchips 200\ndip 150\n"
   feed.undo()
@@ -229,7 +229,7 @@ test "a snapshot has no part of a promotion that's still open" {
   var feed = Feed()
   feed.add([priced("chips", 200), priced("tea", 5)])
   feed.add([priced("tea", 6)])
-  feed.add([priced("chips", 250), priced("dip", 0), removed("tea")], link: :linked)
+  feed.add([priced("chips", 250), priced("dip", 0), removed("tea")], kind: :linked)
   feed.take_snapshot()
   expect feed.text_from(0) == "SNAPSHOT 2 2\nchips 200\ntea 6\n"
 }
@@ -240,7 +240,7 @@ test "a snapshot has each store's prices from before an open promotion" {
   feed.add([priced_in("leeds", "tea", 3)])
   feed.add(
     [removed("tea"), priced_in("leeds", "milk", none), priced_in("york", "milk", 4)],
-    link: :linked,
+    kind: :linked,
   )
   feed.take_snapshot()
   expect feed.text_from(0, "leeds") == "SNAPSHOT 2 2\nmilk 2\ntea 3\n"
@@ -300,11 +300,11 @@ test "no row grows faster than the list does, however the stores share its items
 
   // Each catalog replaces the last, with the same items or with others.
   recalls = List.filled_by(2 * items, i => removed(i.zero_pad(32)))
-  for link in [prices.Link.alone, :alone, :undo, :alone] {
+  for kind in [prices.SetKind.alone, :alone, :undo, :alone] {
     (first, own_first) = (items * rng.below(2), items * rng.below(2))
     catalog = random_catalog(edit rng, stores, first, own_first, items, store_prices)
-    changes = if link is :undo { [] } else { recalls + catalog }
-    feed.append(ChangeSet { number: feed.latest + 1, changes, link }, "pricing", Set.of(stores))
+    changes = if kind is :undo { [] } else { recalls + catalog }
+    feed.append(ChangeSet { number: feed.latest + 1, changes, kind }, "pricing", Set.of(stores))
   }
 
   feed.merge(feed.legs(none)[1..])

@@ -17,7 +17,7 @@ type World {
 
 fn World.append(edit self, lines: List<Line>, is_linked: Bool) {
   number = @ledger.accepted.size + 1
-  link: prices.Link = if is_linked {
+  kind: prices.SetKind = if is_linked {
     :linked
   } else if @ledger.present < number - 1 {
     :last
@@ -31,15 +31,15 @@ fn World.append(edit self, lines: List<Line>, is_linked: Bool) {
     store: prices.Word.of(line.store),
   })
 
-  @feed.append(ChangeSet { number, changes, link }, "pricing", Set.of(stores))
+  @feed.append(ChangeSet { number, changes, kind }, "pricing", Set.of(stores))
 
-  mark = if link is :alone { "" } else { link.name.upper_ascii() }
+  mark = if kind is :alone { "" } else { kind.name.upper_ascii() }
   expect @ledger.answer(Append { number, changes: lines, mark }, "pricing") == "OK\n"
 }
 
 fn World.undo(edit self) {
   number = @ledger.accepted.size + 1
-  set = ChangeSet { number, changes: [], link: :undo }
+  set = ChangeSet.undo(number)
   if @ledger.answer(undo(number), "pricing") == "OK\n" {
     @feed.append(set, "pricing")
   } else {

@@ -21,7 +21,7 @@ pub spec fn chain_price_at(history: [ChangeSet], version: Int, item: Item) -> Ce
   decreases max(version, 0)
 
   if version < 1 or version > history.size { return none }
-  if history[version - 1].link is :undo {
+  if history[version - 1].kind is :undo {
     return chain_price_at(history, published_before(history, version - 1), item)
   }
 
@@ -32,7 +32,7 @@ pub spec fn own_price_at(history: [ChangeSet], version: Int, store: Store, item:
   decreases max(version, 0)
 
   if version < 1 or version > history.size { return none }
-  if history[version - 1].link is :undo {
+  if history[version - 1].kind is :undo {
     return own_price_at(history, published_before(history, version - 1), store, item)
   }
 
@@ -47,7 +47,7 @@ pub spec fn price_at(history: [ChangeSet], version: Int, store: Store?, item: It
 }
 
 pub spec fn is_inside_promotion(history: [ChangeSet], version: Int) -> Bool {
-  1 <= version <= history.size and history[version - 1].link is :linked
+  1 <= version <= history.size and history[version - 1].kind is :linked
 }
 
 // The last version before this one that isn't inside a promotion.
@@ -68,7 +68,7 @@ pub proof fn an_undo_restores_every_price(
   store: Store,
   item: Item,
 ) {
-  require 0 <= start < undo - 1 and undo <= history.size and history[undo - 1].link is :undo
+  require 0 <= start < undo - 1 and undo <= history.size and history[undo - 1].kind is :undo
   require not is_inside_promotion(history, start)
   require every version in start + 1..undo - 1 { is_inside_promotion(history, version) }
   claim price_at(history, undo, store, item) == price_at(history, start, store, item)

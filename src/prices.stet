@@ -23,15 +23,22 @@ pub type Word = Text where it.size > 0 and it.bytes.all(c => not c.is_space())
 // chain's price, or with none recalls the item everywhere.
 pub data Change { item: Item, price: Cents?, store: Word? = none }
 
-// How a set is tied to its neighbors.
-pub type Link =
-  | alone
+// Don't rename these cases. Each name goes into a set's digest, which is saved, so the server would
+// no longer recognize a repeat of the latest set after an upgrade.
+pub type SetKind =
+  | alone   // It's published by itself.
   | linked  // The next set continues this one's promotion.
   | last    // It completes a promotion.
   | undo    // It takes back the set before it, along with the rest of that set's promotion.
 
-pub data ChangeSet { number: Version, changes: List<Change>, link: Link = :alone }
-  where link is not :undo or changes.is_empty()
+// An undo is a set too, so that it's numbered, repeated and refused by the same code as any other.
+// It has no changes, since the feed works those out from what it last published.
+pub data ChangeSet { number: Version, changes: List<Change>, kind: SetKind = :alone }
+  where kind is not :undo or changes.is_empty()
+
+pub fn ChangeSet.undo(number: Version) -> ChangeSet {
+  ChangeSet { number, changes: [], kind: :undo }
+}
 
 pub type Digest = [u8; 32]
 
@@ -39,7 +46,7 @@ pub type Digest = [u8; 32]
 pub fn ChangeSet.digest(self) -> Digest {
   claim result == sha256.sha256_of(@spelling())
 
-  var text = "{@number} {@link.name}"
+  var text = "{@number} {@kind.name}"
   for done, change in @changes {
     invariant text.bytes == @title() + lines_of(@changes[..done])
 
@@ -56,7 +63,7 @@ pub fn ChangeSet.digest(self) -> Digest {
 // The text that a set's digest is taken of.
 pub spec fn ChangeSet.spelling(self) -> [u8] { @title() + lines_of(@changes) }
 
-spec fn ChangeSet.title(self) -> [u8] { signed_decimal(@number) + [' '] + @link.name.bytes }
+spec fn ChangeSet.title(self) -> [u8] { signed_decimal(@number) + [' '] + @kind.name.bytes }
 
 spec fn lines_of(changes: [Change]) -> [u8] {
   last = changes.last() else return []

@@ -1,5 +1,5 @@
 // Parses the lines that clients send. README.md describes them.
-import ./prices { Change, Item, Link, Version, Word }
+import ./prices { Change, Item, SetKind, Version, Word }
 import ./registers
 import ./stamps { Stamp }
 
@@ -13,7 +13,8 @@ pub type StoreRequest =
 
 pub type OfficeRequest =
   // `count` changes follow, each on a line.
-  | append(number: Version, count: Size, link: Link)
+  | append(number: Version, count: Size, kind: SetKind)
+  | undo(number: Version)
   | status
   | pieces(store: Text?)
   | prices(store: Text)
@@ -28,7 +29,7 @@ pub fn parse_request(line: [u8]) -> Request? {
     ["APPEND", number, count] => parse_append(number, count, :alone)
     ["APPEND", number, count, "LINKED"] => parse_append(number, count, :linked)
     ["APPEND", number, count, "LAST"] => parse_append(number, count, :last)
-    ["UNDO", number] => :office(:append(try parse_version(number), 0, :undo))
+    ["UNDO", number] => :office(:undo(try parse_version(number)))
     ["STATUS"] => :office(:status)
     ["PIECES"] => :office(:pieces(none))
     ["PIECES", store] => :office(:pieces(store))
@@ -43,8 +44,8 @@ pub fn parse_request(line: [u8]) -> Request? {
   }
 }
 
-fn parse_append(number: Str, count: Str, link: Link) -> Request? {
-  :office(:append(try parse_version(number), try parse_count(count), link))
+fn parse_append(number: Str, count: Str, kind: SetKind) -> Request? {
+  :office(:append(try parse_version(number), try parse_count(count), kind))
 }
 
 pub fn parse_change(line: [u8]) -> Change? {

@@ -12,7 +12,7 @@ test "a request is read as it was written" (version: Version, name: registers.Na
   expect parse_request("ACK {name} {version}") == some(:store(:acknowledge(name, version)))
   expect parse_request("FORGET york {name}") == some(:office(:forget(("york", name))))
   expect parse_request("APPEND {version} {count}") == some(:office(:append(version, count, :alone)))
-  expect parse_request("UNDO {version}") == some(:office(:append(version, 0, :undo)))
+  expect parse_request("UNDO {version}") == some(:office(:undo(version)))
 }
 
 test "a stamp is read as it was written" (version: Version, stamp: Stamp) {

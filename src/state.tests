@@ -1,15 +1,15 @@
 // These break the guarded rules on purpose, so that it's noticed if one is weakened.
 
-fn state_after(links: [prices.Link]) -> State {
+fn state_after(kinds: [prices.SetKind]) -> State {
   var state = State {}
-  for i, link in links {
-    state.feed.append(ChangeSet { number: i + 1, changes: [], link }, "pricing")
+  for i, kind in kinds {
+    state.feed.append(ChangeSet { number: i + 1, changes: [], kind }, "pricing")
   }
 
   state
 }
 
-fn is_allowed(before: [prices.Link], after: [prices.Link]) -> Bool {
+fn is_allowed(before: [prices.SetKind], after: [prices.SetKind]) -> Bool {
   var tx = saved_state.fake_tx("", Moment.epoch())
   saved_state.run_rules(state_after(before), state_after(after), edit tx)
   tx.broken_rule is none

@@ -87,7 +87,7 @@ fn answer_all(edit connection: Connection, caller: access.Caller, stores: Set<St
       connection.send("ERR {reason.name}\n")
 
       // The rest of this set's promotion may already be on its way.
-      if request is :office(:append(_, _, _)) { return }
+      if request is :office(:append(_, _, _) | :undo(_)) { return }
     }
   }
 }
@@ -214,10 +214,11 @@ fn answer_office(
   stores: Set<Store>,
 ) {
   match request {
-    :append(number, count, link) => {
-      set = ChangeSet { number, changes: read_changes(edit connection, count), link }
+    :append(number, count, kind) => {
+      set = ChangeSet { number, changes: read_changes(edit connection, count), kind }
       save_and_confirm(edit connection, set, sender, stores)
     }
+    :undo(number) => save_and_confirm(edit connection, ChangeSet.undo(number), sender, stores)
     :status => {
       state = database.state()
       connection.send("OK {state.feed.latest} {state.feed.present}\n")
