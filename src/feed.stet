@@ -7,9 +7,9 @@ import ./diffs { Diff, Move, price_after, price_before, records }
 import ./history {
   chain_price_after, chain_price_at, is_inside_promotion, own_price_at, price_at, published_before,
 }
-import ./own { OwnKey, OwnPrices, clear_moves, own_move, set_price }
+import ./own { OwnPrices, clear_moves, own_move, set_price }
 import ./pieces { Piece }
-import ./prices { Cents, Change, ChangeSet, Digest, Item, Store, Version }
+import ./prices { Cents, Change, ChangeSet, Digest, Item, OwnKey, Store, Version }
 import ./publications { Packed, Publication }
 import ./reading { Held }
 import ./refusal { Refusal }
@@ -88,11 +88,7 @@ spec fn Feed.has_prices_of(self, history: [ChangeSet], present: Int, latest: Int
     @tracks(item, chain_price_at(history, present, item), chain_price_at(history, latest, item))
   })
     and every key: OwnKey {
-      @own.tracks(
-        key,
-        own_price_at(history, present, key.1, key.0),
-        own_price_at(history, latest, key.1, key.0),
-      )
+      @own.tracks(key, own_price_at(history, present, key), own_price_at(history, latest, key))
     }
 }
 
@@ -225,7 +221,7 @@ pub fn Feed.append(
       every change in set.changes {
         if change.store is some(name) {
           stores.has(name)
-            or any item: Item { own_price_at(history, old @latest, name, item) is not none }
+            or any item: Item { own_price_at(history, old @latest, (item, name)) is not none }
         }
       }
     }
@@ -398,8 +394,8 @@ fn Feed.piece_for(self, publication: Publication) -> Piece {
   // A list of all these keys at once would take as much memory as the piece.
   var exceptions = pieces.StoreExceptions()
   for name, moves in publication.own {
-    invariant every store: Store, item: Item {
-      pieces.move_given(publication.chain, exceptions, store, item)
+    invariant every item: Item, store: Store {
+      pieces.move_given(publication.chain, exceptions, item, store)
         == if not _rest.has(store) and own_move(publication.own, (item, store)) is not none {
           @store_move(publication, (item, store))
         } else {
@@ -411,9 +407,9 @@ fn Feed.piece_for(self, publication: Publication) -> Piece {
   }
 
   for moved, _ in publication.chain {
-    invariant every store: Store, item: Item {
+    invariant every item: Item, store: Store {
       is_done = publication.chain.has(item) and not _rest.has(item)
-      pieces.move_given(publication.chain, exceptions, store, item)
+      pieces.move_given(publication.chain, exceptions, item, store)
         == if own_move(publication.own, (item, store)) is not none
             or (is_done and @own.at_latest((item, store)) is not none) {
               @store_move(publication, (item, store))
@@ -425,13 +421,13 @@ fn Feed.piece_for(self, publication: Publication) -> Piece {
     @add_exceptions(edit exceptions, publication, @own.keys_for(moved))
   }
 
-  prove every history: List<ChangeSet>, store: Store, item: Item {
+  prove every history: List<ChangeSet>, item: Item, store: Store {
     if @has_prices_of(history, @latest, @latest)
         and publication.follows(history, @present, @latest) {
       records(
-        pieces.move_given(publication.chain, exceptions, store, item),
-        price_at(history, @present, store, item),
-        price_at(history, @latest, store, item),
+        pieces.move_given(publication.chain, exceptions, item, store),
+        price_at(history, @present, item, store),
+        price_at(history, @latest, item, store),
       )
     }
   }
@@ -445,12 +441,12 @@ fn Feed.add_exceptions(
   publication: Publication,
   keys: [OwnKey],
 ) {
-  claim every chain: Diff, store: Store, item: Item {
-    pieces.move_given(chain, exceptions, store, item)
+  claim every chain: Diff, item: Item, store: Store {
+    pieces.move_given(chain, exceptions, item, store)
       == if keys.has((item, store)) {
         @store_move(publication, (item, store))
       } else {
-        pieces.move_given(chain, old exceptions, store, item)
+        pieces.move_given(chain, old exceptions, item, store)
       }
   }
 
@@ -524,8 +520,8 @@ fn Feed.snapshot(self) -> Piece {
   keys = @own.keys()
   var exceptions = pieces.StoreExceptions()
   for done, key in keys {
-    invariant every store: Store, item: Item {
-      pieces.move_given(list, exceptions, store, item)
+    invariant every item: Item, store: Store {
+      pieces.move_given(list, exceptions, item, store)
         == if keys[..done].has((item, store)) {
           @move_from_blank((item, store))
         } else {
@@ -536,12 +532,12 @@ fn Feed.snapshot(self) -> Piece {
     pieces.add_exception(edit exceptions, key, @move_from_blank(key))
   }
 
-  prove every history: List<ChangeSet>, store: Store, item: Item {
+  prove every history: List<ChangeSet>, item: Item, store: Store {
     if @has_prices_of(history, @present, @latest) {
       records(
-        pieces.move_given(list, exceptions, store, item),
+        pieces.move_given(list, exceptions, item, store),
         none,
-        price_at(history, @present, store, item),
+        price_at(history, @present, item, store),
       )
     }
   }
@@ -577,7 +573,7 @@ pub fn Feed.own_prices(self, store: Store) -> List<OwnPrice> {
   claim every history: List<ChangeSet> {
     if @follows(history) {
       every row in result {
-        own_price_at(history, @present, store, row.item) == row.own
+        own_price_at(history, @present, (row.item, store)) == row.own
           and chain_price_at(history, @present, row.item) == row.chain
       }
     }
@@ -632,27 +628,27 @@ pub fn Feed.route_from(self, store: Store?, start: Version) -> List<Step> {
   // The register ends with the prices that all the changes, applied in order, would give.
   claim every history: List<ChangeSet>, item: Item {
     if succeeds and @follows(history) {
-      steps.price_after_steps(price_at(history, start, store, item), result, item)
-        == price_at(history, @present, store, item)
+      steps.price_after_steps(price_at(history, start, item, store), result, item)
+        == price_at(history, @present, item, store)
     }
   } by {
-    steps.every_route_agrees(result, history, store, start, @present, item)
+    steps.every_route_agrees(result, history, start, @present, item, store)
   }
 
   // That's so of the text too, when it's read as README.md says.
   claim every history: List<ChangeSet>, item: Item {
     if succeeds and @follows(history) {
-      held = Held { version: start, price: price_at(history, start, store, item) }
+      held = Held { version: start, price: price_at(history, start, item, store) }
       reading.after_text(held, wire.text_of_steps(result), item.bytes)
-        == Held { version: @present, price: price_at(history, @present, store, item) }
+        == Held { version: @present, price: price_at(history, @present, item, store) }
     }
   } by {
-    steps.every_route_agrees(result, history, store, start, @present, item)
+    steps.every_route_agrees(result, history, start, @present, item, store)
     reading.steps_read_back(
       result,
       start,
       @present,
-      price_at(history, start, store, item),
+      price_at(history, start, item, store),
       item,
       [],
     )
@@ -767,14 +763,14 @@ pub fn Feed.route_from_stamp(self, store: Store?, start: Version, stamp: Stamp) 
   claim every history: List<ChangeSet>, item: Item, price: Cents? {
     if succeeds
         and @follows(history)
-        and (price == price_at(history, start, store, item)
+        and (price == price_at(history, start, item, store)
           or (start > 0 and @stamp_at(store, start) != stamp)) {
       reading.after_text(Held { version: start, price }, wire.text_of_steps(result), item.bytes)
-        == Held { version: @present, price: price_at(history, @present, store, item) }
+        == Held { version: @present, price: price_at(history, @present, item, store) }
     }
   } by {
     // Its route begins with a snapshot, which wipes out any wrong price.
-    if price != price_at(history, start, store, item) {
+    if price != price_at(history, start, item, store) {
       steps.a_snapshot_replaces_all(result, price, item)
     }
 

@@ -1,5 +1,5 @@
 // What a list of change sets means. Only claims use these, and set number n is `history[n - 1]`.
-import ./prices { Cents, Change, ChangeSet, Item, Store }
+import ./prices { Cents, Change, ChangeSet, Item, OwnKey, Store }
 
 // The chain's price for an item once these changes have been applied, one at a time.
 pub spec fn chain_price_after(start: Cents?, changes: [Change], item: Item) -> Cents? {
@@ -9,11 +9,12 @@ pub spec fn chain_price_after(start: Cents?, changes: [Change], item: Item) -> C
 }
 
 // The same for a store's own price.
-pub spec fn own_price_after(start: Cents?, changes: [Change], store: Store, item: Item) -> Cents? {
+pub spec fn own_price_after(start: Cents?, changes: [Change], key: OwnKey) -> Cents? {
+  (item, store) = key
   last = changes.last() else return start
   if last.item == item and last.store is some(named) and named == store { return last.price }
   if last.item == item and last.store is none and last.price is none { return none }  // A recall.
-  own_price_after(start, changes[..changes.size - 1], store, item)
+  own_price_after(start, changes[..changes.size - 1], key)
 }
 
 // The chain's price once the sets up to `version` have been applied, in order, to an empty list.
@@ -28,21 +29,24 @@ pub spec fn chain_price_at(history: [ChangeSet], version: Int, item: Item) -> Ce
   chain_price_after(chain_price_at(history, version - 1, item), history[version - 1].changes, item)
 }
 
-pub spec fn own_price_at(history: [ChangeSet], version: Int, store: Store, item: Item) -> Cents? {
+pub spec fn own_price_at(history: [ChangeSet], version: Int, key: OwnKey) -> Cents? {
   decreases max(version, 0)
 
   if version < 1 or version > history.size { return none }
   if history[version - 1].kind is :undo {
-    return own_price_at(history, published_before(history, version - 1), store, item)
+    return own_price_at(history, published_before(history, version - 1), key)
   }
 
-  earlier = own_price_at(history, version - 1, store, item)
-  own_price_after(earlier, history[version - 1].changes, store, item)
+  earlier = own_price_at(history, version - 1, key)
+  own_price_after(earlier, history[version - 1].changes, key)
 }
 
 // The price that a register in this store has to have. No other store's changes come into it.
-pub spec fn price_at(history: [ChangeSet], version: Int, store: Store?, item: Item) -> Cents? {
-  if store is some(name) and own_price_at(history, version, name, item) is some(own) { return own }
+pub spec fn price_at(history: [ChangeSet], version: Int, item: Item, store: Store?) -> Cents? {
+  if store is some(name) and own_price_at(history, version, (item, name)) is some(own) {
+    return own
+  }
+
   chain_price_at(history, version, item)
 }
 
@@ -65,13 +69,13 @@ pub proof fn an_undo_restores_every_price(
   history: [ChangeSet],
   start: Int,
   undo: Int,
-  store: Store,
   item: Item,
+  store: Store,
 ) {
   require 0 <= start < undo - 1 and undo <= history.size and history[undo - 1].kind is :undo
   require not is_inside_promotion(history, start)
   require every version in start + 1..undo - 1 { is_inside_promotion(history, version) }
-  claim price_at(history, undo, store, item) == price_at(history, start, store, item)
-  claim own_price_at(history, undo, store, item) == own_price_at(history, start, store, item)
+  claim price_at(history, undo, item, store) == price_at(history, start, item, store)
+  claim own_price_at(history, undo, (item, store)) == own_price_at(history, start, (item, store))
   claim chain_price_at(history, undo, item) == chain_price_at(history, start, item)
 }

@@ -2,15 +2,15 @@
 import server/store
 import ./diffs { Diff, Move, price_after, records }
 import ./history { own_price_after }
-import ./prices { Cents, Change, Item, Store }
-
-// The item comes first, since a change to the chain has to find each store that has a price for it.
-pub type OwnKey = (Item, Store)
+import ./prices { Cents, Change, Item, OwnKey, Store }
 
 // It's saved in one row, which would pass the limit of 64 MiB if each move had its store's name.
 pub type OwnDiff = Map<Store, Diff>
 
-pub fn own_move(diff: OwnDiff, key: OwnKey) -> Move? { (try diff.get(key.1)).get(key.0) }
+pub fn own_move(diff: OwnDiff, key: OwnKey) -> Move? {
+  (item, name) = key
+  (try diff.get(name)).get(item)
+}
 
 pub type OwnPrices {
   // After the latest set.
@@ -41,7 +41,7 @@ pub spec fn OwnPrices.lists(self, name: Store) -> Bool {
 pub fn OwnPrices.apply_all(edit self, changes: [Change]) {
   claim every key: OwnKey, published: Cents?, start: Cents? {
     if (old self).tracks(key, published, start) {
-      @tracks(key, published, own_price_after(start, changes, key.1, key.0))
+      @tracks(key, published, own_price_after(start, changes, key))
     }
   }
 

@@ -1,8 +1,7 @@
 // A piece is all that differs between two versions. It holds one step for each store.
 import ./diffs { Diff, Move, follow_with, records }
 import ./history { price_at }
-import ./own { OwnKey }
-import ./prices { Cents, ChangeSet, Item, Store, Version }
+import ./prices { Cents, ChangeSet, Item, OwnKey, Store, Version }
 import ./routes { Leg }
 import ./steps { Exceptions, Overlay, Step, move_with }
 import ./wire
@@ -30,8 +29,8 @@ pub fn Piece.new(
 ) -> Piece {
   claim result.leg.from == from and result.leg.to == to and result.is_measured()
   claim identical(result.diff.value, old diff)
-  claim every store: Store, item: Item {
-    result.move(store, item) == move_given(old diff, exceptions, store, item)
+  claim every item: Item, store: Store {
+    result.move(item, store) == move_given(old diff, exceptions, item, store)
   }
 
   chain_bytes = wire.measure_lines(diff)
@@ -55,8 +54,8 @@ fn overlays_for(
     }
   }
 
-  claim every store: Store, item: Item {
-    move_in(chain, result, store, item) == move_given(chain, exceptions, store, item)
+  claim every item: Item, store: Store {
+    move_in(chain, result, item, store) == move_given(chain, exceptions, item, store)
   }
 
   var overlays = Overlays()
@@ -65,9 +64,9 @@ fn overlays_for(
       if _rest.has(store) { not overlays.has(store) }
     }
 
-    invariant every store: Store, item: Item {
+    invariant every item: Item, store: Store {
       _rest.has(store)
-        or move_in(chain, overlays, store, item) == move_given(chain, exceptions, store, item)
+        or move_in(chain, overlays, item, store) == move_given(chain, exceptions, item, store)
     }
 
     var overlay = Overlay(chain, moves)
@@ -80,12 +79,13 @@ fn overlays_for(
 }
 
 pub fn add_exception(edit exceptions: StoreExceptions, key: OwnKey, move: Move?) {
-  claim every chain: Diff, store: Store, item: Item {
-    move_given(chain, exceptions, store, item)
-      == if key == (item, store) { move } else { move_given(chain, old exceptions, store, item) }
+  claim every chain: Diff, item: Item, store: Store {
+    move_given(chain, exceptions, item, store)
+      == if key == (item, store) { move } else { move_given(chain, old exceptions, item, store) }
   }
 
-  exceptions.get_or_insert(key.1, Map())[key.0] = move
+  (moved, name) = key
+  exceptions.get_or_insert(name, Map())[moved] = move
 }
 
 fn Piece.overlay(self, store: Store?) -> read Frozen<Overlay>? { @overlays.get(try store) }
@@ -98,18 +98,18 @@ pub fn Piece.step_for(self, store: Store?) -> Step {
   Step { leg: @leg_for(store), chain: @diff, overlay: @overlay(store) else Frozen.of(Overlay {}) }
 }
 
-pub spec fn Piece.move(self, store: Store?, item: Item) -> Move? {
+pub spec fn Piece.move(self, item: Item, store: Store?) -> Move? {
   name = store else return @diff.get(item)
-  move_in(@diff.value, @overlays.value, name, item)
+  move_in(@diff.value, @overlays.value, item, name)
 }
 
-spec fn move_in(chain: Diff, overlays: Overlays, store: Store, item: Item) -> Move? {
+spec fn move_in(chain: Diff, overlays: Overlays, item: Item, store: Store) -> Move? {
   overlay = overlays.get(store) else return chain.get(item)
   overlay.move(chain, item)
 }
 
 fn Piece.exceptions(self, store: Store?) -> Exceptions {
-  claim every item: Item { move_with(@diff.value, result, item) == @move(store, item) }
+  claim every item: Item { move_with(@diff.value, result, item) == @move(item, store) }
 
   if @overlay(store) is some(overlay) { overlay.exceptions(@diff.value) } else { Map() }
 }
@@ -133,8 +133,8 @@ pub fn stores_in(pieces: [Piece]) -> Set<Store> {
 pub spec fn move_given(
   chain: Diff,
   exceptions: StoreExceptions,
-  store: Store,
   item: Item,
+  store: Store,
 ) -> Move? {
   if exceptions.get(store) is some(moves) and moves.get(item) is some(move) { return move }
   chain.get(item)
@@ -145,11 +145,11 @@ pub spec fn Piece.is_measured(self) -> Bool {
 }
 
 pub spec fn Piece.follows(self, history: [ChangeSet]) -> Bool {
-  every store: Store?, item: Item {
+  every item: Item, store: Store? {
     records(
-      @move(store, item),
-      price_at(history, @leg.from, store, item),
-      price_at(history, @leg.to, store, item),
+      @move(item, store),
+      price_at(history, @leg.from, item, store),
+      price_at(history, @leg.to, item, store),
     )
   }
 }
@@ -173,63 +173,63 @@ pub fn merge(parts: [Piece]) -> Piece {
 
   diff = chain_net_moves(parts)
   exceptions = store_net_moves(parts)
-  prove every store: Store, item: Item {
-    move_given(diff, exceptions, store, item) == net_of(parts, store, item)
+  prove every item: Item, store: Store {
+    move_given(diff, exceptions, item, store) == net_of(parts, item, store)
   } by {
-    same_moves_have_same_net(parts, store, item)
+    same_moves_have_same_net(parts, item, store)
   }
 
   merged =
     Piece(parts[0].leg.from, parts[parts.size - 1].leg.to, diff, parts[0].level + 1, exceptions)
-  prove every history: List<ChangeSet>, store: Store?, item: Item {
+  prove every history: List<ChangeSet>, item: Item, store: Store? {
     if all_follow(parts, history) {
       records(
-        merged.move(store, item),
-        price_at(history, merged.leg.from, store, item),
-        price_at(history, merged.leg.to, store, item),
+        merged.move(item, store),
+        price_at(history, merged.leg.from, item, store),
+        price_at(history, merged.leg.to, item, store),
       )
     }
   } by {
-    net_follows(parts, history, store, item)
+    net_follows(parts, history, item, store)
   }
 
   merged
 }
 
-spec fn net_of(parts: [Piece], store: Store?, item: Item) -> Move? {
+spec fn net_of(parts: [Piece], item: Item, store: Store?) -> Move? {
   last = parts.last() else return none
-  earlier = net_of(parts[..parts.size - 1], store, item)
-  if last.move(store, item) is some(move) { move.since(earlier) } else { earlier }
+  earlier = net_of(parts[..parts.size - 1], item, store)
+  if last.move(item, store) is some(move) { move.since(earlier) } else { earlier }
 }
 
-proof fn net_follows(parts: [Piece], history: [ChangeSet], store: Store?, item: Item) {
+proof fn net_follows(parts: [Piece], history: [ChangeSet], item: Item, store: Store?) {
   require parts.size > 0 and all_follow(parts, history)
   require every i in 1..parts.size { parts[i - 1].leg.to == parts[i].leg.from }
   claim records(
-    net_of(parts, store, item),
-    price_at(history, parts[0].leg.from, store, item),
-    price_at(history, parts[parts.size - 1].leg.to, store, item),
+    net_of(parts, item, store),
+    price_at(history, parts[0].leg.from, item, store),
+    price_at(history, parts[parts.size - 1].leg.to, item, store),
   )
 
-  if parts.size > 1 { net_follows(parts[..parts.size - 1], history, store, item) }
+  if parts.size > 1 { net_follows(parts[..parts.size - 1], history, item, store) }
 }
 
-proof fn same_moves_have_same_net(parts: [Piece], store: Store, item: Item) {
-  claim if every part in parts { part.move(store, item) == part.move(none, item) } {
-    net_of(parts, store, item) == net_of(parts, none, item)
+proof fn same_moves_have_same_net(parts: [Piece], item: Item, store: Store) {
+  claim if every part in parts { part.move(item, store) == part.move(item, none) } {
+    net_of(parts, item, store) == net_of(parts, item, none)
   }
 
   if parts.size > 0 {
-    same_moves_have_same_net(parts[..parts.size - 1], store, item)
+    same_moves_have_same_net(parts[..parts.size - 1], item, store)
   }
 }
 
 fn chain_net_moves(parts: [Piece]) -> Diff {
-  claim every item: Item { result.get(item) == net_of(parts, none, item) }
+  claim every item: Item { result.get(item) == net_of(parts, item, none) }
 
   var diff = Diff()
   for done, part in parts {
-    invariant every item: Item { diff.get(item) == net_of(parts[..done], none, item) }
+    invariant every item: Item { diff.get(item) == net_of(parts[..done], item, none) }
 
     follow_with(edit diff, part.diff.value)
   }
@@ -255,13 +255,13 @@ fn store_net_moves(parts: [Piece]) -> StoreExceptions {
 
 spec fn are_net_moves(moves: Exceptions, parts: [Piece], store: Store?) -> Bool {
   every item: Item {
-    if moves.get(item) is some(net) { net == net_of(parts, store, item) }
+    if moves.get(item) is some(net) { net == net_of(parts, item, store) }
   }
 }
 
 spec fn covers(moves: Exceptions, parts: [Piece], store: Store?) -> Bool {
   every item: Item {
-    moves.has(item) or every part in parts { part.move(store, item) == part.move(none, item) }
+    moves.has(item) or every part in parts { part.move(item, store) == part.move(item, none) }
   }
 }
 
@@ -283,7 +283,7 @@ fn net_moves(parts: [Piece], store: Store?) -> Exceptions {
 spec fn are_exceptions(by_part: [Exceptions], parts: [Piece], store: Store?) -> Bool {
   by_part.size == parts.size and every i, part in parts {
     every item: Item {
-      move_with(part.diff.value, by_part[i], item) == part.move(store, item)
+      move_with(part.diff.value, by_part[i], item) == part.move(item, store)
     }
   }
 }
@@ -306,7 +306,7 @@ fn add_net_moves(edit moves: Exceptions, parts: [Piece], by_part: [Exceptions], 
 
 fn net_move(parts: [Piece], by_part: [Exceptions], item: Item) -> Move? {
   claim every store: Store? {
-    if are_exceptions(by_part, parts, store) { result == net_of(parts, store, item) }
+    if are_exceptions(by_part, parts, store) { result == net_of(parts, item, store) }
   }
 
   var net: Move? = none

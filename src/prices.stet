@@ -14,6 +14,10 @@ pub type Item = Text where 1 <= it.size <= max_item_size and it.bytes.all(c => c
 // A store's name. Where one is optional, none stands for the chain.
 pub type Store = Text
 
+// Identifies a store's own price. The item comes first, since a change to the chain has to find
+// each store that has a price for it, and every function that takes both keeps to that order.
+pub type OwnKey = (Item, Store)
+
 pub type Cents = Int where it >= 0
 
 // A change may give any word as a store's name. One that isn't a store is missing, not malformed.

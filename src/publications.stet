@@ -3,8 +3,8 @@
 import bytes { Bytes }
 import ./diffs { Diff, records, reverse_moves, reversed }
 import ./history { chain_price_at, own_price_at }
-import ./own { OwnDiff, OwnKey, own_move }
-import ./prices { ChangeSet, Item }
+import ./own { OwnDiff, own_move }
+import ./prices { ChangeSet, Item, OwnKey }
 
 pub data Publication { chain: Diff, own: OwnDiff }
 
@@ -19,11 +19,7 @@ pub spec fn Publication.follows(self, history: [ChangeSet], from: Int, to: Int) 
     )
   })
     and every key: OwnKey {
-      records(
-        own_move(@own, key),
-        own_price_at(history, from, key.1, key.0),
-        own_price_at(history, to, key.1, key.0),
-      )
+      records(own_move(@own, key), own_price_at(history, from, key), own_price_at(history, to, key))
     }
 }
 

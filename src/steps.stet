@@ -106,8 +106,8 @@ pub spec fn Step.follows(self, history: [ChangeSet], store: Store?) -> Bool {
   every item: Item {
     records(
       @move(item),
-      price_at(history, @leg.from, store, item),
-      price_at(history, @leg.to, store, item),
+      price_at(history, @leg.from, item, store),
+      price_at(history, @leg.to, item, store),
     )
   }
 }
@@ -131,19 +131,19 @@ pub spec fn leads(steps: [Step], start: Int, end: Int) -> Bool {
 pub proof fn every_route_agrees(
   steps: [Step],
   history: [ChangeSet],
-  store: Store?,
   start: Int,
   end: Int,
   item: Item,
+  store: Store?,
 ) {
   require leads(steps, start, end)
   require every step in steps { step.follows(history, store) }
-  claim price_after_steps(price_at(history, start, store, item), steps, item)
-    == price_at(history, end, store, item)
+  claim price_after_steps(price_at(history, start, item, store), steps, item)
+    == price_at(history, end, item, store)
 
   if steps.size > 0 {
     before = if steps.size == 1 { start } else { steps[steps.size - 2].leg.to }
-    every_route_agrees(steps[..steps.size - 1], history, store, start, before, item)
+    every_route_agrees(steps[..steps.size - 1], history, start, before, item, store)
   }
 }
 
