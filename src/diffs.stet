@@ -1,6 +1,6 @@
 // How prices differ between two versions of a list.
 import bytes { Bytes }
-import ./prices { Cents, Item }
+import ./prices { Cents, Item, OwnKey, Store }
 
 // An item's price in each of the two versions, or none where it isn't on the list.
 pub data Move { before: Cents?, after: Cents? }
@@ -9,6 +9,15 @@ pub Move is Bytes
 
 // An item whose price is the same in both is left out.
 pub type Diff = Map<Item, Move>
+
+// The same for the stores' own prices. It's saved in one row, which would pass the limit of 64 MiB
+// if each move had its store's name.
+pub type OwnDiff = Map<Store, Diff>
+
+pub fn own_move(diff: OwnDiff, key: OwnKey) -> Move? {
+  (item, name) = key
+  (try diff.get(name)).get(item)
+}
 
 // ## One item
 

@@ -2,12 +2,13 @@
 // made some of its edits, so each runs on a draft that the store then discards.
 import sha256
 import server/store as tables
+import ./chain_prices { ChainPrices }
 import ./cleanup { is_protected }
-import ./diffs { Diff, Move, price_after, price_before, records }
+import ./diffs { Diff, Move, own_move, price_after, price_before, records }
 import ./history {
   chain_price_after, chain_price_at, is_inside_promotion, own_price_at, price_at, published_before,
 }
-import ./own { OwnPrices, clear_moves, own_move, set_price }
+import ./own_prices { OwnPrices }
 import ./pieces { Piece }
 import ./prices { Cents, Change, ChangeSet, Digest, Item, OwnKey, Store, Version }
 import ./publications { Packed, Publication }
@@ -30,8 +31,6 @@ pub type Feed {
   pub readonly latest: Version = 0,   // The number of the last change set.
   pub readonly present: Version = 0,  // The newest version that registers can reach.
   latest_digest: Digest? = none,
-  prices: tables.Table<Item, Cents> = tables.Table(),      // The chain's list at `latest`.
-  unpublished: tables.Table<Item, Move> = tables.Table(),  // From `present` to `latest`.
   pieces: tables.Table<PieceKey, Piece> = tables.Table(),
   pub readonly last_snapshot: Version = 0,
   previous_snapshot: Version = 0,  // Cleanup spares every piece that ends after this.
@@ -45,13 +44,15 @@ pub type Feed {
   // For those of the same versions at which some store's list isn't the chain's.
   offsets: tables.Table<Version, Frozen<Offsets>> = tables.Table(),
 
+  chain: ChainPrices = ChainPrices(),
   own: OwnPrices = OwnPrices(),
 
   // Has one row, for the present, unless that's 0 or an earlier release published it.
   undoable: tables.Table<Version, Packed> = tables.Table(),
 }
 
-pub Feed is tables.Tables
+// The chain's tables are saved as feed.prices and feed.unpublished, as they always have been.
+pub Feed is tables.Tables { chain as tables.flat }
 
 // ## What always holds
 // A new feed has these properties, and each public method that edits one claims to keep them.
@@ -85,7 +86,11 @@ pub spec fn Feed.follows(self, history: [ChangeSet]) -> Bool {
 
 spec fn Feed.has_prices_of(self, history: [ChangeSet], present: Int, latest: Int) -> Bool {
   (every item: Item {
-    @tracks(item, chain_price_at(history, present, item), chain_price_at(history, latest, item))
+    @chain.tracks(
+      item,
+      chain_price_at(history, present, item),
+      chain_price_at(history, latest, item),
+    )
   })
     and every key: OwnKey {
       @own.tracks(key, own_price_at(history, present, key), own_price_at(history, latest, key))
@@ -99,10 +104,6 @@ pub spec fn Feed.remembers(self, set: ChangeSet?) -> Bool {
 }
 
 pub spec fn Feed.has_undo(self) -> Bool { @undoable.row(@present) is not none }
-
-spec fn Feed.tracks(self, item: Item, at_present: Cents?, at_latest: Cents?) -> Bool {
-  @prices.row(item) == at_latest and records(@unpublished.row(item), at_present, at_latest)
-}
 
 // It follows the same sets that `earlier` did, and perhaps one more, whose digest it has saved.
 pub spec fn Feed.stays_true(self, earlier: Feed) -> Bool {
@@ -193,7 +194,7 @@ pub fn Feed.append(
   spec names_stranger = any change in set.changes {
     change.store is some(name)
       and not stores.has(name)
-      and (change.price is not none or not (old @own).lists(name))
+      and (change.price is not none or not own_prices.lists(old @own, name))
   }
 
   spec has_nothing_to_undo = set.kind is :undo and not (old self).has_undo()
@@ -212,7 +213,7 @@ pub fn Feed.append(
     interrupts
       or is_missing
       or (set.kind is not :undo
-        and (@prices.size() > limits.items or @own.size() > limits.store_prices))
+        and (@chain.size() > limits.items or @own.size() > limits.store_prices))
   }
 
   // No line of a new set is confirmed for a store that doesn't exist, whatever the line does.
@@ -287,9 +288,9 @@ pub fn Feed.append(
   if set.kind is :undo {
     if not @undoable.has(@present) { fail Refusal.missing }
   } else {
-    @apply_all(set.changes)
-    @own.apply_all(set.changes)
-    if @prices.size() > limits.items or @own.size() > limits.store_prices { fail Refusal.full }
+    chain_prices.apply_all(edit @chain, set.changes)
+    own_prices.apply_all(edit @own, set.changes)
+    if @chain.size() > limits.items or @own.size() > limits.store_prices { fail Refusal.full }
   }
 
   @latest = set.number
@@ -305,29 +306,7 @@ pub fn Feed.append(
 // A store that has lost its token can still have its prices dropped.
 fn Feed.is_for_unknown_store(self, change: Change, stores: Set<Store>) -> Bool {
   name = change.store else return false
-  not stores.has(name) and (change.price is not none or not @own.has_prices_in(name))
-}
-
-fn Feed.apply_all(edit self, changes: [Change]) {
-  claim every item: Item, published: Cents?, start: Cents? {
-    if (old self).tracks(item, published, start) {
-      @tracks(item, published, chain_price_after(start, changes, item))
-    }
-  }
-
-  for change in changes {
-    if change.store is none { @apply(change) }
-  }
-}
-
-fn Feed.apply(edit self, change: Change) {
-  move = Move { before: @prices.get(change.item), after: change.price }
-  match move.since(@unpublished.get(change.item)) {
-    some(net) => @unpublished.put(change.item, net)
-    none => @unpublished.remove(change.item)
-  }
-
-  set_price(edit @prices, change.item, change.price)
+  not stores.has(name) and (change.price is not none or not own_prices.has_prices_in(@own, name))
 }
 
 // Returns all that the sets since the present have changed, which is then no longer held back.
@@ -338,9 +317,13 @@ fn Feed.take_unpublished(edit self) -> Publication {
     }
   }
 
-  publication = Publication { chain: @unpublished.all().to_map(), own: @own.unpublished_diff() }
-  clear_moves(edit @unpublished)
-  @own.publish()
+  publication = Publication {
+    chain: @chain.unpublished.all().to_map(),
+    own: own_prices.unpublished_diff(@own),
+  }
+
+  @chain.clear_unpublished()
+  @own.clear_unpublished()
   publication
 }
 
@@ -357,18 +340,9 @@ fn Feed.take_back(edit self) -> Publication {
 
   var undo = (@undoable.get(@present) else panic("there's a set to undo")).unpack()
   undo.reverse()
-  @overwrite(undo.chain)
-  @own.overwrite(undo.own)
+  chain_prices.overwrite_all(edit @chain, undo.chain)
+  own_prices.overwrite_all(edit @own, undo.own)
   undo
-}
-
-// An item that goes from the chain isn't recalled, since a store may have had its own price for it.
-fn Feed.overwrite(edit self, diff: Diff) {
-  claim every item: Item {
-    @prices.row(item) == price_after(diff.get(item), (old @prices).row(item))
-  }
-
-  for item, move in diff { set_price(edit @prices, item, move.after) }
 }
 
 // Linked sets become one piece, so there's no version inside a promotion for a step to stop at.
@@ -418,7 +392,7 @@ fn Feed.piece_for(self, publication: Publication) -> Piece {
             }
     }
 
-    @add_exceptions(edit exceptions, publication, @own.keys_for(moved))
+    @add_exceptions(edit exceptions, publication, own_prices.keys_for(@own, moved))
   }
 
   prove every history: List<ChangeSet>, item: Item, store: Store {
@@ -459,7 +433,7 @@ fn Feed.add_exceptions(
 // one.
 fn Feed.store_move(self, publication: Publication, key: OwnKey) -> Move? {
   own = @own.at_latest(key)
-  chain = @prices.get(key.0)
+  chain = @chain.at_latest(key.0)
   before = price_before(own_move(publication.own, key), own)
     else price_before(publication.chain.get(key.0), chain)
   Move { before, after: own else chain }.since(none)
@@ -472,11 +446,7 @@ fn Feed.save_offsets(edit self, piece: Piece) {
 }
 
 fn Feed.published_price(self, key: OwnKey) -> Cents? {
-  @own.at_present(key) else @published_chain_price(key.0)
-}
-
-fn Feed.published_chain_price(self, item: Item) -> Cents? {
-  if @unpublished.get(item) is some(move) { move.before } else { @prices.get(item) }
+  @own.at_present(key) else @chain.at_present(key.0)
 }
 
 // A piece is never replaced, since some register's cheapest route may go through it.
@@ -516,8 +486,8 @@ fn Feed.snapshot(self) -> Piece {
     if @has_prices_of(history, @present, @latest) { result.follows(history) }
   }
 
-  list = @published_prices()
-  keys = @own.keys()
+  list = chain_prices.present_list(@chain)
+  keys = own_prices.keys(@own)
   var exceptions = pieces.StoreExceptions()
   for done, key in keys {
     invariant every item: Item, store: Store {
@@ -549,21 +519,6 @@ fn Feed.move_from_blank(self, key: OwnKey) -> Move? {
   Move { before: none, after: try @published_price(key) }
 }
 
-// Returns the chain's list at `present`, which has no part of a promotion that's still open.
-fn Feed.published_prices(self) -> Diff {
-  claim every item: Item {
-    records(
-      result.get(item),
-      none,
-      if @unpublished.row(item) is some(move) { move.before } else { @prices.row(item) },
-    )
-  }
-
-  var list = @prices.all().to_map()
-  diffs.rewind(edit list, @unpublished.all().to_map())
-  diffs.from_blank(list)
-}
-
 // ## A store's own prices
 
 pub data OwnPrice { item: Item, own: Cents, chain: Cents? }
@@ -579,10 +534,10 @@ pub fn Feed.own_prices(self, store: Store) -> List<OwnPrice> {
     }
   }
 
-  @own.keys_in(store).filter_map(key => OwnPrice {
+  own_prices.keys_in(@own, store).filter_map(key => OwnPrice {
     item: key.0,
     own: try @own.at_present(key),
-    chain: @published_chain_price(key.0),
+    chain: @chain.at_present(key.0),
   })
 }
 
@@ -722,7 +677,8 @@ fn Feed.plan(self, store: Store?, start: Version) -> List<Leg>? {
 
 // The chain's present checksum has to be worked out from the whole list, until it has been saved.
 fn Feed.checksum(self) -> Checksum {
-  @checksums.get(@present) else stamps.checksum_after(stamps.blank, @published_prices())
+  @checksums.get(@present)
+    else stamps.checksum_after(stamps.blank, chain_prices.present_list(@chain))
 }
 
 pub fn Feed.save_checksum(edit self) {

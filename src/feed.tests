@@ -31,7 +31,7 @@ test "changes apply in order, even within a set" {
   var feed = Feed()
   feed.add([priced("milk", 1), priced("eggs", 2), priced("milk", 3)])
   feed.add([removed("eggs"), removed("never-sold")])
-  expect feed.prices.all().to_list() == [("milk", 3)]
+  expect feed.chain.prices.all().to_list() == [("milk", 3)]
 }
 
 test "only the next number is accepted" {

@@ -1,9 +1,8 @@
 // All that one published set or promotion changed. Its piece isn't enough to undo it, since that
 // doesn't say which of a store's prices were its own.
 import bytes { Bytes }
-import ./diffs { Diff, records, reverse_moves, reversed }
+import ./diffs { Diff, OwnDiff, own_move, records, reverse_moves, reversed }
 import ./history { chain_price_at, own_price_at }
-import ./own { OwnDiff, own_move }
 import ./prices { ChangeSet, Item, OwnKey }
 
 pub data Publication { chain: Diff, own: OwnDiff }

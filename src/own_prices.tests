@@ -1,6 +1,6 @@
 test "a recall drops every store's price for just that item, in its turn" {
   var own = OwnPrices()
-  own.apply_all([
+  apply_all(edit own, [
     Change { item: "milk", price: 1, store: "leeds" },
     Change { item: "milk", price: 2, store: "york" },
     Change { item: "milkshake", price: 3, store: "york" },
@@ -15,11 +15,11 @@ test "a recall drops every store's price for just that item, in its turn" {
 
 test "a change isn't part of the present until it's published" {
   var own = OwnPrices()
-  own.apply_all([Change { item: "milk", price: 1, store: "leeds" }])
+  apply_all(edit own, [Change { item: "milk", price: 1, store: "leeds" }])
   expect own.at_present(("milk", "leeds")) is none
-  own.publish()
-  own.apply_all([Change { item: "milk", price: none, store: "leeds" }])
+  own.clear_unpublished()
+  apply_all(edit own, [Change { item: "milk", price: none, store: "leeds" }])
   expect own.at_present(("milk", "leeds")) == 1
-  own.publish()
+  own.clear_unpublished()
   expect own.at_present(("milk", "leeds")) is none
 }
