@@ -2,7 +2,8 @@
 // made some of its edits, so each runs on a draft that the store then discards.
 import sha256
 import server/store as tables
-import ./chain_prices { ChainPrices }
+import ./building
+import ./chain_prices
 import ./cleanup { is_protected }
 import ./diffs { Diff, Move, own_move, price_after, price_before, records }
 import ./history {
@@ -10,6 +11,7 @@ import ./history {
 }
 import ./own_prices { OwnPrices }
 import ./pieces { Piece }
+import ./price_book { Limits, PriceBook }
 import ./prices { Cents, Change, ChangeSet, Digest, Item, OwnKey, Store, Version }
 import ./publications { Packed, Publication }
 import ./reading { Held }
@@ -20,8 +22,6 @@ import ./stamps { Checksum, Offsets, Stamp }
 import ./steps { Step }
 import ./wire
 
-pub data Limits { items: Int = 250_000, store_prices: Int = 250_000 }
-
 // A piece's `to`, and then its `from`.
 type PieceKey = (Version, Version)
 
@@ -31,6 +31,7 @@ pub type Feed {
   pub readonly latest: Version = 0,   // The number of the last change set.
   pub readonly present: Version = 0,  // The newest version that registers can reach.
   latest_digest: Digest? = none,
+  pub readonly book: PriceBook = PriceBook(),
   pieces: tables.Table<PieceKey, Piece> = tables.Table(),
   pub readonly last_snapshot: Version = 0,
   previous_snapshot: Version = 0,  // Cleanup spares every piece that ends after this.
@@ -44,15 +45,12 @@ pub type Feed {
   // For those of the same versions at which some store's list isn't the chain's.
   offsets: tables.Table<Version, Frozen<Offsets>> = tables.Table(),
 
-  chain: ChainPrices = ChainPrices(),
-  own: OwnPrices = OwnPrices(),
-
   // Has one row, for the present, unless that's 0 or an earlier release published it.
   undoable: tables.Table<Version, Packed> = tables.Table(),
 }
 
-// The chain's tables are saved as feed.prices and feed.unpublished, as they always have been.
-pub Feed is tables.Tables { chain as tables.flat }
+// The book's tables were once the feed's own fields, and keep those saved names.
+pub Feed is tables.Tables { book as tables.flat }
 
 // ## What always holds
 // A new feed has these properties, and each public method that edits one claims to keep them.
@@ -73,7 +71,7 @@ pub spec fn Feed.follows(self, history: [ChangeSet]) -> Bool {
     and @remembers(history.get(@latest - 1))
     and not is_inside_promotion(history, @present)
     and @present == published_before(history, @latest + 1)
-    and @has_prices_of(history, @present, @latest)
+    and @book.follows(history, @present, @latest)
     and (if @undoable.row(@present) is some(last) {
       last.follows(history, published_before(history, @present), @present)
     })
@@ -81,19 +79,6 @@ pub spec fn Feed.follows(self, history: [ChangeSet]) -> Bool {
       if @pieces.row(key) is some(piece) {
         piece.follows(history) and not is_inside_promotion(history, piece.leg.to)
       }
-    }
-}
-
-spec fn Feed.has_prices_of(self, history: [ChangeSet], present: Int, latest: Int) -> Bool {
-  (every item: Item {
-    @chain.tracks(
-      item,
-      chain_price_at(history, present, item),
-      chain_price_at(history, latest, item),
-    )
-  })
-    and every key: OwnKey {
-      @own.tracks(key, own_price_at(history, present, key), own_price_at(history, latest, key))
     }
 }
 
@@ -194,7 +179,7 @@ pub fn Feed.append(
   spec names_stranger = any change in set.changes {
     change.store is some(name)
       and not stores.has(name)
-      and (change.price is not none or not own_prices.lists(old @own, name))
+      and (change.price is not none or not own_prices.lists(old @book.own, name))
   }
 
   spec has_nothing_to_undo = set.kind is :undo and not (old self).has_undo()
@@ -213,7 +198,7 @@ pub fn Feed.append(
     interrupts
       or is_missing
       or (set.kind is not :undo
-        and (@chain.size() > limits.items or @own.size() > limits.store_prices))
+        and (@book.chain.size() > limits.items or @book.own.size() > limits.store_prices))
   }
 
   // No line of a new set is confirmed for a store that doesn't exist, whatever the line does.
@@ -288,9 +273,8 @@ pub fn Feed.append(
   if set.kind is :undo {
     if not @undoable.has(@present) { fail Refusal.missing }
   } else {
-    chain_prices.apply_all(edit @chain, set.changes)
-    own_prices.apply_all(edit @own, set.changes)
-    if @chain.size() > limits.items or @own.size() > limits.store_prices { fail Refusal.full }
+    @book.apply(set.changes)
+    if @book.exceeds(limits) { fail Refusal.full }
   }
 
   @latest = set.number
@@ -299,55 +283,29 @@ pub fn Feed.append(
   if set.kind is :linked { return }
 
   @save_checksum()
-  publication = if set.kind is :undo { @take_back() } else { @take_unpublished() }
+  publication = if set.kind is :undo {
+    @book.take_back(@last_publication())
+  } else {
+    @book.take_unpublished()
+  }
+
   @publish(publication)
 }
 
 // A store that has lost its token can still have its prices dropped.
 fn Feed.is_for_unknown_store(self, change: Change, stores: Set<Store>) -> Bool {
   name = change.store else return false
-  not stores.has(name) and (change.price is not none or not own_prices.has_prices_in(@own, name))
+  not stores.has(name)
+    and (change.price is not none or not own_prices.has_prices_in(@book.own, name))
 }
 
-// Returns all that the sets since the present have changed, which is then no longer held back.
-fn Feed.take_unpublished(edit self) -> Publication {
-  claim every history: List<ChangeSet> {
-    if (old self).has_prices_of(history, @present, @latest) {
-      @has_prices_of(history, @latest, @latest) and result.follows(history, @present, @latest)
-    }
-  }
-
-  publication = Publication {
-    chain: @chain.unpublished.all().to_map(),
-    own: own_prices.unpublished_diff(@own),
-  }
-
-  @chain.clear_unpublished()
-  @own.clear_unpublished()
-  publication
-}
-
-// Puts back the prices from before the present, and returns what that changed. They aren't held
-// back first, which would triple the rows that this edits.
-fn Feed.take_back(edit self) -> Publication {
-  claim every history: List<ChangeSet>, earlier: Int {
-    if (old self).has_prices_of(history, @present, @present)
-        and @undoable.row(@present) is some(mistake)
-        and mistake.follows(history, earlier, @present) {
-      @has_prices_of(history, earlier, earlier) and result.follows(history, @present, earlier)
-    }
-  }
-
-  var undo = (@undoable.get(@present) else panic("there's a set to undo")).unpack()
-  undo.reverse()
-  chain_prices.overwrite_all(edit @chain, undo.chain)
-  own_prices.overwrite_all(edit @own, undo.own)
-  undo
+fn Feed.last_publication(self) -> Publication {
+  (@undoable.get(@present) else panic("there's a set to undo")).unpack()
 }
 
 // Linked sets become one piece, so there's no version inside a promotion for a step to stop at.
 fn Feed.publish(edit self, publication: Publication) {
-  piece = @piece_for(publication)
+  piece = building.piece_for(@book, publication, @present, @latest)
   @checksums.put(@latest, stamps.checksum_after(@checksum(), piece.diff.value))
   @save_offsets(piece)
   @undoable.remove(@present)
@@ -356,97 +314,10 @@ fn Feed.publish(edit self, publication: Publication) {
   @present = @latest
 }
 
-fn Feed.piece_for(self, publication: Publication) -> Piece {
-  claim result.leg.from == @present and result.leg.to == @latest and result.is_measured()
-  claim every history: List<ChangeSet> {
-    if @has_prices_of(history, @latest, @latest)
-        and publication.follows(history, @present, @latest) {
-      result.follows(history)
-    }
-  }
-
-  // A list of all these keys at once would take as much memory as the piece.
-  var exceptions = pieces.StoreExceptions()
-  for name, moves in publication.own {
-    invariant every item: Item, store: Store {
-      pieces.move_given(publication.chain, exceptions, item, store)
-        == if not _rest.has(store) and own_move(publication.own, (item, store)) is not none {
-          @store_move(publication, (item, store))
-        } else {
-          publication.chain.get(item)
-        }
-    }
-
-    @add_exceptions(edit exceptions, publication, moves.keys().map(item => (item, name)))
-  }
-
-  for moved, _ in publication.chain {
-    invariant every item: Item, store: Store {
-      is_done = publication.chain.has(item) and not _rest.has(item)
-      pieces.move_given(publication.chain, exceptions, item, store)
-        == if own_move(publication.own, (item, store)) is not none
-            or (is_done and @own.at_latest((item, store)) is not none) {
-              @store_move(publication, (item, store))
-            } else {
-              publication.chain.get(item)
-            }
-    }
-
-    @add_exceptions(edit exceptions, publication, own_prices.keys_for(@own, moved))
-  }
-
-  prove every history: List<ChangeSet>, item: Item, store: Store {
-    if @has_prices_of(history, @latest, @latest)
-        and publication.follows(history, @present, @latest) {
-      records(
-        pieces.move_given(publication.chain, exceptions, item, store),
-        price_at(history, @present, item, store),
-        price_at(history, @latest, item, store),
-      )
-    }
-  }
-
-  Piece(@present, @latest, copy publication.chain, exceptions: exceptions)
-}
-
-fn Feed.add_exceptions(
-  self,
-  edit exceptions: pieces.StoreExceptions,
-  publication: Publication,
-  keys: [OwnKey],
-) {
-  claim every chain: Diff, item: Item, store: Store {
-    pieces.move_given(chain, exceptions, item, store)
-      == if keys.has((item, store)) {
-        @store_move(publication, (item, store))
-      } else {
-        pieces.move_given(chain, old exceptions, item, store)
-      }
-  }
-
-  for key in keys {
-    pieces.add_exception(edit exceptions, key, @store_move(publication, key))
-  }
-}
-
-// How the price that the store charges for the item has moved, now that the tables have the new
-// one.
-fn Feed.store_move(self, publication: Publication, key: OwnKey) -> Move? {
-  own = @own.at_latest(key)
-  chain = @chain.at_latest(key.0)
-  before = price_before(own_move(publication.own, key), own)
-    else price_before(publication.chain.get(key.0), chain)
-  Move { before, after: own else chain }.since(none)
-}
-
 fn Feed.save_offsets(edit self, piece: Piece) {
   earlier: Offsets = if @offsets.get(piece.leg.from) is some(saved) { saved.value } else { Map() }
   offsets = stamps.offsets_after(earlier, piece)
   if not offsets.is_empty() { @offsets.put(piece.leg.to, Frozen.of(offsets)) }
-}
-
-fn Feed.published_price(self, key: OwnKey) -> Cents? {
-  @own.at_present(key) else @chain.at_present(key.0)
 }
 
 // A piece is never replaced, since some register's cheapest route may go through it.
@@ -475,70 +346,9 @@ pub fn Feed.take_snapshot(edit self) {
   }
 
   if @present == @last_snapshot { return }
-  @retain(@snapshot())
+  @retain(building.snapshot(@book, @present))
   @previous_snapshot = @last_snapshot
   @last_snapshot = @present
-}
-
-fn Feed.snapshot(self) -> Piece {
-  claim result.leg.from == 0 and result.leg.to == @present and result.is_measured()
-  claim every history: List<ChangeSet> {
-    if @has_prices_of(history, @present, @latest) { result.follows(history) }
-  }
-
-  list = chain_prices.present_list(@chain)
-  keys = own_prices.keys(@own)
-  var exceptions = pieces.StoreExceptions()
-  for done, key in keys {
-    invariant every item: Item, store: Store {
-      pieces.move_given(list, exceptions, item, store)
-        == if keys[..done].has((item, store)) {
-          @move_from_blank((item, store))
-        } else {
-          list.get(item)
-        }
-    }
-
-    pieces.add_exception(edit exceptions, key, @move_from_blank(key))
-  }
-
-  prove every history: List<ChangeSet>, item: Item, store: Store {
-    if @has_prices_of(history, @present, @latest) {
-      records(
-        pieces.move_given(list, exceptions, item, store),
-        none,
-        price_at(history, @present, item, store),
-      )
-    }
-  }
-
-  Piece(0, @present, list, exceptions: exceptions)
-}
-
-fn Feed.move_from_blank(self, key: OwnKey) -> Move? {
-  Move { before: none, after: try @published_price(key) }
-}
-
-// ## A store's own prices
-
-pub data OwnPrice { item: Item, own: Cents, chain: Cents? }
-
-// Returns those at the present, in byte order of item.
-pub fn Feed.own_prices(self, store: Store) -> List<OwnPrice> {
-  claim every history: List<ChangeSet> {
-    if @follows(history) {
-      every row in result {
-        own_price_at(history, @present, (row.item, store)) == row.own
-          and chain_price_at(history, @present, row.item) == row.chain
-      }
-    }
-  }
-
-  own_prices.keys_in(@own, store).filter_map(key => OwnPrice {
-    item: key.0,
-    own: try @own.at_present(key),
-    chain: @chain.at_present(key.0),
-  })
 }
 
 // ## Routing
@@ -678,7 +488,7 @@ fn Feed.plan(self, store: Store?, start: Version) -> List<Leg>? {
 // The chain's present checksum has to be worked out from the whole list, until it has been saved.
 fn Feed.checksum(self) -> Checksum {
   @checksums.get(@present)
-    else stamps.checksum_after(stamps.blank, chain_prices.present_list(@chain))
+    else stamps.checksum_after(stamps.blank, chain_prices.present_list(@book.chain))
 }
 
 pub fn Feed.save_checksum(edit self) {

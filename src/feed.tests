@@ -31,7 +31,7 @@ test "changes apply in order, even within a set" {
   var feed = Feed()
   feed.add([priced("milk", 1), priced("eggs", 2), priced("milk", 3)])
   feed.add([removed("eggs"), removed("never-sold")])
-  expect feed.chain.prices.all().to_list() == [("milk", 3)]
+  expect feed.book.chain.prices.all().to_list() == [("milk", 3)]
 }
 
 test "only the next number is accepted" {
@@ -185,7 +185,8 @@ test "undoing a new chain item leaves the price that a store already had for it"
   feed.add([priced_in("leeds", "parkin", 250)])
   feed.add([priced("parkin", 25)])
   feed.undo()
-  expect feed.own_prices("leeds") == [OwnPrice { item: "parkin", own: 250, chain: none }]
+  expect feed.book.own_prices("leeds")
+    == [price_book.OwnPrice { item: "parkin", own: 250, chain: none }]
   expect feed.text_from(2, "leeds") == "CHANGES 2 3 0\n"
   expect feed.text_from(2, "york") == "CHANGES 2 3 1\nparkin -\n"
 }

@@ -7,7 +7,8 @@ import server/rules
 import server/saved_state
 import server/slots
 import ./access
-import ./feed { Feed, OwnPrice }
+import ./feed { Feed }
+import ./price_book { OwnPrice }
 import ./prices { Change, ChangeSet, Store, Version }
 import ./protocol { max_line_size }
 import ./quota { Quota }
@@ -228,7 +229,7 @@ fn answer_office(
       send_listing(edit connection, legs.map(leg => "{leg.from} {leg.to} {leg.bytes}\n"))
     }
     :prices(store) => {
-      rows = database.state().feed.own_prices(store)
+      rows = database.state().feed.book.own_prices(store)
       send_listing(edit connection, rows.map(row => own_price_line(row)))
     }
     :registers(store) => {
