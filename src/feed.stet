@@ -10,7 +10,7 @@ import ./history {
   chain_price_after, chain_price_at, is_inside_promotion, own_price_at, price_at, published_before,
 }
 import ./own_prices { OwnPrices }
-import ./pieces { Piece }
+import ./pieces { Piece, PieceKey, key_of }
 import ./price_book { Limits, PriceBook }
 import ./prices { Cents, Change, ChangeSet, Digest, Item, OwnKey, Store, Version }
 import ./publications { Packed, Publication }
@@ -21,11 +21,6 @@ import ./routes { Leg, Planner }
 import ./stamps { Checksum, Offsets, Stamp }
 import ./steps { Step }
 import ./wire
-
-// A piece's `to`, and then its `from`.
-type PieceKey = (Version, Version)
-
-fn key_of(leg: Leg) -> PieceKey { (leg.to, leg.from) }
 
 pub type Feed {
   pub readonly latest: Version = 0,   // The number of the last change set.
@@ -360,7 +355,7 @@ pub fn Feed.legs(self, store: Store?) -> List<Leg> {
     every leg: Leg { result.has(leg) == @retains(store, leg) }
   }
 
-  @retained().map(piece => piece.leg_for(store))
+  pieces.legs_for(@retained(), store)
 }
 
 pub spec fn Feed.retains(self, store: Store?, leg: Leg) -> Bool {
@@ -560,103 +555,8 @@ fn Feed.drop_unneeded_checksums(edit self) {
 
 // ## Cleaning up
 
-// Deleting these pieces would leave the store the routes that cleanup has to keep.
-spec fn Feed.spares_routes(self, doomed: [PieceKey], positions: Positions, store: Store?) -> Bool {
-  every start: Version {
-    if is_protected(positions, store, start) and @plan(store, start) is some(route) {
-      every leg in route { not doomed.has(key_of(leg)) }
-    }
-  }
-}
-
-// Nor would it make them cost more.
-spec fn Feed.spares_costs(self, doomed: [PieceKey], positions: Positions, store: Store?) -> Bool {
-  every start: Version, was: List<Leg> {
-    if @is_well_formed()
-        and is_protected(positions, store, start)
-        and @offers(store, was, start, @present) {
-      any now: List<Leg> {
-        @offers(store, now, start, @present)
-          and routes.cost(now) <= routes.cost(was)
-          and every leg in now { not doomed.has(key_of(leg)) }
-      }
-    }
-  }
-}
-
-// Returns the pieces that can be deleted, given the versions that registers have acknowledged.
-// Recent ones are kept, for registers that are further on than they've said so far.
-fn Feed.unneeded(self, positions: Positions) -> List<PieceKey> {
-  claim every key in result { key.0 <= @previous_snapshot }
-  claim every store: Store? { @spares_routes(result, positions, store) }
-  claim every store: Store? { @spares_costs(result, positions, store) }
-
-  var doomed = @pieces.all().keys().filter(key => key.0 <= @previous_snapshot)
-  @spare_routes(edit doomed, positions, none)
-  if doomed.is_empty() { return doomed }
-
-  // Any other store needs just the blank route, and has the same one as the chain.
-  stores = Set.of(positions.keys()).union(pieces.stores_in(@retained()))
-  for name in stores {
-    invariant every key in doomed { key.0 <= @previous_snapshot }
-    invariant @spares_routes(doomed, positions, none) and @spares_costs(doomed, positions, none)
-    invariant every store: Store {
-      if stores.has(store) and not _rest.has(store) {
-        @spares_routes(doomed, positions, store) and @spares_costs(doomed, positions, store)
-      }
-    }
-
-    @spare_routes(edit doomed, positions, name)
-  }
-
-  prove every store: Store { stores.has(store) or @legs(store) == @legs(none) }
-  prove every store: Store { @spares_routes(doomed, positions, store) }
-  prove every store: Store, leg: Leg {
-    stores.has(store) or @retains(store, leg) == @retains(none, leg)
-  }
-
-  prove every store: Store, route: List<Leg> {
-    stores.has(store) or @offers(store, route, 0, @present) == @offers(none, route, 0, @present)
-  }
-
-  prove every store: Store { @spares_costs(doomed, positions, store) }
-
-  doomed
-}
-
-fn Feed.spare_routes(self, edit doomed: List<PieceKey>, positions: Positions, store: Store?) {
-  claim every key in doomed { (old doomed).has(key) }
-  claim @spares_routes(doomed, positions, store)
-  claim @spares_costs(doomed, positions, store)
-
-  if doomed.is_empty() { return }
-  planner = Planner(@legs(store), @present)
-  needed = cleanup.needed(planner, cleanup.positions_of(positions, store))
-
-  prove every start: Version {
-    if is_protected(positions, store, start) { cleanup.has_cheapest_route(needed, planner, start) }
-  }
-
-  prove every start: Version, route: List<Leg> {
-    if @is_well_formed() {
-      @offers(store, route, start, @present)
-        == routes.is_route(route, planner.legs, start, @present)
-    }
-  }
-
-  spare_legs(edit doomed, needed)
-}
-
-fn spare_legs(edit doomed: List<PieceKey>, legs: Set<Leg>) {
-  claim every key in doomed { (old doomed).has(key) }
-  claim every leg: Leg {
-    if legs.has(leg) { not doomed.has(key_of(leg)) }
-  }
-
-  var spared = Set<PieceKey>()
-  for leg in legs { spared.add(key_of(leg)) }
-
-  doomed.retain(key => not spared.has(key))
+fn Feed.unneeded(self, positions: Positions) -> Set<PieceKey> {
+  cleanup.unneeded(@retained(), positions, @previous_snapshot, @present)
 }
 
 pub fn Feed.is_cleanup_due(self, positions: Positions) -> Bool {
@@ -686,17 +586,30 @@ pub fn Feed.clean_up(edit self, positions: Positions) {
     }
   }
 
-  spec before = self
   doomed = @unneeded(positions)
+  prove every store: Store?, start: Version, route: List<Leg> {
+    if @is_well_formed() {
+      @offers(store, route, start, @present)
+        == routes.is_route(route, @legs(store), start, @present)
+    }
+  }
+
+  @delete(doomed)
+}
+
+fn Feed.delete(edit self, doomed: Set<PieceKey>) {
+  claim if (old self).is_well_formed() { @keeps_checksums(old self) }
+  claim every key: PieceKey {
+    identical(@pieces.row(key), if doomed.has(key) { none } else { (old @pieces).row(key) })
+  }
+
+  claim every store: Store?, start: Version, route: List<Leg> {
+    if (old self).offers(store, route, start, @present) and cleanup.avoids(route, doomed) {
+      @offers(store, route, start, @present)
+    }
+  }
+
   for key in doomed { @pieces.remove(key) }
 
   @drop_unneeded_checksums()
-
-  prove every store: Store?, start: Version, route: List<Leg> {
-    if before.is_well_formed()
-        and before.offers(store, route, start, before.present)
-        and every leg in route { not doomed.has(key_of(leg)) } {
-      @offers(store, route, start, before.present)
-    }
-  }
 }

@@ -132,6 +132,8 @@ pub fn keys(own: OwnPrices) -> List<OwnKey> {
 
 // The same for one store, in order and each just once.
 pub fn keys_in(own: OwnPrices, name: Store) -> List<OwnKey> {
+  claim every key in result { key.1 == name }
+
   changed = own.unpublished.all().keys().filter(key => key.1 == name)
   var keys = (own.prices.all_with_key(it => it.store, name).keys() + changed).sorted()
   keys.dedup()

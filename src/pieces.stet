@@ -16,6 +16,11 @@ pub data Piece {
   own_bytes: Size = 0,  // The size of all those stores' own lines.
 }
 
+// A piece's `to`, and then its `from`.
+pub type PieceKey = (Version, Version)
+
+pub fn key_of(leg: Leg) -> PieceKey { (leg.to, leg.from) }
+
 pub type Overlays = Map<Store, Frozen<Overlay>>
 
 pub type StoreExceptions = Map<Store, Exceptions>
@@ -92,6 +97,10 @@ fn Piece.overlay(self, store: Store?) -> read Frozen<Overlay>? { @overlays.get(t
 
 pub fn Piece.leg_for(self, store: Store?) -> Leg {
   Leg { ..@leg, bytes: @overlay(store)?.bytes else @leg.bytes }
+}
+
+pub fn legs_for(pieces: [Piece], store: Store?) -> List<Leg> {
+  pieces.map(piece => piece.leg_for(store))
 }
 
 pub fn Piece.step_for(self, store: Store?) -> Step {
