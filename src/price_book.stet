@@ -34,6 +34,15 @@ pub spec fn PriceBook.follows(self, history: [ChangeSet], present: Int, latest: 
 
 // The changes are held back until `take_unpublished` is called.
 pub fn PriceBook.apply(edit self, changes: [Change]) {
+  claim every history: List<ChangeSet>, present: Int, latest: Int {
+    if (old self).follows(history, present, latest)
+        and history.get(latest) is some(next)
+        and next.kind is not :undo
+        and next.changes == changes {
+      @follows(history, present, latest + 1)
+    }
+  }
+
   chain_prices.apply_all(edit @chain, changes)
   own_prices.apply_all(edit @own, changes)
 }
