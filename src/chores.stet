@@ -9,7 +9,7 @@ import ./state { database }
 
 const round_interval = 1s
 
-// An earlier release's data has no checksum, which each request would otherwise have to work out.
+// Data from before stamps has no checksum, which each request would otherwise have to work out.
 pub fn prepare() {
   attempt("save the present's checksum", () => {
     database.change(rules.no_caller(), (state, tx) => {

@@ -34,16 +34,19 @@ pub type Feed {
   pub readonly last_snapshot: Version = 0,
   previous_snapshot: Version = 0,  // Cleanup spares every piece that ends after this.
 
-  // Who began the open promotion. Earlier releases didn't save this, so one may have no owner yet.
+  // Who began the open promotion. One that was saved before promotions had owners has none yet, as
+  // in test/before-stamps.
   pub readonly promotion_owner: Text? = none,
 
-  // For the present, and each version that a piece starts from. Earlier releases didn't save these.
+  // For the present, and each version that a piece starts from. A version that was already past
+  // when stamps were added has none, as in test/before-stamps.
   checksums: tables.Table<Version, Checksum> = tables.Table(),
 
   // For those of the same versions at which some store's list isn't the chain's.
   offsets: tables.Table<Version, Frozen<Offsets>> = tables.Table(),
 
-  // Has one row, for the present, unless that's 0 or an earlier release published it.
+  // Has one row, for the present, unless that's 0 or was published before there was an UNDO, as in
+  // test/before-undo.
   undoable: tables.Table<Version, Packed> = tables.Table(),
 }
 

@@ -44,6 +44,7 @@ pub type Packed { bytes: List<u8> }
 pub Packed is Bytes {
   version = 2
 
+  // The releases before sparse overlays saved it unpacked, as in test/before-sparse.
   fn upgrade(take old: Publication) -> Packed { Packed(old) }
 }
 

@@ -1,7 +1,7 @@
 // How README.md tells a register to read a route, and the proof that it then has the prices that
 // the steps hold. Only claims use this, and the reader shares nothing with the writer.
 import ./diffs { Diff }
-import ./lines { Lines }
+import ./own_lines { OwnLines }
 import ./prices { Cents, Item, Version }
 import ./sparse { SparseSet }
 import ./steps { Step, leads, price_after_steps }
@@ -179,7 +179,7 @@ proof fn changes_read_back(
   }
 }
 
-spec fn own_line_list(own: Lines, count: Int) -> [[u8]] {
+spec fn own_line_list(own: OwnLines, count: Int) -> [[u8]] {
   claim if 0 <= count <= own.size() { result.size == count }
 
   if count < 1 or count > own.size() { return [] }
@@ -187,7 +187,7 @@ spec fn own_line_list(own: Lines, count: Int) -> [[u8]] {
     + [wire.line_of(own.item_bytes(count - 1), own.move_at(count - 1).after)]
 }
 
-proof fn own_splits_into_lines(own: Lines, count: Int, rest: [u8]) {
+proof fn own_splits_into_lines(own: OwnLines, count: Int, rest: [u8]) {
   require 0 <= count <= own.size()
   claim (wire.own_lines_of(own, count) + rest).parts('\n')
     == own_line_list(own, count) + rest.parts('\n')
@@ -199,7 +199,13 @@ proof fn own_splits_into_lines(own: Lines, count: Int, rest: [u8]) {
   }
 }
 
-proof fn own_changes_read_back(start: Held, earlier: [[u8]], own: Lines, count: Int, item: Item) {
+proof fn own_changes_read_back(
+  start: Held,
+  earlier: [[u8]],
+  own: OwnLines,
+  count: Int,
+  item: Item,
+) {
   require 0 <= count <= own.size()
   claim if after_changes(start, earlier, item.bytes) is some(held) {
     after_changes(start, earlier + own_line_list(own, count), item.bytes)

@@ -3,7 +3,7 @@ import bitset { BitSet }
 import bytes { Bytes }
 import ./diffs { Diff, Move, records }
 import ./history { price_at }
-import ./lines { Lines }
+import ./own_lines { OwnLines }
 import ./prices { Cents, ChangeSet, Item, Store }
 import ./routes { Leg }
 import ./sparse { SparseSet }
@@ -18,8 +18,8 @@ pub data Overlay {
   // thousands.
   hidden: SparseSet = SparseSet(),
 
-  own: Lines = Lines.empty(),  // The lines that it's sent after the chain's.
-  bytes: Size = 0,             // The size of its whole step.
+  own: OwnLines = OwnLines.empty(),  // The lines that it's sent after the chain's.
+  bytes: Size = 0,                   // The size of its whole step.
 }
 
 pub Overlay is Bytes {
@@ -29,11 +29,12 @@ pub Overlay is Bytes {
     var hidden = SparseSet()
     for at in old.hidden.iter() { hidden.add(at) }
 
-    Overlay { hidden, own: Lines(old.own), bytes: old.bytes }
+    Overlay { hidden, own: OwnLines(old.own), bytes: old.bytes }
   }
 }
 
-// As earlier releases saved it.
+// As it was saved before overlays were sparse, when `hidden` had a bit for each of the chain's
+// lines. test/before-sparse has some.
 data OverlayV1 { hidden: BitSet = BitSet.new(), own: Diff = Map(), bytes: Size = 0 }
 
 pub OverlayV1 is Bytes
@@ -64,7 +65,7 @@ pub fn Overlay.new(chain: Diff, exceptions: Exceptions) -> Overlay {
     if exception is some(move) { own[item] = move }
   }
 
-  Overlay { hidden, own: Lines(own) }
+  Overlay { hidden, own: OwnLines(own) }
 }
 
 pub fn Overlay.is_empty(self) -> Bool { @hidden.is_empty() and @own.size() == 0 }

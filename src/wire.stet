@@ -1,6 +1,6 @@
 // The text that a register is sent for a route.
 import ./diffs { Diff }
-import ./lines { Lines }
+import ./own_lines { OwnLines }
 import ./prices { Cents, Version }
 import ./routes
 import ./sparse { SparseSet }
@@ -42,14 +42,14 @@ pub spec fn heading_of(from: Int, to: Int, count: Int) -> [u8] {
   kind + [' '] + signed_decimal(to) + [' '] + signed_decimal(count)
 }
 
-pub spec fn size_of(from: Int, to: Int, chain: Diff, hidden: SparseSet, own: Lines) -> Int {
+pub spec fn size_of(from: Int, to: Int, chain: Diff, hidden: SparseSet, own: OwnLines) -> Int {
   heading_of(from, to, count_of(chain, hidden, own)).size
     + 1
     + lines_of(chain, hidden, chain.size).size
     + own_lines_of(own, own.size()).size
 }
 
-pub spec fn count_of(chain: Diff, hidden: SparseSet, own: Lines) -> Int {
+pub spec fn count_of(chain: Diff, hidden: SparseSet, own: OwnLines) -> Int {
   count_shown(hidden, chain.size) + own.size()
 }
 
@@ -74,7 +74,7 @@ pub spec fn lines_of(diff: Diff, hidden: SparseSet?, count: Int) -> [u8] {
   earlier + line_of(diff.key_at(count - 1), diff.value_at(count - 1).after) + ['\n']
 }
 
-pub spec fn own_lines_of(own: Lines, count: Int) -> [u8] {
+pub spec fn own_lines_of(own: OwnLines, count: Int) -> [u8] {
   if count < 1 or count > own.size() { return [] }
   own_lines_of(own, count - 1)
     + line_of(own.item_bytes(count - 1), own.move_at(count - 1).after)
@@ -119,7 +119,9 @@ fn price_line(item: Str, price: Cents?) -> Text {
 
 fn line_at(diff: Diff, at: Size) -> Text { price_line(diff.key_at(at), diff.value_at(at).after) }
 
-fn own_line_at(own: Lines, at: Size) -> Text { price_line(own.item_at(at), own.move_at(at).after) }
+fn own_line_at(own: OwnLines, at: Size) -> Text {
+  price_line(own.item_at(at), own.move_at(at).after)
+}
 
 pub fn measure_lines(diff: Diff) -> Size {
   claim result == lines_of(diff, none, diff.size).size
@@ -130,7 +132,7 @@ pub fn measure_lines(diff: Diff) -> Size {
   bytes
 }
 
-pub fn measure_own_lines(own: Lines) -> Size {
+pub fn measure_own_lines(own: OwnLines) -> Size {
   claim result == own_lines_of(own, own.size()).size
 
   var bytes = 0

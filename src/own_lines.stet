@@ -7,26 +7,26 @@ import ./prices { Cents, Item }
 // `end` is where its item ends in `items`. A price of -1 stands for none.
 data Entry { end: Size, before: Int, after: Int }
 
-pub type Lines { items: Text = "", entries: List<Entry> = [] }
+pub type OwnLines { items: Text = "", entries: List<Entry> = [] }
   claim every c in @items.bytes { c is '!'..='~' }
   claim every entry in @entries { entry.end <= @items.size }
   claim @items.size == if @entries.last() is some(last) { last.end } else { 0 }
 
-pub Lines is Bytes
+pub OwnLines is Bytes
 
-pub fn Lines.empty() -> Lines { Lines {} }
+pub fn OwnLines.empty() -> OwnLines { OwnLines {} }
 
-pub fn Lines.new(diff: Diff) -> Lines {
+pub fn OwnLines.new(diff: Diff) -> OwnLines {
   claim result.size() == diff.size
   claim every item: Item { result.get(item) == diff.get(item) }
 
-  var lines = Lines.empty()
+  var lines = OwnLines.empty()
   for item, move in diff { lines.push(item, move) }
 
   lines
 }
 
-fn Lines.push(edit self, item: Item, move: Move) {
+fn OwnLines.push(edit self, item: Item, move: Move) {
   claim every other: Item {
     @get(other) == if other == item { move } else { (old self).get(other) }
   }
@@ -39,20 +39,20 @@ fn as_int(price: Cents?) -> Int {
   if price is some(cents) { Int(cents) } else { -1 }
 }
 
-pub fn Lines.size(self) -> Size { @entries.size }
+pub fn OwnLines.size(self) -> Size { @entries.size }
 
-pub fn Lines.item_at(self, at: Size) -> Str {
+pub fn OwnLines.item_at(self, at: Size) -> Str {
   claim result.bytes == @item_bytes(at)
 
   start = if at == 0 { 0 } else { @entries[at - 1].end }
   @items[start..@entries[at].end]
 }
 
-pub fn Lines.move_at(self, at: Size) -> Move {
+pub fn OwnLines.move_at(self, at: Size) -> Move {
   Move { before: Cents.of(@entries[at].before), after: Cents.of(@entries[at].after) }
 }
 
-pub fn Lines.unpack(self) -> Diff {
+pub fn OwnLines.unpack(self) -> Diff {
   claim every item: Item { result.get(item) == @get(item) }
 
   var diff = Diff()
@@ -68,7 +68,7 @@ pub fn Lines.unpack(self) -> Diff {
 
 // ## What they mean
 
-pub spec fn Lines.item_bytes(self, at: Int) -> [u8] {
+pub spec fn OwnLines.item_bytes(self, at: Int) -> [u8] {
   claim every c in result { c is '!'..='~' }
 
   entry = @entries.get(at) else return []
@@ -76,10 +76,10 @@ pub spec fn Lines.item_bytes(self, at: Int) -> [u8] {
   if start <= entry.end <= @items.size { @items.bytes[start..entry.end] } else { [] }
 }
 
-pub spec fn Lines.get(self, item: Item) -> Move? { @last_move(@size(), item) }
+pub spec fn OwnLines.get(self, item: Item) -> Move? { @last_move(@size(), item) }
 
 // The item's move among the first `count` lines.
-pub spec fn Lines.last_move(self, count: Int, item: Item) -> Move? {
+pub spec fn OwnLines.last_move(self, count: Int, item: Item) -> Move? {
   if count < 1 or count > @size() { return none }
   if @item_bytes(count - 1) == item.bytes {
     @move_at(count - 1)
