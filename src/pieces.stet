@@ -3,6 +3,7 @@ import ./diffs { Diff, Move, follow_with, records }
 import ./history { price_at }
 import ./prices { Cents, ChangeSet, Item, OwnKey, Store, Version }
 import ./routes { Leg }
+import ./step_text { ChainStep }
 import ./steps { Exceptions, Overlay, Step, move_with }
 import ./wire
 
@@ -38,29 +39,20 @@ pub fn Piece.new(
     result.move(item, store) == move_given(old diff, exceptions, item, store)
   }
 
-  chain_bytes = wire.measure_lines(diff)
-  overlays = overlays_for(from, to, diff, chain_bytes, exceptions)
-  own_bytes = overlays.values().sum(overlay => wire.measure_own_lines(overlay.own))
-  leg = Leg { from, to, bytes: wire.measure(from, to, diff, chain_bytes, Overlay {}) }
+  chain = ChainStep(from, to, diff)
+  overlays = overlays_for(chain, exceptions)
+  own_bytes = overlays.values().sum(overlay => overlay.lines(diff).own_bytes())
+  leg = Leg { from, to, bytes: chain.bytes() }
   Piece { leg, level, diff: Frozen.of(diff), overlays: Frozen.of(overlays), own_bytes }
 }
 
-fn overlays_for(
-  from: Version,
-  to: Version,
-  chain: Diff,
-  chain_bytes: Size,
-  exceptions: StoreExceptions,
-) -> Overlays {
-  proved require chain_bytes == wire.lines_of(chain, none, chain.size).size
+fn overlays_for(chain: ChainStep, exceptions: StoreExceptions) -> Overlays {
   claim every store: Store {
-    if result.get(store) is some(overlay) {
-      overlay.bytes == wire.size_of(from, to, chain, overlay.hidden, overlay.own)
-    }
+    if result.get(store) is some(overlay) { overlay.is_measured(chain) }
   }
 
   claim every item: Item, store: Store {
-    move_in(chain, result, item, store) == move_given(chain, exceptions, item, store)
+    move_in(chain.diff, result, item, store) == move_given(chain.diff, exceptions, item, store)
   }
 
   var overlays = Overlays()
@@ -71,12 +63,11 @@ fn overlays_for(
 
     invariant every item: Item, store: Store {
       _rest.has(store)
-        or move_in(chain, overlays, item, store) == move_given(chain, exceptions, item, store)
+        or move_in(chain.diff, overlays, item, store)
+          == move_given(chain.diff, exceptions, item, store)
     }
 
-    var overlay = Overlay(chain, moves)
-    if overlay.is_empty() { continue }
-    overlay.bytes = wire.measure(from, to, chain, chain_bytes, overlay)
+    overlay = Overlay(chain, moves) else continue
     overlays[name] = Frozen.of(overlay)
   }
 
@@ -220,6 +211,12 @@ proof fn net_follows(parts: [Piece], history: [ChangeSet], item: Item, store: St
     price_at(history, parts[parts.size - 1].leg.to, item, store),
   )
 
+  last = parts[parts.size - 1]
+  prove records(
+    last.move(item, store),
+    price_at(history, last.leg.from, item, store),
+    price_at(history, last.leg.to, item, store),
+  )
   if parts.size > 1 { net_follows(parts[..parts.size - 1], history, item, store) }
 }
 

@@ -1,9 +1,7 @@
 // How README.md tells a register to read a route, and the proof that it then has the prices that
 // the steps hold. Only claims use this, and the reader shares nothing with the writer.
-import ./diffs { Diff }
-import ./own_lines { OwnLines }
 import ./prices { Cents, Item, Version }
-import ./sparse { SparseSet }
+import ./step_text { StepLines, heading_of, line_of }
 import ./steps { Step, leads, price_after_steps }
 import ./wire
 
@@ -98,27 +96,22 @@ proof fn step_reads_back(step: Step, version: Int, price: Cents?, item: Item, re
     item.bytes,
   )
 
-  chain = step.chain.value
-  hidden = step.overlay.hidden
-  own = step.overlay.own
-  count = wire.count_of(chain, hidden, own)
-  after_chain = wire.own_lines_of(own, own.size()) + rest
+  lines = step.lines()
+  count = lines.count_shown(lines.end())
   heading_reads_back(step.leg.from, step.leg.to, count)
   parts_join(
-    wire.heading_of(step.leg.from, step.leg.to, count),
+    heading_of(step.leg.from, step.leg.to, count),
     '\n',
-    wire.lines_of(chain, hidden, chain.size) + after_chain,
+    lines.shown_text(lines.end()) + rest,
   )
-  splits_into_lines(chain, hidden, chain.size, after_chain)
-  own_splits_into_lines(own, own.size(), rest)
+  splits_into_lines(lines, lines.end(), rest)
 
   start = Held { version: step.leg.to, price: if step.leg.from == 0 { none } else { price } }
-  changes_read_back(start, [], chain, hidden, chain.size, item)
-  own_changes_read_back(start, line_list(chain, hidden, chain.size), own, own.size(), item)
+  changes_read_back(start, lines, lines.end(), item)
 }
 
 proof fn heading_reads_back(from: Version, to: Version, count: Size) {
-  spec heading = wire.heading_of(from, to, count)
+  spec heading = heading_of(from, to, count)
   claim not heading.has('\n')
   claim read_heading(heading) == Heading { from: if from == 0 { none } else { from }, to, count }
 
@@ -131,96 +124,48 @@ proof fn heading_reads_back(from: Version, to: Version, count: Size) {
   int_reads_back(count, 0)
 }
 
-spec fn line_list(diff: Diff, hidden: SparseSet?, count: Int) -> [[u8]] {
-  claim if 0 <= count <= diff.size { result.size == wire.count_shown(hidden, count) }
+spec fn line_list(lines: StepLines, end: Int) -> [[u8]] {
+  claim result.size == lines.count_shown(end)
 
-  if count < 1 or count > diff.size { return [] }
-  earlier = line_list(diff, hidden, count - 1)
-  if not wire.is_shown(hidden, count - 1) { return earlier }
-  earlier + [wire.line_of(diff.key_at(count - 1), diff.value_at(count - 1).after)]
+  if end < 1 { return [] }
+  earlier = line_list(lines, end - 1)
+  if not lines.is_shown(end - 1) { return earlier }
+  earlier + [line_of(lines.item_of(end - 1), lines.price_of(end - 1))]
 }
 
-proof fn splits_into_lines(diff: Diff, hidden: SparseSet?, count: Int, rest: [u8]) {
-  require 0 <= count <= diff.size
-  claim (wire.lines_of(diff, hidden, count) + rest).parts('\n')
-    == line_list(diff, hidden, count) + rest.parts('\n')
+proof fn splits_into_lines(lines: StepLines, end: Int, rest: [u8]) {
+  require 0 <= end <= lines.end()
+  claim (lines.shown_text(end) + rest).parts('\n') == line_list(lines, end) + rest.parts('\n')
 
-  if count > 0 and wire.is_shown(hidden, count - 1) {
-    item = diff.key_at(count - 1)
-    price = diff.value_at(count - 1).after
-    change_reads_back(item.bytes, price)
-    splits_into_lines(diff, hidden, count - 1, wire.line_of(item, price) + ['\n'] + rest)
-  } else if count > 0 {
-    splits_into_lines(diff, hidden, count - 1, rest)
+  if end > 0 and lines.is_shown(end - 1) {
+    item = lines.item_of(end - 1)
+    price = lines.price_of(end - 1)
+    change_reads_back(item, price)
+    splits_into_lines(lines, end - 1, line_of(item, price) + ['\n'] + rest)
+  } else if end > 0 {
+    splits_into_lines(lines, end - 1, rest)
   }
 }
 
-proof fn changes_read_back(
-  start: Held,
-  earlier: [[u8]],
-  diff: Diff,
-  hidden: SparseSet?,
-  count: Int,
-  item: Item,
-) {
-  require 0 <= count <= diff.size
-  claim if after_changes(start, earlier, item.bytes) is some(held) {
-    after_changes(start, earlier + line_list(diff, hidden, count), item.bytes)
-      == if diff.position(item) is some(at) and at < count and wire.is_shown(hidden, at) {
-        Held { version: held.version, price: diff.value_at(at).after }
-      } else {
-        held
-      }
+proof fn changes_read_back(start: Held, lines: StepLines, end: Int, item: Item) {
+  require 0 <= end <= lines.end()
+  claim after_changes(start, line_list(lines, end), item.bytes)
+    == if lines.own.last_move(end - lines.chain.size, item) is some(move) {
+      Held { version: start.version, price: move.after }
+    } else if lines.chain.position(item) is some(at) and at < end and lines.is_shown(at) {
+      Held { version: start.version, price: lines.chain.value_at(at).after }
+    } else {
+      start
+    }
+
+  if end > 0 {
+    change_reads_back(lines.item_of(end - 1), lines.price_of(end - 1))
+    changes_read_back(start, lines, end - 1, item)
   }
-
-  if count > 0 {
-    change_reads_back(diff.key_at(count - 1).bytes, diff.value_at(count - 1).after)
-    changes_read_back(start, earlier, diff, hidden, count - 1, item)
-  }
-}
-
-spec fn own_line_list(own: OwnLines, count: Int) -> [[u8]] {
-  claim if 0 <= count <= own.size() { result.size == count }
-
-  if count < 1 or count > own.size() { return [] }
-  own_line_list(own, count - 1)
-    + [wire.line_of(own.item_bytes(count - 1), own.move_at(count - 1).after)]
-}
-
-proof fn own_splits_into_lines(own: OwnLines, count: Int, rest: [u8]) {
-  require 0 <= count <= own.size()
-  claim (wire.own_lines_of(own, count) + rest).parts('\n')
-    == own_line_list(own, count) + rest.parts('\n')
-
-  if count > 0 {
-    item = own.item_bytes(count - 1)
-    price = own.move_at(count - 1).after
-    own_splits_into_lines(own, count - 1, wire.line_of(item, price) + ['\n'] + rest)
-  }
-}
-
-proof fn own_changes_read_back(
-  start: Held,
-  earlier: [[u8]],
-  own: OwnLines,
-  count: Int,
-  item: Item,
-) {
-  require 0 <= count <= own.size()
-  claim if after_changes(start, earlier, item.bytes) is some(held) {
-    after_changes(start, earlier + own_line_list(own, count), item.bytes)
-      == if own.last_move(count, item) is some(move) {
-        Held { version: held.version, price: move.after }
-      } else {
-        held
-      }
-  }
-
-  if count > 0 { own_changes_read_back(start, earlier, own, count - 1, item) }
 }
 
 proof fn change_reads_back(item: [u8], price: Cents?) {
   require every c in item { c is '!'..='~' }
-  claim not wire.line_of(item, price).has('\n')
-  claim read_change(wire.line_of(item, price)) == ChangeLine { item, price }
+  claim not line_of(item, price).has('\n')
+  claim read_change(line_of(item, price)) == ChangeLine { item, price }
 }

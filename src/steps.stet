@@ -7,9 +7,12 @@ import ./own_lines { OwnLines }
 import ./prices { Cents, ChangeSet, Item, Store }
 import ./routes { Leg }
 import ./sparse { SparseSet }
+import ./step_text { ChainStep, StepLines }
 
 // Its parts are shared with the piece, so a slow register holds no copy of them.
 pub data Step { leg: Leg, chain: Frozen<Diff>, overlay: Frozen<Overlay> }
+
+pub fn Step.lines(self) -> StepLines { @overlay.lines(@chain.value) }
 
 // How a store's step differs from the chain's.
 pub data Overlay {
@@ -46,12 +49,19 @@ pub fn move_with(chain: Diff, exceptions: Exceptions, item: Item) -> Move? {
   if exceptions.get(item) is some(move) { move } else { chain.get(item) }
 }
 
-// It's left for the caller to measure.
-pub fn Overlay.new(chain: Diff, exceptions: Exceptions) -> Overlay {
+// Returns none if the store's step turns out to be the chain's.
+pub fn Overlay.new(step: ChainStep, exceptions: Exceptions) -> Overlay? {
   claim every item: Item {
-    result.move(chain, item) == move_with(chain, exceptions, item)
+    move_with(step.diff, exceptions, item)
+      == if result is some(overlay) { overlay.move(step.diff, item) } else { step.diff.get(item) }
   }
 
+  claim if result is some(overlay) { overlay.is_measured(step) }
+  claim every at: Int {
+    if result is some(overlay) and overlay.hidden.has(at) { at < step.diff.size }
+  }
+
+  chain = step.diff
   var hidden = SparseSet(), own = Diff()
   for item, exception in exceptions {
     invariant every other: Item {
@@ -65,10 +75,20 @@ pub fn Overlay.new(chain: Diff, exceptions: Exceptions) -> Overlay {
     if exception is some(move) { own[item] = move }
   }
 
-  Overlay { hidden, own: OwnLines(own) }
+  if hidden.is_empty() and own.is_empty() { return none }
+  lines = OwnLines(own)
+  size = step.bytes_with(hidden, lines)
+  Overlay { hidden, own: lines, bytes: size }
 }
 
-pub fn Overlay.is_empty(self) -> Bool { @hidden.is_empty() and @own.size() == 0 }
+pub fn Overlay.lines(self, chain: Diff) -> StepLines {
+  StepLines { chain, hidden: @hidden, own: @own }
+}
+
+pub spec fn Overlay.is_measured(self, step: ChainStep) -> Bool {
+  lines = @lines(step.diff)
+  @bytes == lines.text_up_to(step.from, step.to, lines.end()).size
+}
 
 pub spec fn Overlay.move(self, chain: Diff, item: Item) -> Move? {
   if @own.get(item) is some(move) { return move }

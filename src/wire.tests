@@ -1,6 +1,6 @@
-import ./diffs { Move }
+import ./diffs { Diff, Move }
 import ./pieces { Piece }
-import ./prices { Item, Store }
+import ./prices { Cents, Item, Store }
 
 fn Piece.chunks(self, store: Store? = none) -> List<Text> { Chunks(@step_for(store)).list() }
 
