@@ -31,9 +31,8 @@ def check(chain, own):
 def measured(server, work):
     began = time.monotonic()
     yield
-    with open(f"/proc/{server.process.pid}/status") as status:
-        peak = next(int(line.split()[1]) for line in status if line.startswith("VmHWM")) * 1024
-    print(f"{work}: {time.monotonic() - began:.0f} s, peak so far {peak / 1e6:.0f} MB", flush=True)
+    seconds, peak = time.monotonic() - began, server.peak_megabytes()
+    print(f"{work}: {seconds:.0f} s, peak so far {peak:.0f} MB", flush=True)
 
 
 a, b = shuffled_items("a"), shuffled_items("b")

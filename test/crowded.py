@@ -1,35 +1,22 @@
 #!/usr/bin/env python3
-"""Has one store try to take all of a small server. The test runner sets PROGRAM and PORT."""
-import os
-import resource
-import socket
-import subprocess
+"""Has one store try to take all of a small server."""
 from contextlib import ExitStack, contextmanager, suppress
 
-PORT = int(os.environ["PORT"])
-OFFICE, LEEDS, YORK = (f"{name}-token-0123456789" for name in ["office", "leeds", "york"])
-MAX_FILES = 256
+from harness import Server, open_socket, token
+
+OFFICE, LEEDS, YORK = map(token, ["pricing", "leeds", "york"])
 
 
 @contextmanager
 def small_server():
     """Gives a function that opens a connection, and returns it with the reply to its HELLO."""
-    tokens = {"OFFICE_TOKENS": f"pricing:{OFFICE}", "STORE_TOKENS": f"leeds:{LEEDS},york:{YORK}"}
-    server = subprocess.Popen(
-        [os.environ["PROGRAM"], "--listen", f"127.0.0.1:{PORT}"],
-        env=os.environ | tokens,
-        stdout=subprocess.PIPE,
-        preexec_fn=lambda: resource.setrlimit(resource.RLIMIT_NOFILE, (MAX_FILES, MAX_FILES)),
-    )
 
     def hello(token):
-        connection = held.enter_context(socket.create_connection(("127.0.0.1", PORT), timeout=30))
+        connection = held.enter_context(open_socket(timeout=30))
         connection.sendall(f"HELLO {token}\n".encode())
         return connection, connection.recv(100)
 
-    with server, ExitStack() as held:
-        held.callback(server.kill)
-        assert server.stdout.readline().startswith(b"listening")
+    with Server(["leeds", "york"], max_files=256), ExitStack() as held:
         yield hello
 
 

@@ -1,5 +1,9 @@
-"""Starts the built server for a script, and calls it. The test runner sets PROGRAM and PORT."""
+"""Starts the built server for a script, and calls it.
+
+PROGRAM and PORT come from the test runner, or from slow/run.sh.
+"""
 import os
+import resource
 import socket
 import struct
 import subprocess
@@ -14,10 +18,15 @@ def token(name):
     return sha256(name.encode()).hexdigest()[:24]
 
 
+def open_socket(timeout=60):
+    return socket.create_connection(("127.0.0.1", PORT), timeout)
+
+
 class Server:
     """Use it in a `with`, which starts it and kills it."""
 
-    def __init__(self, stores, **settings):
+    def __init__(self, stores, max_files=None, **settings):
+        self.max_files = max_files
         self.settings = settings | {
             "OFFICE_TOKENS": f"pricing:{token('pricing')}",
             "STORE_TOKENS": ",".join(f"{store}:{token(store)}" for store in stores),
@@ -33,8 +42,12 @@ class Server:
     def start(self):
         command = [os.environ["PROGRAM"], "--listen", f"127.0.0.1:{PORT}"]
         env = os.environ | self.settings
-        self.process = subprocess.Popen(command, env=env, stdout=subprocess.PIPE)
+        prepare = self.limit_files if self.max_files else None
+        self.process = subprocess.Popen(command, env=env, stdout=subprocess.PIPE, preexec_fn=prepare)
         assert self.process.stdout.readline().startswith(b"listening")
+
+    def limit_files(self):
+        resource.setrlimit(resource.RLIMIT_NOFILE, (self.max_files, self.max_files))
 
     def kill(self):
         self.process.kill()
@@ -44,6 +57,16 @@ class Server:
         self.kill()
         self.start()
 
+    def stop(self):
+        """Asks it to shut down, which it has to do cleanly."""
+        self.process.terminate()
+        assert self.process.wait(30) == 0
+
+    def peak_megabytes(self):
+        with open(f"/proc/{self.process.pid}/status") as status:
+            kibibytes = next(int(line.split()[1]) for line in status if line.startswith("VmHWM"))
+        return kibibytes * 1024 / 1e6
+
 
 class Client:
     def __init__(self, name):
@@ -51,9 +74,13 @@ class Client:
         self.connect()
 
     def connect(self):
-        self.socket = socket.create_connection(("127.0.0.1", PORT), timeout=60)
+        self.socket = open_socket()
         self.lines = self.socket.makefile("r")
         assert self.ask(f"HELLO {token(self.name)}") == ["OK"]
+
+    def close(self):
+        self.lines.close()
+        self.socket.close()
 
     def ask(self, request):
         self.socket.sendall(f"{request}\n".encode())
@@ -109,10 +136,13 @@ class Register(Client):
         assert word == "ROUTE"
         return int(present), int(size)
 
-    def catch_up_by_stamp(self):
+    def request_route_by_stamp(self):
         word, present, size, self.stamp = self.ask(f"SYNC {self.version} {self.stamp}")
         assert word == "ROUTE"
-        self.follow(int(present), int(size))
+        return int(present), int(size)
+
+    def catch_up_by_stamp(self):
+        self.follow(*self.request_route_by_stamp())
         assert self.stamp == stamp_of(self.version, self.prices)
 
     def follow(self, present, size):
@@ -132,6 +162,26 @@ class Register(Client):
             self.version = int(end)
             size -= len(heading) + sum(map(len, lines))
         assert size == 0
+
+    def download(self, present, size):
+        """Reads a route without applying it, so that the script's own work doesn't hold it up."""
+        while size > 0:
+            chunk = self.lines.read(min(size, 1 << 20))
+            assert chunk
+            size -= len(chunk)
+        self.version = present
+
+
+def load_full_chain(office, stores, pause=0):
+    """Prices 250,000 items at 199, and returns them. Store j has every 2,500th from j on at 179.
+
+    A pause lets the server take a snapshot before the stores have any prices.
+    """
+    items = [f"x{i:06}" for i in range(MAX_ITEMS)]
+    office.load([(item, 199) for item in items])
+    time.sleep(pause)
+    office.load([(item, 179, store) for j, store in enumerate(stores) for item in items[j::2_500]])
+    return items
 
 
 def list_of(store):

@@ -1,15 +1,13 @@
 #!/usr/bin/env python3
 """Publishes and undoes promotions of 250,000 items, in chains with many stores."""
-from harness import MAX_ITEMS, Office, Server, list_of
+from harness import MAX_ITEMS, Office, Server, list_of, load_full_chain
 
 
 def reprice_everything():
     stores = [f"s{j}" for j in range(2_200)]
-    items = [f"x{i:06}" for i in range(MAX_ITEMS)]
     with Server(stores, DATA="repriced") as server:
         office = Office()
-        office.load([(item, 199) for item in items])
-        office.load([(item, 179, store) for j, store in enumerate(stores) for item in items[j::2_500]])
+        items = load_full_chain(office, stores)
         office.publish([(item, 189) for item in items])
         assert office.ask("STATUS") == ["OK", "72", "72"]
 

@@ -19,12 +19,8 @@ def own_changes(prices):
 
 def download_and_acknowledge(lane):
     register = Register("leeds")
-    present, size = register.request_route()
-    while size > 0:
-        chunk = register.lines.read(min(size, 1 << 20))
-        assert chunk
-        size -= len(chunk)
-    assert register.ask(f"ACK lane-{lane} {present}") == ["OK"]
+    register.download(*register.request_route())
+    assert register.ask(f"ACK lane-{lane} {register.version}") == ["OK"]
 
 
 with Server(["leeds", LONG_NAME]) as server:
@@ -109,5 +105,4 @@ with Server(["leeds", LONG_NAME]) as server:
                 register.catch_up_by_stamp()
             assert local.prices == chain | own and other.prices == chain
 
-    server.process.terminate()
-    assert server.process.wait(30) == 0
+    server.stop()

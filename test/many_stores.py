@@ -2,16 +2,13 @@
 """Checks that snapshots, merges and cleanup carry on with 250,000 items and 2,000 stores."""
 import time
 
-from harness import MAX_ITEMS, Office, Server, list_of
+from harness import Office, Server, list_of, load_full_chain
 
 STORES = [f"s{j}" for j in range(2_000)]
-ITEMS = [f"x{i:06}" for i in range(MAX_ITEMS)]
 
 with Server(STORES):
     office = Office()
-    office.load([(item, 199) for item in ITEMS])
-    time.sleep(3)
-    office.load([(item, 179, store) for j, store in enumerate(STORES) for item in ITEMS[j::2_500]])
+    load_full_chain(office, STORES, pause=3)
     for _ in range(3):
         for _ in range(1_100):
             office.append([("x000001", office.latest + 1)])
