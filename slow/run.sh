@@ -1,5 +1,5 @@
 #!/bin/sh
-# Runs a script that uses test/harness.py, in an empty folder, as the test runner would.
+# Runs any script in slow/ or test/, in an empty folder, as the test runner would.
 #
 #     stet build && slow/run.sh tmp/main slow/largest_chain.py
 set -e
