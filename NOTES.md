@@ -15,22 +15,34 @@
 12. With up to 3,000 stores, the size of a list or promotion that's within the limits never stops it from being published, undone or snapshotted, given the memory and disk.
 
 ## Other rules
-- The latest `ACK` wins, even if it's for an older version, since a register can be wiped or restored. `SYNC` acknowledges nothing.
-- A register exists from its first `ACK` until head office forgets it. Its name, like a store's, is 1 to 64 printable ASCII characters without spaces.
-- If changes and a snapshot cost the same, the register gets the changes.
-- A register that calls with a version inside a published promotion starts over from a snapshot.
-- The first published step is sent as a snapshot, since it starts from the empty list.
-- A set may be empty, name an item twice (the last one wins), or remove an item that isn't listed. A price may be 0, but not negative.
-- To abandon an open promotion, its owner sends sets that restore the old prices, and marks the final one `LAST`. Registers then get an empty step. If the owner has been retired, its name has to be given a token again for that.
-- An open promotion that an earlier release saved has no owner, and goes to the sender of the next set that's accepted.
-- A promotion that an earlier release began, and this one finished, can be undone whole. While it's open, `UNDO` gets `ERR open`, and not `ERR missing`.
-- A set that changed nothing can be undone, which changes nothing either. Undoing set 1 leaves an empty list.
+
+### Sets and promotions
+- A set may be empty, or remove an item that isn't listed. A price may be 0, but not negative.
+- Tabs, carriage returns and a number's leading zeros make no difference to a set. An empty line is malformed, and so is a request in small letters.
 - Any head office name may repeat the latest set, which doesn't make a promotion its own.
-- The limits on items and on store prices apply after each set, even inside a promotion. The prices of a store that has lost its token still count.
-- Any word may name a store in a change, `PRICES` or `PIECES`, even one that no store could be called. A change for such a name gets `ERR missing`, and not `ERR bad`.
-- Tokens are checked as each set arrives. So a promotion can be finished after a store that an earlier part named has lost its token.
+- Tokens, and the limits on items and store prices, are checked for each set, even inside a promotion. So a promotion can be finished after a store that an earlier part named has lost its token, and that store's prices still count toward the limit.
+- Any word may name a store in a change or a request, even one that no store could be called. A change for such a name gets `ERR missing`, and not `ERR bad`.
+- An abandoned promotion reaches registers as an empty step. If its owner has been retired, that name has to be given a token again to abandon it.
+- A set that changed nothing can be undone, which changes nothing either. Undoing set 1 leaves an empty list.
+
+### Registers and routes
+- A register exists from its first `ACK` until head office forgets it. Its name, like a store's, is 1 to 64 printable ASCII characters without spaces.
+- The latest `ACK` wins, even if it's for an older version, since a register can be wiped or restored. `SYNC` acknowledges nothing.
+- If changes and a snapshot cost the same, the register gets the changes. The first published step is sent as a snapshot, since it starts from the empty list.
+- A version inside a published promotion can be acknowledged, but a register that calls with one starts over from a snapshot.
 - A stamp depends only on the version and the store's list. So a register isn't made to start over if different sets led to the same prices, and a store's own price that equals the chain's makes no difference.
-- A stamp that's over 64 characters, or isn't printable ASCII, gets `ERR bad`.
-- In data that an earlier release saved, the versions before its present have no right stamp.
+
+### Background work
 - Merges, snapshots and cleanup run once a second, so a route may get cheaper just after an append.
+- Every 8 published steps are merged, then every 8 of those, and so on.
+- A snapshot is taken when the sets since the last one take as many bytes as it does, or after 1,000 sets. Those are the bytes of the chain's step, plus, for each store whose step is different, 64 and the bytes of its lines that aren't the chain's.
+- Besides the cheapest routes, cleanup keeps every piece that ends after the last snapshot but one.
+
+### Connections
+- A `HELLO` that's over its store's quota isn't counted as a wrong token, and the store's other connections carry on. However a connection ends, its place is free again.
 - When it dismisses a store or a caller that hasn't signed in, the server waits up to 2 seconds for it to hang up, so that the last reply isn't lost to a reset. It waits for at most a quarter of the quota at once for each store, and as many for all those that haven't signed in. The rest are closed straight after the reply.
+
+### Data from past releases
+- In data from before stamps, the present gets a stamp, and older versions have no right one.
+- An open promotion from before promotions had owners goes to the sender of the next set that's accepted.
+- Undoing a set that was published before there was an `UNDO` gets `ERR missing`. A promotion that was still open then gets `ERR open`, and can be undone whole once it's finished.
