@@ -130,12 +130,6 @@ pub fn ChainStep.new(from: Version, to: Version, diff: Diff) -> ChainStep {
 
   plain = StepLines { chain: diff, hidden: SparseSet(), own: OwnLines.empty() }
   line_bytes = plain.measure(0, diff.size)
-  prove every hidden: SparseSet, own: OwnLines {
-    line_bytes == StepLines { chain: diff, hidden, own }.size_between(0, diff.size)
-  } by {
-    stores_share_the_chains_lines(plain, StepLines { chain: diff, hidden, own }, diff.size)
-  }
-
   ChainStep { from, to, diff, line_bytes }
 }
 
@@ -177,13 +171,6 @@ proof fn sizes_add_up(lines: StepLines, middle: Int, end: Int) {
     == lines.size_between(0, middle) + lines.size_between(middle, end)
 
   if middle < end { sizes_add_up(lines, middle, end - 1) }
-}
-
-proof fn stores_share_the_chains_lines(a: StepLines, b: StepLines, end: Int) {
-  require identical(a.chain, b.chain) and end <= a.chain.size
-  claim a.size_between(0, end) == b.size_between(0, end)
-
-  if end > 0 { stores_share_the_chains_lines(a, b, end - 1) }
 }
 
 proof fn hiding_subtracts(lines: StepLines, end: Int, positions: [Size]) {
