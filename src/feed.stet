@@ -5,12 +5,11 @@ import server/store as tables
 import ./building
 import ./chain_prices
 import ./cleanup { is_protected }
-import ./diffs
 import ./history { is_inside_promotion, own_price_at, price_at, published_before }
 import ./own_prices
 import ./pieces { Piece, PieceKey, key_of }
 import ./price_book { Limits, PriceBook }
-import ./prices { Cents, Change, ChangeSet, Digest, Item, SetKind, Store, Version }
+import ./prices { Change, ChangeSet, Digest, Item, SetKind, Store, Version }
 import ./publications { Packed, Publication }
 import ./reading { Held }
 import ./refusal { Refusal }

@@ -1,5 +1,6 @@
 import bytes { Bytes }
 import random { Rng }
+import ./prices { Cents }
 
 fn priced(item: Item, cents: Cents) -> Change { Change { item, price: cents } }
 

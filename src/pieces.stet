@@ -1,7 +1,7 @@
 // A piece is all that differs between two versions. It holds one step for each store.
 import ./diffs { Diff, Move, follow_with, records }
 import ./history { price_at }
-import ./prices { Cents, ChangeSet, Item, OwnKey, Store, Version }
+import ./prices { ChangeSet, Item, OwnKey, Store, Version }
 import ./routes { Leg }
 import ./step_text { ChainStep }
 import ./steps { Exceptions, Overlay, Step, move_with }

@@ -1,3 +1,5 @@
+import ./prices { Cents }
+
 fn moved(before: Cents, after: Cents) -> Move { Move { before, after } }
 
 fn Piece.move_of(self, item: Item, store: Store) -> Move? {

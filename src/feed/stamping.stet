@@ -51,7 +51,7 @@ pub fn Feed.route_from_stamp(self, store: Store?, start: Version, stamp: Stamp) 
   }
 
   // A register whose stamp isn't recognized ends with the right prices, whatever it had before.
-  claim every history: List<ChangeSet>, item: Item, price: Cents? {
+  claim every history: List<ChangeSet>, item: Item, price: prices.Cents? {
     if succeeds
         and @follows(history)
         and (price == price_at(history, start, item, store)
