@@ -46,17 +46,17 @@ Press Ctrl-C in the first shell to stop the server.
 
 **These are proved** for every store, and for any history of sets and undos:
 - A register that starts with the right prices and reads its route ends with exactly the list that all the changes, applied in order, give its store. If its stamp isn't recognized, it ends with that list whatever it had, so long as a register at version 0 is blank. A recognized stamp doesn't change the route.
-- No step ends inside a promotion, or has a price that didn't change.
+- No step ends inside a promotion, and each has just the prices that differ between its two versions.
 - Every register that isn't ahead of the server has a route, and no other route through the saved pieces is cheaper. The reply has just that route, with its true size.
 - Cleanup never makes a store's route cost more, from one of its positions or from blank.
 - Sets are accepted only in order, and none is applied twice. A set gets `OK` only once it's saved, and a different set with its number is refused, unless the two collide in SHA-256. Only a restore moves the present back.
 - The next set is refused in the cases that are listed below for `ERR open` and `ERR missing`, and otherwise only for making too many items or store prices, which never stops an undo. Once a set is refused or can't be saved, no later set on that connection is saved.
-- Only the name that began a promotion can add to it, and its last set is only published together with the earlier ones.
+- Only the name that began a promotion can add to it, and its last set is only published together with the earlier ones. One that's still open in data from before promotions had owners belongs to no name yet.
 - An undo restores exactly the prices from before the last published set or promotion. Each new version is saved with what's needed to undo it.
 - What's saved for a version's stamps never changes, and is kept while a route can start there.
 - A caller is only ever the one whose token it gave. Only head office appends sets or forgets registers, and a route is only worked out for the caller's store. An acknowledgement changes just one of that store's registers, and is refused only as `ahead` or `full`.
 
-**The proofs have limits.** They assume that the library's database, connections, token check and SHA-256 work as documented. They don't rule out a panic, or running out of memory or disk. They show that a new server's data is right and that each change keeps it so, but don't check data that's loaded from the disk. They know a promotion only by its marks and its sender's name, so a system has to finish one before it starts another.
+**The proofs have limits.** They assume that the library's database, connections, token check and SHA-256 work as documented. They don't rule out a panic, or running out of memory or disk, so a write that's accepted may still get `ERR down`. They show that a new server's data is right and that each change keeps it so, but don't check data that's loaded from the disk. They know a promotion only by its marks and its sender's name, so a system has to finish one before it starts another.
 
 **These are only tested:**
 - Requests and settings are parsed correctly, and the proved code is given the right values. A right token is let in, and a malformed request closes the connection.
